@@ -1,0 +1,38 @@
+expect time_text(6 * 60 + 5) == "06:05"
+expect time_text(24 * 60) == "00:00 tomorrow"
+expect time_text(-1) == "23:59 yesterday"
+expect time_text(-25 * 60) == "23:00 2 days ago"
+expect time_text(49 * 60) == "01:00 in 2 days"
+
+expect [0, 45, 60, 90, -90].map(length_text)
+  == ["0 min", "45 min", "1 h", "1 h 30 min", "−1 h 30 min"]
+
+test "a time can be typed in the usual ways" {
+  expect read_time(each("06:05", "6:05", "6.05", "0605", "605", " 06:05 ")) == 365
+}
+
+test "what isn't a time is refused" {
+  expect read_time(each("", "6", "24:00", "06:60", "6:5", "-1:00", "2460", "6:05 pm")) is none
+}
+
+test "a length can be typed in the usual ways" {
+  typed = each("10:30", "10h30", "10 H 30 min", "10h 30m", "630 min")
+  expect read_length(typed, each(Unit.hours, Unit.minutes)) == 630
+}
+
+expect read_length("9", :hours) == 540
+expect read_length("9", :minutes) == 9
+
+test "a length that could mean two things is refused" {
+  expect read_length(each("", "h", "1 30", "130", "10.5", "-3", "1h75", "169 h"), :hours) is none
+}
+
+test "whatever is written reads back" (time: TimeOfDay, length: Minutes, unit: Unit) {
+  expect read_time(digits(time)) == time
+  expect read_length(length_text(length), unit) == length
+}
+
+test "nothing that's typed causes a panic" (typed: Text, unit: Unit) {
+  _ = read_time(typed)
+  _ = read_length(typed, unit)
+}
