@@ -10,19 +10,21 @@ pub type TimeOfDay = Int where 0 <= it < full_day
 // A length of time. Nothing that the page asks about is longer than a week.
 pub type Minutes = Int where 0 <= it <= full_week
 
-// The other times are plain Ints that count from the midnight that began today. So yesterday's are
-// negative, and a duty that crosses midnight needs no special case.
+// A time counts from the midnight that began today. So yesterday's are negative, and a duty that
+// crosses midnight needs no special case. Every time that can be entered is well inside this range.
+pub type Time = Int where -full_week <= it <= 4 * full_week
+
 pub fn time_of_day(time: Int) -> TimeOfDay { time.floor_mod(full_day) }
 
 // The last time that the clock showed `shown`, which may be `now` itself.
-pub fn last_time(shown: TimeOfDay, now: TimeOfDay) -> Int {
+pub fn last_time(shown: TimeOfDay, now: TimeOfDay) -> Time {
   claim time_of_day(result) == shown and now - full_day < result <= now
 
   if shown <= now { shown } else { shown - full_day }
 }
 
 // The time within twelve hours of `now` at which the clock shows `shown`.
-pub fn nearest_time(shown: TimeOfDay, now: TimeOfDay) -> Int {
+pub fn nearest_time(shown: TimeOfDay, now: TimeOfDay) -> Time {
   claim time_of_day(result) == shown and now - 12 * hour < result <= now + 12 * hour
 
   last = last_time(shown, now)
