@@ -1,0 +1,71 @@
+// The rest of a crew's day, and the latest time at which they may set off on it.
+import ./clock { Minutes, Time }
+import ./duty { Person }
+import ./rulebook { Count, Rulebook }
+
+pub const max_legs = 8
+
+pub data Leg { from: Text, to: Text, flying: Minutes }
+
+// A standby's `reported` is the time at which they would report, if they were called.
+pub data Day {
+  rules: Rulebook,
+  expected: Time,
+  legs: List<Leg>,
+  turnaround: Minutes,
+  crew: List<Person>,
+  standbys: List<Person>,
+} where 1 <= legs.size <= max_legs and crew.size >= 1
+
+// The time from departure to the end of duty, if just the first `legs` legs are flown.
+pub fn Day.work(self, legs: Count) -> Int {
+  require 1 <= legs <= @legs.size
+
+  @legs[..legs].sum(leg => Int(leg.flying)) + (legs - 1) * @turnaround + @rules.wrap_up
+}
+
+// One person's last permitted departure, with no extension.
+pub fn Day.latest_for(self, person: Person, legs: Count) -> Int {
+  require 1 <= legs <= @legs.size
+  claim overrun(self, person, legs, result) == 0
+
+  person.must_finish(@rules, legs) - @work(legs)
+}
+
+// The whole crew's last permitted departure, with every leg flown and no extension.
+pub fn Day.latest(self) -> Int {
+  // It's exact to the minute: everyone is within their limit up to then, and never after.
+  claim every departure: Int {
+    (departure <= result)
+      == every person in @crew { overrun(self, person, @legs.size, departure) <= 0 }
+  }
+
+  @latest_for(@most_restricted(), @legs.size)
+}
+
+// The member of the crew who runs out of hours first.
+pub fn Day.most_restricted(self) -> Person {
+  claim @crew.has(result)
+  claim every other in @crew {
+    @latest_for(result, @legs.size) <= @latest_for(other, @legs.size)
+  }
+
+  @crew.min_by(person => @latest_for(person, @legs.size)) else panic("a crew is never empty")
+}
+
+// By how many minutes a person would go over their limit, which is negative if they have time to
+// spare. This is the rulebook that the claims go by. It adds the day up forward from reporting,
+// where the code works back from the limit, and it's kept apart so that one slip can't change both.
+pub spec fn overrun(day: Day, person: Person, legs: Int, departure: Int) -> Int {
+  require 1 <= legs <= day.legs.size
+
+  rules = day.rules
+  in_the_air = day.legs[..legs].sum(leg => Int(leg.flying))
+  on_duty = departure - person.reported + in_the_air + (legs - 1) * day.turnaround + rules.wrap_up
+  rest = if person.history.rest is :known(minutes) { minutes } else { 0 }
+  week = if person.history.week is :known(minutes) { minutes } else { 7 * 24 * 60 }
+  for_legs = max(0, person.legs_flown + legs - rules.free_legs) * rules.leg_cut
+  for_rest = min(max(0, rules.full_rest - rest), rules.max_rest_cut)
+  for_week = min(max(0, week - rules.heavy_week), rules.max_week_cut)
+  on_duty - (rules.base_limit(person.reported) - for_legs - for_rest - for_week)
+}
