@@ -1,0 +1,74 @@
+// A way to finish the day, what makes one legal, and which of two is the less disruptive.
+import ./day { Day, overrun }
+import ./duty { Person, may_be_extended }
+import ./rulebook { Count }
+
+// How one seat is filled. A standby is known by their position in the day's list.
+pub type Cover = as_rostered | extended(minutes: Int) | replaced(standby: Size)
+
+// The crew flies the first `legs` legs. There's a cover for each of them, in the crew's order.
+pub data Plan { legs: Count, departure: Int, covers: List<Cover> }
+
+// A plan may combine several measures, and is named after the last of these that it takes.
+pub type Kind = go_ahead | extend | call_standby | drop_legs
+
+pub fn Plan.kind(self, day: Day) -> Kind {
+  if @legs < day.legs.size { return :drop_legs }
+  if @standbys_called() > 0 { return :call_standby }
+  if @covers.any(cover => cover is :extended(_)) { :extend } else { :go_ahead }
+}
+
+pub fn Plan.standbys_called(self) -> Int { @covers.count(cover => cover is :replaced(_)) }
+
+pub fn Plan.minutes_extended(self) -> Int {
+  @covers.sum(cover => if cover is :extended(minutes) { minutes } else { 0 })
+}
+
+// Plans are compared by these numbers in turn, and the smaller is the less disruptive.
+pub fn Plan.disruption(self, day: Day) -> (Int, Int, Int, Int) {
+  dropped = day.legs.size - @legs
+  match day.rules.last_resort {
+    :drop_leg => (dropped, @standbys_called(), @departure, @minutes_extended())
+    :call_standby => (@standbys_called(), dropped, @departure, @minutes_extended())
+  }
+}
+
+// Every seat is filled legally, no standby fills two, and the flight isn't held too long.
+pub spec fn is_legal(day: Day, plan: Plan) -> Bool {
+  1 <= plan.legs <= day.legs.size
+    and day.expected <= plan.departure <= day.expected + day.rules.max_hold
+    and plan.covers.size == day.crew.size
+    and has_no_standby_twice(plan.covers)
+    and every seat in 0..day.crew.size {
+      is_legal_cover(day, day.crew[seat], plan.legs, plan.departure, plan.covers[seat])
+    }
+}
+
+pub spec fn has_no_standby_twice(covers: [Cover]) -> Bool {
+  every later in 0..covers.size {
+    every earlier in 0..later {
+      covers[later] is not :replaced(_) or covers[earlier] != covers[later]
+    }
+  }
+}
+
+pub spec fn is_legal_cover(
+  day: Day,
+  person: Person,
+  legs: Int,
+  departure: Int,
+  cover: Cover,
+) -> Bool {
+  require 1 <= legs <= day.legs.size
+
+  match cover {
+    :as_rostered => overrun(day, person, legs, departure) <= 0
+    :extended(minutes) => minutes == overrun(day, person, legs, departure)
+      and 1 <= minutes <= day.rules.max_extension
+      and may_be_extended(person.history, day.rules)
+    :replaced(index) => index < day.standbys.size
+      and day.standbys[index].role == person.role
+      and day.standbys[index].reported + day.rules.briefing <= departure
+      and overrun(day, day.standbys[index], legs, departure) <= 0
+  }
+}

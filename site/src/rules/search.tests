@@ -1,0 +1,57 @@
+import ./history { History }
+import ./samples { at, fresh, person, round_trip }
+
+const spent = History { ..fresh, extensions: :known(2) }
+
+fn plan(legs: Count, departure: Int, covers: List<Cover>) -> Plan {
+  Plan { legs, departure, covers }
+}
+
+test "a crew goes ahead up to its latest departure, and is extended from the next minute" {
+  expect recommend(round_trip(at(15, 45), [person(1)])) == plan(2, at(15, 45), [:as_rostered])
+  expect recommend(round_trip(at(15, 46), [person(1)])) == plan(2, at(15, 46), [:extended(1)])
+  expect recommend(round_trip(at(16, 45), [person(1)])) == plan(2, at(16, 45), [:extended(60)])
+}
+
+test "past the longest extension a leg is dropped, and at last nothing can be flown" {
+  expect recommend(round_trip(at(16, 46), [person(1)])) == plan(1, at(16, 46), [:as_rostered])
+  expect recommend(round_trip(at(18, 45), [person(1)])) == plan(1, at(18, 45), [:extended(60)])
+  expect recommend(round_trip(at(18, 46), [person(1)])) is none
+}
+
+test "someone with no allowance left is replaced by a standby of their own role" {
+  standbys: List<Person> = [
+    person(8, role: :cabin_crew, reported: at(15)),
+    person(9, reported: at(15)),
+  ]
+  day = round_trip(at(16), [person(1, history: spent)], standbys: standbys)
+  expect recommend(day) == plan(2, at(16), [:replaced(1)])
+}
+
+test "the only standby goes to the person who can't be extended" {
+  day = round_trip(at(16), [person(1), person(2, history: spent)], standbys: [
+    person(9, reported: at(15)),
+  ])
+  expect recommend(day) == plan(2, at(16), [:extended(15), :replaced(0)])
+}
+
+test "a flight is held for a standby, but not for too long" {
+  crew: List<Person> = [person(1, history: spent)]
+  expect recommend(round_trip(at(16), crew, standbys: [person(9, reported: at(17))]))
+    == plan(2, at(17, 30), [:replaced(0)])
+  expect recommend(round_trip(at(16), crew, standbys: [person(9, reported: at(17, 1))]))
+    == plan(1, at(16), [:as_rostered])
+}
+
+test "waiting for a standby counts against the rest of the crew" {
+  crew: List<Person> = [person(1, history: spent), person(2, role: :cabin_crew, reported: at(7))]
+  expect recommend(round_trip(at(16), crew, standbys: [person(9, reported: at(16, 30))]))
+    == plan(2, at(17), [:replaced(0), :extended(15)])
+}
+
+test "the rulebook says whether a standby or a dropped leg is the last resort" {
+  var day = round_trip(at(17), [person(1)], standbys: [person(9, reported: at(16))])
+  expect recommend(day)?.kind(day) == :call_standby
+  day.rules.last_resort = :call_standby
+  expect recommend(day)?.kind(day) == :drop_legs
+}
