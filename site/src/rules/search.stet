@@ -8,7 +8,12 @@ import ./rulebook { Count }
 pub fn recommend(day: Day) -> Plan? {
   claim if result is some(best) { is_legal(day, best) }
 
-  plans(day).first()
+  // A crew is told to go ahead whenever it may, and only then.
+  claim (result is some(best) and best.kind(day) == :go_ahead) == (day.expected <= day.latest())
+
+  if day.expected > day.latest() { return plans(day).first() }
+  covers = List.filled(day.crew.size, Cover.as_rostered)
+  Plan { legs: day.legs.size, departure: day.expected, covers }
 }
 
 // Every plan that the page may offer, with the least disruptive first.

@@ -1,0 +1,81 @@
+// Checks the search against a slow model, which tries every way of filling the seats at every
+// quarter of an hour that the flight could be held.
+import ./day { Day }
+import ./duty { Person }
+import ./plan { Kind }
+import ./samples { random_day }
+import ./search
+
+// One way to fill the seats so far: the standbys that it calls, and the minutes that it extends.
+data Filling { called: List<Int>, extended: Int }
+
+fn minutes_over(day: Day, person: Person, legs: Int, departure: Int) -> Int {
+  var clock = departure
+  for index, leg in day.legs[..legs] {
+    if index > 0 { clock += day.turnaround }
+    clock += leg.flying
+  }
+
+  clock + day.rules.wrap_up - person.must_finish(day.rules, legs)
+}
+
+fn ways_to_fill(
+  day: Day,
+  person: Person,
+  legs: Int,
+  departure: Int,
+  so_far: Filling,
+) -> List<Filling> {
+  var ways = List<Filling>()
+  over = max(0, minutes_over(day, person, legs, departure))
+  may_extend = person.obstacle_to_extension(day.rules) is none and over <= day.rules.max_extension
+  if over == 0 or may_extend {
+    ways.push(Filling { ..so_far, extended: so_far.extended + over })
+  }
+
+  for standby in day.standbys {
+    if standby.role != person.role or so_far.called.has(standby.id) { continue }
+    if standby.reported + day.rules.briefing > departure { continue }
+    if minutes_over(day, standby, legs, departure) > 0 { continue }
+    ways.push(Filling { ..so_far, called: so_far.called + [standby.id] })
+  }
+
+  ways
+}
+
+fn least_disruption(day: Day) -> (Int, Int, Int, Int)? {
+  var scores = List<(Int, Int, Int, Int)>()
+  for legs in 1..=day.legs.size {
+    for quarters in 0..=day.rules.max_hold / 15 {
+      departure = day.expected + 15 * quarters
+      var fillings: List<Filling> = [Filling { called: [], extended: 0 }]
+      for person in day.crew {
+        fillings = fillings.flat_map(so_far => ways_to_fill(day, person, legs, departure, so_far))
+      }
+
+      for filling in fillings {
+        (dropped, called) = (day.legs.size - legs, Int(filling.called.size))
+        scores.push(match day.rules.last_resort {
+          :drop_leg => (dropped, called, departure, filling.extended)
+          :call_standby => (called, dropped, departure, filling.extended)
+        })
+      }
+    }
+  }
+
+  scores.min()
+}
+
+test "no legal plan is less disruptive than the one that's recommended" {
+  var kinds = List<Kind?>()
+  for seed in 0..2000 {
+    day = random_day(seed)
+    best = search.recommend(day)
+    expect (seed, best?.disruption(day)) == (seed, least_disruption(day))
+    kinds.push(best?.kind(day))
+  }
+
+  // The days have to reach every outcome, or this test shows little.
+  for kind in Kind.all { expect kinds.count(found => found == kind) >= 50 }
+  expect kinds.count(found => found is none) >= 50
+}
