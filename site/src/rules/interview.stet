@@ -1,0 +1,149 @@
+// Decides which questions about earlier duties and rest are worth asking.
+//
+// Until a question is answered the rules assume the worst. So the interview imagines the best
+// answer to every open question, and asks only those that stand between the two.
+import ./clock { full_week }
+import ./day { Day }
+import ./duty { Person }
+import ./history { Answer, History, Topic }
+import ./plan { Plan }
+import ./search
+
+// What an answer could change: the recommendation, or just the latest departure.
+pub type Stake = plan | latest
+
+pub data Question { person: Person, topic: Topic, stake: Stake }
+
+// The questions that matter, with those that could change the recommendation first.
+pub fn questions(day: Day) -> List<Question> {
+  claim if result.is_empty() { is_pinned_down(day) }
+
+  on_plan = questions_on_plan(day)
+  on_latest = questions_on_latest(day)
+  found = on_plan + on_latest.filter(it => not on_plan.has(Question { ..it, stake: :plan }))
+
+  // A good answer leaves this order as it was, so the interview stays with one person at a time.
+  found.sorted_by(question => {
+    (Int(question.stake), day.latest_for(person_at_best(question.person), day.legs.size))
+  })
+}
+
+// The day as it would be if every open question got the best answer. It's never used for advice.
+pub fn at_best(day: Day) -> Day {
+  Day { ..day, crew: day.crew.map(person_at_best), standbys: day.standbys.map(person_at_best) }
+}
+
+pub fn person_at_best(person: Person) -> Person {
+  History { rest, week, extensions } = person.history
+  history = History {
+    rest: if rest == :not_asked { :known(full_week) } else { rest },
+    week: if week == :not_asked { :known(0) } else { week },
+    extensions: if extensions == :not_asked { :known(0) } else { extensions },
+  }
+
+  Person { ..person, history }
+}
+
+// Nobody is asked who, even at worst, outlasts the best that the crew can hope for.
+fn questions_on_latest(day: Day) -> List<Question> {
+  claim result.is_empty() == is_pinned_down(day)
+
+  best = at_best(day).latest()
+  var found = List<Question>()
+  for seat, person in day.crew {
+    invariant found.is_empty() == every earlier in day.crew[..seat] { is_done(day, earlier, best) }
+
+    if day.latest_for(person, day.legs.size) < best {
+      found += open_on_limit(day, person).map(topic => Question { person, topic, stake: :latest })
+    }
+  }
+
+  found
+}
+
+// The best plan that can be hoped for has to be confirmed, seat by seat.
+fn questions_on_plan(day: Day) -> List<Question> {
+  hoped = search.recommend(at_best(day)) else return []
+  var found = List<Question>()
+  for seat, cover in hoped.covers {
+    person = if cover is :replaced(index) { day.standbys[index] } else { day.crew[seat] }
+    topics = if cover is :extended(_) {
+      open_on_extension(day, person)
+    } else {
+      open_on_plan(day, person, hoped)
+    }
+
+    for topic in topics { found.push(Question { person, topic, stake: :plan }) }
+  }
+
+  found
+}
+
+fn open_on_plan(day: Day, person: Person, hoped: Plan) -> List<Topic> {
+  if hoped.departure <= day.latest_for(person, hoped.legs) {
+    []
+  } else {
+    open_on_limit(day, person)
+  }
+}
+
+// The open questions whose answers could lengthen this person's limit.
+fn open_on_limit(day: Day, person: Person) -> List<Topic> {
+  limit = person.limit(day.rules, day.legs.size)
+  var topics = List<Topic>()
+  if person.history.rest == :not_asked and limit.rest_cut > 0 { topics.push(:rest) }
+  if person.history.week == :not_asked and limit.week_cut > 0 { topics.push(:week) }
+  topics
+}
+
+// An extension also depends on the allowance, and on a full rest even where a short one costs
+// nothing.
+fn open_on_extension(day: Day, person: Person) -> List<Topic> {
+  var topics = List<Topic>()
+  if person.history.rest == :not_asked and day.rules.full_rest > 0 { topics.push(:rest) }
+  if open_on_limit(day, person).has(:week) { topics.push(:week) }
+  if person.history.extensions == :not_asked { topics.push(:extensions) }
+  topics
+}
+
+spec fn is_pinned_down(day: Day) -> Bool {
+  every person in day.crew { is_done(day, person, at_best(day).latest()) }
+}
+
+spec fn is_done(day: Day, person: Person, best: Int) -> Bool {
+  day.latest_for(person, day.legs.size) >= best or open_on_limit(day, person).is_empty()
+}
+
+// Whether `told` is the same person, with any answers at all to the questions that weren't asked.
+spec fn fills_in(person: Person, told: Person) -> Bool {
+  told.reported == person.reported
+    and told.legs_flown == person.legs_flown
+    and (person.history.rest == :not_asked or told.history.rest == person.history.rest)
+    and (person.history.week == :not_asked or told.history.week == person.history.week)
+}
+
+// Once the interview is over, no answer to a question that it skipped could move the latest
+// departure.
+pub proof fn skips_nothing_that_matters(day: Day, told: List<Person>) {
+  require questions(day).is_empty()
+  require told.size == day.crew.size
+  require every seat in 0..told.size { fills_in(day.crew[seat], told[seat]) }
+  claim Day { ..day, crew: told }.latest() == day.latest()
+
+  (truth, hoped, legs) = (Day { ..day, crew: told }, at_best(day), day.legs.size)
+  prove every seat in 0..told.size {
+    day.latest_for(day.crew[seat], legs)
+      <= truth.latest_for(told[seat], legs)
+      <= hoped.latest_for(hoped.crew[seat], legs)
+  }
+
+  prove day.latest() <= truth.latest()
+  prove truth.latest() <= hoped.latest()
+  prove every seat in 0..told.size {
+    if open_on_limit(day, day.crew[seat]).is_empty() {
+      day.latest_for(day.crew[seat], legs) == truth.latest_for(told[seat], legs)
+    }
+  }
+
+  prove is_done(day, day.most_restricted(), hoped.latest())
+}

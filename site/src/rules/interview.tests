@@ -1,0 +1,93 @@
+import random
+import ./clock { hour }
+import ./samples { at, fresh, person, random_day, round_trip }
+
+fn asked(day: Day) -> List<Text> {
+  questions(day).map(it => "{it.person.id} {it.topic.name} for the {it.stake.name}")
+}
+
+test "someone who reported three hours after the captain is never asked" {
+  crew: List<Person> = [
+    person(1, reported: at(9), history: History {}),
+    person(2, history: History {}),
+  ]
+  expect asked(round_trip(at(15), crew)) == ["2 rest for the plan", "2 week for the plan"]
+}
+
+test "with time in hand, questions only pin down the latest departure" {
+  expect asked(round_trip(at(12, 45), [person(1, history: History {})]))
+    == ["1 rest for the latest", "1 week for the latest"]
+}
+
+test "the allowance comes up only when an extension would help" {
+  crew: List<Person> = [person(1, history: History { ..fresh, extensions: :not_asked })]
+  expect asked(round_trip(at(15, 45), crew)).is_empty()
+  expect asked(round_trip(at(15, 46), crew)) == ["1 extensions for the plan"]
+  expect asked(round_trip(at(16, 46), crew)).is_empty()
+}
+
+test "a question that nobody could answer isn't put again" {
+  history = History { rest: :unknown, week: :unknown }
+  expect asked(round_trip(at(13), [person(1, history: history)])).is_empty()
+}
+
+test "a standby is asked only if they're needed, and could run out of hours" {
+  standbys: List<Person> = [person(9, reported: at(9), history: History {})]
+  expect asked(round_trip(at(15), [person(1)], standbys: standbys)).is_empty()
+  expect asked(round_trip(at(17), [person(1)], standbys: standbys))
+    == ["9 rest for the plan", "9 week for the plan"]
+}
+
+fn with_history(day: Day, id: Int, history: History) -> Day {
+  var changed = day
+  for edit member in changed.crew {
+    if member.id == id { member.history = history }
+  }
+
+  for edit standby in changed.standbys {
+    if standby.id == id { standby.history = history }
+  }
+
+  changed
+}
+
+fn any_history(edit rng: random.Rng) -> History {
+  History {
+    rest: :known(10 * hour + 30 * rng.below(9)),
+    week: :known(43 * hour + 30 * rng.below(7)),
+    extensions: :known(rng.below(3)),
+  }
+}
+
+fn outcome(day: Day) -> (Int, Plan?) { (day.latest(), search.recommend(day)) }
+
+test "the interview ends with the answer that asking everyone everything would give" {
+  for seed in 0..1000 {
+    var rng = random.new(u64(seed)), day = random_day(seed)
+    var truth = day, truths = Map<Int, History>()
+    for someone in day.crew + day.standbys {
+      history = any_history(edit rng)
+      truths[someone.id] = history
+      truth = with_history(truth, someone.id, history)
+      day = with_history(day, someone.id, History {})
+    }
+
+    while questions(day).first() is some(Question { person: who, topic, stake }) {
+      if stake == :latest { expect search.recommend(day) == search.recommend(truth) }
+      answer = truths.get(who.id)?.answer(topic) else panic("everyone has a history")
+      day = with_history(day, who.id, who.history.answered(topic, answer))
+    }
+
+    expect (seed, outcome(day)) == (seed, outcome(truth))
+  }
+}
+
+test "nobody is questioned unless their answers could change the outcome" {
+  for seed in 0..1000 {
+    day = random_day(seed)
+    for question in questions(day) {
+      at_worst = with_history(at_best(day), question.person.id, question.person.history)
+      expect (seed, outcome(at_worst)) != (seed, outcome(at_best(day)))
+    }
+  }
+}
