@@ -1,0 +1,114 @@
+// What the controller has entered about a flight, and how that becomes a day for the rules to
+// judge.
+import ./clock { Minutes, Time, TimeOfDay, hour }
+import ./day { Day, Leg, max_legs }
+import ./duty { Person, Role }
+import ./history { Answer, History, Topic }
+import ./rulebook { Count, Rulebook }
+
+pub const max_delay = 12 * hour
+
+pub type Delay = Int where 0 <= it <= max_delay
+
+pub data Report { time: TimeOfDay, legs_flown: Count }
+
+// A member of the crew is `on_duty(none)` until they've been asked when they reported.
+pub type Post = on_duty(Report?) | on_standby(notice: Minutes)
+
+pub data Entry { key id: Int, name: Text, role: Role, post: Post, history: History = History {} }
+
+// Each leg starts where the one before it ended, so it's enough to list where they land.
+pub data Stop { key id: Int, airport: Text, flying: Minutes }
+
+pub data Sheet {
+  flight: Text,
+  now: TimeOfDay,
+  scheduled: TimeOfDay,
+  delay: Delay,
+  origin: Text,
+  stops: List<Stop>,
+  turnaround: Minutes,
+  people: List<Entry>,
+} where 1 <= stops.size <= max_legs
+
+pub fn Entry.is_standby(self) -> Bool { @post is :on_standby(_) }
+
+pub fn Entry.report(self) -> Report? {
+  if @post is :on_duty(report) { report } else { none }
+}
+
+// Someone who hasn't been named yet goes by their role.
+pub fn Entry.title(self) -> Text {
+  if not @name.is_blank() { return @name.trim() }
+  if @is_standby() { "Standby {@role.noun}" } else { @role.label }
+}
+
+pub fn Sheet.entry(self, id: Int) -> Entry? { @people.first_where(entry => entry.id == id) }
+
+pub fn Sheet.crew(self) -> List<Entry> { @people.filter(entry => not entry.is_standby()) }
+
+pub fn Sheet.standbys(self) -> List<Entry> { @people.filter(entry => entry.is_standby()) }
+
+pub fn Sheet.scheduled_time(self) -> Time { clock.nearest_time(@scheduled, @now) }
+
+// A flight can't leave in the past, however short its delay is said to be.
+pub fn Sheet.expected(self) -> Time { max(@scheduled_time() + @delay, @now) }
+
+pub fn Sheet.legs(self) -> List<Leg> {
+  var legs = List<Leg>(), from = airport_name(@origin)
+  for stop in @stops {
+    to = airport_name(stop.airport)
+    legs.push(Leg { from, to, flying: stop.flying })
+    from = to
+  }
+
+  legs
+}
+
+fn airport_name(typed: Str) -> Text {
+  if typed.is_blank() { "?" } else { typed.trim() }
+}
+
+// There's no day to judge until there's a crew, and all of them have said when they reported.
+pub fn Sheet.day(self, rules: Rulebook) -> Day? {
+  // Nobody on duty is left out, and the rules get their answers just as they were given.
+  claim if result is some(judged) {
+    every entry in @people {
+      entry.is_standby()
+        or judged.crew.any(person => person.id == entry.id and person.history == entry.history)
+    }
+  }
+
+  var crew = List<Person>(), standbys = List<Person>()
+  for entry in @people {
+    match entry.post {
+      :on_duty(report) => {
+        Report { time, legs_flown } = try report
+        crew.push(entry.person(clock.last_time(time, @now), legs_flown))
+      }
+
+      // A standby isn't brought in early, only to use up their hours waiting.
+      :on_standby(notice) => {
+        standbys.push(entry.person(max(@now + notice, @expected() - rules.briefing), 0))
+      }
+    }
+  }
+
+  if crew.is_empty() { return none }
+  Day { rules, expected: @expected(), legs: @legs(), turnaround: @turnaround, crew, standbys }
+}
+
+fn Entry.person(self, reported: Time, legs_flown: Count) -> Person {
+  Person { id: @id, name: @title(), role: @role, reported, legs_flown, history: @history }
+}
+
+// Does nothing if the person has gone, as when another tab has just removed them.
+pub fn Sheet.change_entry(edit self, id: Int, change: fn(edit Entry)) {
+  for edit entry in @people {
+    if entry.id == id { change(edit entry) }
+  }
+}
+
+pub fn Sheet.answer(edit self, id: Int, topic: Topic, answer: Answer) {
+  @change_entry(id, entry => entry.history = entry.history.answered(topic, answer))
+}

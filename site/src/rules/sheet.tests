@@ -1,0 +1,38 @@
+import ./examples { Example }
+import ./interview
+import ./samples { at }
+import ./search
+
+fn day_of(sheet: Sheet) -> Day { sheet.day(Rulebook {}) else panic("the crew has reported") }
+
+test "there's no day until there's a crew, and all of them have reported" {
+  var sheet = examples.blank(at(12))
+  sheet.change_entry(1, entry => entry.post = :on_duty(Report { time: at(6), legs_flown: 0 }))
+  expect sheet.day(Rulebook {}) is none
+  sheet.people.pop()
+  expect sheet.day(Rulebook {}) is not none
+  sheet.people.pop()
+  expect sheet.day(Rulebook {}) is none
+}
+
+test "just after midnight, the evening's times are yesterday's" {
+  sheet = Sheet { ..Example.past_midnight.sheet(), now: at(0, 10) }
+  expect sheet.scheduled_time() == at(-2, 45)
+  expect day_of(sheet).expected == at(0, 30)
+  expect day_of(sheet).crew[0].reported == at(-7, 50)
+}
+
+test "a flight can't leave before now" {
+  expect Sheet { ..Example.no_allowance.sheet(), delay: 10 }.expected() == at(16, 5)
+}
+
+test "a standby reports when their notice is up, or when they're needed if that's later" {
+  expect day_of(Example.fog.sheet()).standbys.map(it => it.reported) == [at(14, 55), at(14, 35)]
+}
+
+test "any sheet that can be saved can be judged" (sheet: Sheet, rules: Rulebook) {
+  if sheet.day(rules) is some(judged) {
+    _ = search.recommend(judged)
+    _ = interview.questions(judged)
+  }
+}
