@@ -1,0 +1,102 @@
+// The departure board, which keeps the answer in sight whatever is being edited.
+import ../desk
+import ../rules/clock { length_text, time_text }
+import ../rules/day { Day }
+import ../rules/interview
+import ../rules/plan { Kind }
+
+pub view Board() {
+  <section class="board" aria-label="Departure board">
+    <Flight/>
+    <div class="latest">
+      <h2>"Latest departure"</h2>
+      if desk.day is some(day) {
+        <Flaps digits={clock.digits(day.latest())} note={clock.other_day(day.latest())}/>
+        <Restriction day={day}/>
+      } else {
+        <Flaps digits="––:––" note={none}/>
+        <p>"It shows once everyone on the crew has a report time."</p>
+      }
+    </div>
+    <Verdict/>
+  </section>
+}
+
+view Flight() {
+  sheet = desk.sheet
+  legs = sheet.legs()
+
+  <div class="flight">
+    <h2>
+      if sheet.flight.is_blank() { "New flight" } else { {sheet.flight} }
+    </h2>
+    <p class="route">"{legs[0].from} → {legs.map(leg => leg.to).join(" → ")}"</p>
+    <dl class="times">
+      <div><dt>"Now"</dt><dd>{time_text(sheet.now)}</dd></div>
+      <div><dt>"Scheduled"</dt><dd>{time_text(sheet.scheduled_time())}</dd></div>
+      <div><dt>"Expected"</dt><dd class="expected">{time_text(sheet.expected())}</dd></div>
+    </dl>
+  </div>
+}
+
+// A flap is keyed by what it shows, so a digit that changes is drawn afresh and flips into place.
+view Flaps(digits: Str, note: Str?) {
+  <p class="flaps">
+    <span class="sr-only" id="latest">
+      if note is some(day) { "{digits} {day}" } else { {digits} }
+    </span>
+    for place, char in digits.chars.list() key "{place}{char}" {
+      <span class={if char == ':' { "colon" } else { "flap" }} aria-hidden="true">
+        "{char}"
+      </span>
+    }
+    if note is some(day) { <small aria-hidden="true">{day}</small> }
+  </p>
+}
+
+view Restriction(day: Day) {
+  names = day.crew
+    .filter(person => day.latest_for(person, day.legs.size) == day.latest())
+    .map(person => person.name)
+  best = interview.at_best(day).latest()
+
+  <p id="restriction">
+    "Set by " <strong>{names.join(" and ")}</strong> "."
+    if best > day.latest() { " Answers could move it as late as {time_text(best)}." }
+  </p>
+}
+
+table verdict(kind: Kind?) -> Str {
+  some(:go_ahead)     => "Yes"
+  some(:extend)       => "Yes, with an extension"
+  some(:call_standby) => "Only with a standby"
+  some(:drop_legs)    => "Only part of the day"
+  none                => "No"
+}
+
+view Verdict() {
+  <div class="verdict" role="status">
+    <h2>"Can they still fly?"</h2>
+    if desk.day is some(day) and desk.is_settled {
+      kind = desk.recommended?.kind(day)
+      <p class="answer" data-kind={kind?.name else "none"}>{verdict(kind)}</p>
+      <p id="margin">{margin(day)}</p>
+    } else {
+      <p class="answer">"Too soon to say"</p>
+      <p id="margin">"It depends on the interview."</p>
+    }
+  </div>
+}
+
+fn margin(day: Day) -> Text {
+  spare = day.latest() - day.expected
+  if spare < 0 {
+    return "The flight is {length_text(-spare)} past the latest departure."
+  }
+
+  if spare == 0 {
+    "There isn't a minute to spare."
+  } else {
+    "There's {length_text(spare)} to spare."
+  }
+}

@@ -1,0 +1,44 @@
+import test_tabs { css, open_tab }
+import ../rules/examples { Example }
+import ../rules/sheet { Sheet }
+import ./pages { latest, open_with }
+
+with test_tabs
+
+// Inês reported at 05:45 and has 13 h, less 1 h for four legs. The legs left take 3 h 20 min, which
+// gives 14:25. Her rest and her week aren't known, and could cost 3 h.
+test "the first screen assumes the worst, and says how much answers could gain" {
+  tab = open_tab("/")
+  expect tab.texts(css(".route")) == ["OPO → MAD → OPO"]
+  expect tab.texts(css(".times dd")) == ["13:40", "14:10", "15:05"]
+  expect latest(tab) == "11:25"
+  expect tab.texts(css(".flap")) == ["1", "1", "2", "5"]
+  expect tab.texts(css("#restriction"))
+    == ["Set by Inês Carvalho. Answers could move it as late as 14:25."]
+  expect pages.verdict(tab) == "Too soon to say"
+}
+
+// Sami reported at 07:40 and has 12 h. The legs left take 3 h 15 min.
+test "the verdict turns on the very minute after the latest departure" {
+  sheet = Example.no_allowance.sheet()
+  on_time = open_with(Sheet { ..sheet, delay: 55 })
+  expect (latest(on_time), pages.verdict(on_time)) == ("16:25", "Yes")
+  expect on_time.is_visible("There isn't a minute to spare.")
+  expect open_with(Sheet { ..sheet, delay: 45 }).is_visible("There's 10 min to spare.")
+  late = open_with(Sheet { ..sheet, delay: 56 })
+  expect pages.verdict(late) == "Only with a standby"
+  expect late.is_visible("The flight is 1 min past the latest departure.")
+}
+
+// Yaiza reported at 17:50 and has 12 h, less 1 h 30 min for five legs and 2 h for unknown rest. The
+// legs left take 2 h 55 min.
+test "times on another day say so" {
+  tab = open_with(Sheet { ..Example.past_midnight.sheet(), now: 10 })
+  expect tab.texts(css(".times dd")) == ["00:10", "22:45 yesterday", "00:30"]
+  expect latest(tab) == "23:25 yesterday"
+}
+
+test "there's no time on the board until the crew has reported" {
+  tab = open_with(examples.blank(600))
+  expect (latest(tab), pages.verdict(tab)) == ("––:––", "Too soon to say")
+}
