@@ -7,14 +7,15 @@
   --amber: #ffc94d;
 }
 
-body { background: light-dark(#f2f4f8, #10151f); }
+html, body { background: var(--sidebar); }
+h1, h2, h3, p, dl, dd, ul, ol { margin: 0; }
 
 /* Each kind of plan has one color, wherever it shows. */
-[data-kind="go_ahead"] { --kind: light-dark(#12733f, #5fd695); }
-[data-kind="extend"] { --kind: light-dark(#8a5a00, #ffc94d); }
-[data-kind="call_standby"] { --kind: light-dark(#1660b8, #7dbbff); }
-[data-kind="drop_legs"] { --kind: light-dark(#8a3bb5, #d7a5f7); }
-[data-kind="none"] { --kind: light-dark(#b9272b, #ff8a85); }
+[data-kind="go_ahead"] { --kind: var(--success); }
+[data-kind="extend"] { --kind: var(--warning); }
+[data-kind="call_standby"] { --kind: var(--primary-text); }
+[data-kind="drop_legs"] { --kind: color-mix(in oklch, var(--primary-text), var(--destructive)); }
+[data-kind="none"] { --kind: var(--destructive); }
 
 .inner {
   display: grid;
@@ -33,6 +34,30 @@ body { background: light-dark(#f2f4f8, #10151f); }
 .bar { display: flex; flex-wrap: wrap; gap: 0.5rem; align-items: center; }
 .bar h1 { display: flex; gap: 0.6rem; align-items: center; margin-inline-end: auto; font-size: 1.1rem; }
 .bar h1 svg { color: var(--amber); }
+
+.pair { display: grid; grid-template-columns: repeat(auto-fit, minmax(min(26rem, 100%), 1fr)); gap: 1.25rem; }
+
+.panel {
+  display: flex;
+  flex-direction: column;
+  gap: 0.9rem;
+  min-width: 0;
+  padding: 1.1rem 1.25rem 1.25rem;
+  border: 1px solid var(--border);
+  border-radius: 0.75rem;
+  background: var(--card);
+  box-shadow: 0 1px 3px #0b132212;
+}
+
+.panel > header { display: flex; flex-wrap: wrap; gap: 0.4rem 1rem; align-items: center; justify-content: space-between; }
+
+.panel h2 {
+  color: var(--muted-foreground);
+  font-size: 0.75rem;
+  font-weight: 600;
+  letter-spacing: 0.09em;
+  text-transform: uppercase;
+}
 
 footer.inner { font-size: 0.85rem; text-align: center; }
 

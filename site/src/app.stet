@@ -1,17 +1,31 @@
 // A duty hours interview for a delayed airline crew.
 import icons { Icon }
+import ./desk
 import ./views/board { Board }
+import ./views/interview_card { InterviewCard }
 
 view Page() {
-  <header class="masthead dark">
-    <div class="inner">
-      <div class="bar">
-        <h1><Icon name={icons.plane_takeoff}/>"Can this crew still fly?"</h1>
+  <div>
+    <header class="masthead dark">
+      <div class="inner">
+        <Bar/>
+        <Board/>
       </div>
-      <Board/>
-    </div>
-  </header>
-  <footer class="inner muted">
-    "The rulebook, the airline and its people are invented. Don't plan a real flight by this page."
-  </footer>
+    </header>
+    <main class="inner">
+      <div class="pair"><InterviewCard/></div>
+    </main>
+    <footer class="inner muted">
+      "The rulebook, the airline and its people are invented. Don't plan a real flight by this page."
+    </footer>
+  </div>
+}
+
+view Bar() {
+  <div class="bar">
+    <h1><Icon name={icons.plane_takeoff}/>"Can this crew still fly?"</h1>
+    <button class="ghost" disabled={not desk.can_undo} on.click={desk.undo()}>
+      <Icon name={icons.undo_2}/>"Undo"
+    </button>
+  </div>
 }

@@ -1,16 +1,22 @@
 // The page's state: what has been entered, which is saved in the browser, and what follows from it.
 import json { Json }
 import storage
+import extra/undo { History }
 import ./rules/examples { Example }
+import ./rules/history { Answer, Topic }
 import ./rules/interview
 import ./rules/rulebook { Rulebook }
 import ./rules/search
-import ./rules/sheet { Sheet }
+import ./rules/sheet { Report, Sheet }
 
 pub data Saved { sheet: Sheet, rules: Rulebook = Rulebook {} }
 Saved is Json
 
-live store = storage.slot("desk", Saved { sheet: Example.fog.sheet() })
+var earlier = History<Saved>.new()
+
+// Undoing after another tab's change would erase that change, so the steps are forgotten.
+live store =
+  storage.slot("desk", Saved { sheet: Example.fog.sheet() }, on.outside_change: @earlier.clear())
 
 pub live sheet = @store.value.sheet
 pub live rules = @store.value.rules
@@ -20,3 +26,25 @@ pub live questions = if @day is some(today) { interview.questions(today) } else 
 
 // Whether no open question could change the recommendation.
 pub live is_settled = @day is not none and @questions.all(question => question.stake != :plan)
+
+pub live can_undo = @earlier.can_undo()
+
+// Makes a change and saves it, as one step that can be undone.
+pub fn change(make_change: pure fn(edit Saved)) {
+  before = copy @store.value
+  @store.change(make_change)
+  if @store.value != before { @earlier.record(before) }
+}
+
+pub fn undo() {
+  var saved = copy @store.value
+  if @earlier.undo(edit saved) { @store.set(saved) }
+}
+
+pub fn report(id: Int, given: Report) {
+  change(it => it.sheet.change_entry(id, entry => entry.post = :on_duty(given)))
+}
+
+pub fn answer(id: Int, topic: Topic, given: Answer) {
+  change(it => it.sheet.answer(id, topic, given))
+}

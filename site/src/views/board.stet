@@ -4,6 +4,7 @@ import ../rules/clock { length_text, time_text }
 import ../rules/day { Day }
 import ../rules/interview
 import ../rules/plan { Kind }
+import ./words
 
 pub view Board() {
   <section class="board" aria-label="Departure board">
@@ -61,7 +62,7 @@ view Restriction(day: Day) {
   best = interview.at_best(day).latest()
 
   <p id="restriction">
-    "Set by " <strong>{names.join(" and ")}</strong> "."
+    "Set by " <strong>{words.list(names)}</strong> "."
     if best > day.latest() { " Answers could move it as late as {time_text(best)}." }
   </p>
 }

@@ -15,3 +15,19 @@ pub fn open_with(sheet: Sheet) -> BrowserTab {
 pub fn latest(tab: BrowserTab) -> Text { tab.texts(css("#latest")).join("") }
 
 pub fn verdict(tab: BrowserTab) -> Text { tab.texts(css(".verdict .answer")).join("") }
+
+pub fn question(tab: BrowserTab) -> Text { tab.texts(css("#question")).join("") }
+
+pub fn answer_exactly(tab: BrowserTab, typed: Str) {
+  tab.type("Or exactly", typed)
+  tab.press_in("Or exactly", "enter")
+}
+
+// Gives the first example's captain and first officer a full rest and a light week.
+pub fn vouch_for_pilots(tab: BrowserTab) {
+  for _ in 0..2 {
+    tab.click("12 h or more")
+    tab.click("45 h or less")
+    if question(tab).contains("extensions") { tab.click("None") }
+  }
+}

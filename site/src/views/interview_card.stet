@@ -1,0 +1,78 @@
+// The interview, which puts the one question that matters most.
+import icons { Icon }
+import ../desk
+import ../rules/history { Answer, Topic }
+import ../rules/interview { Stake }
+import ../rules/sheet { Entry, Report }
+import ./questions { HistoryQuestion, ReportQuestion }
+import ./words
+
+pub view InterviewCard() {
+  live unreported = desk.sheet.crew().filter(entry => entry.report() is none)
+
+  <section class="panel interview" aria-label="Interview">
+    if @unreported.first() is some(entry) {
+      <Heading entry={entry} note="{@unreported.size} still to report"/>
+      <ReportQuestion key={entry.id} entry={entry} id="question" on.answer={report(entry, value)}/>
+    } else if desk.questions.first() is some(question)
+        and desk.sheet.entry(question.person.id) is some(entry) {
+      <Heading entry={entry} note={at_stake(question.stake)}/>
+      <HistoryQuestion
+        key="{entry.id} {question.topic.name}"
+        entry={entry}
+        topic={question.topic}
+        id="question"
+        on.answer={answer(entry, question.topic, value)}
+      />
+    } else {
+      <header><h2>"Interview"</h2></header>
+      <Finished/>
+    }
+  </section>
+}
+
+fn report(entry: Entry, given: Report) {
+  desk.report(entry.id, given)
+  Window.focus("question")
+}
+
+fn answer(entry: Entry, topic: Topic, given: Answer) {
+  desk.answer(entry.id, topic, given)
+  Window.focus("question")
+}
+
+table at_stake(stake: Stake) -> Str {
+  :plan   => "Could change the recommendation"
+  :latest => "Only affects the latest departure"
+}
+
+view Heading(entry: Entry, note: Str) {
+  <header>
+    <h2>
+      "Interview: " if entry.is_standby() { "standby " } {entry.role.noun}
+    </h2>
+    <span class="badge">{note}</span>
+  </header>
+}
+
+view Finished() {
+  <div class="finished">
+    if desk.day is some(day) {
+      spared = day.crew.filter(person => person.history == history.History {}).map(it => it.name)
+      <Icon name={icons.clipboard_check}/>
+      <h3 id="question" tabindex="-1">"Nothing more to ask"</h3>
+      <p class="muted">
+        "No other question could change the latest departure or the recommendation."
+      </p>
+      if not spared.is_empty() {
+        <p class="muted" id="spared">
+          "There was no need to ask about the past of {words.list(spared)}."
+        </p>
+      }
+    } else {
+      <Icon name={icons.users}/>
+      <h3 id="question" tabindex="-1">"There's nobody to ask"</h3>
+      <p class="muted">"Add the crew under “Flight and crew”."</p>
+    }
+  </div>
+}

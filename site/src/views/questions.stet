@@ -1,0 +1,116 @@
+// The forms that put one question to one person.
+import ../desk
+import ../rules/clock { length_text }
+import ../rules/history { Amount, Answer, Topic }
+import ../rules/rulebook { Rulebook }
+import ../rules/sheet { Entry, Report }
+import ./format { Format, in_hours }
+
+// Asks when someone reported, and how many legs they've flown.
+pub view ReportQuestion(entry: Entry, id: HtmlName, on.answer: Report) {
+  var time = if entry.report() is some(report) { clock.digits(report.time) } else { "" }
+  var legs = if entry.report() is some(report) { "{report.legs_flown}" } else { "" }
+  var problem: Text? = none
+
+  fn submit() {
+    reported = Format.time.read(@time) else {
+      @problem = Format.time.help()
+      return
+    }
+
+    legs_flown = Format.count.read(@legs) else {
+      @problem = "Say how many legs have been flown, which may be 0."
+      return
+    }
+
+    on.answer(Report { time: reported, legs_flown })
+  }
+
+  <form class="question" on.submit={submit()}>
+    <h3 id={id} tabindex="-1">"When did {entry.title()} report for duty?"</h3>
+    <p class="muted">
+      "It's taken to be within the 24 hours up to the time now, {clock.digits(desk.sheet.now)}."
+    </p>
+    <div class="answers">
+      <label>
+        "Reported at" <input placeholder="06:45" autocomplete="off" value={edit @time}/>
+      </label>
+      <label>
+        "Legs flown since" <input inputmode="numeric" autocomplete="off" value={edit @legs}/>
+      </label>
+      <button class="primary">"Answer"</button>
+    </div>
+    if @problem is some(message) { <p class="danger" role="alert">{message}</p> }
+    if desk.sheet.people.last_where(it => it.id < entry.id and it.report() is not none)
+          is some(other)
+        and other.report() is some(same) {
+      <div class="answers">
+        <button type="button" class="quick" on.click={on.answer(same)}>
+          "Same as {other.title()}: {clock.digits(same.time)}, {same.legs_flown.with_noun("leg", "legs")}"
+        </button>
+      </div>
+    }
+  </form>
+}
+
+// Asks about rest, the week's duty or extensions.
+pub view HistoryQuestion(entry: Entry, topic: Topic, id: HtmlName, on.answer: Answer) {
+  live format = if topic == :extensions { Format.count } else { in_hours }
+  var typed = ""
+  var is_wrong = false
+
+  fn submit() {
+    if @format.read(@typed) is some(amount) { on.answer(:known(amount)) } else { @is_wrong = true }
+  }
+
+  <form class="question" on.submit={submit()}>
+    <h3 id={id} tabindex="-1">{wording(topic, entry.title())}</h3>
+    <p class="muted">{rule(topic, desk.rules)}</p>
+    <div class="answers">
+      for (label, amount) in usual_answers(topic, desk.rules) key amount {
+        <button type="button" class="quick" on.click={on.answer(:known(amount))}>{label}</button>
+      }
+      <button type="button" class="quick" on.click={on.answer(:unknown)}>"Don't know"</button>
+    </div>
+    <div class="answers">
+      <label>
+        "Or exactly"
+        <input placeholder={example(topic)} autocomplete="off" value={edit @typed}/>
+      </label>
+      <button>"Answer"</button>
+    </div>
+    if @is_wrong { <p class="danger" role="alert">{@format.help()}</p> }
+  </form>
+}
+
+fn wording(topic: Topic, name: Str) -> Text {
+  match topic {
+    :rest => "How long did {name} rest before this duty?"
+    :week => "How long was {name} on duty in the 7 days before this one?"
+    :extensions => "How many extensions has {name} had in the last 28 days?"
+  }
+}
+
+fn rule(topic: Topic, rules: Rulebook) -> Text {
+  match topic {
+    :rest => "Under {length_text(rules.full_rest)} takes up to {length_text(rules.max_rest_cut)} off their limit, and rules out an extension. Unknown rest counts as none."
+    :week => "Over {length_text(rules.heavy_week)} takes up to {length_text(rules.max_week_cut)} off their limit. An unknown week counts as the heaviest."
+    :extensions => "The allowance is {rules.allowance}. If nobody knows, it counts as used up."
+  }
+}
+
+table example(topic: Topic) -> Str {
+  :rest       => "10:30"
+  :week       => "48:15"
+  :extensions => "3"
+}
+
+// "12 h or more" is kept as just 12 h, so it's still safe if the rulebook is changed later. For the
+// same reason there's no "2 or more" for extensions, since a larger allowance would misread it.
+fn usual_answers(topic: Topic, rules: Rulebook) -> List<(Text, Amount)> {
+  match topic {
+    :rest => [("{length_text(rules.full_rest)} or more", rules.full_rest)]
+    :week => [("{length_text(rules.heavy_week)} or less", rules.heavy_week)]
+    :extensions => [("None", 0), ("One", 1), ("Two", 2)]
+  }
+}
