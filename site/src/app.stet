@@ -3,6 +3,7 @@ import icons { Icon }
 import ./desk
 import ./views/board { Board }
 import ./views/interview_card { InterviewCard }
+import ./views/recommendation { Recommendation }
 
 view Page() {
   <div>
@@ -13,7 +14,7 @@ view Page() {
       </div>
     </header>
     <main class="inner">
-      <div class="pair"><InterviewCard/></div>
+      <div class="pair"><InterviewCard/><Recommendation/></div>
     </main>
     <footer class="inner muted">
       "The rulebook, the airline and its people are invented. Don't plan a real flight by this page."

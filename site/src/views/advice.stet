@@ -1,0 +1,101 @@
+// Puts a plan into words, and says why a kind of plan isn't on offer.
+import ../rules/clock { length_text, time_text }
+import ../rules/day { Day }
+import ../rules/duty { Person }
+import ../rules/plan { Kind, Plan }
+import ./words
+
+pub table title(kind: Kind?) -> Str {
+  some(:go_ahead)     => "Go ahead"
+  some(:extend)       => "Extend duty"
+  some(:call_standby) => "Call a standby"
+  some(:drop_legs)    => "Drop a leg"
+  none                => "Stand the crew down"
+}
+
+// What the controller has to do, in order.
+pub fn steps(day: Day, plan: Plan?) -> List<Text> {
+  chosen = plan else return ["Cancel the remaining legs, or find another crew."]
+  measures(day, chosen) + [departure(day, chosen)]
+}
+
+// The same in one line.
+pub fn summary(day: Day, plan: Plan) -> Text {
+  held = if plan.departure > day.expected { " Hold until {time_text(plan.departure)}." } else { "" }
+  measures(day, plan).join(" ") + held
+}
+
+fn measures(day: Day, plan: Plan) -> List<Text> {
+  var lines = List<Text>()
+  dropped = day.legs[plan.legs..].map(leg => "{leg.from} → {leg.to}")
+  if not dropped.is_empty() { lines.push("Drop {words.list(dropped)}.") }
+  for seat, cover in plan.covers {
+    name = day.crew[seat].name
+    match cover {
+      :as_rostered => {}
+      :extended(minutes) => lines.push("Extend {name} by {length_text(minutes)}.")
+      :replaced(index) => {
+        standby = day.standbys[index]
+        lines.push(
+          "Call {standby.name} to replace {name}, reporting at {time_text(standby.reported)}."
+        )
+      }
+    }
+  }
+
+  lines
+}
+
+fn departure(day: Day, plan: Plan) -> Text {
+  hold = plan.departure - day.expected
+  held = if hold > 0 { ", after holding for {length_text(hold)}" } else { "" }
+  finish = time_text(plan.departure + day.work(plan.legs))
+  "Depart at {time_text(plan.departure)}{held}. Duty ends in {day.legs[plan.legs - 1].to} at {finish}."
+}
+
+// Why there's no plan of this kind, on a day that can't go ahead as it is.
+pub fn objection(day: Day, kind: Kind) -> Text {
+  over = day.crew.filter(person => minutes_over(day, person) > 0)
+  match kind {
+    :go_ahead => {
+      each = over.map(person => "{person.name} by {length_text(minutes_over(day, person))}")
+      "Over the limit: {words.list(each)}."
+    }
+    :extend => over.filter_map(person => why_not_extended(day, person)).join(" ")
+    :call_standby => why_no_standby(day, over)
+    :drop_legs => if day.legs.size == 1 {
+      "There's only one leg."
+    } else {
+      "Even the first leg alone is too much."
+    }
+  }
+}
+
+fn minutes_over(day: Day, person: Person) -> Int {
+  day.expected - day.latest_for(person, day.legs.size)
+}
+
+fn why_not_extended(day: Day, person: Person) -> Text? {
+  name = person.name
+  longest = day.rules.max_extension
+  match person.obstacle_to_extension(day.rules) {
+    some(:allowance_used(used)) => "{name} has used {used} of {day.rules.allowance} extensions."
+    some(:short_rest) => "{name} didn't have a full rest."
+    some(:rest_unknown) => "{name} isn't known to have had a full rest."
+    _ if minutes_over(day, person) > longest =>
+      "{name} would need more than {length_text(longest)}."
+    some(:allowance_unknown) => "{name} isn't known to have an extension left."
+    none => none
+  }
+}
+
+fn why_no_standby(day: Day, over: [Person]) -> Text {
+  stuck = over.filter(person => why_not_extended(day, person) is not none)
+  needy = if stuck.is_empty() { over[..] } else { stuck[..] }
+  if needy.first_where(person => not day.standbys.any(it => it.role == person.role))
+      is some(person) {
+    return "There's no {person.role.noun} on standby."
+  }
+
+  "The standbys can't make up a legal crew by {time_text(day.expected + day.rules.max_hold)}."
+}

@@ -1,0 +1,24 @@
+.chosen {
+  display: grid;
+  gap: 0.4rem;
+  padding: 0.8rem 1rem;
+  border: 1px solid var(--kind);
+  border-radius: 0.6rem;
+  background: color-mix(in srgb, var(--kind) 8%, transparent);
+  overflow-wrap: anywhere;
+}
+
+.provisional { border-style: dashed; background: none; }
+h3 { display: flex; gap: 0.5rem; align-items: center; color: var(--kind); font-size: 1.35rem; }
+ul { display: grid; gap: 0.15rem; padding: 0; list-style: none; font-size: 1rem; }
+li { margin: 0; }
+
+.others { display: grid; gap: 0.5rem; color: var(--muted-foreground); overflow-wrap: anywhere; }
+.others > div { display: grid; grid-template-columns: 8.5rem 1fr; gap: 0 0.75rem; align-items: start; }
+dt { display: flex; gap: 0.4rem; align-items: center; font-weight: 600; }
+.possible { color: var(--foreground); }
+.possible dt { color: var(--kind); }
+
+@media (max-width: 30rem) {
+  .others > div { grid-template-columns: 1fr; }
+}

@@ -1,0 +1,73 @@
+// The least disruptive way to finish the day, and what became of the other ways.
+import icons { Icon }
+import ../desk
+import ../rules/day { Day }
+import ../rules/plan { Kind, Plan }
+import ../rules/search
+import ./advice
+
+pub view Recommendation() {
+  <section class="panel" aria-label="Recommendation">
+    <header>
+      <h2>"Recommendation"</h2>
+      if desk.day is not none and not desk.is_settled {
+        <span class="badge warning">"Assumes the worst of open questions"</span>
+      }
+    </header>
+    if desk.day is some(day) {
+      <Chosen day={day} plan={desk.recommended}/>
+      <Others day={day} chosen={desk.recommended?.kind(day)}/>
+    } else {
+      <p class="muted">
+        "There's nothing to recommend until everyone on the crew has a report time."
+      </p>
+    }
+  </section>
+}
+
+view Chosen(day: Day, plan: Plan?) {
+  kind = plan?.kind(day)
+
+  <div class="chosen" class.provisional={not desk.is_settled} data-kind={kind?.name else "none"}>
+    <h3><KindIcon kind={kind}/>{advice.title(kind)}</h3>
+    <ul>
+      for place, step in advice.steps(day, plan) key place { <li>{step}</li> }
+    </ul>
+  </div>
+}
+
+view Others(day: Day, chosen: Kind?) {
+  live plans = search.plans(day)
+
+  <dl class="others">
+    for kind in Kind.all if kind != chosen {
+      best = if chosen == :go_ahead {
+        none
+      } else {
+        @plans.first_where(plan => plan.kind(day) == kind)
+      }
+      <div data-kind={kind.name} class.possible={best is not none}>
+        <dt><KindIcon kind={kind}/>{advice.title(kind)}</dt>
+        <dd>
+          if best is some(plan) {
+            "Possible, but more disruptive. {advice.summary(day, plan)}"
+          } else if chosen == :go_ahead {
+            "Not needed."
+          } else {
+            "No. {advice.objection(day, kind)}"
+          }
+        </dd>
+      </div>
+    }
+  </dl>
+}
+
+view KindIcon(kind: Kind?) {
+  match kind {
+    some(:go_ahead) => <Icon name={icons.plane_takeoff}/>
+    some(:extend) => <Icon name={icons.clock_plus}/>
+    some(:call_standby) => <Icon name={icons.phone_call}/>
+    some(:drop_legs) => <Icon name={icons.scissors}/>
+    none => <Icon name={icons.ban}/>
+  }
+}

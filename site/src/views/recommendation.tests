@@ -1,0 +1,89 @@
+import test_tabs { BrowserTab, css, open_tab }
+import ../rules/examples { Example }
+import ../rules/sheet { Sheet }
+import ./pages { answer_exactly, open_with, vouch_for_pilots }
+
+with test_tabs
+
+fn chosen(tab: BrowserTab) -> List<Text> { tab.texts(css(".chosen h3, .chosen li")) }
+
+fn others(tab: BrowserTab) -> List<Text> { tab.texts(css(".others dd")) }
+
+test "a rested captain is extended, and the costlier ways are listed" {
+  tab = open_tab("/")
+  expect tab.is_visible("Assumes the worst of open questions")
+  vouch_for_pilots(tab)
+  expect not tab.is_visible("Assumes the worst of open questions")
+  expect chosen(tab) == [
+    "Extend duty",
+    "Extend Inês Carvalho by 40 min.",
+    "Depart at 15:05. Duty ends in OPO at 18:25.",
+  ]
+
+  // Holding for Henrik would take Tomás over his limit too, and his allowance isn't known.
+  expect others(tab) == [
+    "No. Over the limit: Inês Carvalho by 40 min.",
+    "Possible, but more disruptive. Call Henrik Dahl to replace Inês Carvalho, reporting at 14:55. Call Priya Nair to replace Tomás Reyes, reporting at 14:35. Hold until 15:25.",
+    "Possible, but more disruptive. Drop MAD → OPO.",
+  ]
+}
+
+test "an allowance that's used up, or unknown, rules out an extension" {
+  (button, reason) = each(
+    ("Two", "No. Inês Carvalho has used 2 of 2 extensions."),
+    ("Don't know", "No. Inês Carvalho isn't known to have an extension left."),
+  )
+  tab = open_tab("/")
+  for label in ["12 h or more", "45 h or less", button, "12 h or more", "45 h or less"] {
+    tab.click(label)
+  }
+
+  // Waiting for Henrik takes Tomás ten minutes past his own 15:15.
+  expect pages.question(tab) == "How many extensions has Tomás Reyes had in the last 28 days?"
+  tab.click("None")
+  expect chosen(tab) == [
+    "Call a standby",
+    "Call Henrik Dahl to replace Inês Carvalho, reporting at 14:55.",
+    "Extend Tomás Reyes by 10 min.",
+    "Depart at 15:25, after holding for 20 min. Duty ends in OPO at 18:45.",
+  ]
+  expect others(tab)[1] == reason
+}
+
+test "a minute short of a full rest rules out an extension" {
+  tab = open_tab("/")
+  answer_exactly(tab, "11:59")
+  expect others(tab)[1].starts_with("No. Inês Carvalho didn't have a full rest.")
+}
+
+test "the standby who's named is the one who can be there first" {
+  tab = open_with(Example.no_allowance.sheet())
+  expect chosen(tab)[1] == "Call Noor Aziz to replace Sami Haddad, reporting at 16:45."
+}
+
+test "with no captain on standby, the last leg is dropped" {
+  tab = open_with(Example.past_midnight.sheet())
+  expect chosen(tab) == [
+    "Drop a leg",
+    "Drop SPC → LPA.",
+    "Depart at 00:30 tomorrow. Duty ends in SPC at 02:10 tomorrow.",
+  ]
+  expect others(tab) == [
+    "No. Over the limit: Yaiza Medina by 1 h 5 min.",
+    "No. Yaiza Medina isn't known to have had a full rest.",
+    "No. There's no captain on standby.",
+  ]
+}
+
+test "a crew that can't fly even one leg is stood down" {
+  tab = open_with(Sheet { ..Example.past_midnight.sheet(), delay: 300 })
+  expect chosen(tab) == ["Stand the crew down", "Cancel the remaining legs, or find another crew."]
+  expect others(tab)[3] == "No. Even the first leg alone is too much."
+  expect pages.verdict(tab) == "No"
+}
+
+test "a crew that's in time is offered nothing else" {
+  tab = open_with(Sheet { ..Example.no_allowance.sheet(), delay: 55 })
+  expect chosen(tab) == ["Go ahead", "Depart at 16:25. Duty ends in OSL at 19:40."]
+  expect others(tab) == ["Not needed.", "Not needed.", "Not needed."]
+}
