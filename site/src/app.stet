@@ -4,6 +4,7 @@ import ./desk
 import ./views/board { Board }
 import ./views/interview_card { InterviewCard }
 import ./views/recommendation { Recommendation }
+import ./views/timeline { Timeline }
 
 view Page() {
   <div>
@@ -15,6 +16,7 @@ view Page() {
     </header>
     <main class="inner">
       <div class="pair"><InterviewCard/><Recommendation/></div>
+      if desk.day is some(day) { <Timeline day={day}/> }
     </main>
     <footer class="inner muted">
       "The rulebook, the airline and its people are invented. Don't plan a real flight by this page."

@@ -66,7 +66,7 @@ fn questions_on_plan(day: Day) -> List<Question> {
   hoped = search.recommend(at_best(day)) else return []
   var found = List<Question>()
   for seat, cover in hoped.covers {
-    person = if cover is :replaced(index) { day.standbys[index] } else { day.crew[seat] }
+    person = hoped.person_in(day, seat)
     topics = if cover is :extended(_) {
       open_on_extension(day, person)
     } else {

@@ -9,6 +9,16 @@ pub type Cover = as_rostered | extended(minutes: Int) | replaced(standby: Size)
 // The crew flies the first `legs` legs. There's a cover for each of them, in the crew's order.
 pub data Plan { legs: Count, departure: Int, covers: List<Cover> }
 
+// The day with nothing changed, which may well be illegal.
+pub fn Plan.as_rostered(day: Day) -> Plan {
+  covers = List.filled(day.crew.size, Cover.as_rostered)
+  Plan { legs: day.legs.size, departure: day.expected, covers }
+}
+
+pub fn Plan.person_in(self, day: Day, seat: Size) -> Person {
+  if @covers[seat] is :replaced(index) { day.standbys[index] } else { day.crew[seat] }
+}
+
 // A plan may combine several measures, and is named after the last of these that it takes.
 pub type Kind = go_ahead | extend | call_standby | drop_legs
 

@@ -11,9 +11,7 @@ pub fn recommend(day: Day) -> Plan? {
   // A crew is told to go ahead whenever it may, and only then.
   claim (result is some(best) and best.kind(day) == :go_ahead) == (day.expected <= day.latest())
 
-  if day.expected > day.latest() { return plans(day).first() }
-  covers = List.filled(day.crew.size, Cover.as_rostered)
-  Plan { legs: day.legs.size, departure: day.expected, covers }
+  if day.expected <= day.latest() { Plan.as_rostered(day) } else { plans(day).first() }
 }
 
 // Every plan that the page may offer, with the least disruptive first.
