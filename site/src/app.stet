@@ -1,6 +1,7 @@
 // A duty hours interview for a delayed airline crew.
 import icons { Icon }
 import ./desk
+import ./views/answers { Answers }
 import ./views/board { Board }
 import ./views/interview_card { InterviewCard }
 import ./views/recommendation { Recommendation }
@@ -17,6 +18,7 @@ view Page() {
     <main class="inner">
       <div class="pair"><InterviewCard/><Recommendation/></div>
       if desk.day is some(day) { <Timeline day={day}/> }
+      <Answers/>
     </main>
     <footer class="inner muted">
       "The rulebook, the airline and its people are invented. Don't plan a real flight by this page."

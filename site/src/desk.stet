@@ -2,6 +2,7 @@
 import json { Json }
 import storage
 import extra/undo { History }
+import ./rules/duty { Limit, Person }
 import ./rules/examples { Example }
 import ./rules/history { Answer, Topic }
 import ./rules/interview
@@ -26,6 +27,13 @@ pub live questions = if @day is some(today) { interview.questions(today) } else 
 
 // Whether no open question could change the recommendation.
 pub live is_settled = @day is not none and @questions.all(question => question.stake != :plan)
+
+// Someone as the rules see them, and their limit if every leg is flown.
+pub fn working(id: Int) -> (Person, Limit)? {
+  today = try @day
+  person = try (today.crew + today.standbys).first_where(it => it.id == id)
+  (person, person.limit(today.rules, today.legs.size))
+}
 
 pub live can_undo = @earlier.can_undo()
 

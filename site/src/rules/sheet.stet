@@ -37,10 +37,13 @@ pub fn Entry.report(self) -> Report? {
   if @post is :on_duty(report) { report } else { none }
 }
 
-// Someone who hasn't been named yet goes by their role.
-pub fn Entry.title(self) -> Text {
-  if not @name.is_blank() { return @name.trim() }
+pub fn Entry.position(self) -> Text {
   if @is_standby() { "Standby {@role.noun}" } else { @role.label }
+}
+
+// Someone who hasn't been named yet goes by their position.
+pub fn Entry.title(self) -> Text {
+  if @name.is_blank() { @position() } else { @name.trim() }
 }
 
 pub fn Sheet.entry(self, id: Int) -> Entry? { @people.first_where(entry => entry.id == id) }

@@ -1,0 +1,151 @@
+// Every answer, with what it does to that person's limit. Any of them can be opened and changed.
+import fields
+import extra/data_table
+import widgets/dialog
+import ../desk
+import ../rules/clock { length_text }
+import ../rules/duty { Limit, Person }
+import ../rules/history { Answer, Topic }
+import ../rules/sheet { Entry }
+import ./questions { HistoryQuestion, ReportQuestion }
+
+// The table's cells are drawn from the desk, so a row need only say whose it is.
+data Row { id: Int, name: Text }
+Row is fields.Fields
+
+// A person's answer that's open for changing. With no topic, it's their report.
+var opened: (Int, Topic?)? = none
+
+pub view Answers() {
+  live rows =
+    (desk.sheet.crew() + desk.sheet.standbys()).map(it => Row { id: it.id, name: it.title() })
+  live columns = [
+    data_table.column("name", "Name", sortable: false),
+    drawn_column("report", "Reported"),
+    drawn_column("legs", "Legs flown"),
+    drawn_column("rest", "Rest"),
+    drawn_column("week", "Last 7 days"),
+    drawn_column("extensions", "Extensions"),
+    drawn_column("limit", "Duty limit"),
+  ]
+  live table = data_table.table(@rows, row => "{row.id}", @columns)
+
+  <section class="panel" aria-label="Answers and working">
+    <header>
+      <h2>"Answers and working"</h2>
+      <small class="muted">"Choose any answer to change it."</small>
+    </header>
+    <data_table.Table table={@table} label="Answers" empty="There's nobody on this flight.">
+      view cell(row, field) {
+        if desk.sheet.entry(row.id) is some(entry) { <Cell entry={entry} field={field}/> }
+      }
+    </data_table.Table>
+    if @opened is some((id, topic)) and desk.sheet.entry(id) is some(entry) {
+      <Revision key={id} entry={entry} topic={topic}/>
+    }
+  </section>
+}
+
+fn drawn_column(field: Str, label: Str) -> data_table.Column {
+  data_table.column(field, label, sortable: false, has_data: false)
+}
+
+view Cell(entry: Entry, field: Str) {
+  working = desk.working(entry.id)
+  limit = working?.1
+
+  <div class="cell" data-field={field}>
+    if Topic.from_name(field) is some(topic) {
+      <Change entry={entry} topic={topic} text={answer_text(entry.history.answer(topic), topic)}/>
+      if topic == :rest { <Cut minutes={limit?.rest_cut}/> }
+      if topic == :week { <Cut minutes={limit?.week_cut}/> }
+    } else {
+      match field {
+        "name" => <strong>{entry.title()}</strong> <small>{entry.position()}</small>
+        "report" => <Reported entry={entry} working={working}/>
+        "legs" => {
+          if entry.report() is some(report) {
+            <Change entry={entry} topic={none} subject="legs flown" text="{report.legs_flown}"/>
+          } else {
+            <span class="muted">"–"</span>
+          }
+          <Cut minutes={limit?.leg_cut}/>
+        }
+        else => <strong>
+          if limit is some(known) { {length_text(known.length())} } else { "–" }
+        </strong>
+      }
+    }
+  </div>
+}
+
+view Reported(entry: Entry, working: (Person, Limit)?) {
+  if entry.is_standby() {
+    <span>
+      if working is some((person, _)) {
+        "{clock.time_text(person.reported)} if called"
+      } else {
+        "–"
+      }
+    </span>
+  } else if entry.report() is some(report) {
+    <Change
+      entry={entry}
+      topic={none}
+      text={clock.time_text(clock.last_time(report.time, desk.sheet.now))}
+    />
+  } else {
+    <Change entry={entry} topic={none} text="Not asked"/>
+  }
+  if working is some((_, limit)) { <small>"Allows {length_text(limit.base)}"</small> }
+}
+
+view Change(entry: Entry, topic: Topic?, text: Str, subject: Str? = none) {
+  <button
+    class="link"
+    class.unasked={text == "Not asked"}
+    aria-label="{entry.title()}, {subject else topic?.name else "reported"}: {text}"
+    on.click={@opened = (entry.id, topic)}
+  >
+    {text}
+  </button>
+}
+
+view Cut(minutes: Int?) {
+  if minutes is some(cut) and cut > 0 { <small>{length_text(-cut)}</small> }
+}
+
+fn answer_text(answer: Answer, topic: Topic) -> Text {
+  match answer {
+    :not_asked => "Not asked"
+    :unknown => "Unknown"
+    :known(used) if topic == :extensions => "{used} of {desk.rules.allowance} used"
+    :known(minutes) => length_text(minutes)
+  }
+}
+
+view Revision(entry: Entry, topic: Topic?) {
+  <dialog.Dialog aria-labelledby="revision" on.close={@opened = none}>
+    if topic is some(asked) {
+      <HistoryQuestion
+        entry={entry}
+        topic={asked}
+        id="revision"
+        on.answer={
+          desk.answer(entry.id, asked, value)
+          @opened = none
+        }
+      />
+    } else {
+      <ReportQuestion
+        entry={entry}
+        id="revision"
+        on.answer={
+          desk.report(entry.id, value)
+          @opened = none
+        }
+      />
+    }
+    <footer><button class="ghost" on.click={@opened = none}>"Cancel"</button></footer>
+  </dialog.Dialog>
+}

@@ -1,0 +1,44 @@
+import test_tabs { BrowserTab, css, open_tab }
+import ../rules/examples { Example }
+import ./pages { latest, open_with }
+
+with test_tabs
+
+fn row(tab: BrowserTab, name: Str) -> List<Text> {
+  tab.texts(css("tr:has([aria-label^='{name},']) .cell > *"))
+}
+
+test "a row shows each answer, what it takes off, and the limit that's left" {
+  tab = open_with(Example.past_midnight.sheet())
+  expect row(tab, "Yaiza Medina").join(" | ")
+    == "Yaiza Medina | Captain | 17:50 | Allows 12 h | 2 | −1 h 30 min | Unknown | −2 h | 40 h | 0 of 2 used | 8 h 30 min"
+  expect row(tab, "Dani Rocha").join(" | ")
+    == "Dani Rocha | Standby cabin crew | 00:10 tomorrow if called | Allows 11 h | – | −30 min | Not asked | −2 h | Not asked | −1 h | Not asked | 7 h 30 min"
+}
+
+test "an unknown rest can be filled in later" {
+  tab = open_with(Example.past_midnight.sheet())
+  tab.click("Yaiza Medina, rest: Unknown")
+  pages.answer_exactly(tab, "11h05")
+  expect tab.count(css("dialog")) == 0
+  expect (latest(tab), pages.verdict(tab)) == ("00:30 tomorrow", "Yes")
+}
+
+test "a report can be corrected, and a correction can be abandoned" {
+  tab = open_with(Example.no_allowance.sheet())
+  tab.click("Sami Haddad, legs flown: 2")
+  tab.type("Reported at", "09:00")
+  tab.click("Cancel")
+  tab.click("Sami Haddad, reported: 07:40")
+  expect (tab.value("Reported at"), tab.value("Legs flown since")) == ("07:40", "2")
+  tab.type("Legs flown since", "1")
+  tab.press("enter")
+  expect latest(tab) == "16:55"
+}
+
+test "answering out of turn moves the interview on" {
+  tab = open_tab("/")
+  tab.click("Inês Carvalho, rest: Not asked")
+  tab.click(css("dialog button", text: "12 h or more"))
+  expect pages.question(tab).contains("Inês Carvalho on duty in the 7 days")
+}
