@@ -3,6 +3,7 @@ import icons { Icon }
 import ./desk
 import ./views/answers { Answers }
 import ./views/board { Board }
+import ./views/delay { DelaySlider }
 import ./views/interview_card { InterviewCard }
 import ./views/recommendation { Recommendation }
 import ./views/timeline { Timeline }
@@ -13,6 +14,7 @@ view Page() {
       <div class="inner">
         <Bar/>
         <Board/>
+        <DelaySlider/>
       </div>
     </header>
     <main class="inner">

@@ -8,12 +8,13 @@ import ./rules/history { Answer, Topic }
 import ./rules/interview
 import ./rules/rulebook { Rulebook }
 import ./rules/search
-import ./rules/sheet { Report, Sheet }
+import ./rules/sheet { Delay, Report, Sheet }
 
 pub data Saved { sheet: Sheet, rules: Rulebook = Rulebook {} }
 Saved is Json
 
 var earlier = History<Saved>.new()
+var is_sliding = false
 
 // Undoing after another tab's change would erase that change, so the steps are forgotten.
 live store =
@@ -39,12 +40,14 @@ pub live can_undo = @earlier.can_undo()
 
 // Makes a change and saves it, as one step that can be undone.
 pub fn change(make_change: pure fn(edit Saved)) {
+  @is_sliding = false
   before = copy @store.value
   @store.change(make_change)
   if @store.value != before { @earlier.record(before) }
 }
 
 pub fn undo() {
+  @is_sliding = false
   var saved = copy @store.value
   if @earlier.undo(edit saved) { @store.set(saved) }
 }
@@ -56,3 +59,13 @@ pub fn report(id: Int, given: Report) {
 pub fn answer(id: Int, topic: Topic, given: Answer) {
   change(it => it.sheet.answer(id, topic, given))
 }
+
+pub fn set_delay(delay: Delay) { change(it => it.sheet.delay = delay) }
+
+// Only the first move of a drag is a step, so that Undo takes back the whole drag.
+pub fn slide_delay(delay: Delay) {
+  if @is_sliding { @store.change(it => it.sheet.delay = delay) } else { set_delay(delay) }
+  @is_sliding = true
+}
+
+pub fn finish_sliding() { @is_sliding = false }

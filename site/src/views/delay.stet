@@ -1,0 +1,68 @@
+// A slider for the delay, whose track shows what each delay would call for.
+import ../desk
+import ../rules/clock { time_text }
+import ../rules/outlook { Period }
+import ../rules/sheet { Sheet, max_delay }
+import ./advice
+import ./field { Field }
+
+pub view DelaySlider() {
+  // The outlook doesn't depend on the delay, so it isn't worked out again as the slider moves.
+  live undelayed = Sheet { ..desk.sheet, delay: 0 }
+  live periods = outlook.outlook(@undelayed, desk.rules)
+  live delay = Int(desk.sheet.delay)
+
+  <section class="delay" aria-label="Delay and outlook">
+    <label>
+      "Delay"
+      <Field
+        label="Delay"
+        saved={@delay}
+        format={:length(:minutes, 0, max_delay)}
+        on.change={desk.set_delay(value)}
+      />
+    </label>
+    <div class="slider">
+      <div class="periods">
+        for period in @periods {
+          <span
+            data-kind={period.kind?.name else "none"}
+            style.flex-grow="{period.to - period.from + 1}"
+          ></span>
+        }
+      </div>
+      <input
+        type="range"
+        aria-label="Slide the delay"
+        aria-valuetext={clock.length_text(@delay)}
+        min="0"
+        max={max_delay}
+        value={@delay}
+        on.input={desk.slide_delay(value)}
+        on.change={desk.finish_sliding()}
+      />
+    </div>
+    <ul class="outlook">
+      for period in @periods {
+        <li
+          data-kind={period.kind?.name else "none"}
+          aria-current={period.from <= @delay <= period.to}
+        >
+          "{advice.title(period.kind)} " <small>{extent(period)}</small>
+        </li>
+      }
+    </ul>
+  </section>
+}
+
+fn extent(period: Period) -> Text {
+  if period.to < max_delay {
+    "until {departure_after(period.to)}"
+  } else {
+    "from {departure_after(period.from)}"
+  }
+}
+
+fn departure_after(delay: sheet.Delay) -> Text {
+  time_text(Sheet { ..desk.sheet, delay }.expected())
+}

@@ -1,0 +1,56 @@
+import test_tabs { css, open_tab, role }
+import ../rules/examples { Example }
+import ./pages { open_with, verdict, vouch_for_pilots }
+
+with test_tabs
+
+// Yaiza may leave on three legs until 23:25, on two until 01:10 and on one until 02:35.
+test "the outlook says until when each kind of plan holds" {
+  tab = open_with(Example.past_midnight.sheet())
+  expect tab.texts(css(".outlook li")) == [
+    "Go ahead until 23:25",
+    "Drop a leg until 02:35 tomorrow",
+    "Stand the crew down from 02:36 tomorrow",
+  ]
+  expect tab.texts(css(".outlook [aria-current=true]")) == ["Drop a leg until 02:35 tomorrow"]
+  track = tab.bounding_box(css(".periods"))
+  drop = tab.bounding_box(css(".periods [data-kind=drop_legs]"))
+  expect ((drop.x - track.x) / track.width * 721.0).round() == 41.0
+  expect (drop.width / track.width * 721.0).round() == 190.0
+}
+
+test "sliding the delay changes the verdict, and reopens the interview where that now matters" {
+  tab = open_tab("/")
+  vouch_for_pilots(tab)
+  tab.type("Slide the delay", "15")
+  expect verdict(tab) == "Yes" and tab.value("Delay") == "15 min"
+  tab.type("Slide the delay", "70")
+  expect verdict(tab) == "Too soon to say"
+  expect pages.question(tab) == "How many extensions has Tomás Reyes had in the last 28 days?"
+}
+
+test "a whole drag is undone in one step" {
+  tab = open_tab("/")
+  slider = css("input[type=range]")
+  tab.point_at(slider, 100.0, 15.0)
+  tab.pointer_down()
+  for x in [200.0, 300.0, 400.0] { tab.point_at(slider, x, 15.0) }
+  tab.pointer_up()
+  expect tab.value("Delay") != "55 min"
+  tab.click("Undo")
+  expect tab.value("Delay") == "55 min" and tab.is_disabled("Undo")
+}
+
+test "a typed delay is tidied, and one that can't be read changes nothing" {
+  tab = open_tab("/")
+  tab.type("Delay", "95")
+  tab.press("enter")
+  expect tab.value("Delay") == "1 h 35 min" and tab.texts(css(".expected")) == ["15:45"]
+  tab.type("Delay", "13 h")
+  tab.press("enter")
+  expect tab.texts(role(:alert))
+    == ["Enter a length such as 1:15, from 0 min to 12 h. It's still 1 h 35 min."]
+  expect tab.value("Delay") == "13 h" and tab.texts(css(".expected")) == ["15:45"]
+  tab.click("Undo")
+  expect tab.value("Delay") == "55 min" and tab.count(role(:alert)) == 0
+}
