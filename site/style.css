@@ -35,6 +35,8 @@ h1, h2, h3, p, dl, dd, ul, ol { margin: 0; }
 .bar h1 { display: flex; gap: 0.6rem; align-items: center; margin-inline-end: auto; font-size: 1.1rem; }
 .bar h1 svg { color: var(--amber); }
 
+main.inner { gap: 1rem; padding-top: 0.5rem; }
+.panels { display: grid; grid-template-columns: minmax(0, 1fr); gap: 1.25rem; padding: 0; }
 .pair { display: grid; grid-template-columns: repeat(auto-fit, minmax(min(26rem, 100%), 1fr)); gap: 1.25rem; }
 
 .panel {
@@ -58,6 +60,14 @@ h1, h2, h3, p, dl, dd, ul, ol { margin: 0; }
   letter-spacing: 0.09em;
   text-transform: uppercase;
 }
+
+/* A list of things to edit, with a row of fields for each. */
+.rows { display: grid; gap: 0.5rem; padding: 0; outline: none; list-style: none; }
+.rows:empty { display: none; }
+.rows li { display: flex; flex-wrap: wrap; gap: 0.5rem; align-items: baseline; margin: 0; }
+.rows .grows { flex: 1; width: 7rem; }
+.rows select { width: auto; }
+.rows .icon { align-self: start; }
 
 footer.inner { font-size: 0.85rem; text-align: center; }
 

@@ -1,12 +1,22 @@
 // A duty hours interview for a delayed airline crew.
 import icons { Icon }
+import widgets/tabs
 import ./desk
 import ./views/answers { Answers }
 import ./views/board { Board }
 import ./views/delay { DelaySlider }
+import ./views/flight_form { FlightForm }
 import ./views/interview_card { InterviewCard }
+import ./views/people_form { PeopleForm }
 import ./views/recommendation { Recommendation }
 import ./views/timeline { Timeline }
+
+table Tab   | label: Str {
+  interview | "Interview"
+  flight    | "Flight and crew"
+}
+
+var tab = Tab.interview
 
 view Page() {
   <div>
@@ -18,9 +28,21 @@ view Page() {
       </div>
     </header>
     <main class="inner">
-      <div class="pair"><InterviewCard/><Recommendation/></div>
-      if desk.day is some(day) { <Timeline day={day}/> }
-      <Answers/>
+      <tabs.Tabs
+        id="tabs"
+        aria-label="Sections"
+        items={Tab.all}
+        selected={@tab}
+        on.select={@tab = value}
+      >
+        view label(item) { {item.label} }
+      </tabs.Tabs>
+      <tabs.Panel id="tabs" class="panels">
+        match @tab {
+          :interview => <Interview/>
+          :flight => <div class="pair"><FlightForm/><PeopleForm/></div>
+        }
+      </tabs.Panel>
     </main>
     <footer class="inner muted">
       "The rulebook, the airline and its people are invented. Don't plan a real flight by this page."
@@ -35,4 +57,10 @@ view Bar() {
       <Icon name={icons.undo_2}/>"Undo"
     </button>
   </div>
+}
+
+view Interview() {
+  <div class="pair"><InterviewCard/><Recommendation/></div>
+  if desk.day is some(day) { <Timeline day={day}/> }
+  <Answers/>
 }

@@ -1,14 +1,16 @@
 // The page's state: what has been entered, which is saved in the browser, and what follows from it.
 import json { Json }
+import locale
 import storage
 import extra/undo { History }
+import ./rules/clock { TimeOfDay }
 import ./rules/duty { Limit, Person }
 import ./rules/examples { Example }
 import ./rules/history { Answer, Topic }
 import ./rules/interview
 import ./rules/rulebook { Rulebook }
 import ./rules/search
-import ./rules/sheet { Delay, Report, Sheet }
+import ./rules/sheet { Delay, Entry, Report, Sheet }
 
 pub data Saved { sheet: Sheet, rules: Rulebook = Rulebook {} }
 Saved is Json
@@ -52,9 +54,11 @@ pub fn undo() {
   if @earlier.undo(edit saved) { @store.set(saved) }
 }
 
-pub fn report(id: Int, given: Report) {
-  change(it => it.sheet.change_entry(id, entry => entry.post = :on_duty(given)))
+pub fn change_entry(id: Int, make_change: pure fn(edit Entry)) {
+  change(it => it.sheet.change_entry(id, make_change))
 }
+
+pub fn report(id: Int, given: Report) { change_entry(id, it => it.post = :on_duty(given)) }
 
 pub fn answer(id: Int, topic: Topic, given: Answer) {
   change(it => it.sheet.answer(id, topic, given))
@@ -69,3 +73,9 @@ pub fn slide_delay(delay: Delay) {
 }
 
 pub fn finish_sliding() { @is_sliding = false }
+
+pub fn device_time() -> TimeOfDay {
+  now = Clock.now()
+  local = now + (locale.utc_offset(now) else 0s)
+  clock.time_of_day(local.ms().floor_div(60_000))
+}

@@ -115,3 +115,28 @@ pub fn Sheet.change_entry(edit self, id: Int, change: fn(edit Entry)) {
 pub fn Sheet.answer(edit self, id: Int, topic: Topic, answer: Answer) {
   @change_entry(id, entry => entry.history = entry.history.answered(topic, answer))
 }
+
+pub fn Sheet.add_person(edit self, post: Post) {
+  id = 1 + (@people.map(entry => entry.id).max() else 0)
+  @people.push(Entry { id, name: "", role: :cabin_crew, post })
+}
+
+pub fn Sheet.remove_person(edit self, id: Int) { @people.retain(entry => entry.id != id) }
+
+pub fn Sheet.add_stop(edit self) {
+  if @stops.size == max_legs { return }
+  id = 1 + (@stops.map(stop => stop.id).max() else 0)
+  @stops.push(Stop { id, airport: "", flying: hour })
+}
+
+pub fn Sheet.change_stop(edit self, id: Int, change: fn(edit Stop)) {
+  for edit stop in @stops {
+    if stop.id == id { change(edit stop) }
+  }
+}
+
+pub fn Sheet.remove_stop(edit self, id: Int) {
+  if @stops.size > 1 and @stops.find_where(stop => stop.id == id) is some(index) {
+    @stops.remove(index)
+  }
+}

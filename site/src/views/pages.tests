@@ -18,10 +18,7 @@ pub fn verdict(tab: BrowserTab) -> Text { tab.texts(css(".verdict .answer")).joi
 
 pub fn question(tab: BrowserTab) -> Text { tab.texts(css("#question")).join("") }
 
-pub fn answer_exactly(tab: BrowserTab, typed: Str) {
-  tab.type("Or exactly", typed)
-  tab.press_in("Or exactly", "enter")
-}
+pub fn answer_exactly(tab: BrowserTab, typed: Str) { enter(tab, "Or exactly", typed) }
 
 // Gives the first example's captain and first officer a full rest and a light week.
 pub fn vouch_for_pilots(tab: BrowserTab) {
@@ -30,4 +27,9 @@ pub fn vouch_for_pilots(tab: BrowserTab) {
     tab.click("45 h or less")
     if question(tab).contains("extensions") { tab.click("None") }
   }
+}
+
+pub fn enter(tab: BrowserTab, field: Str, typed: Str) {
+  tab.type(field, typed)
+  tab.press_in(field, "enter")
 }

@@ -1,0 +1,3 @@
+.fields { display: flex; flex-wrap: wrap; gap: 0.75rem 1.25rem; align-items: start; }
+.name { width: 10rem; }
+.airport { width: 4.75rem; }

@@ -1,0 +1,47 @@
+import test_tabs { BrowserTab, css }
+import ../rules/examples { Example }
+import ./pages { enter, latest, open_with, question }
+
+with test_tabs
+
+fn open_form(example: Example) -> BrowserTab {
+  tab = open_with(example.sheet())
+  tab.click("Flight and crew")
+  tab
+}
+
+test "a new crew member blanks the board until they've reported" {
+  tab = open_form(:no_allowance)
+  tab.click("Add a crew member")
+  expect tab.is_focused("Name of crew member 4") and latest(tab) == "––:––"
+  tab.type("Name of crew member 4", "Bo Ek")
+  tab.click("Interview")
+  expect question(tab) == "When did Bo Ek report for duty?"
+}
+
+test "a new standby of the right role saves the last leg" {
+  tab = open_form(:past_midnight)
+  tab.click("Add a standby")
+  enter(tab, "Name of standby 2", "Rui Sousa")
+  tab.type("Role of standby 2", "Captain")
+  enter(tab, "Notice for standby 2", "50")
+  tab.click("Interview")
+  expect tab.texts(css(".chosen li"))[0]
+    == "Call Rui Sousa to replace Yaiza Medina, reporting at 00:10 tomorrow."
+}
+
+test "removing someone takes their limit away, and Undo brings back their answers" {
+  tab = open_form(:no_allowance)
+  tab.click("Remove crew member 2")
+  expect not tab.has_text(css("#restriction"), "Sami Haddad")
+  tab.click("Undo")
+  expect latest(tab) == "16:25" and tab.has_text(css("#restriction"), "Sami Haddad")
+}
+
+test "with no crew there's nothing to ask" {
+  tab = open_form(:no_allowance)
+  for number in reverse 1..=3 { tab.click("Remove crew member {number}") }
+  expect tab.is_visible("There's nobody on the crew yet.")
+  tab.click("Interview")
+  expect question(tab) == "There's nobody to ask"
+}
