@@ -9,11 +9,13 @@ import ./views/flight_form { FlightForm }
 import ./views/interview_card { InterviewCard }
 import ./views/people_form { PeopleForm }
 import ./views/recommendation { Recommendation }
+import ./views/rulebook_form { RulebookForm }
 import ./views/timeline { Timeline }
 
 table Tab   | label: Str {
   interview | "Interview"
   flight    | "Flight and crew"
+  rulebook  | "Rulebook"
 }
 
 var tab = Tab.interview
@@ -41,6 +43,7 @@ view Page() {
         match @tab {
           :interview => <Interview/>
           :flight => <div class="pair"><FlightForm/><PeopleForm/></div>
+          :rulebook => <RulebookForm/>
         }
       </tabs.Panel>
     </main>

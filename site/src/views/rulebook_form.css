@@ -1,0 +1,2 @@
+.rule { line-height: 2.2; }
+select { display: inline-block; width: auto; }

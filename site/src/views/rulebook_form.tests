@@ -1,0 +1,72 @@
+import test_tabs { BrowserTab, css, open_tab }
+import ../rules/examples { Example }
+import ./pages { enter, latest, open_with, verdict }
+
+with test_tabs
+
+fn open_rules(example: Example) -> BrowserTab {
+  tab = open_with(example.sheet())
+  tab.click("Rulebook")
+  tab
+}
+
+// Yaiza reported at 17:50, has five legs, a week of 40 h and unknown rest. That gives 23:25.
+test "each number in the rulebook moves the latest departure as its sentence says" {
+  (field, typed, expected) = each(
+    ("Limit for the evening", "12:10", "23:35"),
+    ("Start of the evening", "17:51", "00:25 tomorrow"),
+    ("Start of the night", "17:50", "22:25"),
+    ("Start of the day", "17:00", "00:25 tomorrow"),
+    ("Duty after landing", "22", "23:18"),
+    ("Legs with no cut", "3", "23:55"),
+    ("Cut for each extra leg", "20", "23:55"),
+    ("Full rest", "1:15", "00:10 tomorrow"),
+    ("Largest cut for short rest", "3", "22:25"),
+    ("Heavy week", "39:40", "23:05"),
+  )
+  tab = open_rules(:past_midnight)
+  enter(tab, field, typed)
+  expect latest(tab) == expected
+}
+
+test "the day's limit and the cut for an unknown week can be changed" {
+  tab = open_rules(:fog)
+  enter(tab, "Limit for the day", "14")
+  enter(tab, "Largest cut for a heavy week", "10 min")
+  expect latest(tab) == "13:15"
+}
+
+// Sami is 25 minutes over, and has used two extensions. Noor can leave at 17:15.
+test "the rules on extensions and standbys change the verdict" {
+  tab = open_rules(:no_allowance)
+  enter(tab, "Allowance of extensions", "3")
+  expect verdict(tab) == "Yes, with an extension"
+  enter(tab, "Longest extension", "24")
+  expect verdict(tab) == "Only with a standby"
+  enter(tab, "Longest hold", "24")
+  expect verdict(tab) == "Only part of the day"
+  enter(tab, "Briefing for a standby", "29")
+  expect verdict(tab) == "Only with a standby"
+  tab.type("Last resort", "calling a standby")
+  expect verdict(tab) == "Only part of the day"
+  expect tab.texts(css("ol li"))[0] == "calls the fewest standbys,"
+}
+
+test "a longer full rest doesn't take “12 h or more” for more than 12 h" {
+  tab = open_tab("/")
+  pages.vouch_for_pilots(tab)
+  tab.click("Rulebook")
+  enter(tab, "Full rest", "13")
+  expect latest(tab) == "13:25"
+}
+
+test "the rules outlast a reload, and can be restored" {
+  tab = open_rules(:past_midnight)
+  expect tab.is_disabled("Restore the original rules")
+  enter(tab, "Duty after landing", "20")
+  tab.reload()
+  expect latest(tab) == "23:20"
+  tab.click("Rulebook")
+  tab.click("Restore the original rules")
+  expect latest(tab) == "23:25" and tab.value("Duty after landing") == "15 min"
+}
