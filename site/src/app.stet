@@ -1,7 +1,11 @@
 // A duty hours interview for a delayed airline crew.
 import icons { Icon }
+import widgets/menus
 import widgets/tabs
+import widgets/toasts
 import ./desk
+import ./rules/examples { Example }
+import ./rules/sheet { Sheet }
 import ./views/answers { Answers }
 import ./views/board { Board }
 import ./views/delay { DelaySlider }
@@ -12,13 +16,16 @@ import ./views/recommendation { Recommendation }
 import ./views/rulebook_form { RulebookForm }
 import ./views/timeline { Timeline }
 
-table Tab   | label: Str {
-  interview | "Interview"
-  flight    | "Flight and crew"
-  rulebook  | "Rulebook"
+table Section | label: Str {
+  interview   | "Interview"
+  flight      | "Flight and crew"
+  rulebook    | "Rulebook"
 }
 
-var tab = Tab.interview
+var open_section = Section.interview
+
+// This is the key of the panel, so that nothing half typed for one flight is left for the next.
+var flights_begun = 0
 
 view Page() {
   <div>
@@ -30,17 +37,22 @@ view Page() {
       </div>
     </header>
     <main class="inner">
+      if desk.is_unreadable {
+        <p class="alert warning" role="alert">
+          "What this browser had saved couldn't be read, so this is an example, with the original rules."
+        </p>
+      }
       <tabs.Tabs
         id="tabs"
         aria-label="Sections"
-        items={Tab.all}
-        selected={@tab}
-        on.select={@tab = value}
+        items={Section.all}
+        selected={@open_section}
+        on.select={@open_section = value}
       >
         view label(item) { {item.label} }
       </tabs.Tabs>
-      <tabs.Panel id="tabs" class="panels">
-        match @tab {
+      <tabs.Panel key={@flights_begun} id="tabs" class="panels">
+        match @open_section {
           :interview => <Interview/>
           :flight => <div class="pair"><FlightForm/><PeopleForm/></div>
           :rulebook => <RulebookForm/>
@@ -50,6 +62,7 @@ view Page() {
     <footer class="inner muted">
       "The rulebook, the airline and its people are invented. Don't plan a real flight by this page."
     </footer>
+    <toasts.ToastList/>
   </div>
 }
 
@@ -59,7 +72,25 @@ view Bar() {
     <button class="ghost" disabled={not desk.can_undo} on.click={desk.undo()}>
       <Icon name={icons.undo_2}/>"Undo"
     </button>
+    <menus.Menu class="ghost">
+      view label() { "Examples" <Icon name={icons.chevron_down}/> }
+      for example in Example.all {
+        <menus.MenuItem on.click={begin(example.sheet(), :interview)}>
+          {example.title}
+        </menus.MenuItem>
+      }
+    </menus.Menu>
+    <button on.click={begin(examples.blank(desk.device_time()), :flight)}>
+      <Icon name={icons.plus}/>"New flight"
+    </button>
   </div>
+}
+
+// The rulebook is kept. Nothing is asked first, since Undo brings the old flight back.
+fn begin(sheet: Sheet, first_section: Section) {
+  desk.change(it => it.sheet = copy sheet)
+  @flights_begun += 1
+  @open_section = first_section
 }
 
 view Interview() {

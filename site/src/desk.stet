@@ -22,6 +22,7 @@ var is_sliding = false
 live store =
   storage.slot("desk", Saved { sheet: Example.fog.sheet() }, on.outside_change: @earlier.clear())
 
+pub live is_unreadable = @store.is_unreadable
 pub live sheet = @store.value.sheet
 pub live rules = @store.value.rules
 pub live day = @sheet.day(@rules)

@@ -19,7 +19,18 @@ pub fn steps(day: Day, plan: Plan?) -> List<Text> {
   measures(day, chosen) + [departure(day, chosen)]
 }
 
-// The same in one line.
+// A note to hand to the next controller.
+pub fn note(flight: Str, day: Day, plan: Plan?) -> Text {
+  name = if flight.is_blank() { "The flight" } else { flight.trim() }
+  opening: List<Text> = [
+    "{name} is expected to leave {day.legs[0].from} at {time_text(day.expected)}.",
+    "Latest departure: {time_text(day.latest())}, set by {day.most_restricted().name}.",
+    "Recommended: {title(plan?.kind(day))}.",
+  ]
+  (opening + steps(day, plan)).join("\n")
+}
+
+// What sets a plan apart, in one line.
 pub fn summary(day: Day, plan: Plan) -> Text {
   held = if plan.departure > day.expected { " Hold until {time_text(plan.departure)}." } else { "" }
   measures(day, plan).join(" ") + held

@@ -1,5 +1,6 @@
 // The least disruptive way to finish the day, and what became of the other ways.
 import icons { Icon }
+import widgets/toasts
 import ../desk
 import ../rules/day { Day }
 import ../rules/plan { Kind, Plan }
@@ -12,6 +13,10 @@ pub view Recommendation() {
       <h2>"Recommendation"</h2>
       if desk.day is not none and not desk.is_settled {
         <span class="badge warning">"Assumes the worst of open questions"</span>
+      } else if desk.day is some(day) {
+        <button class="ghost small" on.click={copy_note(day)}>
+          <Icon name={icons.clipboard_copy}/>"Copy as a note"
+        </button>
       }
     </header>
     if desk.day is some(day) {
@@ -23,6 +28,16 @@ pub view Recommendation() {
       </p>
     }
   </section>
+}
+
+action copy_note(day: Day) {
+  skip if running
+
+  if await Clipboard.write(advice.note(desk.sheet.flight, day, desk.recommended)) {
+    toasts.show("The note is on the clipboard.", kind: :success)
+  } else {
+    toasts.show("This browser wouldn't copy the note.", kind: :error)
+  }
 }
 
 view Chosen(day: Day, plan: Plan?) {

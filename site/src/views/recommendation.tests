@@ -87,3 +87,15 @@ test "a crew that's in time is offered nothing else" {
   expect chosen(tab) == ["Go ahead", "Depart at 16:25. Duty ends in OSL at 19:40."]
   expect others(tab) == ["Not needed.", "Not needed.", "Not needed."]
 }
+
+test "the recommendation can be copied as a note" {
+  tab = open_with(Example.no_allowance.sheet())
+  tab.click("Copy as a note")
+  expect tab.copied() == """
+    Tern 88 is expected to leave EDI at 16:50.
+    Latest departure: 16:25, set by Sami Haddad.
+    Recommended: Call a standby.
+    Call Noor Aziz to replace Sami Haddad, reporting at 16:45.
+    Depart at 17:15, after holding for 25 min. Duty ends in OSL at 20:30.
+    """
+}

@@ -1,0 +1,74 @@
+import test_tabs { BrowserTab, css, open_tab, role }
+import ./views/pages { enter, latest, question, verdict }
+
+with test_tabs
+
+fn open_example(tab: BrowserTab, title: Str) {
+  tab.click("Examples")
+  tab.click(title)
+}
+
+test "a new flight goes from an empty form to a recommendation" {
+  tab = open_tab("/")
+  tab.click("New flight")
+  for (field, typed) in [
+    ("Time now", "18:00"),
+    ("Scheduled", "17:30"),
+    ("Delay", "45"),
+    ("Name of crew member 1", "Ada"),
+  ] {
+    enter(tab, field, typed)
+  }
+
+  tab.click("Remove crew member 2")
+  tab.click("Interview")
+  tab.type("Reported at", "06:00")
+  enter(tab, "Legs flown since", "2")
+  for label in ["12 h or more", "45 h or less", "None"] { tab.click(label) }
+
+  // That's 06:00 and 12 h 30 min, less 1 h 15 min of work. She needs the whole extension.
+  expect (latest(tab), question(tab)) == ("17:15", "Nothing more to ask")
+  expect tab.texts(css(".chosen li"))[0] == "Extend Ada by 1 h."
+}
+
+test "an example keeps the rulebook, and Undo brings back the flight that it replaced" {
+  tab = open_tab("/")
+  tab.click("Rulebook")
+  enter(tab, "Allowance of extensions", "3")
+  open_example(tab, "No extensions left")
+  expect verdict(tab) == "Yes, with an extension"
+  tab.click("Undo")
+  expect tab.is_visible("Tern 412")
+}
+
+test "what was half typed for one flight isn't left for the next" {
+  tab = open_tab("/")
+  tab.type("Or exactly", "9:15")
+  open_example(tab, "Fog at Porto")
+  expect tab.value("Or exactly") == ""
+}
+
+test "a damaged save is reported, and not mistaken for a flight" {
+  tab = open_tab("/")
+  expect tab.count(role(:alert)) == 0
+  tab.store(:local, "desk", `{"sheet": {"now": 9999}}`)
+  tab.reload()
+  expect tab.has_text(role(:alert), "couldn't be read")
+}
+
+test "every tab fits a phone" {
+  tab = open_tab("/")
+  tab.resize(360, 800)
+  open_example(tab, "Past midnight in the islands")
+  for section in Section.all {
+    tab.click(section.label)
+    expect not tab.overflows_horizontally(css("html"))
+  }
+}
+
+test "clicking and typing at random never breaks the page" {
+  set_time_limit(120s)
+  tab = open_tab("/")
+  tab.click(each("Interview", "Flight and crew", "Rulebook"))
+  tab.run_random_steps(60)
+}
