@@ -1,4 +1,5 @@
 import test_tabs { BrowserTab, css, open_tab, role }
+import ./rules/sheet { Report }
 import ./views/pages { enter, latest, question, verdict }
 
 with test_tabs
@@ -71,4 +72,20 @@ test "clicking and typing at random never breaks the page" {
   tab = open_tab("/")
   tab.click(each("Interview", "Flight and crew", "Rulebook"))
   tab.run_random_steps(60)
+}
+
+test "the longest day with a wide-body's crew is worked out" {
+  var sheet = Example.fog.sheet()
+  for _ in 0..6 { sheet.add_stop() }
+  for index in 0..20 {
+    report = Report { time: 9 * 60 + 10 * index, legs_flown: 0 }
+    sheet.add_person(if index < 12 { :on_duty(report) } else { :on_standby(5 * index) })
+  }
+
+  tab = pages.open_with(sheet)
+  expect tab.count(css(".lane")) == 16
+  tab.type("Slide the delay", "20")
+  expect tab.texts(css(".expected")) == ["14:30"]
+  tab.click("12 h or more")
+  expect tab.count(css(".outlook li")) > 1
 }
