@@ -51,7 +51,8 @@ main.inner { gap: 1rem; padding-top: 0.5rem; }
   box-shadow: 0 1px 3px #0b132212;
 }
 
-.panel > header { display: flex; flex-wrap: wrap; gap: 0.4rem 1rem; align-items: center; justify-content: space-between; }
+.panel > h2:not(:first-child) { margin-top: 0.6rem; }
+.panel > header { min-height: 1.75rem; display: flex; flex-wrap: wrap; gap: 0.4rem 1rem; align-items: center; justify-content: space-between; }
 
 .panel h2 {
   color: var(--muted-foreground);
@@ -61,6 +62,8 @@ main.inner { gap: 1rem; padding-top: 0.5rem; }
   text-transform: uppercase;
 }
 
+.panel tr, .panel th { --row-background: var(--card); background: var(--card); }
+
 /* A list of things to edit, with a row of fields for each. */
 .rows { display: grid; gap: 0.5rem; padding: 0; outline: none; list-style: none; }
 .rows:empty { display: none; }
@@ -69,7 +72,15 @@ main.inner { gap: 1rem; padding-top: 0.5rem; }
 .rows select { width: auto; }
 .rows .icon { align-self: start; }
 
+.masthead .bar button:not(.ghost) { background: #ffffff1f; }
+.masthead input:not([type="range"]) { background: #0003; }
+
 footer.inner { font-size: 0.85rem; text-align: center; }
+
+@media (max-width: 36rem) {
+  .bar h1 { width: 100%; }
+  .rows li:has(.field) .grows { flex-basis: 100%; }
+}
 
 @media print {
   .masthead { background: none; }

@@ -54,7 +54,7 @@ view Page() {
       <tabs.Panel key={@flights_begun} id="tabs" class="panels">
         match @open_section {
           :interview => <Interview/>
-          :flight => <div class="pair"><FlightForm/><PeopleForm/></div>
+          :flight => <FlightAndCrew/>
           :rulebook => <RulebookForm/>
         }
       </tabs.Panel>
@@ -97,4 +97,19 @@ view Interview() {
   <div class="pair"><InterviewCard/><Recommendation/></div>
   if desk.day is some(day) { <Timeline day={day}/> }
   <Answers/>
+}
+
+view FlightAndCrew() {
+  <div class="pair"><FlightForm/><PeopleForm/></div>
+  <div class="row">
+    <button
+      class="primary end"
+      on.click={
+        @open_section = :interview
+        Window.focus("question")
+      }
+    >
+      "On to the interview"<Icon name={icons.arrow_right}/>
+    </button>
+  </div>
 }

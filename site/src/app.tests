@@ -22,7 +22,7 @@ test "a new flight goes from an empty form to a recommendation" {
   }
 
   tab.click("Remove crew member 2")
-  tab.click("Interview")
+  tab.click("On to the interview")
   tab.type("Reported at", "06:00")
   enter(tab, "Legs flown since", "2")
   for label in ["12 h or more", "45 h or less", "None"] { tab.click(label) }
@@ -87,5 +87,5 @@ test "the longest day with a wide-body's crew is worked out" {
   tab.type("Slide the delay", "20")
   expect tab.texts(css(".expected")) == ["14:30"]
   tab.click("12 h or more")
-  expect tab.count(css(".outlook li")) > 1
+  expect tab.count(css(".outlook [data-kind]")) > 1
 }

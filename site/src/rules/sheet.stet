@@ -41,9 +41,10 @@ pub fn Entry.position(self) -> Text {
   if @is_standby() { "Standby {@role.noun}" } else { @role.label }
 }
 
-// Someone who hasn't been named yet goes by their position.
+// Someone who hasn't been named goes by their position, with a number if it's one that many share.
 pub fn Entry.title(self) -> Text {
-  if @name.is_blank() { @position() } else { @name.trim() }
+  if not @name.is_blank() { return @name.trim() }
+  if @role == :cabin_crew or @is_standby() { "{@position()} {@id}" } else { @position() }
 }
 
 pub fn Sheet.entry(self, id: Int) -> Entry? { @people.first_where(entry => entry.id == id) }

@@ -36,3 +36,10 @@ test "any sheet that can be saved can be judged" (sheet: Sheet, rules: Rulebook)
     _ = interview.questions(judged)
   }
 }
+
+test "people with no name can be told apart" {
+  var sheet = examples.blank(at(12))
+  for _ in 0..2 { sheet.add_person(:on_duty(none)) }
+  expect sheet.people.map(it => it.title())
+    == ["Captain", "First officer", "Cabin crew 3", "Cabin crew 4"]
+}

@@ -13,6 +13,16 @@ pub table title(kind: Kind?) -> Str {
   none                => "Stand the crew down"
 }
 
+// The title of one plan, which counts its legs or standbys if there are several.
+pub fn headline(day: Day, plan: Plan?) -> Text {
+  chosen = plan else return title(none)
+  match (chosen.kind(day), day.legs.size - chosen.legs, chosen.standbys_called()) {
+    (:drop_legs, dropped, _) if dropped > 1 => "Drop {dropped} legs"
+    (:call_standby, _, called) if called > 1 => "Call {called} standbys"
+    (kind, _, _) => title(kind)
+  }
+}
+
 // What the controller has to do, in order.
 pub fn steps(day: Day, plan: Plan?) -> List<Text> {
   chosen = plan else return ["Cancel the remaining legs, or find another crew."]
@@ -25,7 +35,7 @@ pub fn note(flight: Str, day: Day, plan: Plan?) -> Text {
   opening: List<Text> = [
     "{name} is expected to leave {day.legs[0].from} at {time_text(day.expected)}.",
     "Latest departure: {time_text(day.latest())}, set by {day.most_restricted().name}.",
-    "Recommended: {title(plan?.kind(day))}.",
+    "Recommended: {headline(day, plan)}.",
   ]
   (opening + steps(day, plan)).join("\n")
 }

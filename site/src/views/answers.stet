@@ -69,7 +69,11 @@ view Cell(entry: Entry, field: Str) {
           } else {
             <span class="muted">"–"</span>
           }
-          <Cut minutes={limit?.leg_cut}/>
+          if working is some((person, known)) and known.leg_cut > 0 {
+            <small>
+              "{length_text(-known.leg_cut)} for {person.legs_flown + desk.sheet.stops.size} in all"
+            </small>
+          }
         }
         else => <strong>
           if limit is some(known) { {length_text(known.length())} } else { "–" }
@@ -120,6 +124,10 @@ fn answer_text(answer: Answer, topic: Topic) -> Text {
     :not_asked => "Not asked"
     :unknown => "Unknown"
     :known(used) if topic == :extensions => "{used} of {desk.rules.allowance} used"
+    :known(minutes) if topic == :rest and minutes == desk.rules.full_rest =>
+      "{length_text(minutes)} or more"
+    :known(minutes) if topic == :week and minutes == desk.rules.heavy_week =>
+      "{length_text(minutes)} or less"
     :known(minutes) => length_text(minutes)
   }
 }

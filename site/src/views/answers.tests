@@ -11,9 +11,9 @@ fn row(tab: BrowserTab, name: Str) -> List<Text> {
 test "a row shows each answer, what it takes off, and the limit that's left" {
   tab = open_with(Example.past_midnight.sheet())
   expect row(tab, "Yaiza Medina").join(" | ")
-    == "Yaiza Medina | Captain | 17:50 | Allows 12 h | 2 | −1 h 30 min | Unknown | −2 h | 40 h | 0 of 2 used | 8 h 30 min"
+    == "Yaiza Medina | Captain | 17:50 | Allows 12 h | 2 | −1 h 30 min for 5 in all | Unknown | −2 h | 40 h | 0 of 2 used | 8 h 30 min"
   expect row(tab, "Dani Rocha").join(" | ")
-    == "Dani Rocha | Standby cabin crew | 00:10 tomorrow if called | Allows 11 h | – | −30 min | Not asked | −2 h | Not asked | −1 h | Not asked | 7 h 30 min"
+    == "Dani Rocha | Standby cabin crew | 00:10 tomorrow if called | Allows 11 h | – | −30 min for 3 in all | Not asked | −2 h | Not asked | −1 h | Not asked | 7 h 30 min"
 }
 
 test "an unknown rest can be filled in later" {
@@ -41,4 +41,5 @@ test "answering out of turn moves the interview on" {
   tab.click("Inês Carvalho, rest: Not asked")
   tab.click(css("dialog button", text: "12 h or more"))
   expect pages.question(tab).contains("Inês Carvalho on duty in the 7 days")
+  expect tab.is_visible("Inês Carvalho, rest: 12 h or more")
 }

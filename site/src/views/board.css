@@ -36,6 +36,7 @@ strong { color: var(--foreground); }
 .flap {
   position: relative;
   width: 0.86em;
+  text-align: center;
   border-radius: 0.1em;
   background: linear-gradient(#202c42 50%, #182236 50%);
   box-shadow: 0 2px 6px #0008, inset 0 1px #fff1;

@@ -10,7 +10,9 @@ pub view Board() {
   <section class="board" aria-label="Departure board">
     <Flight/>
     <div class="latest">
-      <h2>"Latest departure"</h2>
+      <h2>
+        "Latest departure" if not desk.questions.is_empty() { ", so far" }
+      </h2>
       if desk.day is some(day) {
         <Flaps digits={clock.digits(day.latest())} note={clock.other_day(day.latest())}/>
         <Restriction day={day}/>
@@ -84,7 +86,7 @@ view Verdict() {
       <p id="margin">{margin(day)}</p>
     } else {
       <p class="answer">"Too soon to say"</p>
-      <p id="margin">"It depends on the interview."</p>
+      <p id="margin">"Answer the interview below to find out."</p>
     }
   </div>
 }

@@ -22,6 +22,7 @@ pub view DelaySlider() {
         on.change={desk.set_delay(value)}
       />
     </label>
+    <p class="caption">"Slide to see what each delay would call for, on the answers so far."</p>
     <div class="slider">
       <div class="periods">
         for period in @periods {

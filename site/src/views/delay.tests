@@ -7,7 +7,7 @@ with test_tabs
 // Yaiza may leave on three legs until 23:25, on two until 01:10 and on one until 02:35.
 test "the outlook says until when each kind of plan holds" {
   tab = open_with(Example.past_midnight.sheet())
-  expect tab.texts(css(".outlook li")) == [
+  expect tab.texts(css(".outlook [data-kind]")) == [
     "Go ahead until 23:25",
     "Drop a leg until 02:35 tomorrow",
     "Stand the crew down from 02:36 tomorrow",

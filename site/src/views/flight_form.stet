@@ -98,7 +98,7 @@ view StopRow(number: Int, stop: Stop) {
       value={stop.airport}
       on.change={desk.change(it => it.sheet.change_stop(id, leg => leg.airport = copy value))}
     />
-    <span class="muted">"takes"</span>
+    <span class="muted wide-only">"takes"</span>
     <Field
       label="Length of leg {number}"
       saved={stop.flying}

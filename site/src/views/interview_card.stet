@@ -24,6 +24,7 @@ pub view InterviewCard() {
         id="question"
         on.answer={answer(entry, question.topic, value)}
       />
+      <ToCome/>
     } else {
       <header><h2>"Interview"</h2></header>
       <Finished/>
@@ -55,18 +56,48 @@ view Heading(entry: Entry, note: Str) {
   </header>
 }
 
+// The list is only as things stand, since each answer can raise a question or rule one out.
+view ToCome() {
+  later = desk.questions[min(1, desk.questions.size)..]
+
+  <div class="to-come">
+    <h2>"After this, as things stand"</h2>
+    <ul>
+      for entry in desk.sheet.people {
+        topics = later.filter(it => it.person.id == entry.id).map(it => Text(subject(it.topic)))
+        if not topics.is_empty() {
+          <li><strong>{entry.title()}</strong> ": {words.list(topics)}"</li>
+        }
+      }
+      if later.is_empty() { <li>"Nothing else."</li> }
+    </ul>
+  </div>
+}
+
+table subject(topic: Topic) -> Str {
+  :rest       => "rest"
+  :week       => "the last 7 days"
+  :extensions => "extensions"
+}
+
 view Finished() {
   <div class="finished">
     if desk.day is some(day) {
       spared = day.crew.filter(person => person.history == history.History {}).map(it => it.name)
+      unknowns = desk.sheet.people.flat_map(unknown_answers)
       <Icon name={icons.clipboard_check}/>
       <h3 id="question" tabindex="-1">"Nothing more to ask"</h3>
       <p class="muted">
         "No other question could change the latest departure or the recommendation."
       </p>
+      if not unknowns.is_empty() {
+        <p id="unknowns">
+          "Unknown, and so counted at its worst: {words.list(unknowns)}. If you find out, change the answer below."
+        </p>
+      }
       if not spared.is_empty() {
         <p class="muted" id="spared">
-          "There was no need to ask about the past of {words.list(spared)}."
+          "There was no need to ask {words.list(spared)} about earlier duties or rest."
         </p>
       }
     } else {
@@ -75,4 +106,9 @@ view Finished() {
       <p class="muted">"Add the crew under “Flight and crew”."</p>
     }
   </div>
+}
+
+fn unknown_answers(entry: Entry) -> List<Text> {
+  topics = Topic.all.filter(topic => entry.history.answer(topic) == :unknown)
+  topics.map(topic => "{subject(topic)} for {entry.title()}")
 }

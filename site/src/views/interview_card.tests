@@ -19,7 +19,9 @@ test "the interview asks the two pilots what matters, and leaves the cabin crew 
   tab.click("45 h or less")
   expect question(tab) == "Nothing more to ask"
   expect (latest(tab), verdict(tab)) == ("14:18", "Yes, with an extension")
-  expect tab.is_visible("There was no need to ask about the past of Maya Okafor and Jonas Lind.")
+  expect tab.is_visible(
+    "There was no need to ask Maya Okafor and Jonas Lind about earlier duties or rest."
+  )
 }
 
 test "rest that nobody knows earns nothing, and isn't asked about again" {
@@ -81,4 +83,17 @@ test "two tabs share one interview, and neither can undo the other's answer" {
   second.click("45 h or less")
   expect question(first) == "How many extensions has Inês Carvalho had in the last 28 days?"
   expect first.is_disabled("Undo") and not second.is_disabled("Undo")
+}
+
+test "the questions to come are listed, and go as they stop mattering" {
+  tab = open_tab("/")
+  expect tab.texts(css(".to-come li"))
+    == ["Inês Carvalho: the last 7 days and extensions", "Tomás Reyes: rest and the last 7 days"]
+  for label in ["12 h or more", "45 h or less", "None", "12 h or more"] { tab.click(label) }
+  expect tab.texts(css(".to-come li")) == ["Nothing else."]
+}
+
+test "a finished interview points out what's still unknown" {
+  tab = open_with(examples.Example.past_midnight.sheet())
+  expect tab.has_text(css("#unknowns"), "counted at its worst: rest for Yaiza Medina.")
 }

@@ -44,7 +44,7 @@ view Chosen(day: Day, plan: Plan?) {
   kind = plan?.kind(day)
 
   <div class="chosen" class.provisional={not desk.is_settled} data-kind={kind?.name else "none"}>
-    <h3><KindIcon kind={kind}/>{advice.title(kind)}</h3>
+    <h3><KindIcon kind={kind}/>{advice.headline(day, plan)}</h3>
     <ul>
       for place, step in advice.steps(day, plan) key place { <li>{step}</li> }
     </ul>

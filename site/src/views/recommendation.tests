@@ -99,3 +99,9 @@ test "the recommendation can be copied as a note" {
     Depart at 17:15, after holding for 25 min. Duty ends in OSL at 20:30.
     """
 }
+
+test "the headline counts several standbys or legs" {
+  expect chosen(open_tab("/"))[0] == "Call 2 standbys"
+  tab = open_with(Sheet { ..Example.past_midnight.sheet(), delay: 200 })
+  expect chosen(tab)[..2] == ["Drop 2 legs", "Drop TFN → SPC and SPC → LPA."]
+}

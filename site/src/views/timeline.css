@@ -1,5 +1,5 @@
 .lanes { display: grid; gap: 0.55rem; }
-.heading, .lane { display: grid; grid-template-columns: 9rem 1fr 8.5rem; gap: 0.15rem 1.25rem; align-items: center; }
+.heading, .lane { display: grid; grid-template-columns: 9rem 1fr 11rem; gap: 0.15rem 1.25rem; align-items: center; }
 .who, .last { display: grid; line-height: 1.3; overflow-wrap: anywhere; }
 .who small, .heading, .last strong small { color: var(--muted-foreground); font-weight: 400; }
 .last { text-align: end; font-variant-numeric: tabular-nums; }
@@ -20,7 +20,7 @@
 
 .track .duty { inset-block: calc(50% - 1px); }
 .track .worked { inset-block: 0.85rem; border-radius: 0.3rem; }
-.track .leg { inset-block: 0.5rem; overflow: hidden; font-size: 0.7rem; font-weight: 600; line-height: 1.25rem; text-align: center; white-space: nowrap; }
+.track .leg { z-index: 1; inset-block: 0.5rem; overflow: hidden; font-size: 0.7rem; font-weight: 600; line-height: 1.25rem; text-align: center; white-space: nowrap; }
 .track .over, .track .extension { inset-block: auto 0; height: 0.35rem; min-width: 3px; }
 .limit { width: 2px; translate: -100%; background: var(--success); }
 
