@@ -84,6 +84,7 @@ test "the longest day with a wide-body's crew is worked out" {
 
   tab = pages.open_with(sheet)
   expect tab.count(css(".lane")) == 16
+  expect tab.count(css(".cell[data-field=name]")) == 26
   tab.type("Slide the delay", "20")
   expect tab.texts(css(".expected")) == ["14:30"]
   tab.click("12 h or more")

@@ -28,7 +28,8 @@ pub view Answers() {
     drawn_column("extensions", "Extensions"),
     drawn_column("limit", "Duty limit"),
   ]
-  live table = data_table.table(@rows, row => "{row.id}", @columns)
+  live one_page = data_table.Query { page_size: max(1, @rows.size) }
+  live table = data_table.table(@rows, row => "{row.id}", @columns, @one_page)
 
   <section class="panel" aria-label="Answers and working">
     <header>
