@@ -78,8 +78,7 @@ pub fn Sheet.day(self, rules: Rulebook) -> Day? {
   // Nobody on duty is left out, and the rules get their answers just as they were given.
   claim if result is some(judged) {
     every entry in @people {
-      entry.is_standby()
-        or judged.crew.any(person => person.id == entry.id and person.history == entry.history)
+      entry.is_standby() or judged.crew.any(person => is_as_entered(person, entry, @now))
     }
   }
 
@@ -100,6 +99,15 @@ pub fn Sheet.day(self, rules: Rulebook) -> Day? {
 
   if crew.is_empty() { return none }
   Day { rules, expected: @expected(), legs: @legs(), turnaround: @turnaround, crew, standbys }
+}
+
+spec fn is_as_entered(person: Person, entry: Entry, now: TimeOfDay) -> Bool {
+  report = entry.report() else return false
+  person.id == entry.id
+    and person.role == entry.role
+    and person.history == entry.history
+    and person.legs_flown == report.legs_flown
+    and person.reported == clock.last_time(report.time, now)
 }
 
 fn Entry.person(self, reported: Time, legs_flown: Count) -> Person {
