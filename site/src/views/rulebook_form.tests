@@ -12,7 +12,7 @@ fn open_rules(example: Example) -> BrowserTab {
 
 // Yaiza reported at 17:50, has five legs, a week of 40 h and unknown rest. That gives 23:25.
 test "each number in the rulebook moves the latest departure as its sentence says" {
-  (field, typed, expected) = each(
+  changes = [
     ("Limit for the evening", "12:10", "23:35"),
     ("Start of the evening", "17:51", "00:25 tomorrow"),
     ("Start of the night", "17:50", "22:25"),
@@ -23,10 +23,13 @@ test "each number in the rulebook moves the latest departure as its sentence say
     ("Full rest", "1:15", "00:10 tomorrow"),
     ("Largest cut for short rest", "3", "22:25"),
     ("Heavy week", "39:40", "23:05"),
-  )
+  ]
   tab = open_rules(:past_midnight)
-  enter(tab, field, typed)
-  expect latest(tab) == expected
+  for (field, typed, expected) in changes {
+    enter(tab, field, typed)
+    expect (field, latest(tab)) == (field, Text(expected))
+    tab.click("Undo")
+  }
 }
 
 test "the day's limit and the cut for an unknown week can be changed" {
