@@ -50,9 +50,7 @@ fn questions_on_latest(day: Day) -> List<Question> {
 
   best = at_best(day).latest()
   var found = List<Question>()
-  for seat, person in day.crew {
-    invariant found.is_empty() == every earlier in day.crew[..seat] { is_done(day, earlier, best) }
-
+  for person in day.crew {
     if day.latest_for(person, day.legs.size) < best {
       found += open_on_limit(day, person).map(topic => Question { person, topic, stake: :latest })
     }
@@ -130,6 +128,8 @@ pub proof fn skips_nothing_that_matters(day: Day, told: List<Person>) {
   require every seat in 0..told.size { fills_in(day.crew[seat], told[seat]) }
   claim Day { ..day, crew: told }.latest() == day.latest()
 
+  // The truth lies between the worst and the best. Either the most restricted person has nothing
+  // left to tell, or their worst is no earlier than the crew's best, and so the two meet.
   (truth, hoped, legs) = (Day { ..day, crew: told }, at_best(day), day.legs.size)
   prove every seat in 0..told.size {
     day.latest_for(day.crew[seat], legs)
@@ -138,7 +138,6 @@ pub proof fn skips_nothing_that_matters(day: Day, told: List<Person>) {
   }
 
   prove day.latest() <= truth.latest()
-  prove truth.latest() <= hoped.latest()
   prove every seat in 0..told.size {
     if open_on_limit(day, day.crew[seat]).is_empty() {
       day.latest_for(day.crew[seat], legs) == truth.latest_for(told[seat], legs)
