@@ -43,3 +43,14 @@ test "answering out of turn moves the interview on" {
   expect pages.question(tab).contains("Inês Carvalho on duty in the 7 days")
   expect tab.is_visible("Inês Carvalho, rest: 12 h or more")
 }
+
+test "each quick answer about extensions records its own number" {
+  tab = open_with(Example.past_midnight.sheet())
+  var shown = "1 of 2 used"
+  for (button, used) in [("Two", 2), ("None", 0), ("One", 1)] {
+    tab.click("Oskar Weiss, extensions: {shown}")
+    tab.click(button)
+    shown = "{used} of 2 used"
+    expect row(tab, "Oskar Weiss").has(shown)
+  }
+}

@@ -42,3 +42,9 @@ test "there's no time on the board until the crew has reported" {
   tab = open_with(examples.blank(600))
   expect (latest(tab), pages.verdict(tab)) == ("––:––", "Too soon to say")
 }
+
+test "everyone who ties for the most restricted is named" {
+  var sheet = Example.fog.sheet()
+  sheet.people[1].post = copy sheet.people[0].post
+  expect open_with(sheet).has_text(css("#restriction"), "Set by Inês Carvalho and Tomás Reyes.")
+}

@@ -105,3 +105,9 @@ test "the headline counts several standbys or legs" {
   tab = open_with(Sheet { ..Example.past_midnight.sheet(), delay: 200 })
   expect chosen(tab)[..2] == ["Drop 2 legs", "Drop TFN → SPC and SPC → LPA."]
 }
+
+test "standbys who can't come in time are ruled out, with the time that they'd miss" {
+  var sheet = Example.no_allowance.sheet()
+  for id in [4, 5] { sheet.change_entry(id, it => it.post = :on_standby(106)) }
+  expect others(open_with(sheet))[2] == "No. The standbys can't make up a legal crew by 18:20."
+}

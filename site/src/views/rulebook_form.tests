@@ -73,3 +73,10 @@ test "the rules outlast a reload, and can be restored" {
   tab.click("Restore the original rules")
   expect latest(tab) == "23:25" and tab.value("Duty after landing") == "15 min"
 }
+
+// Lucía reported at 21:45. She has 3 h 30 min taken off, and 2 h 55 min of work to do.
+test "the night's limit applies to whoever reported at night" {
+  tab = open_rules(:past_midnight)
+  enter(tab, "Limit for the night", "8")
+  expect latest(tab) == "23:20" and tab.has_text(css("#restriction"), "Set by Lucía Ferrer.")
+}

@@ -57,4 +57,5 @@ test "the recommended day shows the standby, and leaves out a dropped leg" {
   shortened = open_with(Example.past_midnight.sheet())
   shortened.click("As recommended")
   expect shortened.texts(css(".lane:nth-child(2) .leg")) == ["TFN", "SPC"]
+  expect shortened.texts(css(".lane:nth-child(2) .last > *")) == ["01:10 tomorrow", "40 min spare"]
 }
