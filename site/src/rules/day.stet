@@ -53,6 +53,17 @@ pub fn Day.most_restricted(self) -> Person {
   @crew.min_by(person => @latest_for(person, @legs.size)) else panic("a crew is never empty")
 }
 
+// Everyone who ties for that, and so is named as setting the latest departure.
+pub fn Day.all_most_restricted(self) -> List<Person> {
+  claim not result.is_empty()
+  claim every person: Person {
+    result.has(person) == (@crew.has(person) and overrun(self, person, @legs.size, @latest()) == 0)
+  }
+
+  latest = @latest()
+  @crew.filter(person => @latest_for(person, @legs.size) == latest)
+}
+
 // By how many minutes a person would go over their limit, which is negative if they have time to
 // spare. This is the rulebook that the claims go by. It adds the day up forward from reporting,
 // where the code works back from the limit, and it's kept apart so that one slip can't change both.

@@ -28,6 +28,12 @@ pub fn questions(day: Day) -> List<Question> {
   })
 }
 
+// How late answers could still move the latest departure, or none if it's already exact.
+pub fn latest_at_best(day: Day) -> Int? {
+  best = at_best(day).latest()
+  if best > day.latest() { best } else { none }
+}
+
 // The day as it would be if every open question got the best answer. It's never used for advice.
 pub fn at_best(day: Day) -> Day {
   Day { ..day, crew: day.crew.map(person_at_best), standbys: day.standbys.map(person_at_best) }
@@ -118,6 +124,24 @@ spec fn fills_in(person: Person, told: Person) -> Bool {
     and told.legs_flown == person.legs_flown
     and (person.history.rest == :not_asked or told.history.rest == person.history.rest)
     and (person.history.week == :not_asked or told.history.week == person.history.week)
+}
+
+// Whatever the answers turn out to be, the latest departure stays between the two times that are
+// given for it. So where only one is given, it's exact.
+pub proof fn latest_stays_in_range(day: Day, told: List<Person>) {
+  require told.size == day.crew.size
+  require every seat in 0..told.size { fills_in(day.crew[seat], told[seat]) }
+  claim day.latest() <= Day { ..day, crew: told }.latest() <= (latest_at_best(day) else day.latest())
+
+  (truth, hoped, legs) = (Day { ..day, crew: told }, at_best(day), day.legs.size)
+  prove every seat in 0..told.size {
+    day.latest_for(day.crew[seat], legs)
+      <= truth.latest_for(told[seat], legs)
+      <= hoped.latest_for(hoped.crew[seat], legs)
+  }
+
+  prove day.latest() <= truth.latest()
+  prove truth.latest() <= hoped.latest()
 }
 
 // Once the interview is over, no answer to a question that it skipped could move the latest

@@ -2,6 +2,7 @@
 import ../rules/clock { length_text, time_text }
 import ../rules/day { Day }
 import ../rules/duty { Person }
+import ../rules/interview
 import ../rules/plan { Kind, Plan }
 import ./words
 
@@ -29,12 +30,27 @@ pub fn steps(day: Day, plan: Plan?) -> List<Text> {
   measures(day, chosen) + [departure(day, chosen)]
 }
 
+// Who sets the latest departure.
+pub fn most_restricted(day: Day) -> Text {
+  words.list(day.all_most_restricted().map(person => person.name))
+}
+
+// What has to be said beside a latest departure that isn't exact yet.
+pub fn doubt(day: Day) -> Text? {
+  "Answers could move it as late as {time_text(try interview.latest_at_best(day))}."
+}
+
 // A note to hand to the next controller.
 pub fn note(flight: Str, day: Day, plan: Plan?) -> Text {
   name = if flight.is_blank() { "The flight" } else { flight.trim() }
+  latest = "{time_text(day.latest())}, set by {most_restricted(day)}."
   opening: List<Text> = [
     "{name} is expected to leave {day.legs[0].from} at {time_text(day.expected)}.",
-    "Latest departure: {time_text(day.latest())}, set by {day.most_restricted().name}.",
+    if doubt(day) is some(warning) {
+      "Latest departure, so far: {latest} {warning}"
+    } else {
+      "Latest departure: {latest}"
+    },
     "Recommended: {headline(day, plan)}.",
   ]
   (opening + steps(day, plan)).join("\n")

@@ -2,9 +2,8 @@
 import ../desk
 import ../rules/clock { length_text, time_text }
 import ../rules/day { Day }
-import ../rules/interview
 import ../rules/plan { Kind }
-import ./words
+import ./advice
 
 pub view Board() {
   <section class="board" aria-label="Departure board">
@@ -58,14 +57,9 @@ view Flaps(digits: Str, note: Str?) {
 }
 
 view Restriction(day: Day) {
-  names = day.crew
-    .filter(person => day.latest_for(person, day.legs.size) == day.latest())
-    .map(person => person.name)
-  best = interview.at_best(day).latest()
-
   <p id="restriction">
-    "Set by " <strong>{words.list(names)}</strong> "."
-    if best > day.latest() { " Answers could move it as late as {time_text(best)}." }
+    "Set by " <strong>{advice.most_restricted(day)}</strong> "."
+    if advice.doubt(day) is some(warning) { " {warning}" }
   </p>
 }
 

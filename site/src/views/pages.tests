@@ -18,6 +18,12 @@ pub fn verdict(tab: BrowserTab) -> Text { tab.texts(css(".verdict .answer")).joi
 
 pub fn question(tab: BrowserTab) -> Text { tab.texts(css("#question")).join("") }
 
+// Copies the note, and gives its lines.
+pub fn note(tab: BrowserTab) -> List<Text> {
+  tab.click("Copy as a note")
+  (tab.copied() else "").lines().map(line => Text(line))
+}
+
 pub fn answer_exactly(tab: BrowserTab, typed: Str) { enter(tab, "Or exactly", typed) }
 
 // Gives the first example's captain and first officer a full rest and a light week.

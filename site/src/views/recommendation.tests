@@ -1,7 +1,7 @@
 import test_tabs { BrowserTab, css, open_tab }
 import ../rules/examples { Example }
-import ../rules/sheet { Sheet }
-import ./pages { answer_exactly, open_with, vouch_for_pilots }
+import ../rules/sheet { Report, Sheet }
+import ./pages { answer_exactly, note, open_with, vouch_for_pilots }
 
 with test_tabs
 
@@ -98,6 +98,40 @@ test "the recommendation can be copied as a note" {
     Call Noor Aziz to replace Sami Haddad, reporting at 16:45.
     Depart at 17:15, after holding for 25 min. Duty ends in OSL at 20:30.
     """
+}
+
+// The captain has 13 h from 08:00, less 1 h 15 min of work, and less 3 h until both questions are
+// answered.
+test "a note says so if answers could still move the latest departure" {
+  var sheet = Sheet { ..examples.blank(8 * 60), scheduled: 9 * 60 }
+  sheet.remove_person(2)
+  sheet.change_entry(1, it => it.post = :on_duty(Report { time: 8 * 60, legs_flown: 0 }))
+  tab = open_with(sheet)
+  expect note(tab) == [
+    "The flight is expected to leave ? at 09:00.",
+    "Latest departure, so far: 16:45, set by Captain. Answers could move it as late as 19:45.",
+    "Recommended: Go ahead.",
+    "Depart at 09:00. Duty ends in ? at 10:15.",
+  ]
+  tab.click("Don't know")
+  expect note(tab)[1]
+    == "Latest departure, so far: 16:45, set by Captain. Answers could move it as late as 17:45."
+  tab.click("45 h or less")
+  expect note(tab)[1] == "Latest departure: 17:45, set by Captain."
+}
+
+test "a note names everyone who ties for the most restricted, as the board does" {
+  var sheet = Example.past_midnight.sheet()
+  sheet.people[1].history = copy sheet.people[0].history
+  expect note(open_with(sheet))[1]
+    == "Latest departure: 23:25, set by Yaiza Medina and Oskar Weiss."
+}
+
+test "there's no note to copy while an answer could change the recommendation" {
+  tab = open_tab("/")
+  expect not tab.is_visible("Copy as a note")
+  vouch_for_pilots(tab)
+  expect tab.is_visible("Copy as a note")
 }
 
 test "the headline counts several standbys or legs" {
