@@ -14,7 +14,11 @@ pub type Minutes = Int where 0 <= it <= full_week
 // crosses midnight needs no special case. Every time that can be entered is well inside this range.
 pub type Time = Int where -full_week <= it <= 4 * full_week
 
-pub fn time_of_day(time: Int) -> TimeOfDay { time.floor_mod(full_day) }
+pub fn time_of_day(time: Int) -> TimeOfDay {
+  claim (time - result) % (24 * 60) == 0
+
+  time.floor_mod(full_day)
+}
 
 // The last time that the clock showed `shown`, which may be `now` itself.
 pub fn last_time(shown: TimeOfDay, now: TimeOfDay) -> Time {

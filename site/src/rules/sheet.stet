@@ -56,7 +56,12 @@ pub fn Sheet.standbys(self) -> List<Entry> { @people.filter(entry => entry.is_st
 pub fn Sheet.scheduled_time(self) -> Time { clock.nearest_time(@scheduled, @now) }
 
 // A flight can't leave in the past, however short its delay is said to be.
-pub fn Sheet.expected(self) -> Time { max(@scheduled_time() + @delay, @now) }
+pub fn Sheet.expected(self) -> Time {
+  spec delayed = clock.nearest_time(@scheduled, @now) + @delay
+  claim result == if delayed < @now { @now } else { delayed }
+
+  max(@scheduled_time() + @delay, @now)
+}
 
 pub fn Sheet.legs(self) -> List<Leg> {
   var legs = List<Leg>(), from = airport_name(@origin)
@@ -75,11 +80,35 @@ fn airport_name(typed: Str) -> Text {
 
 // There's no day to judge until there's a crew, and all of them have said when they reported.
 pub fn Sheet.day(self, rules: Rulebook) -> Day? {
+  claim (result is none)
+    == (@crew().is_empty() or any entry in @people { entry.post == :on_duty(none) })
+
   // Nobody on duty is left out, and the rules get their answers just as they were given.
   claim if result is some(judged) {
     every entry in @people {
       entry.is_standby() or judged.crew.any(person => is_as_entered(person, entry, @now))
     }
+  }
+
+  // Nobody is added or moved either, so the crew and the standbys are just those that were listed.
+  claim if result is some(judged) {
+    judged.crew.size == @crew().size
+      and every seat, entry in @crew() { is_as_entered(judged.crew[seat], entry, @now) }
+  }
+
+  claim if result is some(judged) {
+    judged.standbys.size == @standbys().size and every index, entry in @standbys() {
+      is_standby_as_entered(judged.standbys[index], entry, @now, judged)
+    }
+  }
+
+  // The flight and the rulebook are as they were entered, too.
+  claim if result is some(judged) {
+    judged.rules == rules
+      and judged.expected == @expected()
+      and judged.turnaround == @turnaround
+      and judged.legs.size == @stops.size
+      and every index, stop in @stops { judged.legs[index].flying == stop.flying }
   }
 
   var crew = List<Person>(), standbys = List<Person>()
@@ -103,11 +132,29 @@ pub fn Sheet.day(self, rules: Rulebook) -> Day? {
 
 spec fn is_as_entered(person: Person, entry: Entry, now: TimeOfDay) -> Bool {
   report = entry.report() else return false
-  person.id == entry.id
-    and person.role == entry.role
-    and person.history == entry.history
+  is_same_person(person, entry)
     and person.legs_flown == report.legs_flown
     and person.reported == clock.last_time(report.time, now)
+}
+
+// A standby gets all their notice. If that leaves time in hand, their briefing ends just as the
+// flight is expected to leave.
+spec fn is_standby_as_entered(person: Person, entry: Entry, now: TimeOfDay, day: Day) -> Bool {
+  :on_standby(notice) = entry.post else return false
+  briefed = person.reported + day.rules.briefing
+  is_same_person(person, entry)
+    and person.legs_flown == 0
+    and person.reported >= now + notice
+    and briefed >= day.expected
+    and (person.reported == now + notice or briefed == day.expected)
+}
+
+// What isn't known about someone's rest is still unknown when the rules see it.
+spec fn is_same_person(person: Person, entry: Entry) -> Bool {
+  person.id == entry.id
+    and person.name == entry.title()
+    and person.role == entry.role
+    and person.history == entry.history
 }
 
 fn Entry.person(self, reported: Time, legs_flown: Count) -> Person {

@@ -30,6 +30,20 @@ test "a standby reports when their notice is up, or when they're needed if that'
   expect day_of(Example.fog.sheet()).standbys.map(it => it.reported) == [at(14, 55), at(14, 35)]
 }
 
+test "a standby who's in good time reports one briefing before the flight, however long that is" {
+  (briefing, reported) = each((0, at(15, 5)), (10, at(14, 55)), (39, at(14, 26)), (41, at(14, 25)))
+  expect Example.fog.sheet().day(Rulebook { briefing })?.standbys[1].reported == reported
+}
+
+// Dani would report at 00:10, and has 11 h less 30 min for three legs.
+test "a standby's rest counts as none until it's known" {
+  (rest, cut) = each((Answer.not_asked, 120), (Answer.unknown, 120), (Answer.known(719), 1))
+  var sheet = Example.past_midnight.sheet()
+  sheet.answer(4, :week, :known(0))
+  sheet.answer(4, :rest, rest)
+  expect day_of(sheet).standbys[0].must_finish(Rulebook {}, 3) == at(34, 40) - cut
+}
+
 test "any sheet that can be saved can be judged" (sheet: Sheet, rules: Rulebook) {
   if sheet.day(rules) is some(judged) {
     _ = search.recommend(judged)
