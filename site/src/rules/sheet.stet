@@ -169,10 +169,27 @@ pub fn Sheet.change_entry(edit self, id: Int, change: fn(edit Entry)) {
 }
 
 pub fn Sheet.answer(edit self, id: Int, topic: Topic, answer: Answer) {
+  // An answer is recorded for the person and the question that it's about, and nowhere else.
+  claim @people.size == old @people.size and every place, entry in old @people {
+    @people[place]
+      == if entry.id == id {
+        Entry { ..entry, history: entry.history.answered(topic, answer) }
+      } else {
+        entry
+      }
+  }
+
   @change_entry(id, entry => entry.history = entry.history.answered(topic, answer))
 }
 
 pub fn Sheet.add_person(edit self, post: Post) {
+  // A newcomer starts with no answers, and has an id of their own so that they get nobody else's.
+  claim @people.last() is some(added)
+    and @people == old @people + [added]
+    and added.post == post
+    and (every topic: Topic { added.history.answer(topic) == :not_asked })
+    and every entry in old @people { entry.id != added.id }
+
   id = 1 + (@people.map(entry => entry.id).max() else 0)
   @people.push(Entry { id, name: "", role: :cabin_crew, post })
 }

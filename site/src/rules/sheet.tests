@@ -51,6 +51,15 @@ test "any sheet that can be saved can be judged" (sheet: Sheet, rules: Rulebook)
   }
 }
 
+test "after someone is removed, a newcomer's answer goes to nobody else" {
+  var sheet = Example.no_allowance.sheet()
+  sheet.remove_person(each(1, 3, 5))
+  sheet.add_person(:on_standby(30))
+  sheet.answer(sheet.people[4].id, :rest, :known(701))
+  expect sheet.people.map(it => it.history.rest == :known(701))
+    == [false, false, false, false, true]
+}
+
 test "people with no name can be told apart" {
   var sheet = examples.blank(at(12))
   for _ in 0..2 { sheet.add_person(:on_duty(none)) }
