@@ -131,7 +131,9 @@ spec fn fills_in(person: Person, told: Person) -> Bool {
 pub proof fn latest_stays_in_range(day: Day, told: List<Person>) {
   require told.size == day.crew.size
   require every seat in 0..told.size { fills_in(day.crew[seat], told[seat]) }
-  claim day.latest() <= Day { ..day, crew: told }.latest() <= (latest_at_best(day) else day.latest())
+  claim day.latest()
+    <= Day { ..day, crew: told }.latest()
+    <= (latest_at_best(day) else day.latest())
 
   (truth, hoped, legs) = (Day { ..day, crew: told }, at_best(day), day.legs.size)
   prove every seat in 0..told.size {

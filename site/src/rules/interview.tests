@@ -1,6 +1,4 @@
-import random
-import ./clock { hour }
-import ./samples { at, fresh, person, random_day, round_trip }
+import ./samples { Dice, at, fresh, person, random_day, random_truth, round_trip }
 
 fn asked(day: Day) -> List<Text> {
   questions(day).map(it => "{it.person.id} {it.topic.name} for the {it.stake.name}")
@@ -51,22 +49,14 @@ fn with_history(day: Day, id: Int, history: History) -> Day {
   changed
 }
 
-fn any_history(edit rng: random.Rng) -> History {
-  History {
-    rest: :known(10 * hour + 30 * rng.below(9)),
-    week: :known(43 * hour + 30 * rng.below(7)),
-    extensions: :known(rng.below(3)),
-  }
-}
-
 fn outcome(day: Day) -> (Int, Plan?) { (day.latest(), search.recommend(day)) }
 
 test "the interview ends with the answer that asking everyone everything would give" {
   for seed in 0..1000 {
-    var rng = random.new(u64(seed)), day = random_day(seed)
+    var dice = Dice.new(-seed), day = random_day(seed)
     var truth = day, truths = Map<Int, History>()
     for someone in day.crew + day.standbys {
-      history = any_history(edit rng)
+      history = random_truth(edit dice, day.rules)
       truths[someone.id] = history
       truth = with_history(truth, someone.id, history)
       day = with_history(day, someone.id, History {})

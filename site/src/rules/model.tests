@@ -1,5 +1,5 @@
 // Checks the search against a slow model, which tries every way of filling the seats at every
-// quarter of an hour that the flight could be held.
+// minute that the flight could be held.
 import ./day { Day }
 import ./duty { Person }
 import ./plan { Kind }
@@ -46,8 +46,7 @@ fn ways_to_fill(
 fn least_disruption(day: Day) -> (Int, Int, Int, Int)? {
   var scores = List<(Int, Int, Int, Int)>()
   for legs in 1..=day.legs.size {
-    for quarters in 0..=day.rules.max_hold / 15 {
-      departure = day.expected + 15 * quarters
+    for departure in day.expected..=day.expected + day.rules.max_hold {
       var fillings: List<Filling> = [Filling { called: [], extended: 0 }]
       for person in day.crew {
         fillings = fillings.flat_map(so_far => ways_to_fill(day, person, legs, departure, so_far))
@@ -67,15 +66,21 @@ fn least_disruption(day: Day) -> (Int, Int, Int, Int)? {
 }
 
 test "no legal plan is less disruptive than the one that's recommended" {
-  var kinds = List<Kind?>()
+  var kinds = List<Kind?>(), kinds_after_midnight = List<Kind?>()
   for seed in 0..2000 {
     day = random_day(seed)
     best = search.recommend(day)
     expect (seed, best?.disruption(day)) == (seed, least_disruption(day))
-    kinds.push(best?.kind(day))
+    if day.expected < 24 * 60 {
+      kinds.push(best?.kind(day))
+    } else {
+      kinds_after_midnight.push(best?.kind(day))
+    }
   }
 
-  // The days have to reach every outcome, or this test shows little.
-  for kind in Kind.all { expect kinds.count(found => found == kind) >= 50 }
-  expect kinds.count(found => found is none) >= 50
+  // The days have to reach every outcome on both sides of midnight, or this test shows little.
+  for reached in [kinds, kinds_after_midnight] {
+    for kind in Kind.all { expect reached.count(found => found == kind) >= 50 }
+    expect reached.count(found => found is none) >= 50
+  }
 }

@@ -1,10 +1,10 @@
 // People and days for the rules' tests to start from.
 import random
 import ./clock { Time, hour }
-import ./day { Day, Leg }
+import ./day { Day, Leg, max_legs }
 import ./duty { Person, Role }
-import ./history { Answer, History }
-import ./rulebook { Count, LastResort, Rulebook }
+import ./history { History, Topic }
+import ./rulebook { Band, Count, LastResort, Rulebook }
 
 pub const fresh = History {
   rest: :known(14 * hour),
@@ -34,47 +34,114 @@ pub fn round_trip(expected: Time, crew: List<Person>, standbys: List<Person> = [
   Day { rules: Rulebook {}, expected, legs, turnaround: 40, crew, standbys }
 }
 
-// A small day that's close to its limits, with every time on a quarter of an hour.
+// A day that's close to its limits, at any hour that a flight can be expected, and under a rulebook
+// in which every number has been changed.
 pub fn random_day(seed: Int) -> Day {
-  var rng = random.new(u64(seed))
-  rules = Rulebook {
-    max_rest_cut: 60 * rng.below(3),
-    max_week_cut: 30 * rng.below(3),
-    max_extension: 45 * rng.below(4),
-    allowance: 1 + rng.below(2),
-    last_resort: LastResort.all[rng.below(2)],
-  }
-
+  var dice = Dice.new(seed)
+  usual_limit = dice.minutes(9 * hour, 15 * hour)
+  rules = random_rules(edit dice, usual_limit)
+  expected = dice.minutes(0, 47 * hour + 45)
+  turnaround = dice.minutes(0, 45)
   var legs = List<Leg>(), crew = List<Person>(), standbys = List<Person>()
-  for _ in 0..=rng.below(3) {
-    legs.push(Leg { from: "A", to: "B", flying: 45 + 15 * rng.below(4) })
+  for _ in 0..dice.one_of([1, 1, 2, 2, 2, 3, 3, 4, max_legs]) {
+    legs.push(Leg { from: "A", to: "B", flying: dice.minutes(15, 90) })
   }
 
-  for id in 0..=rng.below(3) { crew.push(random_person(edit rng, id, at(5))) }
-  for id in 0..rng.below(4) { standbys.push(random_person(edit rng, 10 + id, at(13, 30))) }
-  Day { rules, expected: at(13, 15 * rng.below(14)), legs, turnaround: 30, crew, standbys }
+  // Someone who reported at about this time runs out of hours as the last leg ends.
+  marginal = expected + legs.sum(leg => leg.flying + turnaround) - usual_limit
+
+  // Where few roles are in play, people compete for the same standbys.
+  roles = dice.rng.sample(Role.all, dice.rng.between(1, 3))
+  for id in 0..dice.rng.between(1, 4) {
+    reported = marginal + dice.minutes(0, 4 * hour)
+    crew.push(random_person(edit dice, id, roles, reported, rules))
+  }
+
+  for id in 0..dice.rng.between(0, 4) {
+    // Most standbys can be ready at about the right time, and a few are short of hours themselves.
+    reported = if dice.rng.chance(0.8) {
+      expected - rules.briefing + dice.minutes(-30, rules.max_hold + 15)
+    } else {
+      marginal + dice.minutes(0, 4 * hour)
+    }
+
+    standbys.push(random_person(edit dice, 10 + id, roles, reported, rules))
+  }
+
+  // Chance alone seldom puts anyone at the edge of their limit or of the longest extension.
+  day = Day { rules, expected, legs, turnaround, crew, standbys }
+  for edit member in crew {
+    if dice.rng.chance(0.25) { continue }
+    (longest, step) = (rules.max_extension, dice.grain)
+    (within, far) = (dice.minutes(0, longest), dice.minutes(-3 * hour, 4 * hour))
+    over = dice.one_of([-step, 0, step, within, within, longest, longest + step, far, far])
+    member.reported += expected - day.latest_for(member, legs.size) - over
+  }
+
+  Day { ..day, crew }
 }
 
-fn random_person(edit rng: random.Rng, id: Int, earliest: Time) -> Person {
-  history = History {
-    rest: random_answer(edit rng, [0, 11 * hour, 12 * hour, 12 * hour, 14 * hour, 14 * hour]),
-    week: random_answer(edit rng, [0, 45 * hour, 45 * hour + 30, 60 * hour]),
-    extensions: random_answer(edit rng, [0, 0, 1, 2]),
-  }
+// Every time on one day is a multiple of `grain`. A coarse one makes ties common.
+pub data Dice { rng: random.Rng, grain: Int }
 
-  person(
-    id,
-    role: Role.all[rng.below(2)],
-    reported: earliest + 15 * rng.below(12),
-    legs_flown: rng.below(3),
-    history: history,
-  )
+pub fn Dice.new(seed: Int) -> Dice {
+  Dice { rng: random.new(seed), grain: [1, 1, 5, 15][seed.floor_mod(4)] }
 }
 
-fn random_answer(edit rng: random.Rng, amounts: [Int]) -> Answer {
-  match rng.below(8) {
-    0 => :unknown
-    1 => :not_asked
-    else => :known(amounts[rng.below(amounts.size)])
+pub fn Dice.minutes(edit self, least: Int, most: Int) -> Int {
+  @rng.between(least / @grain, most / @grain) * @grain
+}
+
+fn Dice.one_of(edit self, numbers: [Int]) -> Int { numbers[@rng.below(numbers.size)] }
+
+// A number in the rulebook is sometimes 0, which turns its rule off.
+fn Dice.rule(edit self, least: Int, most: Int) -> Int {
+  if @rng.chance(0.1) { 0 } else { @minutes(least, most) }
+}
+
+fn random_rules(edit dice: Dice, usual_limit: Int) -> Rulebook {
+  Rulebook {
+    day: random_band(edit dice, usual_limit),
+    evening: random_band(edit dice, usual_limit),
+    night: random_band(edit dice, usual_limit),
+    wrap_up: dice.rule(5, 45),
+    free_legs: dice.rng.between(0, 5),
+    leg_cut: dice.rule(5, 30),
+    full_rest: dice.rule(8 * hour, 14 * hour),
+    max_rest_cut: dice.rule(15, 3 * hour),
+    heavy_week: dice.rule(30 * hour, 60 * hour),
+    max_week_cut: dice.rule(15, 90),
+    max_extension: dice.rule(15, 3 * hour),
+    allowance: dice.one_of([0, 1, 2, 2, 3, 5]),
+    briefing: dice.rule(5, 75),
+    max_hold: dice.rule(15, 150),
+    last_resort: LastResort.all[dice.rng.below(2)],
   }
+}
+
+fn random_band(edit dice: Dice, usual_limit: Int) -> Band {
+  Band { starts: dice.minutes(0, 24 * hour - 1), limit: usual_limit + dice.minutes(-hour, hour) }
+}
+
+fn random_person(edit dice: Dice, id: Int, roles: [Role], reported: Time, rules: Rulebook) -> Person {
+  var history = random_truth(edit dice, rules)
+  for topic in Topic.all {
+    match dice.rng.below(8) {
+      0 => history = history.answered(topic, :unknown)
+      1 => history = history.answered(topic, :not_asked)
+      else => {}
+    }
+  }
+
+  role = roles[dice.rng.below(roles.size)]
+  person(id, role: role, reported: reported, legs_flown: dice.rng.below(4), history: history)
+}
+
+// Someone's past with nothing unknown, which is often on a line that the rulebook draws or next to it.
+pub fn random_truth(edit dice: Dice, rules: Rulebook) -> History {
+  (short, long) = (dice.minutes(0, 4 * hour), dice.minutes(0, 2 * hour))
+  rest = rules.full_rest + dice.one_of([-24 * hour, -short, -dice.grain, 0, 0, 0, 0, hour, hour, 3 * hour])
+  week = rules.heavy_week + dice.one_of([-20 * hour, 0, 0, dice.grain, long, 15 * hour])
+  used = dice.one_of([0, 0, 0, 0, rules.allowance - 1, rules.allowance - 1, rules.allowance, rules.allowance + 1])
+  History { rest: :known(max(0, rest)), week: :known(max(0, week)), extensions: :known(max(0, used)) }
 }

@@ -1,3 +1,4 @@
+import ./duty { Role }
 import ./history { History }
 import ./samples { at, fresh, person, round_trip }
 
@@ -11,6 +12,14 @@ test "a crew goes ahead up to its latest departure, and is extended from the nex
   expect recommend(round_trip(at(15, 45), [person(1)])) == plan(2, at(15, 45), [:as_rostered])
   expect recommend(round_trip(at(15, 46), [person(1)])) == plan(2, at(15, 46), [:extended(1)])
   expect recommend(round_trip(at(16, 45), [person(1)])) == plan(2, at(16, 45), [:extended(60)])
+}
+
+// Someone who reported at 15:00 has 12 h, and so may leave until 23:45.
+test "an extension is offered past midnight, to any role" {
+  crew: List<Person> = [
+    person(1, role: each(Role.captain, Role.first_officer, Role.cabin_crew), reported: at(15)),
+  ]
+  expect recommend(round_trip(at(24, 7), crew)) == plan(2, at(24, 7), [:extended(22)])
 }
 
 test "past the longest extension a leg is dropped, and at last nothing can be flown" {
