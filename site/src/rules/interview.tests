@@ -51,24 +51,57 @@ fn with_history(day: Day, id: Int, history: History) -> Day {
 
 fn outcome(day: Day) -> (Int, Plan?) { (day.latest(), search.recommend(day)) }
 
+// The same day, with what each person would say if they were asked everything, which may be
+// "Don't know".
+fn with_everyone_asked(day: Day, seed: Int, chance_unknown: F64) -> Day {
+  var dice = Dice.new(-seed), told = day
+  for someone in day.crew + day.standbys {
+    var history = random_truth(edit dice, day.rules)
+    for topic in Topic.all {
+      if dice.rng.chance(chance_unknown) { history = history.answered(topic, :unknown) }
+    }
+
+    told = with_history(told, someone.id, history)
+  }
+
+  told
+}
+
+fn history_of(day: Day, id: Int) -> History {
+  (day.crew + day.standbys).first_where(it => it.id == id)?.history else panic("nobody has that id")
+}
+
+// Holds the interview from its first question to its last, taking the answers from `told`.
+fn interviewed(told: Day) -> Day {
+  var day = told
+  for someone in told.crew + told.standbys { day = with_history(day, someone.id, History {}) }
+  while questions(day).first() is some(Question { person: who, topic, stake }) {
+    expect who.history.answer(topic) == :not_asked
+    if stake == :latest { expect search.recommend(day) == search.recommend(told) }
+    if latest_at_best(day) is none { expect day.latest() == told.latest() }
+    answer = history_of(told, who.id).answer(topic)
+    day = with_history(day, who.id, who.history.answered(topic, answer))
+  }
+
+  day
+}
+
 test "the interview ends with the answer that asking everyone everything would give" {
+  chance_unknown = each(0.0, 0.3, 1.0)
+  var unknowns = List<Topic>()
   for seed in 0..1000 {
-    var dice = Dice.new(-seed), day = random_day(seed)
-    var truth = day, truths = Map<Int, History>()
+    told = with_everyone_asked(random_day(seed), seed, chance_unknown)
+    day = interviewed(told)
+    expect (seed, outcome(day)) == (seed, outcome(told))
+    expect (seed, latest_at_best(day)) == (seed, none)
     for someone in day.crew + day.standbys {
-      history = random_truth(edit dice, day.rules)
-      truths[someone.id] = history
-      truth = with_history(truth, someone.id, history)
-      day = with_history(day, someone.id, History {})
+      unknowns += Topic.all.filter(topic => someone.history.answer(topic) == :unknown)
     }
+  }
 
-    while questions(day).first() is some(Question { person: who, topic, stake }) {
-      if stake == :latest { expect search.recommend(day) == search.recommend(truth) }
-      answer = truths.get(who.id)?.answer(topic) else panic("everyone has a history")
-      day = with_history(day, who.id, who.history.answered(topic, answer))
-    }
-
-    expect (seed, outcome(day)) == (seed, outcome(truth))
+  // "Don't know" has to be the answer to every kind of question, or this test shows little.
+  if chance_unknown == 0.3 {
+    for topic in Topic.all { expect unknowns.count(it => it == topic) >= 50 }
   }
 }
 
