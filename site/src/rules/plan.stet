@@ -31,6 +31,8 @@ pub fn Plan.kind(self, day: Day) -> Kind {
 pub fn Plan.standbys_called(self) -> Int { @covers.count(cover => cover is :replaced(_)) }
 
 pub fn Plan.minutes_extended(self) -> Int {
+  claim result == @covers.sum(extra_minutes)
+
   @covers.sum(cover => if cover is :extended(minutes) { minutes } else { 0 })
 }
 
@@ -41,6 +43,26 @@ pub fn Plan.disruption(self, day: Day) -> (Int, Int, Int, Int) {
     :drop_leg => (dropped, @standbys_called(), @departure, @minutes_extended())
     :call_standby => (@standbys_called(), dropped, @departure, @minutes_extended())
   }
+}
+
+// Whether a plan is at most as disruptive as its rival, in the order that the rulebook's page
+// gives. The claims go by this, and it's kept apart from `disruption` so that one slip can't change
+// both.
+pub spec fn is_no_worse(day: Day, plan: Plan, rival: Plan) -> Bool {
+  more_legs = plan.legs - rival.legs
+  fewer_standbys = rival.covers.count(cover => cover is :replaced(_))
+    - plan.covers.count(cover => cover is :replaced(_))
+  if more_legs != 0 and (day.rules.last_resort == :drop_leg or fewer_standbys == 0) {
+    return more_legs > 0
+  }
+
+  if fewer_standbys != 0 { return fewer_standbys > 0 }
+  if plan.departure != rival.departure { return plan.departure < rival.departure }
+  plan.covers.sum(extra_minutes) <= rival.covers.sum(extra_minutes)
+}
+
+pub spec fn extra_minutes(cover: Cover) -> Int {
+  if cover is :extended(minutes) { minutes } else { 0 }
 }
 
 // Every seat is filled legally, no standby fills two, and the flight isn't held too long.

@@ -123,7 +123,13 @@ fn random_band(edit dice: Dice, usual_limit: Int) -> Band {
   Band { starts: dice.minutes(0, 24 * hour - 1), limit: usual_limit + dice.minutes(-hour, hour) }
 }
 
-fn random_person(edit dice: Dice, id: Int, roles: [Role], reported: Time, rules: Rulebook) -> Person {
+fn random_person(
+  edit dice: Dice,
+  id: Int,
+  roles: [Role],
+  reported: Time,
+  rules: Rulebook,
+) -> Person {
   var history = random_truth(edit dice, rules)
   for topic in Topic.all {
     match dice.rng.below(8) {
@@ -137,11 +143,26 @@ fn random_person(edit dice: Dice, id: Int, roles: [Role], reported: Time, rules:
   person(id, role: role, reported: reported, legs_flown: dice.rng.below(4), history: history)
 }
 
-// Someone's past with nothing unknown, which is often on a line that the rulebook draws or next to it.
+// Someone's past with nothing unknown, which is often on a line that the rulebook draws or next to
+// it.
 pub fn random_truth(edit dice: Dice, rules: Rulebook) -> History {
   (short, long) = (dice.minutes(0, 4 * hour), dice.minutes(0, 2 * hour))
-  rest = rules.full_rest + dice.one_of([-24 * hour, -short, -dice.grain, 0, 0, 0, 0, hour, hour, 3 * hour])
+  rest = rules.full_rest
+    + dice.one_of([-24 * hour, -short, -dice.grain, 0, 0, 0, 0, hour, hour, 3 * hour])
   week = rules.heavy_week + dice.one_of([-20 * hour, 0, 0, dice.grain, long, 15 * hour])
-  used = dice.one_of([0, 0, 0, 0, rules.allowance - 1, rules.allowance - 1, rules.allowance, rules.allowance + 1])
-  History { rest: :known(max(0, rest)), week: :known(max(0, week)), extensions: :known(max(0, used)) }
+  used = dice.one_of([
+    0,
+    0,
+    0,
+    0,
+    rules.allowance - 1,
+    rules.allowance - 1,
+    rules.allowance,
+    rules.allowance + 1,
+  ])
+  History {
+    rest: :known(max(0, rest)),
+    week: :known(max(0, week)),
+    extensions: :known(max(0, used)),
+  }
 }

@@ -1,8 +1,11 @@
 // Finds the ways to finish the day.
 import ./day { Day }
 import ./duty { Person }
-import ./plan { Cover, Plan, has_no_standby_twice, is_legal, is_legal_cover }
+import ./plan { Cover, Plan, has_no_standby_twice, is_legal, is_legal_cover, is_no_worse }
 import ./rulebook { Count }
+import ./staffing {
+  are_offered, can_relieve, is_first_chance, is_offered, is_thrifty, needs_relief, standby_in,
+}
 
 // The least disruptive plan, or none if not even one leg can be flown.
 pub fn recommend(day: Day) -> Plan? {
@@ -10,6 +13,11 @@ pub fn recommend(day: Day) -> Plan? {
 
   // A crew is told to go ahead whenever it may, and only then.
   claim (result is some(best) and best.kind(day) == :go_ahead) == (day.expected <= day.latest())
+
+  // A plan is found whenever there is one, and no legal plan is less disruptive.
+  claim every rival: Plan {
+    if is_legal(day, rival) { result is some(best) and is_no_worse(day, best, rival) }
+  }
 
   if day.expected <= day.latest() { Plan.as_rostered(day) } else { plans(day).first() }
 }
@@ -27,24 +35,74 @@ pub fn plans(day: Day) -> List<Plan> {
     }
   }
 
+  // The first is as good as any that's legal, whether or not that one is listed.
+  claim every rival: Plan {
+    if is_legal(day, rival) {
+      result.first() is some(best) and is_no_worse(day, best, rival)
+    }
+  }
+
+  times = departures(day)
   var candidates = List<Plan>()
   for legs in 1..=day.legs.size {
-    for departure in departures(day) {
-      for first_choice in FirstChoice.all {
+    invariant every fewer in 1..legs { are_offered(day, fewer, times, candidates) }
+
+    for tried, departure in times {
+      invariant every fewer in 1..legs { are_offered(day, fewer, times, candidates) }
+      invariant are_offered(day, legs, times[..tried], candidates)
+
+      for choices, first_choice in FirstChoice.all {
+        invariant every fewer in 1..legs { are_offered(day, fewer, times, candidates) }
+        invariant are_offered(day, legs, times[..tried], candidates)
+        invariant choices == 0 or is_offered(day, legs, departure, candidates)
+
         if attempt(day, legs, departure, first_choice) is some(found) { candidates.push(found) }
       }
     }
   }
 
-  candidates.sorted_by(found => found.disruption(day))
+  prove every rival: Plan {
+    if is_legal(day, rival) {
+      any found in candidates { is_no_worse(day, found, rival) }
+    }
+  } by {
+    staffing.nothing_is_missed(day, candidates, rival)
+  }
+
+  ranked = candidates.sorted_by(found => found.disruption(day))
+  prove every found in ranked { is_no_worse(day, ranked[0], found) }
+  ranked
 }
 
 // Leaving later only ever tires a crew, so the only reason to wait is for a standby to be ready.
 fn departures(day: Day) -> List<Int> {
+  claim every time in result { day.expected <= time <= day.expected + day.rules.max_hold }
+  claim every legs in 1..=day.legs.size {
+    every time in day.expected..=day.expected + day.rules.max_hold {
+      if is_first_chance(day, legs, time) { result.has(time) }
+    }
+  }
+
   var times: List<Int> = [day.expected]
-  for standby in day.standbys {
+  for index, standby in day.standbys {
+    invariant every earlier in day.standbys[..index] {
+      if day.expected < ready_time(day, earlier) <= day.expected + day.rules.max_hold {
+        times.has(ready_time(day, earlier))
+      }
+    }
+
     ready = ready_time(day, standby)
     if day.expected < ready <= day.expected + day.rules.max_hold { times.push(ready) }
+  }
+
+  prove every legs in 1..=day.legs.size {
+    every time in day.expected + 1..=day.expected + day.rules.max_hold {
+      if is_first_chance(day, legs, time) {
+        any standby in day.standbys { ready_time(day, standby) == time }
+      }
+    }
+  } by {
+    staffing.waits_for_someone(day, legs, time)
   }
 
   times
@@ -63,8 +121,22 @@ fn attempt(day: Day, legs: Count, departure: Int, first_choice: FirstChoice) -> 
   require day.expected <= departure <= day.expected + day.rules.max_hold
   claim if result is some(found) { is_legal(day, found) }
 
+  claim if first_choice == :extension and is_first_chance(day, legs, departure) {
+    result is some(found)
+      and found.legs == legs
+      and found.departure == departure
+      and is_thrifty(day, legs, departure, found.covers)
+  }
+
   var covers = List<Cover>()
-  for person in day.crew {
+  for seat, person in day.crew {
+    invariant covers.size == seat and has_no_standby_twice(covers)
+    invariant every done in 0..seat {
+      is_legal_cover(day, day.crew[done], legs, departure, covers[done])
+    }
+
+    invariant if first_choice == :extension { is_thrifty(day, legs, departure, covers) }
+
     if departure <= day.latest_for(person, legs) {
       covers.push(:as_rostered)
       continue
@@ -72,10 +144,26 @@ fn attempt(day: Day, legs: Count, departure: Int, first_choice: FirstChoice) -> 
 
     extension = extension_for(day, person, legs, departure)
     standby = standby_for(day, person, legs, departure, covers)
+    prove every other: List<Cover> {
+      if first_choice == :extension and extension is none and standby is none {
+        not staffing.relieves_all(day, legs, departure, other)
+      }
+    } by {
+      staffing.shortage_is_real(day, legs, departure, covers, other)
+    }
+
     covers.push(match first_choice {
       :extension => extension else try standby
       :standby => standby else try extension
     })
+  }
+
+  prove if first_choice == :extension
+      and is_first_chance(day, legs, departure)
+      and departure > day.expected {
+    not is_held_for_nobody(day, departure, covers)
+  } by {
+    staffing.waiting_needs_a_reason(day, legs, departure, covers)
   }
 
   if is_held_for_nobody(day, departure, covers) { return none }
@@ -83,6 +171,12 @@ fn attempt(day: Day, legs: Count, departure: Int, first_choice: FirstChoice) -> 
 }
 
 fn extension_for(day: Day, person: Person, legs: Count, departure: Int) -> Cover? {
+  require 1 <= legs <= day.legs.size and departure > day.latest_for(person, legs)
+  claim (result is none) == needs_relief(day, person, legs, departure)
+  claim if result is some(cover) {
+    cover is :extended(_) and is_legal_cover(day, person, legs, departure, cover)
+  }
+
   minutes = departure - day.latest_for(person, legs)
   if minutes > day.rules.max_extension { return none }
   if person.obstacle_to_extension(day.rules) is not none { return none }
@@ -91,6 +185,17 @@ fn extension_for(day: Day, person: Person, legs: Count, departure: Int) -> Cover
 
 // The first standby in the list who can take this person's seat, and hasn't taken another.
 fn standby_for(day: Day, person: Person, legs: Count, departure: Int, filled: [Cover]) -> Cover? {
+  require 1 <= legs <= day.legs.size
+  claim every index in 0..day.standbys.size {
+    if can_relieve(day, index, person, legs, departure) and not filled.has(:replaced(index)) {
+      result is some(:replaced(called)) and called <= index
+    }
+  }
+
+  claim if result is some(cover) {
+    can_relieve(day, standby_in(cover), person, legs, departure) and not filled.has(cover)
+  }
+
   for index, standby in day.standbys {
     if standby.role != person.role or filled.has(:replaced(index)) { continue }
     if ready_time(day, standby) <= departure <= day.latest_for(standby, legs) {
