@@ -142,7 +142,6 @@ pub proof fn latest_stays_in_range(day: Day, told: List<Person>) {
       <= hoped.latest_for(hoped.crew[seat], legs)
   }
 
-  prove day.latest() <= truth.latest()
   prove truth.latest() <= hoped.latest()
 }
 

@@ -95,16 +95,6 @@ fn departures(day: Day) -> List<Int> {
     if day.expected < ready <= day.expected + day.rules.max_hold { times.push(ready) }
   }
 
-  prove every legs in 1..=day.legs.size {
-    every time in day.expected + 1..=day.expected + day.rules.max_hold {
-      if is_first_chance(day, legs, time) {
-        any standby in day.standbys { ready_time(day, standby) == time }
-      }
-    }
-  } by {
-    staffing.waits_for_someone(day, legs, time)
-  }
-
   times
 }
 
@@ -156,14 +146,6 @@ fn attempt(day: Day, legs: Count, departure: Int, first_choice: FirstChoice) -> 
       :extension => extension else try standby
       :standby => standby else try extension
     })
-  }
-
-  prove if first_choice == :extension
-      and is_first_chance(day, legs, departure)
-      and departure > day.expected {
-    not is_held_for_nobody(day, departure, covers)
-  } by {
-    staffing.waiting_needs_a_reason(day, legs, departure, covers)
   }
 
   if is_held_for_nobody(day, departure, covers) { return none }

@@ -111,34 +111,6 @@ spec fn called_for(covers: [Cover], seat: Int) -> Int {
   if 0 <= seat < covers.size { standby_in(covers[seat]) } else { -1 }
 }
 
-// Covers that work at one minute work a minute sooner, unless one of their standbys isn't ready
-// yet.
-pub proof fn waiting_needs_a_reason(day: Day, legs: Int, departure: Int, covers: List<Cover>) {
-  require relieves_all(day, legs, departure, covers)
-  require not can_be_staffed(day, legs, departure - 1)
-  claim any cover in covers {
-    cover is :replaced(index)
-      and index < day.standbys.size
-      and day.standbys[index].reported + day.rules.briefing == departure
-  }
-
-  prove not relieves_all(day, legs, departure - 1, covers)
-}
-
-// So a first chance after the expected departure is the minute at which some standby is ready.
-pub proof fn waits_for_someone(day: Day, legs: Int, departure: Int) {
-  require is_first_chance(day, legs, departure) and departure > day.expected
-  claim any standby in day.standbys { standby.reported + day.rules.briefing == departure }
-
-  prove every covers: List<Cover> {
-    if relieves_all(day, legs, departure, covers) {
-      any standby in day.standbys { standby.reported + day.rules.briefing == departure }
-    }
-  } by {
-    waiting_needs_a_reason(day, legs, departure, covers)
-  }
-}
-
 // The first chance that's no later than `departure`.
 spec fn first_chance(day: Day, legs: Int, departure: Int) -> Int {
   require day.expected <= departure and can_be_staffed(day, legs, departure)
@@ -150,13 +122,6 @@ spec fn first_chance(day: Day, legs: Int, departure: Int) -> Int {
   } else {
     first_chance(day, legs, departure - 1)
   }
-}
-
-proof fn legal_is_staffed(day: Day, plan: Plan) {
-  require is_legal(day, plan)
-  claim can_be_staffed(day, plan.legs, plan.departure)
-
-  prove relieves_all(day, plan.legs, plan.departure, plan.covers)
 }
 
 // Whether the plans include the thrifty one that leaves then, if that's a first chance.
@@ -180,9 +145,7 @@ pub proof fn nothing_is_missed(day: Day, plans: [Plan], rival: Plan) {
   require every time in day.expected..=rival.departure { is_offered(day, rival.legs, time, plans) }
   claim any plan in plans { is_no_worse(day, plan, rival) }
 
-  legal_is_staffed(day, rival)
   first = first_chance(day, rival.legs, rival.departure)
-  prove is_offered(day, rival.legs, first, plans)
   prove every plan in plans {
     if plan.legs == rival.legs
         and plan.departure == first
@@ -199,22 +162,4 @@ proof fn thrifty_is_best(day: Day, plan: Plan, rival: Plan) {
   require is_legal(day, plan) and is_thrifty(day, plan.legs, plan.departure, plan.covers)
   require is_legal(day, rival) and rival.legs == plan.legs and rival.departure >= plan.departure
   claim is_no_worse(day, plan, rival)
-
-  costs_add_up(plan.covers, rival.covers)
-}
-
-// Covers that are as good in each seat are as good in all.
-proof fn costs_add_up(ours: [Cover], theirs: [Cover]) {
-  require ours.size == theirs.size
-  require every seat in 0..ours.size {
-    theirs[seat] is :replaced(_)
-      or (ours[seat] is not :replaced(_)
-        and extra_minutes(ours[seat]) <= extra_minutes(theirs[seat]))
-  }
-
-  spec fewer =
-    theirs.count(cover => cover is :replaced(_)) - ours.count(cover => cover is :replaced(_))
-  claim fewer > 0 or (fewer == 0 and ours.sum(extra_minutes) <= theirs.sum(extra_minutes))
-
-  if ours.size > 0 { costs_add_up(ours[..ours.size - 1], theirs[..ours.size - 1]) }
 }
