@@ -30,7 +30,7 @@ pub live recommended = if @day is some(today) { search.recommend(today) } else {
 pub live questions = if @day is some(today) { interview.questions(today) } else { [] }
 
 // Whether no open question could change the recommendation.
-pub live is_settled = @day is not none and @questions.all(question => question.stake != :plan)
+pub live is_settled = @day is not none and interview.is_settled(@questions)
 
 // Someone as the rules see them, and their limit if every leg is flown.
 pub fn working(id: Int) -> (Person, Limit)? {

@@ -6,7 +6,7 @@ import ./clock { full_week }
 import ./day { Day }
 import ./duty { Person }
 import ./history { Answer, History, Topic }
-import ./plan { Plan }
+import ./plan { Plan, is_legal, is_legal_cover, is_no_worse, is_permitted, is_permitted_cover }
 import ./search
 
 // What an answer could change: the recommendation, or just the latest departure.
@@ -17,16 +17,26 @@ pub data Question { person: Person, topic: Topic, stake: Stake }
 // The questions that matter, with those that could change the recommendation first.
 pub fn questions(day: Day) -> List<Question> {
   claim if result.is_empty() { is_pinned_down(day) }
+  claim if is_settled(result) { is_confirmed(day) }
+
+  // Nothing is asked twice, even if the answer was "Don't know".
+  claim every question in result { is_open(question) }
 
   on_plan = questions_on_plan(day)
+  spec first_asked = on_plan.first()
   on_latest = questions_on_latest(day)
   found = on_plan + on_latest.filter(it => not on_plan.has(Question { ..it, stake: :plan }))
+
+  prove if is_settled(found) { first_asked is none }
 
   // A good answer leaves this order as it was, so the interview stays with one person at a time.
   found.sorted_by(question => {
     (Int(question.stake), day.latest_for(person_at_best(question.person), day.legs.size))
   })
 }
+
+// Whether none of these questions could change the recommendation.
+pub fn is_settled(open: [Question]) -> Bool { open.all(question => question.stake != :plan) }
 
 // How late answers could still move the latest departure, or none if it's already exact.
 pub fn latest_at_best(day: Day) -> Int? {
@@ -53,6 +63,7 @@ pub fn person_at_best(person: Person) -> Person {
 // Nobody is asked who, even at worst, outlasts the best that the crew can hope for.
 fn questions_on_latest(day: Day) -> List<Question> {
   claim result.is_empty() == is_pinned_down(day)
+  claim every question in result { is_open(question) }
 
   best = at_best(day).latest()
   var found = List<Question>()
@@ -67,9 +78,19 @@ fn questions_on_latest(day: Day) -> List<Question> {
 
 // The best plan that can be hoped for has to be confirmed, seat by seat.
 fn questions_on_plan(day: Day) -> List<Question> {
+  claim every question in result { question.stake == :plan and is_open(question) }
+  claim if result.is_empty() { is_confirmed(day) }
+
   hoped = search.recommend(at_best(day)) else return []
   var found = List<Question>()
   for seat, cover in hoped.covers {
+    invariant every question in found { question.stake == :plan and is_open(question) }
+    invariant if found.is_empty() {
+      every done in 0..seat {
+        is_permitted_cover(day, day.crew[done], hoped.legs, hoped.departure, hoped.covers[done])
+      }
+    }
+
     person = hoped.person_in(day, seat)
     topics = if cover is :extended(_) {
       open_on_extension(day, person)
@@ -77,9 +98,21 @@ fn questions_on_plan(day: Day) -> List<Question> {
       open_on_plan(day, person, hoped)
     }
 
+    prove is_legal_cover(
+      at_best(day),
+      person_at_best(day.crew[seat]),
+      hoped.legs,
+      hoped.departure,
+      cover,
+    )
+    prove if topics.is_empty() {
+      is_permitted_cover(day, day.crew[seat], hoped.legs, hoped.departure, cover)
+    }
+
     for topic in topics { found.push(Question { person, topic, stake: :plan }) }
   }
 
+  prove if found.is_empty() { is_permitted(day, hoped) }
   found
 }
 
@@ -108,6 +141,19 @@ fn open_on_extension(day: Day, person: Person) -> List<Topic> {
   if open_on_limit(day, person).has(:week) { topics.push(:week) }
   if person.history.extensions == :not_asked { topics.push(:extensions) }
   topics
+}
+
+spec fn is_open(question: Question) -> Bool {
+  question.person.history.answer(question.topic) == :not_asked
+}
+
+// Whether any plan that can be hoped for is matched by one that's permitted even at worst.
+spec fn is_confirmed(day: Day) -> Bool {
+  every rival: Plan {
+    if is_permitted(at_best(day), rival) {
+      any sure: Plan { is_permitted(day, sure) and is_no_worse(day, sure, rival) }
+    }
+  }
 }
 
 spec fn is_pinned_down(day: Day) -> Bool {
@@ -170,4 +216,43 @@ pub proof fn skips_nothing_that_matters(day: Day, told: List<Person>) {
   }
 
   prove is_done(day, day.most_restricted(), hoped.latest())
+}
+
+// Whether `truth` is the same day, but with any answers at all in place of the `open` ones.
+spec fn reveals(day: Day, truth: Day, open: [Answer]) -> Bool {
+  truth == Day { ..day, crew: truth.crew, standbys: truth.standbys }
+    and truth.crew.size == day.crew.size
+    and truth.standbys.size == day.standbys.size
+    and (every seat in 0..day.crew.size { reveals_of(day.crew[seat], truth.crew[seat], open) })
+    and every index in 0..day.standbys.size {
+      reveals_of(day.standbys[index], truth.standbys[index], open)
+    }
+}
+
+spec fn reveals_of(person: Person, told: Person, open: [Answer]) -> Bool {
+  (before, after) = (person.history, told.history)
+  told == Person { ..person, history: after }
+    and (open.has(before.rest) or after.rest == before.rest)
+    and (open.has(before.week) or after.week == before.week)
+    and (open.has(before.extensions) or after.extensions == before.extensions)
+}
+
+// Whatever lies behind each "Don't know" and each question that wasn't asked, a plan that was
+// offered takes nobody past their limit or their allowance.
+pub proof fn no_truth_spoils_a_plan(day: Day, truth: Day, offered: Plan) {
+  require reveals(day, truth, [:not_asked, :unknown]) and is_legal(day, offered)
+  claim is_permitted(truth, offered)
+}
+
+// Once no question is about the recommendation, no answers to the rest, asked or skipped, could
+// allow a less disruptive plan, or allow one where there was none.
+pub proof fn skips_no_better_plan(day: Day, truth: Day, rival: Plan) {
+  require is_settled(questions(day))
+  require reveals(day, truth, [:not_asked]) and is_legal(truth, rival)
+  claim if search.recommend(day) returns given {
+    given is some(best) and is_no_worse(day, best, rival)
+  }
+
+  prove is_confirmed(day)
+  prove is_permitted(at_best(day), rival)
 }

@@ -76,6 +76,18 @@ pub spec fn is_legal(day: Day, plan: Plan) -> Bool {
     }
 }
 
+// The same, except that an extension may be longer than is needed. That's what becomes of a legal
+// plan if someone turns out to have more time than was assumed.
+pub spec fn is_permitted(day: Day, plan: Plan) -> Bool {
+  1 <= plan.legs <= day.legs.size
+    and day.expected <= plan.departure <= day.expected + day.rules.max_hold
+    and plan.covers.size == day.crew.size
+    and has_no_standby_twice(plan.covers)
+    and every seat in 0..day.crew.size {
+      is_permitted_cover(day, day.crew[seat], plan.legs, plan.departure, plan.covers[seat])
+    }
+}
+
 pub spec fn has_no_standby_twice(covers: [Cover]) -> Bool {
   every later in 0..covers.size {
     every earlier in 0..later {
@@ -103,4 +115,19 @@ pub spec fn is_legal_cover(
       and day.standbys[index].reported + day.rules.briefing <= departure
       and overrun(day, day.standbys[index], legs, departure) <= 0
   }
+}
+
+pub spec fn is_permitted_cover(
+  day: Day,
+  person: Person,
+  legs: Int,
+  departure: Int,
+  cover: Cover,
+) -> Bool {
+  require 1 <= legs <= day.legs.size
+
+  :extended(minutes) = cover else return is_legal_cover(day, person, legs, departure, cover)
+  minutes >= overrun(day, person, legs, departure)
+    and 1 <= minutes <= day.rules.max_extension
+    and may_be_extended(person.history, day.rules)
 }

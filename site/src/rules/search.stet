@@ -1,7 +1,9 @@
 // Finds the ways to finish the day.
 import ./day { Day }
 import ./duty { Person }
-import ./plan { Cover, Plan, has_no_standby_twice, is_legal, is_legal_cover, is_no_worse }
+import ./plan {
+  Cover, Plan, has_no_standby_twice, is_legal, is_legal_cover, is_no_worse, is_permitted,
+}
 import ./rulebook { Count }
 import ./staffing {
   are_offered, can_relieve, is_first_chance, is_offered, is_thrifty, needs_relief, standby_in,
@@ -16,7 +18,9 @@ pub fn recommend(day: Day) -> Plan? {
 
   // A plan is found whenever there is one, and no legal plan is less disruptive.
   claim every rival: Plan {
-    if is_legal(day, rival) { result is some(best) and is_no_worse(day, best, rival) }
+    if is_legal(day, rival) or is_permitted(day, rival) {
+      result is some(best) and is_no_worse(day, best, rival)
+    }
   }
 
   if day.expected <= day.latest() { Plan.as_rostered(day) } else { plans(day).first() }
@@ -37,7 +41,7 @@ pub fn plans(day: Day) -> List<Plan> {
 
   // The first is as good as any that's legal, whether or not that one is listed.
   claim every rival: Plan {
-    if is_legal(day, rival) {
+    if is_permitted(day, rival) {
       result.first() is some(best) and is_no_worse(day, best, rival)
     }
   }
@@ -62,7 +66,7 @@ pub fn plans(day: Day) -> List<Plan> {
   }
 
   prove every rival: Plan {
-    if is_legal(day, rival) {
+    if is_permitted(day, rival) {
       any found in candidates { is_no_worse(day, found, rival) }
     }
   } by {

@@ -4,7 +4,7 @@
 // to be. The best plan leaves then, and calls a standby for nobody else.
 import ./day { Day, overrun }
 import ./duty { Person, may_be_extended }
-import ./plan { Cover, Plan, extra_minutes, has_no_standby_twice, is_legal, is_no_worse }
+import ./plan { Cover, Plan, has_no_standby_twice, is_legal, is_no_worse, is_permitted }
 
 // Someone who's out of hours, beyond what an extension could mend.
 pub spec fn needs_relief(day: Day, person: Person, legs: Int, departure: Int) -> Bool {
@@ -141,7 +141,7 @@ pub spec fn are_offered(day: Day, legs: Int, departures: [Int], plans: [Plan]) -
 
 // With the thrifty plan for each first chance, a list has one that's as good as any rival.
 pub proof fn nothing_is_missed(day: Day, plans: [Plan], rival: Plan) {
-  require is_legal(day, rival) and every plan in plans { is_legal(day, plan) }
+  require is_permitted(day, rival) and every plan in plans { is_legal(day, plan) }
   require every time in day.expected..=rival.departure { is_offered(day, rival.legs, time, plans) }
   claim any plan in plans { is_no_worse(day, plan, rival) }
 
@@ -160,6 +160,6 @@ pub proof fn nothing_is_missed(day: Day, plans: [Plan], rival: Plan) {
 // A thrifty plan is as good as any that flies the same legs and leaves no sooner.
 proof fn thrifty_is_best(day: Day, plan: Plan, rival: Plan) {
   require is_legal(day, plan) and is_thrifty(day, plan.legs, plan.departure, plan.covers)
-  require is_legal(day, rival) and rival.legs == plan.legs and rival.departure >= plan.departure
+  require is_permitted(day, rival) and rival.legs == plan.legs and rival.departure >= plan.departure
   claim is_no_worse(day, plan, rival)
 }
