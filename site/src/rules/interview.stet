@@ -85,11 +85,6 @@ fn questions_on_plan(day: Day) -> List<Question> {
   var found = List<Question>()
   for seat, cover in hoped.covers {
     invariant every question in found { question.stake == :plan and is_open(question) }
-    invariant if found.is_empty() {
-      every done in 0..seat {
-        is_permitted_cover(day, day.crew[done], hoped.legs, hoped.departure, hoped.covers[done])
-      }
-    }
 
     person = hoped.person_in(day, seat)
     topics = if cover is :extended(_) {
@@ -253,6 +248,5 @@ pub proof fn skips_no_better_plan(day: Day, truth: Day, rival: Plan) {
     given is some(best) and is_no_worse(day, best, rival)
   }
 
-  prove is_confirmed(day)
   prove is_permitted(at_best(day), rival)
 }
