@@ -80,3 +80,14 @@ pub proof fn unknown_rest_is_safe(person: Person, rules: Rulebook, legs: Count, 
   claim person.must_finish(rules, legs) <= told.must_finish(rules, legs)
   claim if person.obstacle_to_extension(rules) is none { told.obstacle_to_extension(rules) is none }
 }
+
+// "12 h or more" is recorded as 12 h, and "45 h or less" as 45 h. Under any later rulebook, that
+// gives nobody more than their exact figures would.
+pub proof fn round_answers_are_safe(person: Person, rules: Rulebook, legs: Count, exact: History) {
+  require exact.rest_taken() >= person.history.rest_taken()
+  require exact.week_worked() <= person.history.week_worked()
+  require exact.extensions == person.history.extensions
+  claim person.must_finish(rules, legs)
+    <= Person { ..person, history: exact }.must_finish(rules, legs)
+  claim if may_be_extended(person.history, rules) { may_be_extended(exact, rules) }
+}

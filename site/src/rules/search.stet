@@ -6,12 +6,14 @@ import ./plan {
 }
 import ./rulebook { Count }
 import ./staffing {
-  are_offered, can_relieve, is_first_chance, is_offered, is_thrifty, needs_relief, standby_in,
+  are_offered, calls_in_order, can_relieve, is_first_chance, is_offered, is_thrifty, needs_relief,
+  standby_in,
 }
 
 // The least disruptive plan, or none if not even one leg can be flown.
 pub fn recommend(day: Day) -> Plan? {
   claim if result is some(best) { is_legal(day, best) }
+  claim if result is some(best) { calls_in_order(day, best.legs, best.departure, best.covers) }
 
   // A crew is told to go ahead whenever it may, and only then.
   claim (result is some(best) and best.kind(day) == :go_ahead) == (day.expected <= day.latest())
@@ -29,6 +31,9 @@ pub fn recommend(day: Day) -> Plan? {
 // Every plan that the page may offer, with the least disruptive first.
 pub fn plans(day: Day) -> List<Plan> {
   claim every found in result { is_legal(day, found) }
+  claim every found in result {
+    calls_in_order(day, found.legs, found.departure, found.covers)
+  }
 
   // An extension is never offered to someone who has used up their allowance, or who may have.
   claim every found in result {
@@ -114,6 +119,9 @@ fn attempt(day: Day, legs: Count, departure: Int, first_choice: FirstChoice) -> 
   require 1 <= legs <= day.legs.size
   require day.expected <= departure <= day.expected + day.rules.max_hold
   claim if result is some(found) { is_legal(day, found) }
+  claim if result is some(found) {
+    calls_in_order(day, found.legs, found.departure, found.covers)
+  }
 
   claim if first_choice == :extension and is_first_chance(day, legs, departure) {
     result is some(found)
@@ -129,6 +137,7 @@ fn attempt(day: Day, legs: Count, departure: Int, first_choice: FirstChoice) -> 
       is_legal_cover(day, day.crew[done], legs, departure, covers[done])
     }
 
+    invariant calls_in_order(day, legs, departure, covers)
     invariant if first_choice == :extension { is_thrifty(day, legs, departure, covers) }
 
     if departure <= day.latest_for(person, legs) {

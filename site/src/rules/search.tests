@@ -37,6 +37,16 @@ test "someone with no allowance left is replaced by a standby of their own role"
   expect recommend(day) == plan(2, at(16), [:replaced(1)])
 }
 
+test "of several standbys who could make the same departure, the first in the list is called" {
+  standbys: List<Person> = [
+    person(7, reported: at(15, 31)),
+    person(8, reported: at(15, 30)),
+    person(9, reported: at(15)),
+  ]
+  day = round_trip(at(16), [person(1, history: spent)], standbys: standbys)
+  expect recommend(day) == plan(2, at(16), [:replaced(1)])
+}
+
 test "the only standby goes to the person who can't be extended" {
   day = round_trip(at(16), [person(1), person(2, history: spent)], standbys: [
     person(9, reported: at(15)),

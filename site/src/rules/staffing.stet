@@ -28,6 +28,15 @@ pub spec fn standby_in(cover: Cover) -> Int {
   if cover is :replaced(index) { index } else { -1 }
 }
 
+// Whether nobody is called while a standby who's higher in the list could have come instead.
+pub spec fn calls_in_order(day: Day, legs: Int, departure: Int, covers: [Cover]) -> Bool {
+  1 <= legs <= day.legs.size and covers.size <= day.crew.size and every seat in 0..covers.size {
+    every higher in 0..min(standby_in(covers[seat]), day.standbys.size) {
+      if can_relieve(day, higher, day.crew[seat], legs, departure) { covers.has(:replaced(higher)) }
+    }
+  }
+}
+
 // Whether these covers give a different standby to everyone who needs one.
 pub spec fn relieves_all(day: Day, legs: Int, departure: Int, covers: [Cover]) -> Bool {
   1 <= legs <= day.legs.size
