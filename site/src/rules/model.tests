@@ -6,8 +6,11 @@ import ./plan { Kind }
 import ./samples { random_day }
 import ./search
 
-// One way to fill the seats so far: the standbys that it calls, and the minutes that it extends.
-data Filling { called: List<Int>, extended: Int }
+// One way to fill the seats so far: the standbys that it calls, the minutes that it extends, and
+// whether it replaces anyone who couldn't have left when expected.
+data Filling { called: List<Int>, extended: Int, relieves: Bool = false }
+
+data Way { legs: Int, departure: Int, filling: Filling }
 
 fn minutes_over(day: Day, person: Person, legs: Int, departure: Int) -> Int {
   var clock = departure
@@ -37,14 +40,15 @@ fn ways_to_fill(
     if standby.role != person.role or so_far.called.has(standby.id) { continue }
     if standby.reported + day.rules.briefing > departure { continue }
     if minutes_over(day, standby, legs, departure) > 0 { continue }
-    ways.push(Filling { ..so_far, called: so_far.called + [standby.id] })
+    relieves = so_far.relieves or minutes_over(day, person, legs, day.expected) > 0
+    ways.push(Filling { ..so_far, called: so_far.called + [standby.id], relieves })
   }
 
   ways
 }
 
-fn least_disruption(day: Day) -> (Int, Int, Int, Int)? {
-  var scores = List<(Int, Int, Int, Int)>()
+fn legal_ways(day: Day) -> List<Way> {
+  var ways = List<Way>()
   for legs in 1..=day.legs.size {
     for departure in day.expected..=day.expected + day.rules.max_hold {
       var fillings: List<Filling> = [Filling { called: [], extended: 0 }]
@@ -52,15 +56,21 @@ fn least_disruption(day: Day) -> (Int, Int, Int, Int)? {
         fillings = fillings.flat_map(so_far => ways_to_fill(day, person, legs, departure, so_far))
       }
 
-      for filling in fillings {
-        (dropped, called) = (day.legs.size - legs, Int(filling.called.size))
-        scores.push(match day.rules.last_resort {
-          :drop_leg => (dropped, called, departure, filling.extended)
-          :call_standby => (called, dropped, departure, filling.extended)
-        })
-      }
+      ways += fillings.map(filling => Way { legs, departure, filling })
     }
   }
+
+  ways
+}
+
+fn least_disruption(day: Day) -> (Int, Int, Int, Int)? {
+  scores = legal_ways(day).map(way => {
+    (dropped, called) = (day.legs.size - way.legs, Int(way.filling.called.size))
+    match day.rules.last_resort {
+      :drop_leg => (dropped, called, way.departure, way.filling.extended)
+      :call_standby => (called, dropped, way.departure, way.filling.extended)
+    }
+  })
 
   scores.min()
 }
@@ -82,5 +92,24 @@ test "no legal plan is less disruptive than the one that's recommended" {
   for reached in [kinds, kinds_after_midnight] {
     for kind in Kind.all { expect reached.count(found => found == kind) >= 50 }
     expect reached.count(found => found is none) >= 50
+  }
+}
+
+// The page says "No" to a kind of plan that the search doesn't list.
+test "every kind of plan that would save a late crew's day is listed" {
+  for seed in 0..1000 {
+    day = random_day(seed)
+    if day.expected <= day.latest() { continue }
+    listed = search.plans(day).map(it => it.kind(day))
+    ways = legal_ways(day)
+    whole = ways.filter(way => way.legs == day.legs.size)
+    expect (seed, listed.has(:extend)) == (seed, whole.any(way => way.filling.called.is_empty()))
+    expect (seed, listed.has(:drop_legs)) == (seed, ways.size > whole.size)
+
+    // A standby who'd only replace someone that the hold itself tires is legal, but needn't be
+    // listed.
+    if whole.any(way => way.filling.relieves) {
+      expect (seed, listed.has(:call_standby)) == (seed, true)
+    }
   }
 }

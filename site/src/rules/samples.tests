@@ -1,10 +1,11 @@
 // People and days for the rules' tests to start from.
 import random
-import ./clock { Time, hour }
+import ./clock { Time, hour, time_of_day }
 import ./day { Day, Leg, max_legs }
 import ./duty { Person, Role }
 import ./history { History, Topic }
 import ./rulebook { Band, Count, LastResort, Rulebook }
+import ./sheet { Entry, Post, Report, Sheet, Stop }
 
 pub const fresh = History {
   rest: :known(14 * hour),
@@ -79,6 +80,40 @@ pub fn random_day(seed: Int) -> Day {
   }
 
   Day { ..day, crew }
+}
+
+// What a controller would have entered on a day much like `random_day`, before any interview.
+pub fn random_flight(seed: Int) -> (Sheet, Rulebook) {
+  day = random_day(seed)
+  var dice = Dice.new(seed), stops = List<Stop>(), people = List<Entry>()
+  now = day.expected - dice.minutes(0, 2 * hour) - day.rules.briefing
+  delay = dice.minutes(0, 4 * hour)
+  for index, leg in day.legs {
+    stops.push(Stop { id: index, airport: "P{index + 1}", flying: leg.flying })
+  }
+
+  for member in day.crew {
+    report = Report { time: time_of_day(min(member.reported, now)), legs_flown: member.legs_flown }
+    people.push(Entry { id: member.id, name: member.name, role: member.role, post: :on_duty(report) })
+  }
+
+  for standby in day.standbys {
+    post = Post.on_standby(max(0, standby.reported - now))
+    people.push(Entry { id: standby.id, name: standby.name, role: standby.role, post })
+  }
+
+  dice.rng.shuffle(edit people)
+  sheet = Sheet {
+    flight: "Tern {seed}",
+    now: time_of_day(now),
+    scheduled: time_of_day(day.expected - delay),
+    delay,
+    origin: "P0",
+    stops,
+    turnaround: day.turnaround,
+    people,
+  }
+  (sheet, day.rules)
 }
 
 // Every time on one day is a multiple of `grain`. A coarse one makes ties common.
