@@ -2,7 +2,7 @@ import ./samples { random_flight }
 
 test "every delay is in just one period, whose kind is what that delay is recommended" {
   var most_periods = 0
-  for seed in 0..40 {
+  for seed in 0..150 {
     (sheet, rules) = random_flight(seed)
     periods = outlook(sheet, rules)
     for delay in 0..=12 * 60 {

@@ -88,13 +88,25 @@ pub fn random_flight(seed: Int) -> (Sheet, Rulebook) {
   var dice = Dice.new(seed), stops = List<Stop>(), people = List<Entry>()
   now = day.expected - dice.minutes(0, 2 * hour) - day.rules.briefing
   delay = dice.minutes(0, 4 * hour)
+
+  // Two in three are moved to either side of midnight, where times fall on different days.
+  shift = [at(23, 45) - now, at(0, 15) - now, 0][seed % 3]
   for index, leg in day.legs {
     stops.push(Stop { id: index, airport: "P{index + 1}", flying: leg.flying })
   }
 
   for member in day.crew {
-    report = Report { time: time_of_day(min(member.reported, now)), legs_flown: member.legs_flown }
-    people.push(Entry { id: member.id, name: member.name, role: member.role, post: :on_duty(report) })
+    report = Report {
+      time: time_of_day(min(member.reported, now) + shift),
+      legs_flown: member.legs_flown,
+    }
+
+    people.push(Entry {
+      id: member.id,
+      name: member.name,
+      role: member.role,
+      post: :on_duty(report),
+    })
   }
 
   for standby in day.standbys {
@@ -105,14 +117,15 @@ pub fn random_flight(seed: Int) -> (Sheet, Rulebook) {
   dice.rng.shuffle(edit people)
   sheet = Sheet {
     flight: "Tern {seed}",
-    now: time_of_day(now),
-    scheduled: time_of_day(day.expected - delay),
+    now: time_of_day(now + shift),
+    scheduled: time_of_day(day.expected - delay + shift),
     delay,
     origin: "P0",
     stops,
     turnaround: day.turnaround,
     people,
   }
+
   (sheet, day.rules)
 }
 

@@ -2,12 +2,13 @@
 import json
 import test_tabs { BrowserTab, css, open_tab }
 import ../desk { Saved }
+import ../rules/rulebook { Rulebook }
 import ../rules/sheet { Sheet }
 
 // Opens the page as if this sheet had been entered on an earlier visit.
-pub fn open_with(sheet: Sheet) -> BrowserTab {
+pub fn open_with(sheet: Sheet, rules: Rulebook = Rulebook {}) -> BrowserTab {
   tab = open_tab("/")
-  tab.store(:local, "desk", json.encode(Saved { sheet }))
+  tab.store(:local, "desk", json.encode(Saved { sheet, rules }))
   tab.reload()
   tab
 }

@@ -1,0 +1,135 @@
+// Works through generated flights on the page, and reads back what a controller would act on. The
+// rules are proved, so they give the right figures, and this checks that the page shows those.
+import test_tabs { BrowserTab, css }
+import ../rules/clock { length_text, time_text }
+import ../rules/day { Day }
+import ../rules/history { Answer, Topic }
+import ../rules/interview
+import ../rules/plan { Kind, Plan }
+import ../rules/rulebook { Rulebook }
+import ../rules/samples { Dice, random_flight, random_truth }
+import ../rules/search
+import ../rules/sheet { Sheet }
+import ./pages { answer_exactly, latest, note, open_with, question, verdict }
+
+const flights = 20
+
+fn day_of(sheet: Sheet, rules: Rulebook) -> Day {
+  sheet.day(rules) else panic("the crew has reported")
+}
+
+fn give(tab: BrowserTab, topic: Topic, answer: Answer) {
+  match (topic, answer) {
+    (:extensions, :known(used)) => answer_exactly(tab, "{used}")
+    (_, :known(minutes)) => answer_exactly(tab, length_text(minutes))
+    else => tab.click("Don't know")
+  }
+}
+
+table subject(topic: Topic) -> Str {
+  :rest       => "rest before"
+  :week       => "in the 7 days"
+  :extensions => "extensions"
+}
+
+// The board and the note may call a time exact, or give a verdict, only if nothing can change it.
+fn expect_no_false_certainty(tab: BrowserTab, day: Day, told: Day) {
+  expect latest(tab) == time_text(day.latest())
+  if tab.texts(css(".latest h2")) == ["Latest departure"] { expect day.latest() == told.latest() }
+  if verdict(tab) == "Too soon to say" {
+    expect not tab.is_visible("Copy as a note")
+    return
+  }
+
+  expect_plan(tab, told, search.recommend(told))
+  line = note(tab)[1]
+  best = interview.at_best(day).latest()
+  if best == day.latest() {
+    expect line.starts_with("Latest departure: {time_text(told.latest())}, set by")
+  } else {
+    expect line.starts_with("Latest departure, so far: {time_text(day.latest())}, set by")
+    expect line.ends_with("as late as {time_text(best)}.")
+  }
+}
+
+fn expect_plan(tab: BrowserTab, day: Day, plan: Plan?) {
+  chosen = plan else {
+    expect verdict(tab) == "No"
+    return
+  }
+
+  var steps = List<Text>(), answer = "Yes"
+  for seat, cover in chosen.covers {
+    name = day.crew[seat].name
+    if cover is :extended(minutes) {
+      steps.push("Extend {name} by {length_text(minutes)}.")
+      if answer == "Yes" { answer = "Yes, with an extension" }
+    } else if cover is :replaced(index) {
+      standby = day.standbys[index]
+      steps.push(
+        "Call {standby.name} to replace {name}, reporting at {time_text(standby.reported)}."
+      )
+      answer = "Only with a standby"
+    }
+  }
+
+  var shown = tab.texts(css(".chosen li"))
+  if chosen.legs < day.legs.size {
+    expect shown.remove(0).starts_with("Drop P{chosen.legs} → P{chosen.legs + 1}")
+    answer = "Only part of the day"
+  }
+
+  landing = chosen.departure
+    + day.legs[..chosen.legs].sum(it => it.flying + day.turnaround)
+    - day.turnaround
+  last = shown.pop() else ""
+  expect last.starts_with("Depart at {time_text(chosen.departure)}")
+  expect last.ends_with("in P{chosen.legs} at {time_text(landing + day.rules.wrap_up)}.")
+  expect (verdict(tab), shown) == (answer, steps)
+}
+
+// The flight's sheet as it would be if everyone were asked everything.
+fn with_every_answer(seed: Int) -> Sheet {
+  (blank, rules) = random_flight(seed)
+  var dice = Dice.new(-seed), sheet = blank
+  for entry in blank.people {
+    truth = random_truth(edit dice, rules)
+    for topic in Topic.all {
+      answer = if dice.rng.chance(0.15) { Answer.unknown } else { truth.answer(topic) }
+      sheet.answer(entry.id, topic, answer)
+    }
+  }
+
+  sheet
+}
+
+test "the flights reach every outcome, or the test below shows little" {
+  days = List.filled_by(flights, seed => day_of(with_every_answer(seed), random_flight(seed).1))
+  kinds = days.map(day => search.recommend(day)?.kind(day))
+  expect Kind.all.all(kind => kinds.has(kind)) and kinds.has(none)
+  expect days.any(day => day.expected >= 24 * 60) and days.any(day => day.latest() < 0)
+}
+
+test "an interview on the page ends with what asking everyone everything would give"
+    with test_tabs {
+  set_time_limit(120s)
+  seed = each(0..flights)
+  (blank, rules) = random_flight(seed)
+  everything = with_every_answer(seed)
+  told = day_of(everything, rules)
+  var sheet = copy blank
+  tab = open_with(sheet, rules: rules)
+  while interview.questions(day_of(sheet, rules)).first() is some(next) {
+    expect_no_false_certainty(tab, day_of(sheet, rules), told)
+    expect question(tab).contains("{next.person.name} ")
+      and question(tab).contains(subject(next.topic))
+    answer =
+      everything.entry(next.person.id)?.history.answer(next.topic) else panic("nobody has that id")
+    give(tab, next.topic, answer)
+    sheet.answer(next.person.id, next.topic, answer)
+  }
+
+  expect question(tab) == "Nothing more to ask"
+  expect tab.texts(css(".latest h2")) == ["Latest departure"] and verdict(tab) != "Too soon to say"
+  expect_no_false_certainty(tab, day_of(sheet, rules), told)
+}
