@@ -1,6 +1,6 @@
 import test_tabs { BrowserTab, css, open_tab }
 import ../rules/examples { Example }
-import ./pages { latest, open_with }
+import ./pages { latest, open_with, other_rules }
 
 with test_tabs
 
@@ -53,4 +53,17 @@ test "each quick answer about extensions records its own number" {
     shown = "{used} of 2 used"
     expect row(tab, "Oskar Weiss").has(shown)
   }
+}
+
+test "the working follows the rulebook" {
+  var sheet = Example.no_allowance.sheet()
+  sheet.answer(1, :rest, :known(11 * 60))
+  sheet.answer(1, :week, :known(50 * 60))
+  sheet.answer(2, :rest, :known(10 * 60 + 43))
+  sheet.answer(2, :week, :known(50 * 60 + 9))
+  tab = open_with(sheet, rules: other_rules)
+  expect row(tab, "Moira Buchan").join(" | ")
+    == "Moira Buchan | Captain | 09:10 | Allows 12 h 30 min | 1 | 11 h or more | 50 h or less | 0 of 4 used | 12 h 30 min"
+  expect row(tab, "Sami Haddad").join(" | ")
+    == "Sami Haddad | First officer | 07:40 | Allows 12 h 30 min | 2 | −25 min for 4 in all | 10 h 43 min | −17 min | 50 h 9 min | −9 min | 2 of 4 used | 11 h 39 min"
 }

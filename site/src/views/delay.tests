@@ -1,5 +1,6 @@
 import test_tabs { css, open_tab, role }
 import ../rules/examples { Example }
+import ../rules/sheet { Sheet }
 import ./pages { open_with, verdict, vouch_for_pilots }
 
 with test_tabs
@@ -53,4 +54,16 @@ test "a typed delay is tidied, and one that can't be read changes nothing" {
   expect tab.value("Delay") == "13 h" and tab.texts(css(".expected")) == ["15:45"]
   tab.click("Undo")
   expect tab.value("Delay") == "55 min" and tab.count(role(:alert)) == 0
+}
+
+// Yaiza now has 11 h 30 min, less 1 h 40 min for unknown rest. She may leave on three legs until
+// 23:50, and on one until 02:50.
+test "the outlook follows the rulebook, and marks a period up to its last minute" {
+  tab = open_with(Sheet { ..Example.past_midnight.sheet(), delay: 65 }, rules: pages.other_rules)
+  expect tab.texts(css(".outlook [data-kind]")) == [
+    "Go ahead until 23:50",
+    "Drop a leg until 02:50 tomorrow",
+    "Stand the crew down from 02:51 tomorrow",
+  ]
+  expect tab.texts(css(".outlook [aria-current=true]")) == ["Go ahead until 23:50"]
 }

@@ -53,3 +53,11 @@ test "the time now can be taken from the device, in its own zone" {
   tab.click("Take the time now from this device")
   expect tab.value("Time now") == clock.digits(Clock.now().ms() / 60_000 + 330)
 }
+
+test "an edit changes only its own leg, even after one has been removed and another added" {
+  tab = open_form()
+  tab.click("Remove leg 1")
+  tab.click("Add a leg")
+  enter(tab, "Length of leg 1", "20")
+  expect pages.saved(tab).sheet.stops.map(stop => Int(stop.flying)) == [20, 60]
+}

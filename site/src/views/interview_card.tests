@@ -1,6 +1,8 @@
 import test_tabs { css, open_tab, role }
 import ../rules/examples
-import ./pages { answer_exactly, latest, open_with, question, verdict }
+import ../rules/history { History }
+import ../rules/sheet { Report }
+import ./pages { answer_exactly, latest, open_with, other_rules, question, saved, verdict }
 
 with test_tabs
 
@@ -96,4 +98,48 @@ test "the questions to come are listed, and go as they stop mattering" {
 test "a finished interview points out what's still unknown" {
   tab = open_with(examples.Example.past_midnight.sheet())
   expect tab.has_text(css("#unknowns"), "counted at its worst: rest for Yaiza Medina.")
+}
+
+test "the questions and their quick answers follow the rulebook" {
+  tab = open_with(examples.Example.fog.sheet(), rules: other_rules)
+  expect tab.has_text(css(".question"), "Under 11 h takes up to 1 h 40 min off their limit")
+  tab.click("11 h or more")
+  expect tab.has_text(css(".question"), "Over 50 h takes up to 40 min off their limit.")
+  tab.click("50 h or less")
+  expect tab.has_text(css(".question"), "The allowance is 4.")
+  answer_exactly(tab, "3")
+  expect saved(tab).sheet.people[0].history
+    == History { rest: :known(11 * 60), week: :known(50 * 60), extensions: :known(3) }
+}
+
+test "a count that's out of range is refused" {
+  tab = open_tab("/")
+  for label in ["12 h or more", "45 h or less"] { tab.click(label) }
+  answer_exactly(tab, each("-1", "100", "1:30"))
+  expect tab.texts(role(:alert)) == ["Enter a whole number from 0 to 99."]
+  expect saved(tab).sheet.people[0].history.extensions == :not_asked
+}
+
+// Noor would report at 16:45 and has 12 h. With a second leg of 7 h, she'd finish at 02:40, which
+// leaves 2 h 5 min in hand: enough for an unknown rest or an unknown week, but not for both.
+test "a standby's “Don't know” counts at its worst, as anyone's does" {
+  var sheet = examples.Example.no_allowance.sheet()
+  sheet.people.retain(entry => entry.id == 2 or entry.id == 5)
+  sheet.stops[1].flying = 7 * 60
+  tab = open_with(sheet)
+  expect tab.texts(css(".interview header h2")) == ["Interview: standby first officer"]
+  tab.click("Don't know")
+  (week, expected) =
+    each(("45 h or less", "Only with a standby"), ("Don't know", "Only part of the day"))
+  tab.click(week)
+  expect verdict(tab) == expected and saved(tab).sheet.people[1].history.rest == :unknown
+  expect tab.has_text(css("#unknowns"), "rest for Noor Aziz")
+}
+
+test "“Same as” records just the report that it names" {
+  var sheet = examples.blank(12 * 60)
+  sheet.people[0].post = :on_duty(Report { time: 23 * 60 + 7, legs_flown: 5 })
+  tab = open_with(sheet)
+  tab.click("Same as Captain: 23:07, 5 legs")
+  expect saved(tab).sheet.people[1].post == sheet.people[0].post
 }

@@ -2,8 +2,27 @@
 import json
 import test_tabs { BrowserTab, css, open_tab }
 import ../desk { Saved }
-import ../rules/rulebook { Rulebook }
+import ../rules/rulebook { Band, Rulebook }
 import ../rules/sheet { Sheet }
+
+// No number here is the original, or the same as another, so a view that takes the wrong one shows
+// it. In the fog, Inês may still leave until 14:25 at best, and Tomás until 15:15.
+pub const other_rules = Rulebook {
+  day: Band { starts: 4 * 60 + 30, limit: 12 * 60 + 30 },
+  evening: Band { starts: 13 * 60 + 30, limit: 11 * 60 + 30 },
+  night: Band { starts: 21 * 60, limit: 10 * 60 },
+  wrap_up: 20,
+  free_legs: 3,
+  leg_cut: 25,
+  full_rest: 11 * 60,
+  max_rest_cut: 100,
+  heavy_week: 50 * 60,
+  max_week_cut: 40,
+  max_extension: 45,
+  allowance: 4,
+  briefing: 35,
+  max_hold: 70,
+}
 
 // Opens the page as if this sheet had been entered on an earlier visit.
 pub fn open_with(sheet: Sheet, rules: Rulebook = Rulebook {}) -> BrowserTab {
@@ -11,6 +30,10 @@ pub fn open_with(sheet: Sheet, rules: Rulebook = Rulebook {}) -> BrowserTab {
   tab.store(:local, "desk", json.encode(Saved { sheet, rules }))
   tab.reload()
   tab
+}
+
+pub fn saved(tab: BrowserTab) -> Saved {
+  json.try_decode<Saved>(tab.stored(:local, "desk") else "") else panic("nothing readable is saved")
 }
 
 pub fn latest(tab: BrowserTab) -> Text { tab.texts(css("#latest")).join("") }

@@ -1,7 +1,8 @@
 import test_tabs { BrowserTab, css, open_tab }
 import ../rules/examples { Example }
-import ../rules/sheet { Report, Sheet }
-import ./pages { answer_exactly, note, open_with, vouch_for_pilots }
+import ../rules/history { Answer, History }
+import ../rules/sheet { Entry, Report, Sheet }
+import ./pages { answer_exactly, note, open_with, other_rules, vouch_for_pilots }
 
 with test_tabs
 
@@ -144,4 +145,53 @@ test "standbys who can't come in time are ruled out, with the time that they'd m
   var sheet = Example.no_allowance.sheet()
   for id in [4, 5] { sheet.change_entry(id, it => it.post = :on_standby(106)) }
   expect others(open_with(sheet))[2] == "No. The standbys can't make up a legal crew by 18:20."
+}
+
+// The first example with only Inês and these standbys. She's rested, and 40 minutes over.
+fn captain_alone(extensions: Answer, standbys: [Int] = []) -> Sheet {
+  var sheet = Example.fog.sheet()
+  sheet.people.retain(entry => entry.id == 1 or standbys.has(entry.id))
+  sheet.people[0].history = History { rest: :known(14 * 60), week: :known(0), extensions }
+  sheet
+}
+
+test "the reason against an extension follows the rulebook, to the minute" {
+  (extensions, delay, reason) = each(
+    (Answer.known(5), 55, "No. Inês Carvalho has used 5 of 4 extensions."),
+    (Answer.unknown, 60, "No. Inês Carvalho isn't known to have an extension left."),
+    (Answer.known(3), 61, "No. Inês Carvalho would need more than 45 min."),
+  )
+  expect others(open_with(Sheet { ..captain_alone(extensions), delay }, rules: other_rules))[1]
+    == reason
+}
+
+// After 2 h of notice and 35 min of briefing, Henrik can leave at 16:15.
+test "the longest hold follows the rulebook, to the minute" {
+  var sheet = captain_alone(:unknown, standbys: [5])
+  sheet.change_entry(5, it => it.post = :on_standby(120))
+  expect chosen(open_with(sheet, rules: other_rules))[2]
+    .starts_with("Depart at 16:15, after holding for 1 h 10 min.")
+  sheet.delay -= 1
+  expect others(open_with(sheet, rules: other_rules))[2]
+    == "No. The standbys can't make up a legal crew by 16:14."
+}
+
+test "a flight of one leg has none to drop" {
+  var sheet = Sheet { ..captain_alone(:unknown), delay: 300 }
+  sheet.remove_stop(2)
+  expect others(open_with(sheet))[3] == "No. There's only one leg."
+}
+
+test "the standby who's said to be missing is for the person who can't be extended" {
+  var sheet = captain_alone(:known(0))
+  var officer = Entry { ..sheet.people[0], id: 2, name: "Bo", role: :first_officer }
+  officer.history.extensions = :known(2)
+  sheet.people.push(officer)
+  expect others(open_with(sheet))[2] == "No. There's no first officer on standby."
+}
+
+test "of the plans that drop legs, the one that drops the fewest is given" {
+  var sheet = Example.past_midnight.sheet()
+  sheet.change_entry(4, it => it.role = :captain)
+  expect others(open_with(sheet))[2] == "Possible, but more disruptive. Drop SPC → LPA."
 }

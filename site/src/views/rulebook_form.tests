@@ -80,3 +80,29 @@ test "the night's limit applies to whoever reported at night" {
   enter(tab, "Limit for the night", "8")
   expect latest(tab) == "23:20" and tab.has_text(css("#restriction"), "Set by Lucía Ferrer.")
 }
+
+test "each sentence shows its own number" {
+  tab = open_with(Example.fog.sheet(), rules: pages.other_rules)
+  tab.click("Rulebook")
+  for (field, shown) in [
+    ("Start of the day", "04:30"),
+    ("Limit for the day", "12 h 30 min"),
+    ("Start of the evening", "13:30"),
+    ("Limit for the evening", "11 h 30 min"),
+    ("Start of the night", "21:00"),
+    ("Limit for the night", "10 h"),
+    ("Duty after landing", "20 min"),
+    ("Legs with no cut", "3"),
+    ("Cut for each extra leg", "25 min"),
+    ("Full rest", "11 h"),
+    ("Largest cut for short rest", "1 h 40 min"),
+    ("Heavy week", "50 h"),
+    ("Largest cut for a heavy week", "40 min"),
+    ("Longest extension", "45 min"),
+    ("Allowance of extensions", "4"),
+    ("Briefing for a standby", "35 min"),
+    ("Longest hold", "1 h 10 min"),
+  ] {
+    expect (field, tab.value(field)) == (field, Text(shown))
+  }
+}

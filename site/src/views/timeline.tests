@@ -1,5 +1,6 @@
 import test_tabs { BrowserTab, css, open_tab }
 import ../rules/examples { Example }
+import ../rules/sheet { Sheet }
 import ./pages { open_with, vouch_for_pilots }
 
 with test_tabs
@@ -58,4 +59,20 @@ test "the recommended day shows the standby, and leaves out a dropped leg" {
   shortened.click("As recommended")
   expect shortened.texts(css(".lane:nth-child(2) .leg")) == ["TFN", "SPC"]
   expect shortened.texts(css(".lane:nth-child(2) .last > *")) == ["01:10 tomorrow", "40 min spare"]
+}
+
+test "someone who leaves at their last minute isn't over" {
+  tab = open_with(Sheet { ..Example.no_allowance.sheet(), delay: 55 })
+  expect tab.texts(css(".lane:nth-child(3) .last > *")) == ["16:25", "0 min spare"]
+}
+
+// Moira may leave until 18:25. Yaiza's limit is half an hour later for the leg that's dropped.
+test "the recommended day counts the hold and the dropped leg" {
+  held = open_with(Example.no_allowance.sheet())
+  held.click("As recommended")
+  expect held.texts(css(".lane:nth-child(2) .last > *")) == ["18:25", "1 h 10 min spare"]
+  shortened = open_with(Example.past_midnight.sheet())
+  expect stretch(shortened, 1, ".allowed") == "17:50–02:20"
+  shortened.click("As recommended")
+  expect stretch(shortened, 1, ".allowed") == "17:50–02:50"
 }
