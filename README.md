@@ -13,28 +13,41 @@ The page opens on an example. For a flight of your own, choose **New flight**, e
 
 - **The interview** asks everyone when they reported and how many legs they've flown. It asks about rest, the last 7 days and extensions only where the answer could change the latest departure or the recommendation. Until it has an answer, it assumes the worst.
 - **The slider** sets the delay, and its colors show what every other delay would call for.
+- **The note** can be copied once no answer could change the recommendation. If one could still move the latest departure, the note says "so far" and how late it could go, as the board does.
 - **Any answer** can be changed in the table at the bottom, which also shows the working.
 - **The rulebook's numbers** can all be edited, apart from the periods of 7 and 28 days.
 
 Everything is saved in the browser, and **Undo** takes back any change since the page was opened, unless another tab has made one since.
 
 ## The rules that it keeps
-These are proved, for every day and every rulebook, in site/src/rules.
+### Proved
+These hold for every day and every rulebook. The claims are in site/src/rules, in the files that are named here.
 
-- **The latest departure is exact to the minute, and is set by the most restricted person.** Up to that minute the whole crew can fly every leg within their limits, and from the next someone can't.
-- **An extension is never offered to someone who has used up their allowance,** or whose allowance isn't known. It's also just as long as is needed, is within the rulebook's longest, and goes only to someone known to have had a full rest.
-- **Unknown rest never counts as rest taken.** It counts as none, so whatever the truth is, nobody was given too long a day.
-- **Every plan that's offered is legal.** Each seat is filled by someone who's within their limit or their extension. A standby has the right role, is ready in time and fills only one seat, and the flight isn't held too long.
-- **"Go ahead" is recommended whenever the crew can leave when expected, and only then.**
-- **When the interview ends, no question that it skipped could move the latest departure.**
-- **Nobody on the crew is left out,** and their answers reach these rules as they were recorded.
+- **The latest departure is exact to the minute, and is set by the most restricted person.** Up to that minute the whole crew can fly every leg within their limits, and from the next someone can't. Just those who reach their limit then are picked out as setting it. (day)
+- **An extension is never offered to someone who has used up their allowance,** or whose allowance isn't known. It's also just as long as is needed, and within the rulebook's longest. It goes only to someone known to have had a full rest, unless the rulebook asks for no rest at all. (search)
+- **Unknown rest never counts as rest taken,** for the crew or for a standby. It counts as none. Whatever lies behind a "Don't know" or a skipped question, a plan that was offered takes nobody past their limit and extension, or their allowance. (duty, interview)
+- **Every plan that's offered is legal.** Each seat is filled by someone who's within their limit or their extension. A standby has the right role, is ready in time and fills only one seat, and the flight isn't held too long. Nobody is called while a standby who's higher in the list could have come instead. (search)
+- **The recommendation is the least disruptive legal plan, and one is found whenever there is one.** "Go ahead" is recommended whenever the crew can leave when expected, and only then. (search, with the argument in staffing)
+- **The interview skips nothing that matters, and asks nothing that already has an answer.** Once no question is about the recommendation, no further answers could allow a less disruptive plan. Until the interview ends, answers can only move the latest departure within the range that's given for it, and after that they couldn't move it at all. (interview)
+- **What's recorded reaches these rules as it was recorded:** the crew, the standbys, the length of each leg and turnaround, and the rulebook. Nobody is left out or added, and the expected departure and each standby's report time are worked out as described below. An answer is recorded for the person and the question that it's given for, and a newcomer starts with none. (sheet)
+- **Recording "12 h or more" as 12 h, or "45 h or less" as 45 h, never lengthens anyone's day** or earns an extension, however the rulebook is changed later. (duty)
 
-These are only tested.
+### Where the proofs stop
+- They run from the recorded flight to the latest departure, the plans and the questions. Nothing is proved about how typing is recorded, or how a result is shown or copied.
+- "Legal" and "least disruptive" mean what `overrun` in day.stet, and `is_legal` and `is_no_worse` in plan.stet, say. A plan drops legs only from the end, never extends a standby, and takes each standby's report time as fixed.
+- They say nothing of a call that panics. That none does is tested, on generated flights.
 
-- That the recommendation is the least disruptive plan, and that one is found whenever there is one. It's compared with a search of every plan on 2,000 generated days.
-- That no skipped question could change the recommendation, and that nobody is questioned needlessly.
-- Reading and writing times, and working out the route, the expected departure and when a standby would report.
-- All that the page shows and does: the board, the wording, the timeline, the slider, the forms, saving and Undo.
+### Only tested
+- That a skipped question couldn't even change which of two equally good plans is recommended. Interviews on 1,000 generated days are compared with asking everyone everything, with none, some or all of the answers being "Don't know".
+- That nobody is questioned needlessly.
+- That a kind of plan is listed as possible whenever it would save the day, and the slider's periods.
+- Reading and writing times, the route's names, and adding, changing or removing a leg, or changing or removing a person.
+- All that the page shows and does: the board, the copied note, the wording, the timeline, the slider, the forms, saving and Undo. It's read back under the original rulebook and under another, and through whole interviews on 20 generated flights.
+
+The generated days fall at any hour and minute, on both sides of midnight, with all three roles and with every number in the rulebook varied. The search is also compared with trying every plan, on 2,000 of them.
+
+### Checked as it runs
+A saved flight is checked for numbers that are out of range as it's read. If it fails, the page says so and shows an example.
 
 ## Where the brief was silent
 - **How much should missing rest cost?** Short or unknown rest takes at most 2 hours off a limit and rules out an extension, but by itself it grounds nobody. That's what lets the interview skip people who have hours in hand. To be stricter, raise that cut in the rulebook, and more people will be asked.
