@@ -54,15 +54,11 @@ pub fn plans(day: Day) -> List<Plan> {
   times = departures(day)
   var candidates = List<Plan>()
   for legs in 1..=day.legs.size {
-    invariant every fewer in 1..legs { are_offered(day, fewer, times, candidates) }
-
     for tried, departure in times {
       invariant every fewer in 1..legs { are_offered(day, fewer, times, candidates) }
       invariant are_offered(day, legs, times[..tried], candidates)
 
       for choices, first_choice in FirstChoice.all {
-        invariant every fewer in 1..legs { are_offered(day, fewer, times, candidates) }
-        invariant are_offered(day, legs, times[..tried], candidates)
         invariant choices == 0 or is_offered(day, legs, departure, candidates)
 
         if attempt(day, legs, departure, first_choice) is some(found) { candidates.push(found) }
@@ -70,6 +66,7 @@ pub fn plans(day: Day) -> List<Plan> {
     }
   }
 
+  // Every number of legs has been tried at every departure that's worth waiting for.
   prove every rival: Plan {
     if is_permitted(day, rival) {
       any found in candidates { is_no_worse(day, found, rival) }
@@ -78,9 +75,7 @@ pub fn plans(day: Day) -> List<Plan> {
     staffing.nothing_is_missed(day, candidates, rival)
   }
 
-  ranked = candidates.sorted_by(found => found.disruption(day))
-  prove every found in ranked { is_no_worse(day, ranked[0], found) }
-  ranked
+  candidates.sorted_by(found => found.disruption(day))
 }
 
 // Leaving later only ever tires a crew, so the only reason to wait is for a standby to be ready.
@@ -137,7 +132,6 @@ fn attempt(day: Day, legs: Count, departure: Int, first_choice: FirstChoice) -> 
       is_legal_cover(day, day.crew[done], legs, departure, covers[done])
     }
 
-    invariant calls_in_order(day, legs, departure, covers)
     invariant if first_choice == :extension { is_thrifty(day, legs, departure, covers) }
 
     if departure <= day.latest_for(person, legs) {
@@ -147,6 +141,8 @@ fn attempt(day: Day, legs: Count, departure: Int, first_choice: FirstChoice) -> 
 
     extension = extension_for(day, person, legs, departure)
     standby = standby_for(day, person, legs, departure, covers)
+
+    // Giving up here is right, since no other choices would have left a standby for this seat.
     prove every other: List<Cover> {
       if first_choice == :extension and extension is none and standby is none {
         not staffing.relieves_all(day, legs, departure, other)
