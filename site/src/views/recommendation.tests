@@ -1,6 +1,7 @@
 import test_tabs { BrowserTab, css, open_tab }
 import ../rules/examples { Example }
 import ../rules/history { Answer, History }
+import ../rules/samples
 import ../rules/sheet { Entry, Report, Sheet }
 import ./pages { answer_exactly, note, open_with, other_rules, vouch_for_pilots }
 
@@ -194,4 +195,22 @@ test "of the plans that drop legs, the one that drops the fewest is given" {
   var sheet = Example.past_midnight.sheet()
   sheet.change_entry(4, it => it.role = :captain)
   expect others(open_with(sheet))[2] == "Possible, but more disruptive. Drop SPC → LPA."
+}
+
+// Both standbys have 12 h, and the leg takes 11 h 15 min with the wrap-up. So after the briefing,
+// neither can afford to wait more than 15 minutes.
+test "a standby isn't brought in early, to run out of hours waiting for another" {
+  var sheet = Sheet { ..Example.fog.sheet(), now: 14 * 60, scheduled: 15 * 60, delay: 0 }
+  sheet.people.retain(entry => entry.role != :cabin_crew)
+  for edit entry in sheet.people { entry.history = samples.fresh }
+  sheet.change_entry(5, it => it.post = :on_standby(60))
+  sheet.change_entry(6, it => it.post = :on_standby(20))
+  sheet.remove_stop(2)
+  sheet.change_stop(1, leg => leg.flying = 11 * 60)
+  expect chosen(open_with(sheet)) == [
+    "Call 2 standbys",
+    "Call Henrik Dahl to replace Inês Carvalho, reporting at 15:00.",
+    "Call Priya Nair to replace Tomás Reyes, reporting at 15:00.",
+    "Depart at 15:30, after holding for 30 min. Duty ends in MAD at 02:45 tomorrow.",
+  ]
 }
