@@ -1,5 +1,5 @@
 // How the recommendation would change if the delay did.
-import ./plan { Kind }
+import ./plan { Kind, Plan, is_legal }
 import ./rulebook { Rulebook }
 import ./search
 import ./sheet { Delay, Sheet, max_delay }
@@ -23,4 +23,21 @@ pub fn outlook(sheet: Sheet, rules: Rulebook) -> List<Period> {
   }
 
   periods
+}
+
+// Holding a flight is as good as delaying it. So no flight is given up, or flown with more
+// disruption, for want of a plan that a longer delay would have allowed within the longest hold.
+pub proof fn a_hold_is_as_good_as_a_delay(
+  sheet: Sheet,
+  rules: Rulebook,
+  longer: Delay,
+  plan: Plan,
+) {
+  require longer >= sheet.delay
+  claim if sheet.day(rules) returns some(day)
+      and Sheet { ..sheet, delay: longer }.day(rules) returns some(delayed)
+      and is_legal(delayed, plan)
+      and plan.departure <= day.expected + rules.max_hold {
+    is_legal(day, plan)
+  }
 }
