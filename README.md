@@ -27,14 +27,14 @@ These hold for every day and every rulebook. The claims are in site/src/rules, i
 - **An extension is never offered to someone who has used up their allowance,** or whose allowance isn't known. It's also just as long as is needed, and within the rulebook's longest. It goes only to someone known to have had a full rest, unless the rulebook asks for no rest at all. (search)
 - **Unknown rest never counts as rest taken,** for the crew or for a standby. It counts as none. Whatever lies behind a "Don't know" or a skipped question, a plan that was offered takes nobody past their limit and extension, or their allowance. (duty, interview)
 - **Every plan that's offered is legal.** Each seat is filled by someone who's within their limit or their extension. A standby has the right role, is ready in time and fills only one seat, and the flight isn't held too long. Nobody is called while a standby who's higher in the list could have come instead. (search)
-- **The recommendation is the least disruptive legal plan, and one is found whenever there is one.** "Go ahead" is recommended whenever the crew can leave when expected, and only then. (search, with the argument in staffing)
+- **The recommendation is the least disruptive legal plan, and one is found whenever there is one.** "Go ahead" is recommended whenever the crew can leave when expected, and only then. A plan that a longer delay would allow is never missed, if the flight can be held that long. (search, staffing, outlook)
 - **The interview skips nothing that matters, and asks nothing that already has an answer.** Once no question is about the recommendation, no further answers could allow a less disruptive plan. Until the interview ends, answers can only move the latest departure within the range that's given for it, and after that they couldn't move it at all. (interview)
-- **What's recorded reaches these rules as it was recorded:** the crew, the standbys, the length of each leg and turnaround, and the rulebook. Nobody is left out or added, and the expected departure and each standby's report time are worked out as described below. An answer is recorded for the person and the question that it's given for, and a newcomer starts with none. (sheet)
+- **What's recorded reaches these rules as it was recorded:** the crew, the standbys, the length of each leg and turnaround, and the rulebook. Nobody is left out or added, each standby gets all their notice, and the flight is expected after its delay, or now if that's later. An answer is recorded for the person and the question that it's given for, and a newcomer starts with none. (sheet)
 - **Recording "12 h or more" as 12 h, or "45 h or less" as 45 h, never lengthens anyone's day** or earns an extension, however the rulebook is changed later. (duty)
 
 ### Where the proofs stop
 - They run from the recorded flight to the latest departure, the plans and the questions. Nothing is proved about how typing is recorded, or how a result is shown or copied.
-- "Legal" and "least disruptive" mean what `overrun` in day.stet, and `is_legal` and `is_no_worse` in plan.stet, say. A plan drops legs only from the end, never extends a standby, and takes each standby's report time as fixed.
+- "Legal" and "least disruptive" mean what `overrun` in day.stet, and `is_legal` and `is_no_worse` in plan.stet, say. A plan drops legs only from the end, never extends a standby, and never brings one in before their briefing.
 - They say nothing of a call that panics. That none does is tested, on generated flights.
 
 ### Only tested
@@ -53,7 +53,7 @@ A saved flight is checked for numbers that are out of range as it's read. If it 
 - **How much should missing rest cost?** Short or unknown rest takes at most 2 hours off a limit and rules out an extension, but by itself it grounds nobody. That's what lets the interview skip people who have hours in hand. To be stricter, raise that cut in the rulebook, and more people will be asked.
 - **Which is worse, a standby or a dropped leg?** A dropped leg, unless the rulebook says otherwise. Both are worse than any extension.
 - Legs are dropped from the end of the day, and a standby joins at its start. There can be up to 8 legs, and 12 hours of delay.
-- Standbys are called for their own role only, in the order of the list if several could make the same departure. One reports when their notice is up, or just in time for the expected departure if that's later.
+- Standbys are called for their own role only, in the order of the list if several could make the same departure. One reports just in time for the plan's departure, and the flight may be held until their notice is up or a longer band starts.
 - All times are on one clock, with no zones or changes for summer. A report is taken to be in the 24 hours up to the time now, and the scheduled departure within 12 hours of it. The time now doesn't move by itself.
 - "12 h or more" is recorded as 12 h, and "45 h or less" as 45 h, so a later change to the rulebook errs on the safe side.
 

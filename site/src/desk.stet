@@ -32,10 +32,13 @@ pub live questions = if @day is some(today) { interview.questions(today) } else 
 // Whether no open question could change the recommendation.
 pub live is_settled = @day is not none and interview.is_settled(@questions)
 
-// Someone as the rules see them, and their limit if every leg is flown.
+// Someone as the rules see them, and their limit if every leg is flown. A standby is taken to be
+// called for the recommended departure.
 pub fn working(id: Int) -> (Person, Limit)? {
   today = try @day
-  person = try (today.crew + today.standbys).first_where(it => it.id == id)
+  departure = @recommended?.departure else Int(today.expected)
+  called = today.standbys.map(standby => today.as_called(standby, departure))
+  person = try (today.crew + called).first_where(it => it.id == id)
   (person, person.limit(today.rules, today.legs.size))
 }
 

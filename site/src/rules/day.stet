@@ -7,7 +7,7 @@ pub const max_legs = 8
 
 pub data Leg { from: Text, to: Text, flying: Minutes }
 
-// A standby's `reported` is the time at which they would report, if they were called.
+// A standby's `reported` is the soonest that they could report. `as_called` says when they would.
 pub data Day {
   rules: Rulebook,
   expected: Time,
@@ -30,6 +30,11 @@ pub fn Day.latest_for(self, person: Person, legs: Count) -> Int {
   claim overrun(self, person, legs, result) == 0
 
   person.must_finish(@rules, legs) - @work(legs)
+}
+
+// A standby reports just in time for their briefing, so as not to use up their hours waiting.
+pub fn Day.as_called(self, standby: Person, departure: Int) -> Person {
+  Person { ..standby, reported: max(standby.reported, departure - @rules.briefing) }
 }
 
 // The whole crew's last permitted departure, with every leg flown and no extension.
@@ -70,13 +75,27 @@ pub fn Day.all_most_restricted(self) -> List<Person> {
 pub spec fn overrun(day: Day, person: Person, legs: Int, departure: Int) -> Int {
   require 1 <= legs <= day.legs.size
 
+  overrun_since(day, person, person.reported, legs, departure)
+}
+
+// Whether a standby can report one briefing before the departure, and then stay within their limit.
+pub spec fn can_step_in(day: Day, standby: Person, legs: Int, departure: Int) -> Bool {
+  require 1 <= legs <= day.legs.size
+
+  called = departure - day.rules.briefing
+  standby.reported <= called and overrun_since(day, standby, called, legs, departure) <= 0
+}
+
+spec fn overrun_since(day: Day, person: Person, reported: Int, legs: Int, departure: Int) -> Int {
+  require 1 <= legs <= day.legs.size
+
   rules = day.rules
   in_the_air = day.legs[..legs].sum(leg => Int(leg.flying))
-  on_duty = departure - person.reported + in_the_air + (legs - 1) * day.turnaround + rules.wrap_up
+  on_duty = departure - reported + in_the_air + (legs - 1) * day.turnaround + rules.wrap_up
   rest = if person.history.rest is :known(minutes) { minutes } else { 0 }
   week = if person.history.week is :known(minutes) { minutes } else { 7 * 24 * 60 }
   for_legs = max(0, person.legs_flown + legs - rules.free_legs) * rules.leg_cut
   for_rest = min(max(0, rules.full_rest - rest), rules.max_rest_cut)
   for_week = min(max(0, week - rules.heavy_week), rules.max_week_cut)
-  on_duty - (rules.base_limit(person.reported) - for_legs - for_rest - for_week)
+  on_duty - (rules.base_limit(reported.floor_mod(24 * 60)) - for_legs - for_rest - for_week)
 }

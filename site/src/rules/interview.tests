@@ -30,10 +30,12 @@ test "a question that nobody could answer isn't put again" {
 }
 
 test "a standby is asked only if they're needed, and could run out of hours" {
-  standbys: List<Person> = [person(9, reported: at(9), history: History {})]
-  expect asked(round_trip(at(15), [person(1)], standbys: standbys)).is_empty()
-  expect asked(round_trip(at(17), [person(1)], standbys: standbys))
-    == ["9 rest for the plan", "9 week for the plan"]
+  standbys: List<Person> = [person(9, reported: at(7), history: History {})]
+  var day = round_trip(at(17), [person(1)], standbys: standbys)
+  expect asked(day).is_empty()
+  day.legs[1].flying = 9 * 60
+  expect asked(day) == ["9 rest for the plan", "9 week for the plan"]
+  expect asked(Day { ..day, expected: at(8) }).is_empty()
 }
 
 fn with_history(day: Day, id: Int, history: History) -> Day {

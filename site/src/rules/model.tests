@@ -38,8 +38,9 @@ fn ways_to_fill(
 
   for standby in day.standbys {
     if standby.role != person.role or so_far.called.has(standby.id) { continue }
-    if standby.reported + day.rules.briefing > departure { continue }
-    if minutes_over(day, standby, legs, departure) > 0 { continue }
+    reported = departure - day.rules.briefing
+    if reported < standby.reported { continue }
+    if minutes_over(day, Person { ..standby, reported }, legs, departure) > 0 { continue }
     relieves = so_far.relieves or minutes_over(day, person, legs, day.expected) > 0
     ways.push(Filling { ..so_far, called: so_far.called + [standby.id], relieves })
   }

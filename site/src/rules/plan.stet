@@ -1,5 +1,5 @@
 // A way to finish the day, what makes one legal, and which of two is the less disruptive.
-import ./day { Day, overrun }
+import ./day { Day, can_step_in, overrun }
 import ./duty { Person, may_be_extended }
 import ./rulebook { Count }
 
@@ -16,7 +16,8 @@ pub fn Plan.as_rostered(day: Day) -> Plan {
 }
 
 pub fn Plan.person_in(self, day: Day, seat: Size) -> Person {
-  if @covers[seat] is :replaced(index) { day.standbys[index] } else { day.crew[seat] }
+  :replaced(index) = @covers[seat] else return day.crew[seat]
+  day.as_called(day.standbys[index], @departure)
 }
 
 // A plan may combine several measures, and is named after the last of these that it takes.
@@ -112,8 +113,7 @@ pub spec fn is_legal_cover(
       and may_be_extended(person.history, day.rules)
     :replaced(index) => index < day.standbys.size
       and day.standbys[index].role == person.role
-      and day.standbys[index].reported + day.rules.briefing <= departure
-      and overrun(day, day.standbys[index], legs, departure) <= 0
+      and can_step_in(day, day.standbys[index], legs, departure)
   }
 }
 

@@ -48,6 +48,12 @@ pub fn random_day(seed: Int) -> Day {
     legs.push(Leg { from: "A", to: "B", flying: dice.minutes(15, 90) })
   }
 
+  // Some days are so long that even a standby may run out of hours.
+  if dice.rng.chance(0.3) {
+    room = usual_limit - rules.briefing - legs.sum(leg => leg.flying + turnaround)
+    legs[0].flying += max(0, room - dice.minutes(0, 2 * hour))
+  }
+
   // Someone who reported at about this time runs out of hours as the last leg ends.
   marginal = expected + legs.sum(leg => leg.flying + turnaround) - usual_limit
 
@@ -59,7 +65,7 @@ pub fn random_day(seed: Int) -> Day {
   }
 
   for id in 0..dice.rng.between(0, 4) {
-    // Most standbys can be ready at about the right time, and a few are short of hours themselves.
+    // Most standbys can be ready at about the right time, and a few have been for hours.
     reported = if dice.rng.chance(0.8) {
       expected - rules.briefing + dice.minutes(-30, rules.max_hold + 15)
     } else {

@@ -1,5 +1,6 @@
 // Finds the ways to finish the day.
-import ./day { Day }
+import ./clock { full_day }
+import ./day { Day, can_step_in }
 import ./duty { Person }
 import ./plan {
   Cover, Plan, has_no_standby_twice, is_legal, is_legal_cover, is_no_worse, is_permitted,
@@ -78,7 +79,8 @@ pub fn plans(day: Day) -> List<Plan> {
   candidates.sorted_by(found => found.disruption(day))
 }
 
-// Leaving later only ever tires a crew, so the only reason to wait is for a standby to be ready.
+// Leaving later only ever tires a crew. So the only reason to wait is for a standby to be ready, or
+// to report in a band that gives them a longer day.
 fn departures(day: Day) -> List<Int> {
   claim every time in result { day.expected <= time <= day.expected + day.rules.max_hold }
   claim every legs in 1..=day.legs.size {
@@ -99,10 +101,33 @@ fn departures(day: Day) -> List<Int> {
     if day.expected < ready <= day.expected + day.rules.max_hold { times.push(ready) }
   }
 
+  if not day.standbys.is_empty() {
+    for band in [day.rules.day, day.rules.evening, day.rules.night] {
+      times += daily_in_hold(day, band.starts + day.rules.briefing)
+    }
+  }
+
   times
 }
 
-pub fn ready_time(day: Day, standby: Person) -> Int { standby.reported + day.rules.briefing }
+// The minutes that the flight could be held until at which the clock shows the same as at `time`.
+fn daily_in_hold(day: Day, time: Int) -> List<Int> {
+  claim every found in result { day.expected < found <= day.expected + day.rules.max_hold }
+  claim every held in day.expected + 1..=day.expected + day.rules.max_hold {
+    if (held - time).floor_mod(full_day) == 0 { result.has(held) }
+  }
+
+  var times = List<Int>()
+  var next = day.expected + full_day - (day.expected - time).floor_mod(full_day)
+  while next <= day.expected + day.rules.max_hold {
+    times.push(next)
+    next += full_day
+  }
+
+  times
+}
+
+fn ready_time(day: Day, standby: Person) -> Int { standby.reported + day.rules.briefing }
 
 // What to try first for someone who's out of hours. Trying extensions first calls the fewest
 // standbys, and trying standbys first gives the controller an alternative.
@@ -157,7 +182,7 @@ fn attempt(day: Day, legs: Count, departure: Int, first_choice: FirstChoice) -> 
     })
   }
 
-  if is_held_for_nobody(day, departure, covers) { return none }
+  if is_held_for_nobody(day, legs, departure, covers) { return none }
   Plan { legs, departure, covers }
 }
 
@@ -189,16 +214,22 @@ fn standby_for(day: Day, person: Person, legs: Count, departure: Int, filled: [C
 
   for index, standby in day.standbys {
     if standby.role != person.role or filled.has(:replaced(index)) { continue }
-    if ready_time(day, standby) <= departure <= day.latest_for(standby, legs) {
-      return :replaced(index)
-    }
+    if can_fly(day, standby, legs, departure) { return :replaced(index) }
   }
 
   none
 }
 
-fn is_held_for_nobody(day: Day, departure: Int, covers: [Cover]) -> Bool {
+fn can_fly(day: Day, standby: Person, legs: Count, departure: Int) -> Bool {
+  require 1 <= legs <= day.legs.size
+  claim result == can_step_in(day, standby, legs, departure)
+
+  ready_time(day, standby) <= departure
+    and departure <= day.latest_for(day.as_called(standby, departure), legs)
+}
+
+fn is_held_for_nobody(day: Day, legs: Count, departure: Int, covers: [Cover]) -> Bool {
   departure > day.expected and not covers.any(cover => {
-    cover is :replaced(index) and ready_time(day, day.standbys[index]) == departure
+    cover is :replaced(index) and not can_fly(day, day.standbys[index], legs, departure - 1)
   })
 }

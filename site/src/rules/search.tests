@@ -74,3 +74,12 @@ test "the rulebook says whether a standby or a dropped leg is the last resort" {
   day.rules.last_resort = :call_standby
   expect recommend(day)?.kind(day) == :drop_legs
 }
+
+// The legs take 12 h with the wrap-up, which is too much for the night's 11 h.
+test "a flight is held for a standby to report in a longer band, but not for too long" {
+  var day = round_trip(at(4), [person(1, reported: at(-1))], standbys: [person(9, reported: at(1))])
+  day.legs[1].flying = 605
+  expect recommend(day) == plan(2, at(5, 30), [:replaced(0)])
+  day.expected -= 1
+  expect recommend(day) == plan(1, at(3, 59), [:as_rostered])
+}

@@ -98,7 +98,7 @@ pub fn Sheet.day(self, rules: Rulebook) -> Day? {
 
   claim if result is some(judged) {
     judged.standbys.size == @standbys().size and every index, entry in @standbys() {
-      is_standby_as_entered(judged.standbys[index], entry, @now, judged)
+      is_standby_as_entered(judged.standbys[index], entry, @now)
     }
   }
 
@@ -119,10 +119,7 @@ pub fn Sheet.day(self, rules: Rulebook) -> Day? {
         crew.push(entry.person(clock.last_time(time, @now), legs_flown))
       }
 
-      // A standby isn't brought in early, only to use up their hours waiting.
-      :on_standby(notice) => {
-        standbys.push(entry.person(max(@now + notice, @expected() - rules.briefing), 0))
-      }
+      :on_standby(notice) => standbys.push(entry.person(@now + notice, 0))
     }
   }
 
@@ -137,16 +134,10 @@ spec fn is_as_entered(person: Person, entry: Entry, now: TimeOfDay) -> Bool {
     and person.reported == clock.last_time(report.time, now)
 }
 
-// A standby gets all their notice. If that leaves time in hand, their briefing ends just as the
-// flight is expected to leave.
-spec fn is_standby_as_entered(person: Person, entry: Entry, now: TimeOfDay, day: Day) -> Bool {
+// A standby gets all their notice.
+spec fn is_standby_as_entered(person: Person, entry: Entry, now: TimeOfDay) -> Bool {
   :on_standby(notice) = entry.post else return false
-  briefed = person.reported + day.rules.briefing
-  is_same_person(person, entry)
-    and person.legs_flown == 0
-    and person.reported >= now + notice
-    and briefed >= day.expected
-    and (person.reported == now + notice or briefed == day.expected)
+  is_same_person(person, entry) and person.legs_flown == 0 and person.reported == now + notice
 }
 
 // What isn't known about someone's rest is still unknown when the rules see it.

@@ -26,13 +26,18 @@ test "a flight can't leave before now" {
   expect Sheet { ..Example.no_allowance.sheet(), delay: 10 }.expected() == at(16, 5)
 }
 
+fn reports_if_called(day: Day) -> List<Int> {
+  day.standbys.map(standby => Int(day.as_called(standby, day.expected).reported))
+}
+
 test "a standby reports when their notice is up, or when they're needed if that's later" {
-  expect day_of(Example.fog.sheet()).standbys.map(it => it.reported) == [at(14, 55), at(14, 35)]
+  expect reports_if_called(day_of(Example.fog.sheet())) == [at(14, 55), at(14, 35)]
 }
 
 test "a standby who's in good time reports one briefing before the flight, however long that is" {
   (briefing, reported) = each((0, at(15, 5)), (10, at(14, 55)), (39, at(14, 26)), (41, at(14, 25)))
-  expect Example.fog.sheet().day(Rulebook { briefing })?.standbys[1].reported == reported
+  expect Example.fog.sheet().day(Rulebook { briefing }).map(day => reports_if_called(day)[1])
+    == Int(reported)
 }
 
 // Dani would report at 00:10, and has 11 h less 30 min for three legs.

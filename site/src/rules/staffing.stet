@@ -2,7 +2,7 @@
 //
 // For any number of legs, there's a first minute at which the standbys can relieve everyone who has
 // to be. The best plan leaves then, and calls a standby for nobody else.
-import ./day { Day, overrun }
+import ./day { Day, can_step_in, overrun }
 import ./duty { Person, may_be_extended }
 import ./plan { Cover, Plan, has_no_standby_twice, is_legal, is_no_worse, is_permitted }
 
@@ -19,8 +19,7 @@ pub spec fn can_relieve(day: Day, index: Int, person: Person, legs: Int, departu
 
   0 <= index < day.standbys.size
     and day.standbys[index].role == person.role
-    and day.standbys[index].reported + day.rules.briefing <= departure
-    and overrun(day, day.standbys[index], legs, departure) <= 0
+    and can_step_in(day, day.standbys[index], legs, departure)
 }
 
 // The position of the standby who's called, or -1 if there's none.

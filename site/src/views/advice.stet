@@ -71,8 +71,8 @@ fn measures(day: Day, plan: Plan) -> List<Text> {
     match cover {
       :as_rostered => {}
       :extended(minutes) => lines.push("Extend {name} by {length_text(minutes)}.")
-      :replaced(index) => {
-        standby = day.standbys[index]
+      :replaced(_) => {
+        standby = plan.person_in(day, seat)
         lines.push(
           "Call {standby.name} to replace {name}, reporting at {time_text(standby.reported)}."
         )

@@ -67,3 +67,9 @@ test "the working follows the rulebook" {
   expect row(tab, "Sami Haddad").join(" | ")
     == "Sami Haddad | First officer | 07:40 | Allows 12 h 30 min | 2 | −25 min for 4 in all | 10 h 43 min | −17 min | 50 h 9 min | −9 min | 2 of 4 used | 11 h 39 min"
 }
+
+test "a standby's working is for the departure that's recommended" {
+  tab = open_tab("/")
+  expect tab.texts(css(".chosen li"))[1].ends_with("reporting at 14:55.")
+  expect tab.count(css(".cell span", text: "14:55 if called")) == 2
+}

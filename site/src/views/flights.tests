@@ -65,10 +65,8 @@ fn expect_plan(tab: BrowserTab, day: Day, plan: Plan?) {
       steps.push("Extend {name} by {length_text(minutes)}.")
       if answer == "Yes" { answer = "Yes, with an extension" }
     } else if cover is :replaced(index) {
-      standby = day.standbys[index]
-      steps.push(
-        "Call {standby.name} to replace {name}, reporting at {time_text(standby.reported)}."
-      )
+      reporting = time_text(chosen.departure - day.rules.briefing)
+      steps.push("Call {day.standbys[index].name} to replace {name}, reporting at {reporting}.")
       answer = "Only with a standby"
     }
   }

@@ -25,7 +25,7 @@ test "a rested captain is extended, and the costlier ways are listed" {
   // Holding for Henrik would take Tomás over his limit too, and his allowance isn't known.
   expect others(tab) == [
     "No. Over the limit: Inês Carvalho by 40 min.",
-    "Possible, but more disruptive. Call Henrik Dahl to replace Inês Carvalho, reporting at 14:55. Call Priya Nair to replace Tomás Reyes, reporting at 14:35. Hold until 15:25.",
+    "Possible, but more disruptive. Call Henrik Dahl to replace Inês Carvalho, reporting at 14:55. Call Priya Nair to replace Tomás Reyes, reporting at 14:55. Hold until 15:25.",
     "Possible, but more disruptive. Drop MAD → OPO.",
   ]
 }

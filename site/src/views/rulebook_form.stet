@@ -164,7 +164,7 @@ view Remedies(rules: Rulebook) {
       />
     </p>
     <p class="muted">
-      "A standby takes a seat of their own role for all the legs that are flown. They have a duty limit like anyone's, and are never extended."
+      "A standby reports just in time for the departure, and takes a seat of their own role for all the legs that are flown. They have a duty limit like anyone's, and are never extended."
     </p>
   </section>
 }
