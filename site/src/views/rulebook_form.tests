@@ -106,3 +106,24 @@ test "each sentence shows its own number" {
     expect (field, tab.value(field)) == (field, Text(shown))
   }
 }
+
+test "a round answer is asked for again once the rulebook's line has moved past it" {
+  (field, typed, asked, button) = each(
+    ("Full rest", "13", "How long did Inês Carvalho rest before this duty?", "13 h or more"),
+    (
+      "Heavy week",
+      "40",
+      "How long was Inês Carvalho on duty in the 7 days before this one?",
+      "40 h or less",
+    ),
+  )
+  tab = open_tab("/")
+  pages.vouch_for_pilots(tab)
+  tab.click("Rulebook")
+  enter(tab, field, typed)
+  tab.click("Interview")
+  expect (pages.question(tab), verdict(tab)) == (asked, "Too soon to say")
+  expect not tab.has_text(css(".others"), "didn't have a full rest")
+  for _ in 0..2 { tab.click(button) }
+  expect (latest(tab), verdict(tab)) == ("14:25", "Yes, with an extension")
+}
