@@ -10,7 +10,7 @@ import ../rules/rulebook { Rulebook }
 import ../rules/samples { Dice, random_flight, random_truth }
 import ../rules/search
 import ../rules/sheet { Sheet }
-import ./pages { answer_exactly, latest, note, open_with, question, verdict }
+import ./pages { answer_exactly, enter, latest, note, open_with, question, saved, verdict }
 
 const flights = 20
 
@@ -130,4 +130,46 @@ test "an interview on the page ends with what asking everyone everything would g
   expect question(tab) == "Nothing more to ask"
   expect tab.texts(css(".latest h2")) == ["Latest departure"] and verdict(tab) != "Too soon to say"
   expect_no_false_certainty(tab, day_of(sheet, rules), told)
+}
+
+// Answers truthfully until the interview ends, with a round answer wherever one is true.
+fn answer_roundly(tab: BrowserTab, everything: Sheet) {
+  loop {
+    entered = saved(tab)
+    rules = entered.rules
+    next = interview.questions(day_of(entered.sheet, rules)).first() else return
+    answer =
+      everything.entry(next.person.id)?.history.answer(next.topic) else panic("nobody has that id")
+    match (next.topic, answer) {
+      (:rest, :known(minutes)) if minutes >= rules.full_rest =>
+        tab.click("{length_text(rules.full_rest)} or more")
+      (:week, :known(minutes)) if minutes <= rules.heavy_week =>
+        tab.click("{length_text(rules.heavy_week)} or less")
+      else => give(tab, next.topic, answer)
+    }
+  }
+}
+
+test "an interview that began under an easier rulebook ends as if it had begun under this one"
+    with test_tabs {
+  set_time_limit(120s)
+  seed = each(0..flights / 2)
+  (blank, rules) = random_flight(seed)
+  everything = with_every_answer(seed)
+  easier = Rulebook {
+    ..rules,
+    full_rest: rules.full_rest * 3 / 4,
+    heavy_week: rules.heavy_week + 90,
+  }
+
+  tab = open_with(blank, rules: easier)
+  answer_roundly(tab, everything)
+  tab.click("Rulebook")
+  enter(tab, "Full rest", length_text(rules.full_rest))
+  enter(tab, "Heavy week", length_text(rules.heavy_week))
+  tab.click("Interview")
+  answer_roundly(tab, everything)
+  told = day_of(everything, rules)
+  expect (question(tab), latest(tab)) == ("Nothing more to ask", time_text(told.latest()))
+  expect_plan(tab, told, search.recommend(told))
 }
