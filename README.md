@@ -28,9 +28,9 @@ These hold for every day and every rulebook. The claims are in site/src/rules, i
 - **Unknown rest never counts as rest taken,** for the crew or for a standby. It counts as none. Whatever lies behind a "Don't know" or a skipped question, a plan that was offered takes nobody past their limit and extension, or their allowance. (duty, interview)
 - **Every plan that's offered is legal.** Each seat is filled by someone who's within their limit or their extension. A standby has the right role, is ready in time and fills only one seat, and the flight isn't held too long. Nobody is called while a standby who's higher in the list could have come instead. (search)
 - **The recommendation is the least disruptive legal plan, and one is found whenever there is one.** "Go ahead" is recommended whenever the crew can leave when expected, and only then. A plan that a longer delay would allow is never missed, if the flight can be held that long. (search, staffing, outlook)
-- **The interview skips nothing that matters, and asks nothing that already has an answer.** Once no question is about the recommendation, no further answers could allow a less disruptive plan. Until the interview ends, answers can only move the latest departure within the range that's given for it, and after that they couldn't move it at all. (interview)
+- **The interview skips nothing that matters, and asks nothing twice under the same rulebook.** Once no question is about the recommendation, no further answers could allow a less disruptive plan. Until the interview ends, answers can only move the latest departure within the range that's given for it, and after that they couldn't move it at all. (interview)
 - **What's recorded reaches these rules as it was recorded:** the crew, the standbys, the length of each leg and turnaround, and the rulebook. Nobody is left out or added, each standby gets all their notice, and the flight is expected after its delay, or now if that's later. An answer is recorded for the person and the question that it's given for, and a newcomer starts with none. (sheet)
-- **Recording "12 h or more" as 12 h, or "45 h or less" as 45 h, never lengthens anyone's day** or earns an extension, however the rulebook is changed later. (duty)
+- **A round answer, such as "12 h or more" or "45 h or less", never lengthens anyone's day** or earns an extension that the exact figure wouldn't, however the rulebook is changed later. If the rulebook moves past it, it's asked for again wherever that matters. (duty, interview)
 
 ### Where the proofs stop
 - They run from the recorded flight to the latest departure, the plans and the questions. Nothing is proved about how typing is recorded, or how a result is shown or copied.
@@ -55,7 +55,7 @@ A saved flight is checked for numbers that are out of range as it's read. If it 
 - Legs are dropped from the end of the day, and a standby joins at its start. There can be up to 8 legs, and 12 hours of delay.
 - Standbys are called for their own role only, in the order of the list if several could make the same departure. One reports just in time for the plan's departure, and the flight may be held until their notice is up or a longer band starts.
 - All times are on one clock, with no zones or changes for summer. A report is taken to be in the 24 hours up to the time now, and the scheduled departure within 12 hours of it. The time now doesn't move by itself.
-- "12 h or more" is recorded as 12 h, and "45 h or less" as 45 h, so a later change to the rulebook errs on the safe side.
+- "12 h or more" counts as 12 h, and "45 h or less" as 45 h, until someone gives a better answer.
 
 ## The code
 site/src/rules has the rules, with no state or views. desk.stet has the state, and views/ and app.stet draw it.

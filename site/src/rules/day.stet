@@ -92,8 +92,13 @@ spec fn overrun_since(day: Day, person: Person, reported: Int, legs: Int, depart
   rules = day.rules
   in_the_air = day.legs[..legs].sum(leg => Int(leg.flying))
   on_duty = departure - reported + in_the_air + (legs - 1) * day.turnaround + rules.wrap_up
-  rest = if person.history.rest is :known(minutes) { minutes } else { 0 }
-  week = if person.history.week is :known(minutes) { minutes } else { 7 * 24 * 60 }
+  rest = if person.history.rest is :known(minutes) | :or_better(minutes) { minutes } else { 0 }
+  week = if person.history.week is :known(minutes) | :or_better(minutes) {
+    minutes
+  } else {
+    7 * 24 * 60
+  }
+
   for_legs = max(0, person.legs_flown + legs - rules.free_legs) * rules.leg_cut
   for_rest = min(max(0, rules.full_rest - rest), rules.max_rest_cut)
   for_week = min(max(0, week - rules.heavy_week), rules.max_week_cut)

@@ -26,7 +26,7 @@ pub fn Limit.length(self) -> Int { @base - @leg_cut - @rest_cut - @week_cut }
 // The person's limit if they fly `legs` more legs.
 pub fn Person.limit(self, rules: Rulebook, legs: Count) -> Limit {
   // Unknown rest never counts as rest taken: it gives just what no rest at all would.
-  claim if @history.rest is not :known(_) {
+  claim if @history.rest is :not_asked | :unknown {
     result.rest_cut == min(rules.full_rest, rules.max_rest_cut)
   }
 
@@ -67,21 +67,22 @@ pub fn Person.obstacle_to_extension(self, rules: Rulebook) -> Obstacle? {
 // An extension takes two things, and both have to be known: some allowance left, and a full rest.
 pub spec fn may_be_extended(history: History, rules: Rulebook) -> Bool {
   has_allowance = history.extensions is :known(used) and used < rules.allowance
-  is_rested = rules.full_rest == 0 or (history.rest is :known(rest) and rest >= rules.full_rest)
+  is_rested = rules.full_rest == 0
+    or (history.rest is :known(rest) | :or_better(rest) and rest >= rules.full_rest)
   has_allowance and is_rested
 }
 
 // Whatever the truth behind an unknown rest turns out to be, the person wasn't given too long a
 // day.
 pub proof fn unknown_rest_is_safe(person: Person, rules: Rulebook, legs: Count, truth: Minutes) {
-  require person.history.rest is not :known(_)
+  require person.history.rest is :not_asked | :unknown
 
   spec told = Person { ..person, history: History { ..person.history, rest: :known(truth) } }
   claim person.must_finish(rules, legs) <= told.must_finish(rules, legs)
   claim if person.obstacle_to_extension(rules) is none { told.obstacle_to_extension(rules) is none }
 }
 
-// "12 h or more" is recorded as 12 h, and "45 h or less" as 45 h. Under any later rulebook, that
+// "12 h or more" counts as 12 h, and "45 h or less" as 45 h. Under any later rulebook, that
 // gives nobody more than their exact figures would.
 pub proof fn round_answers_are_safe(person: Person, rules: Rulebook, legs: Count, exact: History) {
   require exact.rest_taken() >= person.history.rest_taken()

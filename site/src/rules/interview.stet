@@ -7,6 +7,7 @@ import ./day { Day }
 import ./duty { Person }
 import ./history { Answer, History, Topic }
 import ./plan { Plan, is_legal, is_legal_cover, is_no_worse, is_permitted, is_permitted_cover }
+import ./rulebook { Rulebook }
 import ./search
 
 // What an answer could change: the recommendation, or just the latest departure.
@@ -19,8 +20,9 @@ pub fn questions(day: Day) -> List<Question> {
   claim if result.is_empty() { is_pinned_down(day) }
   claim if is_settled(result) { is_confirmed(day) }
 
-  // Nothing is asked twice, even if the answer was "Don't know".
-  claim every question in result { is_open(question) }
+  // Nothing is asked twice, even after "Don't know", unless the rulebook has moved past a round
+  // answer.
+  claim every question in result { is_open(question, day.rules) }
 
   on_plan = questions_on_plan(day)
   spec first_asked = on_plan.first()
@@ -52,8 +54,8 @@ pub fn at_best(day: Day) -> Day {
 pub fn person_at_best(person: Person) -> Person {
   History { rest, week, extensions } = person.history
   history = History {
-    rest: if rest == :not_asked { :known(full_week) } else { rest },
-    week: if week == :not_asked { :known(0) } else { week },
+    rest: if rest.may_improve() { :known(full_week) } else { rest },
+    week: if week.may_improve() { :known(0) } else { week },
     extensions: if extensions == :not_asked { :known(0) } else { extensions },
   }
 
@@ -63,7 +65,7 @@ pub fn person_at_best(person: Person) -> Person {
 // Nobody is asked who, even at worst, outlasts the best that the crew can hope for.
 fn questions_on_latest(day: Day) -> List<Question> {
   claim result.is_empty() == is_pinned_down(day)
-  claim every question in result { is_open(question) }
+  claim every question in result { is_open(question, day.rules) }
 
   best = at_best(day).latest()
   var found = List<Question>()
@@ -78,13 +80,13 @@ fn questions_on_latest(day: Day) -> List<Question> {
 
 // The best plan that can be hoped for has to be confirmed, seat by seat.
 fn questions_on_plan(day: Day) -> List<Question> {
-  claim every question in result { question.stake == :plan and is_open(question) }
+  claim every question in result { question.stake == :plan and is_open(question, day.rules) }
   claim if result.is_empty() { is_confirmed(day) }
 
   hoped = search.recommend(at_best(day)) else return []
   var found = List<Question>()
   for seat, cover in hoped.covers {
-    invariant every question in found { question.stake == :plan and is_open(question) }
+    invariant every question in found { question.stake == :plan and is_open(question, day.rules) }
 
     person = hoped.person_in(day, seat)
     topics = if cover is :extended(_) {
@@ -123,8 +125,8 @@ fn open_on_plan(day: Day, person: Person, hoped: Plan) -> List<Topic> {
 fn open_on_limit(day: Day, person: Person) -> List<Topic> {
   limit = person.limit(day.rules, day.legs.size)
   var topics = List<Topic>()
-  if person.history.rest == :not_asked and limit.rest_cut > 0 { topics.push(:rest) }
-  if person.history.week == :not_asked and limit.week_cut > 0 { topics.push(:week) }
+  if person.history.rest.may_improve() and limit.rest_cut > 0 { topics.push(:rest) }
+  if person.history.week.may_improve() and limit.week_cut > 0 { topics.push(:week) }
   topics
 }
 
@@ -132,14 +134,22 @@ fn open_on_limit(day: Day, person: Person) -> List<Topic> {
 // nothing.
 fn open_on_extension(day: Day, person: Person) -> List<Topic> {
   var topics = List<Topic>()
-  if person.history.rest == :not_asked and day.rules.full_rest > 0 { topics.push(:rest) }
+  if person.history.rest.may_improve() and person.history.rest_taken() < day.rules.full_rest {
+    topics.push(:rest)
+  }
+
   if open_on_limit(day, person).has(:week) { topics.push(:week) }
   if person.history.extensions == :not_asked { topics.push(:extensions) }
   topics
 }
 
-spec fn is_open(question: Question) -> Bool {
-  question.person.history.answer(question.topic) == :not_asked
+spec fn is_open(question: Question, rules: Rulebook) -> Bool {
+  match (question.topic, question.person.history.answer(question.topic)) {
+    (_, :not_asked) => true
+    (:rest, :or_better(least)) => least < rules.full_rest
+    (:week, :or_better(most)) => most > rules.heavy_week
+    else => false
+  }
 }
 
 // Whether any plan that can be hoped for is matched by one that's permitted even at worst.
@@ -159,12 +169,22 @@ spec fn is_done(day: Day, person: Person, best: Int) -> Bool {
   day.latest_for(person, day.legs.size) >= best or open_on_limit(day, person).is_empty()
 }
 
-// Whether `told` is the same person, with any answers at all to the questions that weren't asked.
+// Whether `told` is the same person, with any answers at all to the questions that weren't asked,
+// and any figures that fit their round answers.
 spec fn fills_in(person: Person, told: Person) -> Bool {
   told.reported == person.reported
     and told.legs_flown == person.legs_flown
-    and (person.history.rest == :not_asked or told.history.rest == person.history.rest)
-    and (person.history.week == :not_asked or told.history.week == person.history.week)
+    and fits(person.history, told.history, :rest, [:not_asked])
+    and fits(person.history, told.history, :week, [:not_asked])
+}
+
+// Whether `told` agrees with the answer that was given, as anything does if that's an `open` one.
+spec fn fits(given: History, told: History, topic: Topic, open: [Answer]) -> Bool {
+  match (topic, given.answer(topic), told.answer(topic)) {
+    (:rest, :or_better(least), :known(rest) | :or_better(rest)) => rest >= least
+    (:week, :or_better(most), :known(week) | :or_better(week)) => week <= most
+    (_, before, after) => open.has(before) or after == before
+  }
 }
 
 // Whatever the answers turn out to be, the latest departure stays between the two times that are
@@ -213,7 +233,8 @@ pub proof fn skips_nothing_that_matters(day: Day, told: List<Person>) {
   prove is_done(day, day.most_restricted(), hoped.latest())
 }
 
-// Whether `truth` is the same day, but with any answers at all in place of the `open` ones.
+// Whether `truth` is the same day, but with any answers at all in place of the `open` ones, and any
+// figures that fit the round ones.
 spec fn reveals(day: Day, truth: Day, open: [Answer]) -> Bool {
   truth == Day { ..day, crew: truth.crew, standbys: truth.standbys }
     and truth.crew.size == day.crew.size
@@ -225,11 +246,10 @@ spec fn reveals(day: Day, truth: Day, open: [Answer]) -> Bool {
 }
 
 spec fn reveals_of(person: Person, told: Person, open: [Answer]) -> Bool {
-  (before, after) = (person.history, told.history)
-  told == Person { ..person, history: after }
-    and (open.has(before.rest) or after.rest == before.rest)
-    and (open.has(before.week) or after.week == before.week)
-    and (open.has(before.extensions) or after.extensions == before.extensions)
+  told == Person { ..person, history: told.history }
+    and fits(person.history, told.history, :rest, open)
+    and fits(person.history, told.history, :week, open)
+    and fits(person.history, told.history, :extensions, open)
 }
 
 // Whatever lies behind each "Don't know" and each question that wasn't asked, a plan that was

@@ -40,4 +40,14 @@ pub proof fn a_hold_is_as_good_as_a_delay(
       and plan.departure <= day.expected + rules.max_hold {
     is_legal(day, plan)
   }
+
+  // The delay changes neither the people nor the work.
+  if sheet.day(rules) returns some(day)
+      and Sheet { ..sheet, delay: longer }.day(rules) returns some(delayed) {
+    prove day.crew == delayed.crew and day.standbys == delayed.standbys
+    prove every legs in 1..=day.legs.size {
+      day.legs[..legs].sum(leg => Int(leg.flying))
+        == delayed.legs[..legs].sum(leg => Int(leg.flying))
+    }
+  }
 }

@@ -189,6 +189,8 @@ fn random_person(
     match dice.rng.below(8) {
       0 => history = history.answered(topic, :unknown)
       1 => history = history.answered(topic, :not_asked)
+      2 if topic == :rest => history.rest = :or_better(history.rest_taken())
+      2 if topic == :week => history.week = :or_better(history.week_worked())
       else => {}
     }
   }

@@ -8,6 +8,7 @@ import ../rules/duty { Limit, Person }
 import ../rules/history { Answer, Topic }
 import ../rules/sheet { Entry }
 import ./questions { HistoryQuestion, ReportQuestion }
+import ./words
 
 // The table's cells are drawn from the desk, so a row need only say whose it is.
 data Row { id: Int, name: Text }
@@ -125,10 +126,7 @@ fn answer_text(answer: Answer, topic: Topic) -> Text {
     :not_asked => "Not asked"
     :unknown => "Unknown"
     :known(used) if topic == :extensions => "{used} of {desk.rules.allowance} used"
-    :known(minutes) if topic == :rest and minutes == desk.rules.full_rest =>
-      "{length_text(minutes)} or more"
-    :known(minutes) if topic == :week and minutes == desk.rules.heavy_week =>
-      "{length_text(minutes)} or less"
+    :or_better(minutes) => words.round_answer(topic, minutes)
     :known(minutes) => length_text(minutes)
   }
 }

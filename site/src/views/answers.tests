@@ -57,8 +57,8 @@ test "each quick answer about extensions records its own number" {
 
 test "the working follows the rulebook" {
   var sheet = Example.no_allowance.sheet()
-  sheet.answer(1, :rest, :known(11 * 60))
-  sheet.answer(1, :week, :known(50 * 60))
+  sheet.answer(1, :rest, :or_better(11 * 60))
+  sheet.answer(1, :week, :or_better(50 * 60))
   sheet.answer(2, :rest, :known(10 * 60 + 43))
   sheet.answer(2, :week, :known(50 * 60 + 9))
   tab = open_with(sheet, rules: other_rules)
@@ -72,4 +72,13 @@ test "a standby's working is for the departure that's recommended" {
   tab = open_tab("/")
   expect tab.texts(css(".chosen li"))[1].ends_with("reporting at 14:55.")
   expect tab.count(css(".cell span", text: "14:55 if called")) == 2
+}
+
+test "an exact answer isn't shown as a round one, nor a round one as exact" {
+  var sheet = Example.no_allowance.sheet()
+  sheet.answer(1, :rest, :known(12 * 60))
+  sheet.answer(2, :rest, :or_better(11 * 60))
+  tab = open_with(sheet)
+  expect tab.is_visible("Moira Buchan, rest: 12 h")
+  expect tab.is_visible("Sami Haddad, rest: 11 h or more")
 }

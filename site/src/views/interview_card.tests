@@ -109,7 +109,7 @@ test "the questions and their quick answers follow the rulebook" {
   expect tab.has_text(css(".question"), "The allowance is 4.")
   answer_exactly(tab, "3")
   expect saved(tab).sheet.people[0].history
-    == History { rest: :known(11 * 60), week: :known(50 * 60), extensions: :known(3) }
+    == History { rest: :or_better(11 * 60), week: :or_better(50 * 60), extensions: :known(3) }
 }
 
 test "a count that's out of range is refused" {

@@ -1,10 +1,11 @@
 // The forms that put one question to one person.
 import ../desk
 import ../rules/clock { length_text }
-import ../rules/history { Amount, Answer, Topic }
+import ../rules/history { Answer, Topic }
 import ../rules/rulebook { Rulebook }
 import ../rules/sheet { Entry, Report }
 import ./format { Format, in_hours }
+import ./words
 
 // Asks when someone reported, and how many legs they've flown.
 pub view ReportQuestion(entry: Entry, id: HtmlName, on.answer: Report) {
@@ -63,14 +64,16 @@ pub view HistoryQuestion(entry: Entry, topic: Topic, id: HtmlName, on.answer: An
     if @format.read(@typed) is some(amount) { on.answer(:known(amount)) } else { @is_wrong = true }
   }
 
+  choices =
+    usual_answers(topic, desk.rules) + [no_answer(topic, entry.history.answer(topic), desk.rules)]
+
   <form class="question" on.submit={submit()}>
     <h3 id={id} tabindex="-1">{wording(topic, entry.title())}</h3>
     <p class="muted">{rule(topic, desk.rules)}</p>
     <div class="answers">
-      for (label, amount) in usual_answers(topic, desk.rules) key amount {
-        <button type="button" class="quick" on.click={on.answer(:known(amount))}>{label}</button>
+      for (label, answer) in choices key label {
+        <button type="button" class="quick" on.click={on.answer(answer)}>{label}</button>
       }
-      <button type="button" class="quick" on.click={on.answer(:unknown)}>"Don't know"</button>
     </div>
     <div class="answers">
       <label>
@@ -105,12 +108,23 @@ table example(topic: Topic) -> Str {
   :extensions => "3"
 }
 
-// "12 h or more" is kept as just 12 h, so it's still safe if the rulebook is changed later. For the
-// same reason there's no "2 or more" for extensions, since a larger allowance would misread it.
-fn usual_answers(topic: Topic, rules: Rulebook) -> List<(Text, Amount)> {
+// There's no "2 or more" for extensions, since a larger allowance would misread it.
+fn usual_answers(topic: Topic, rules: Rulebook) -> List<(Text, Answer)> {
   match topic {
-    :rest => [("{length_text(rules.full_rest)} or more", rules.full_rest)]
-    :week => [("{length_text(rules.heavy_week)} or less", rules.heavy_week)]
-    :extensions => [("None", 0), ("One", 1), ("Two", 2)]
+    :rest => [(words.round_answer(topic, rules.full_rest), :or_better(rules.full_rest))]
+    :week => [(words.round_answer(topic, rules.heavy_week), :or_better(rules.heavy_week))]
+    :extensions => [("None", :known(0)), ("One", :known(1)), ("Two", :known(2))]
   }
+}
+
+// If the rulebook has moved past a round answer and nobody can say more, what was said still
+// counts.
+fn no_answer(topic: Topic, given: Answer, rules: Rulebook) -> (Text, Answer) {
+  counted = match (topic, given) {
+    (:rest, :or_better(least)) if least < rules.full_rest => least
+    (:week, :or_better(most)) if most > rules.heavy_week => most
+    else => return ("Don't know", :unknown)
+  }
+
+  ("Don't know, so count it as {length_text(counted)}", :known(counted))
 }

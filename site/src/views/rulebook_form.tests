@@ -127,3 +127,15 @@ test "a round answer is asked for again once the rulebook's line has moved past 
   for _ in 0..2 { tab.click(button) }
   expect (latest(tab), verdict(tab)) == ("14:25", "Yes, with an extension")
 }
+
+test "if nobody can improve on a round answer, it still counts, and isn't asked for again" {
+  (field, typed, counted) = each(("Full rest", "13", "12 h"), ("Heavy week", "44:30", "45 h"))
+  tab = open_tab("/")
+  pages.vouch_for_pilots(tab)
+  tab.click("Rulebook")
+  enter(tab, field, typed)
+  tab.click("Interview")
+  so_far = latest(tab)
+  tab.click("Don't know, so count it as {counted}")
+  expect latest(tab) == so_far and not pages.question(tab).contains("Inês")
+}
