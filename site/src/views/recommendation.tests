@@ -214,3 +214,12 @@ test "a standby isn't brought in early, to run out of hours waiting for another"
     "Depart at 15:30, after holding for 30 min. Duty ends in MAD at 02:45 tomorrow.",
   ]
 }
+
+// Inês is 40 minutes over. Tomás has 10 minutes in hand, which waiting for Priya would use up.
+test "a standby isn't offered only to replace someone whom the wait for them would tire" {
+  var sheet = Example.fog.sheet()
+  sheet.remove_person(5)
+  for edit entry in sheet.people { entry.history = samples.fresh }
+  sheet.change_entry(6, it => it.post = :on_standby(70))
+  expect others(open_with(sheet))[1] == "No. There's no captain on standby."
+}
