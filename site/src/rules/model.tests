@@ -97,20 +97,15 @@ test "no legal plan is less disruptive than the one that's recommended" {
 }
 
 // The page says "No" to a kind of plan that the search doesn't list.
-test "every kind of plan that would save a late crew's day is listed" {
-  for seed in 0..1000 {
+test "every kind of plan that would save a late crew's day is listed, and no other" {
+  for seed in 0..4000 {
     day = random_day(seed)
     if day.expected <= day.latest() { continue }
-    listed = search.plans(day).map(it => it.kind(day))
+    listed = Kind.all.filter(kind => search.best_of_kind(day, kind) is not none)
     ways = legal_ways(day)
     whole = ways.filter(way => way.legs == day.legs.size)
     expect (seed, listed.has(:extend)) == (seed, whole.any(way => way.filling.called.is_empty()))
     expect (seed, listed.has(:drop_legs)) == (seed, ways.size > whole.size)
-
-    // A standby who'd only replace someone that the hold itself tires is legal, but needn't be
-    // listed.
-    if whole.any(way => way.filling.relieves) {
-      expect (seed, listed.has(:call_standby)) == (seed, true)
-    }
+    expect (seed, listed.has(:call_standby)) == (seed, whole.any(way => way.filling.relieves))
   }
 }

@@ -1,9 +1,9 @@
 // Finds the ways to finish the day.
 import ./clock { full_day }
-import ./day { Day, can_step_in }
+import ./day { Day, can_step_in, overrun }
 import ./duty { Person }
 import ./plan {
-  Cover, Plan, has_no_standby_twice, is_legal, is_legal_cover, is_no_worse, is_permitted,
+  Cover, Kind, Plan, has_no_standby_twice, is_legal, is_legal_cover, is_no_worse, is_permitted,
 }
 import ./rulebook { Count }
 import ./staffing {
@@ -27,6 +27,20 @@ pub fn recommend(day: Day) -> Plan? {
   }
 
   if day.expected <= day.latest() { Plan.as_rostered(day) } else { plans(day).first() }
+}
+
+// The plan to offer to a controller who'd rather finish the day in this way.
+pub fn best_of_kind(day: Day, kind: Kind) -> Plan? {
+  claim if result is some(found) { is_legal(day, found) and found.kind(day) == kind }
+
+  // Calling a standby is offered only if it relieves someone who couldn't have left when expected.
+  claim if result is some(found) and kind == :call_standby {
+    any seat, cover in found.covers {
+      cover is :replaced(_) and overrun(day, day.crew[seat], day.legs.size, day.expected) > 0
+    }
+  }
+
+  plans(day).first_where(found => found.kind(day) == kind)
 }
 
 // Every plan that the page may offer, with the least disruptive first.

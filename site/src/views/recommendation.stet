@@ -52,15 +52,9 @@ view Chosen(day: Day, plan: Plan?) {
 }
 
 view Others(day: Day, chosen: Kind?) {
-  live plans = search.plans(day)
-
   <dl class="others">
     for kind in Kind.all if kind != chosen {
-      best = if chosen == :go_ahead {
-        none
-      } else {
-        @plans.first_where(plan => plan.kind(day) == kind)
-      }
+      best = if chosen == :go_ahead { none } else { search.best_of_kind(day, kind) }
       <div data-kind={kind.name} class.possible={best is not none}>
         <dt><KindIcon kind={kind}/>{advice.title(kind)}</dt>
         <dd>
