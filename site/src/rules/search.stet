@@ -40,7 +40,22 @@ pub fn best_of_kind(day: Day, kind: Kind) -> Plan? {
     }
   }
 
-  plans(day).first_where(found => found.kind(day) == kind)
+  plans(day).first_where(found => {
+    found.kind(day) == kind and (kind != :call_standby or relieves_someone(day, found))
+  })
+}
+
+fn relieves_someone(day: Day, plan: Plan) -> Bool {
+  for seat, cover in plan.covers {
+    if cover is :replaced(_) and is_out_of_hours(day, day.crew[seat], plan.legs) { return true }
+  }
+
+  false
+}
+
+// Whether someone is over their limit even if the flight isn't held.
+fn is_out_of_hours(day: Day, person: Person, legs: Count) -> Bool {
+  day.expected > day.latest_for(person, legs)
 }
 
 // Every plan that the page may offer, with the least disruptive first.
@@ -143,8 +158,8 @@ fn daily_in_hold(day: Day, time: Int) -> List<Int> {
 
 fn ready_time(day: Day, standby: Person) -> Int { standby.reported + day.rules.briefing }
 
-// What to try first for someone who's out of hours. Trying extensions first calls the fewest
-// standbys, and trying standbys first gives the controller an alternative.
+// What to prefer for someone who's out of hours. Extensions call the fewest standbys, and standbys
+// give the controller an alternative.
 type FirstChoice = extension | standby
 
 // Fills each seat in turn. Any standby who can take a seat can take every seat of that role, so no
@@ -171,7 +186,8 @@ fn attempt(day: Day, legs: Count, departure: Int, first_choice: FirstChoice) -> 
       is_legal_cover(day, day.crew[done], legs, departure, covers[done])
     }
 
-    invariant if first_choice == :extension { is_thrifty(day, legs, departure, covers) }
+    invariant is_thrifty(day, legs, departure, covers)
+    invariant calls_in_order(day, legs, departure, covers)
 
     if departure <= day.latest_for(person, legs) {
       covers.push(:as_rostered)
@@ -183,21 +199,38 @@ fn attempt(day: Day, legs: Count, departure: Int, first_choice: FirstChoice) -> 
 
     // Giving up here is right, since no other choices would have left a standby for this seat.
     prove every other: List<Cover> {
-      if first_choice == :extension and extension is none and standby is none {
+      if extension is none and standby is none {
         not staffing.relieves_all(day, legs, departure, other)
       }
     } by {
       staffing.shortage_is_real(day, legs, departure, covers, other)
     }
 
-    covers.push(match first_choice {
-      :extension => extension else try standby
-      :standby => standby else try extension
-    })
+    covers.push(extension else try standby)
   }
 
+  if first_choice == :standby { call_spare_standbys(day, legs, departure, edit covers) }
   if is_held_for_nobody(day, legs, departure, covers) { return none }
   Plan { legs, departure, covers }
+}
+
+// The standbys who are left over take the place of people who'd be extended even with no hold.
+fn call_spare_standbys(day: Day, legs: Count, departure: Int, edit covers: List<Cover>) {
+  proved require is_legal(day, Plan { legs, departure, covers })
+  proved require calls_in_order(day, legs, departure, covers)
+  claim is_legal(day, Plan { legs, departure, covers })
+  claim calls_in_order(day, legs, departure, covers)
+
+  for seat, person in day.crew {
+    invariant is_legal(day, Plan { legs, departure, covers })
+    invariant calls_in_order(day, legs, departure, covers)
+
+    if covers[seat] is :extended(_)
+        and is_out_of_hours(day, person, legs)
+        and standby_for(day, person, legs, departure, covers) is some(standby) {
+      covers[seat] = standby
+    }
+  }
 }
 
 fn extension_for(day: Day, person: Person, legs: Count, departure: Int) -> Cover? {

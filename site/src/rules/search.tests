@@ -83,3 +83,18 @@ test "a flight is held for a standby to report in a longer band, but not for too
   day.expected -= 1
   expect recommend(day) == plan(1, at(3, 59), [:as_rostered])
 }
+
+// Persons 1 and 2 are over already. Person 3 has 15 minutes in hand, and can't be extended.
+test "a standby is offered even if the wait for them takes up another" {
+  crew: List<Person> = [
+    person(1),
+    person(2, role: :cabin_crew),
+    person(3, role: :cabin_crew, reported: at(6, 30), history: spent),
+  ]
+  standbys: List<Person> = [
+    person(8, reported: at(16)),
+    person(9, role: :cabin_crew, reported: at(16)),
+  ]
+  expect best_of_kind(round_trip(at(16), crew, standbys: standbys), :call_standby)
+    == plan(2, at(16, 30), [:replaced(0), :extended(45), :replaced(1)])
+}
