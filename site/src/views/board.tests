@@ -1,6 +1,6 @@
 import test_tabs { css, open_tab }
 import ../rules/examples { Example }
-import ../rules/sheet { Sheet }
+import ../rules/sheet { Report, Sheet }
 import ./pages { latest, open_with }
 
 with test_tabs
@@ -47,4 +47,27 @@ test "everyone who ties for the most restricted is named" {
   var sheet = Example.fog.sheet()
   sheet.people[1].post = copy sheet.people[0].post
   expect open_with(sheet).has_text(css("#restriction"), "Set by Inês Carvalho and Tomás Reyes.")
+}
+
+// Maya reported three hours after Inês, which is just what her unasked questions could cost.
+test "someone who's never asked isn't said to set the latest departure" {
+  var sheet = Sheet { ..Example.fog.sheet(), delay: 0 }
+  sheet.people[2].post = :on_duty(Report { time: 8 * 60 + 45, legs_flown: 2 })
+  tab = open_with(sheet)
+  pages.vouch_for_pilots(tab)
+  expect pages.question(tab) == "Nothing more to ask"
+  expect tab.texts(css("#restriction")) == ["Set by Inês Carvalho."]
+  expect pages.note(tab)[1] == "Latest departure: 14:25, set by Inês Carvalho."
+}
+
+test "the margin isn't given as exact while the latest departure isn't" {
+  (scheduled, margin) = each(
+    (9 * 60, "There's at least 7 h 45 min to spare."),
+    (16 * 60 + 45, "There may not be a minute to spare."),
+    (20 * 60 + 50, "The flight is up to 4 h 5 min past the latest departure."),
+  )
+  var sheet = Sheet { ..examples.blank(9 * 60), scheduled }
+  sheet.remove_person(2)
+  sheet.people[0].post = :on_duty(Report { time: 8 * 60, legs_flown: 0 })
+  expect open_with(sheet).texts(css("#margin")) == [Text(margin)]
 }

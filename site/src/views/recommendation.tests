@@ -223,3 +223,37 @@ test "a standby isn't offered only to replace someone whom the wait for them wou
   sheet.change_entry(6, it => it.post = :on_standby(70))
   expect others(open_with(sheet))[1] == "No. There's no captain on standby."
 }
+
+// At worst Maya could leave until 16:25, but with an ordinary rest and week she has until 19:25.
+test "someone who's never asked isn't given as the reason against a plan" {
+  var sheet = Sheet { ..Example.fog.sheet(), delay: 150 }
+  sheet.people.retain(entry => entry.id == 1 or entry.id == 3)
+  sheet.people[0].history = samples.fresh
+  tab = open_with(sheet)
+  expect pages.question(tab) == "Nothing more to ask"
+  expect others(tab) == [
+    "No. Over the limit: Inês Carvalho by 2 h 15 min.",
+    "No. Inês Carvalho would need more than 1 h.",
+    "No. There's no captain on standby.",
+  ]
+}
+
+// Inês is 15 minutes over. The leg takes 10 h 15 min, which Henrik can fly only if he's rested.
+test "a standby isn't ruled out by questions that they were never asked" {
+  var sheet = Sheet {
+    ..captain_alone(:known(0), standbys: [5]),
+    now: 6 * 60,
+    scheduled: 8 * 60 + 15,
+    delay: 0,
+  }
+
+  sheet.remove_stop(2)
+  sheet.change_stop(1, leg => leg.flying = 10 * 60)
+  tab = open_with(sheet)
+  expect pages.question(tab) == "Nothing more to ask"
+  expect others(tab)[1]
+    == "Not known. It depends on answers from Henrik Dahl, which can be given below."
+  tab.click("Henrik Dahl, rest: Not asked")
+  tab.click("12 h or more")
+  expect others(tab)[1].starts_with("Possible, but more disruptive. Call Henrik Dahl")
+}
