@@ -1,4 +1,6 @@
-import ./samples { Dice, at, fresh, person, random_day, random_truth, round_trip }
+import ./samples {
+  at, fresh, history_of, person, random_day, round_trip, with_everyone_asked, with_history,
+}
 
 fn asked(day: Day) -> List<Text> {
   questions(day).map(it => "{it.person.id} {it.topic.name} for the {it.stake.name}")
@@ -38,40 +40,7 @@ test "a standby is asked only if they're needed, and could run out of hours" {
   expect asked(Day { ..day, expected: at(8) }).is_empty()
 }
 
-fn with_history(day: Day, id: Int, history: History) -> Day {
-  var changed = day
-  for edit member in changed.crew {
-    if member.id == id { member.history = history }
-  }
-
-  for edit standby in changed.standbys {
-    if standby.id == id { standby.history = history }
-  }
-
-  changed
-}
-
 fn outcome(day: Day) -> (Int, Plan?) { (day.latest(), search.recommend(day)) }
-
-// The same day, with what each person would say if they were asked everything, which may be
-// "Don't know".
-fn with_everyone_asked(day: Day, seed: Int, chance_unknown: F64) -> Day {
-  var dice = Dice.new(-seed), told = day
-  for someone in day.crew + day.standbys {
-    var history = random_truth(edit dice, day.rules)
-    for topic in Topic.all {
-      if dice.rng.chance(chance_unknown) { history = history.answered(topic, :unknown) }
-    }
-
-    told = with_history(told, someone.id, history)
-  }
-
-  told
-}
-
-fn history_of(day: Day, id: Int) -> History {
-  (day.crew + day.standbys).first_where(it => it.id == id)?.history else panic("nobody has that id")
-}
 
 // Holds the interview from its first question to its last, taking the answers from `told`.
 fn interviewed(told: Day) -> Day {

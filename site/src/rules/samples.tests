@@ -222,3 +222,36 @@ pub fn random_truth(edit dice: Dice, rules: Rulebook) -> History {
     extensions: :known(max(0, used)),
   }
 }
+
+pub fn with_history(day: Day, id: Int, history: History) -> Day {
+  var changed = day
+  for edit member in changed.crew {
+    if member.id == id { member.history = history }
+  }
+
+  for edit standby in changed.standbys {
+    if standby.id == id { standby.history = history }
+  }
+
+  changed
+}
+
+// The same day, with what each person would say if they were asked everything, which may be
+// "Don't know".
+pub fn with_everyone_asked(day: Day, seed: Int, chance_unknown: F64) -> Day {
+  var dice = Dice.new(-seed), told = day
+  for someone in day.crew + day.standbys {
+    var history = random_truth(edit dice, day.rules)
+    for topic in Topic.all {
+      if dice.rng.chance(chance_unknown) { history = history.answered(topic, :unknown) }
+    }
+
+    told = with_history(told, someone.id, history)
+  }
+
+  told
+}
+
+pub fn history_of(day: Day, id: Int) -> History {
+  (day.crew + day.standbys).first_where(it => it.id == id)?.history else panic("nobody has that id")
+}

@@ -56,8 +56,14 @@ pub fn note(flight: Str, day: Day, plan: Plan?) -> Text {
   (opening + steps(day, plan)).join("\n")
 }
 
+// What to say of a kind of plan that isn't recommended, given the best one of that kind.
+pub fn other_way(day: Day, kind: Kind, best: Plan?) -> Text {
+  if best is some(plan) { return "Possible, but more disruptive. {summary(day, plan)}" }
+  "No. {objection(day, kind)}"
+}
+
 // What sets a plan apart, in one line.
-pub fn summary(day: Day, plan: Plan) -> Text {
+fn summary(day: Day, plan: Plan) -> Text {
   held = if plan.departure > day.expected { " Hold until {time_text(plan.departure)}." } else { "" }
   measures(day, plan).join(" ") + held
 }
@@ -91,7 +97,7 @@ fn departure(day: Day, plan: Plan) -> Text {
 }
 
 // Why there's no plan of this kind, on a day that can't go ahead as it is.
-pub fn objection(day: Day, kind: Kind) -> Text {
+fn objection(day: Day, kind: Kind) -> Text {
   over = day.crew.filter(person => minutes_over(day, person) > 0)
   match kind {
     :go_ahead => {

@@ -58,13 +58,7 @@ view Others(day: Day, chosen: Kind?) {
       <div data-kind={kind.name} class.possible={best is not none}>
         <dt><KindIcon kind={kind}/>{advice.title(kind)}</dt>
         <dd>
-          if best is some(plan) {
-            "Possible, but more disruptive. {advice.summary(day, plan)}"
-          } else if chosen == :go_ahead {
-            "Not needed."
-          } else {
-            "No. {advice.objection(day, kind)}"
-          }
+          if chosen == :go_ahead { "Not needed." } else { {advice.other_way(day, kind, best)} }
         </dd>
       </div>
     }
