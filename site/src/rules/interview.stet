@@ -3,7 +3,7 @@
 // Until a question is answered the rules assume the worst. So the interview imagines the best
 // answer to every open question, and asks only those that stand between the two.
 import ./clock { full_week }
-import ./day { Day }
+import ./day { Day, overrun }
 import ./duty { Person }
 import ./history { Answer, History, Topic }
 import ./plan { Plan, is_legal, is_legal_cover, is_no_worse, is_permitted, is_permitted_cover }
@@ -46,7 +46,24 @@ pub fn latest_at_best(day: Day) -> Int? {
   if best > day.latest() { best } else { none }
 }
 
-// The day as it would be if every open question got the best answer. It's never used for advice.
+// Who sets the latest departure. Once that's exact, it leaves out anyone who'd reach their limit
+// then only if the questions that they were spared had the worst answers.
+pub fn setting_latest(day: Day) -> List<Person> {
+  spec crew = if latest_at_best(day) is none { at_best(day).crew } else { day.crew }
+  claim not result.is_empty()
+  claim every person: Person {
+    result.has(person)
+      == (crew.has(person) and overrun(day, person, day.legs.size, day.latest()) == 0)
+  }
+
+  if latest_at_best(day) is none {
+    at_best(day).all_most_restricted()
+  } else {
+    day.all_most_restricted()
+  }
+}
+
+// The day as it would be if every open question got the best answer. No plan is offered from it.
 pub fn at_best(day: Day) -> Day {
   Day { ..day, crew: day.crew.map(person_at_best), standbys: day.standbys.map(person_at_best) }
 }
@@ -78,12 +95,21 @@ fn questions_on_latest(day: Day) -> List<Question> {
   found
 }
 
-// The best plan that can be hoped for has to be confirmed, seat by seat.
+// The best plan that can be hoped for has to be confirmed.
 fn questions_on_plan(day: Day) -> List<Question> {
   claim every question in result { question.stake == :plan and is_open(question, day.rules) }
   claim if result.is_empty() { is_confirmed(day) }
 
   hoped = search.recommend(at_best(day)) else return []
+  to_confirm(day, hoped)
+}
+
+// What has to be asked, seat by seat, before a plan that's legal at best can be relied on.
+pub fn to_confirm(day: Day, hoped: Plan) -> List<Question> {
+  proved require is_legal(at_best(day), hoped)
+  claim every question in result { question.stake == :plan and is_open(question, day.rules) }
+  claim if result.is_empty() { is_permitted(day, hoped) }
+
   var found = List<Question>()
   for seat, cover in hoped.covers {
     invariant every question in found { question.stake == :plan and is_open(question, day.rules) }
@@ -109,7 +135,6 @@ fn questions_on_plan(day: Day) -> List<Question> {
     for topic in topics { found.push(Question { person, topic, stake: :plan }) }
   }
 
-  prove if found.is_empty() { is_permitted(day, hoped) }
   found
 }
 

@@ -4,6 +4,7 @@ import ../rules/day { Day }
 import ../rules/duty { Person }
 import ../rules/interview
 import ../rules/plan { Kind, Plan }
+import ../rules/search
 import ./words
 
 pub table title(kind: Kind?) -> Str {
@@ -32,7 +33,7 @@ pub fn steps(day: Day, plan: Plan?) -> List<Text> {
 
 // Who sets the latest departure.
 pub fn most_restricted(day: Day) -> Text {
-  words.list(day.all_most_restricted().map(person => person.name))
+  words.list(interview.setting_latest(day).map(person => person.name))
 }
 
 // What has to be said beside a latest departure that isn't exact yet.
@@ -59,7 +60,18 @@ pub fn note(flight: Str, day: Day, plan: Plan?) -> Text {
 // What to say of a kind of plan that isn't recommended, given the best one of that kind.
 pub fn other_way(day: Day, kind: Kind, best: Plan?) -> Text {
   if best is some(plan) { return "Possible, but more disruptive. {summary(day, plan)}" }
-  "No. {objection(day, kind)}"
+
+  // Until there's a verdict, the page says that it assumes the worst.
+  if not interview.is_settled(interview.questions(day)) { return "No. {objection(day, day, kind)}" }
+
+  // From then on, "No" has to hold whatever the skipped questions would have shown.
+  at_best = interview.at_best(day)
+  hoped = search.best_of_kind(at_best, kind) else return "No. {objection(at_best, day, kind)}"
+  open = interview.to_confirm(day, hoped)
+  names = (day.crew + day.standbys)
+    .filter(person => open.any(it => it.person.id == person.id))
+    .map(person => person.name)
+  "Not known. It depends on answers from {words.list(names)}, which can be given below."
 }
 
 // What sets a plan apart, in one line.
@@ -96,14 +108,13 @@ fn departure(day: Day, plan: Plan) -> Text {
   "Depart at {time_text(plan.departure)}{held}. Duty ends in {day.legs[plan.legs - 1].to} at {finish}."
 }
 
-// Why there's no plan of this kind, on a day that can't go ahead as it is.
-fn objection(day: Day, kind: Kind) -> Text {
+// Why there's no plan of this kind, on a day that can't go ahead as it is. `at_worst` is the same
+// day with the worst answer to every open question.
+fn objection(day: Day, at_worst: Day, kind: Kind) -> Text {
   over = day.crew.filter(person => minutes_over(day, person) > 0)
   match kind {
-    :go_ahead => {
-      each = over.map(person => "{person.name} by {length_text(minutes_over(day, person))}")
-      "Over the limit: {words.list(each)}."
-    }
+    :go_ahead => "Over the limit: {words.list(overruns(day, at_worst))}."
+    :extend if day.rules.allowance == 0 => "The rulebook allows no extensions."
     :extend => over.filter_map(person => why_not_extended(day, person)).join(" ")
     :call_standby => why_no_standby(day, over)
     :drop_legs => if day.legs.size == 1 {
@@ -112,6 +123,18 @@ fn objection(day: Day, kind: Kind) -> Text {
       "Even the first leg alone is too much."
     }
   }
+}
+
+fn overruns(day: Day, at_worst: Day) -> List<Text> {
+  var each = List<Text>()
+  for seat, person in day.crew {
+    minutes = minutes_over(day, person)
+    if minutes <= 0 { continue }
+    at_least = if minutes_over(at_worst, at_worst.crew[seat]) > minutes { "at least " } else { "" }
+    each.push("{person.name} by {at_least}{length_text(minutes)}")
+  }
+
+  each
 }
 
 fn minutes_over(day: Day, person: Person) -> Int {

@@ -14,6 +14,9 @@ fn expect_only_truth(seed: Int, day: Day, told: Day) {
   for kind in Kind.all {
     said = other_way(day, kind, search.best_of_kind(day, kind))
     if said.starts_with("No.") { expect_true_objection(seed, kind, said, told) }
+    if said.starts_with("Not known.") {
+      expect (seed, said.contains("from Person")) == (seed, true)
+    }
   }
 }
 

@@ -87,13 +87,14 @@ view Verdict() {
 
 fn margin(day: Day) -> Text {
   spare = day.latest() - day.expected
-  if spare < 0 {
-    return "The flight is {length_text(-spare)} past the latest departure."
-  }
-
-  if spare == 0 {
-    "There isn't a minute to spare."
-  } else {
-    "There's {length_text(spare)} to spare."
+  amount = length_text(spare.abs())
+  is_exact = advice.doubt(day) is none
+  match (spare.clamp(-1, 1), is_exact) {
+    (-1, true) => "The flight is {amount} past the latest departure."
+    (-1, false) => "The flight is up to {amount} past the latest departure."
+    (0, true) => "There isn't a minute to spare."
+    (0, false) => "There may not be a minute to spare."
+    (_, true) => "There's {amount} to spare."
+    (_, false) => "There's at least {amount} to spare."
   }
 }

@@ -1,6 +1,7 @@
 import test_tabs { BrowserTab, css, open_tab }
 import ../rules/examples { Example }
 import ../rules/history { Answer, History }
+import ../rules/rulebook { Rulebook }
 import ../rules/samples
 import ../rules/sheet { Entry, Report, Sheet }
 import ./pages { answer_exactly, note, open_with, other_rules, vouch_for_pilots }
@@ -256,4 +257,14 @@ test "a standby isn't ruled out by questions that they were never asked" {
   tab.click("Henrik Dahl, rest: Not asked")
   tab.click("12 h or more")
   expect others(tab)[1].starts_with("Possible, but more disruptive. Call Henrik Dahl")
+}
+
+test "an overrun that a skipped question could add to is given as the least that it can be" {
+  var sheet = Sheet { ..captain_alone(:not_asked), delay: 400 }
+  sheet.people[0].history = History {}
+  tab = open_with(sheet, rules: Rulebook { allowance: 0 })
+  expect others(tab)[..2] == [
+    "No. Over the limit: Inês Carvalho by at least 6 h 25 min.",
+    "No. The rulebook allows no extensions.",
+  ]
 }
