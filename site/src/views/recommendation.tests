@@ -268,3 +268,15 @@ test "an overrun that a skipped question could add to is given as the least that
     "No. The rulebook allows no extensions.",
   ]
 }
+
+test "a note tells two unnamed captains apart, when only one of them may be extended" {
+  var sheet = captain_alone(:known(0), standbys: [5])
+  sheet.people[0].name = ""
+  var relief = Entry { ..sheet.people[0], id: 2 }
+  relief.history.extensions = :known(2)
+  sheet.people.push(relief)
+  expect note(open_with(sheet))[3..5] == [
+    "Extend Captain (1) by 1 h.",
+    "Call Henrik Dahl to replace Captain (2), reporting at 14:55.",
+  ]
+}
