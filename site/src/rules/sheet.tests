@@ -71,3 +71,21 @@ test "people with no name can be told apart" {
   expect sheet.people.map(it => it.title())
     == ["Captain", "First officer", "Cabin crew 3", "Cabin crew 4"]
 }
+
+test "no two people go by the same name in a plan" (people: List<(Role, Bool, u8)>) {
+  typed = ["", " ", "Ada", " Ada ", "Bo", "Captain", "Cabin crew 3"]
+  var sheet = examples.blank(at(12))
+  for (role, is_standby, choice) in people {
+    sheet.add_person(if is_standby { :on_standby(30) } else { :on_duty(none) })
+    edit added = sheet.people[sheet.people.size - 1]
+    added.role = role
+    added.name = typed[choice % typed.size]
+  }
+
+  for edit entry in sheet.people {
+    if not entry.is_standby() { entry.post = :on_duty(Report { time: at(6), legs_flown: 0 }) }
+  }
+
+  names = (day_of(sheet).crew + day_of(sheet).standbys).map(person => person.name)
+  expect Set.of(names).size == names.size
+}
