@@ -10,10 +10,11 @@ pub data Period { key from: Delay, to: Delay, kind: Kind? }
 // Each minute is tried, since a kind can come back: a standby who's too far off for a short delay
 // may be in time for a longer one.
 pub fn outlook(sheet: Sheet, rules: Rulebook) -> List<Period> {
+  var day = sheet.day(rules) else return []
   var periods = List<Period>(), delayed = copy sheet
   for delay in 0..=max_delay {
     delayed.delay = delay
-    day = delayed.day(rules) else return []
+    day.expected = delayed.expected()
     kind = search.recommend(day)?.kind(day)
     if edit periods.last() is some(last) and last.kind == kind {
       last.to = delay

@@ -41,8 +41,15 @@ pub fn Entry.position(self) -> Text {
   if @is_standby() { "Standby {@role.noun}" } else { @role.label }
 }
 
+// What someone is called on the page and in a note. People who'd share a name are numbered.
+pub fn Sheet.title(self, entry: Entry) -> Text {
+  name = entry.usual_name()
+  is_shared = @people.any(other => other.id != entry.id and other.usual_name() == name)
+  if is_shared { "{name} ({entry.id})" } else { name }
+}
+
 // Someone who hasn't been named goes by their position, with a number if it's one that many share.
-pub fn Entry.title(self) -> Text {
+fn Entry.usual_name(self) -> Text {
   if not @name.is_blank() { return @name.trim() }
   if @role == :cabin_crew or @is_standby() { "{@position()} {@id}" } else { @position() }
 }
@@ -86,19 +93,19 @@ pub fn Sheet.day(self, rules: Rulebook) -> Day? {
   // Nobody on duty is left out, and the rules get their answers just as they were given.
   claim if result is some(judged) {
     every entry in @people {
-      entry.is_standby() or judged.crew.any(person => is_as_entered(person, entry, @now))
+      entry.is_standby() or judged.crew.any(person => is_as_entered(person, entry, self))
     }
   }
 
   // Nobody is added or moved either, so the crew and the standbys are just those that were listed.
   claim if result is some(judged) {
     judged.crew.size == @crew().size
-      and every seat, entry in @crew() { is_as_entered(judged.crew[seat], entry, @now) }
+      and every seat, entry in @crew() { is_as_entered(judged.crew[seat], entry, self) }
   }
 
   claim if result is some(judged) {
     judged.standbys.size == @standbys().size and every index, entry in @standbys() {
-      is_standby_as_entered(judged.standbys[index], entry, @now)
+      is_standby_as_entered(judged.standbys[index], entry, self)
     }
   }
 
@@ -116,10 +123,10 @@ pub fn Sheet.day(self, rules: Rulebook) -> Day? {
     match entry.post {
       :on_duty(report) => {
         Report { time, legs_flown } = try report
-        crew.push(entry.person(clock.last_time(time, @now), legs_flown))
+        crew.push(@person(entry, clock.last_time(time, @now), legs_flown))
       }
 
-      :on_standby(notice) => standbys.push(entry.person(@now + notice, 0))
+      :on_standby(notice) => standbys.push(@person(entry, @now + notice, 0))
     }
   }
 
@@ -127,29 +134,32 @@ pub fn Sheet.day(self, rules: Rulebook) -> Day? {
   Day { rules, expected: @expected(), legs: @legs(), turnaround: @turnaround, crew, standbys }
 }
 
-spec fn is_as_entered(person: Person, entry: Entry, now: TimeOfDay) -> Bool {
+spec fn is_as_entered(person: Person, entry: Entry, sheet: Sheet) -> Bool {
   report = entry.report() else return false
-  is_same_person(person, entry)
+  is_same_person(person, entry, sheet)
     and person.legs_flown == report.legs_flown
-    and person.reported == clock.last_time(report.time, now)
+    and person.reported == clock.last_time(report.time, sheet.now)
 }
 
 // A standby gets all their notice.
-spec fn is_standby_as_entered(person: Person, entry: Entry, now: TimeOfDay) -> Bool {
+spec fn is_standby_as_entered(person: Person, entry: Entry, sheet: Sheet) -> Bool {
   :on_standby(notice) = entry.post else return false
-  is_same_person(person, entry) and person.legs_flown == 0 and person.reported == now + notice
+  is_same_person(person, entry, sheet)
+    and person.legs_flown == 0
+    and person.reported == sheet.now + notice
 }
 
 // What isn't known about someone's rest is still unknown when the rules see it.
-spec fn is_same_person(person: Person, entry: Entry) -> Bool {
+spec fn is_same_person(person: Person, entry: Entry, sheet: Sheet) -> Bool {
   person.id == entry.id
-    and person.name == entry.title()
+    and person.name == sheet.title(entry)
     and person.role == entry.role
     and person.history == entry.history
 }
 
-fn Entry.person(self, reported: Time, legs_flown: Count) -> Person {
-  Person { id: @id, name: @title(), role: @role, reported, legs_flown, history: @history }
+fn Sheet.person(self, entry: Entry, reported: Time, legs_flown: Count) -> Person {
+  Entry { id, name: _, role, post: _, history } = entry
+  Person { id, name: @title(entry), role, reported, legs_flown, history }
 }
 
 // Does nothing if the person has gone, as when another tab has just removed them.

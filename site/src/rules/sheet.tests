@@ -68,7 +68,7 @@ test "after someone is removed, a newcomer's answer goes to nobody else" {
 test "people with no name can be told apart" {
   var sheet = examples.blank(at(12))
   for _ in 0..2 { sheet.add_person(:on_duty(none)) }
-  expect sheet.people.map(it => it.title())
+  expect sheet.people.map(it => sheet.title(it))
     == ["Captain", "First officer", "Cabin crew 3", "Cabin crew 4"]
 }
 

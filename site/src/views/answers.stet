@@ -18,8 +18,11 @@ Row is fields.Fields
 var opened: (Int, Topic?)? = none
 
 pub view Answers() {
-  live rows =
-    (desk.sheet.crew() + desk.sheet.standbys()).map(it => Row { id: it.id, name: it.title() })
+  live rows = (desk.sheet.crew() + desk.sheet.standbys()).map(it => Row {
+    id: it.id,
+    name: desk.sheet.title(it),
+  })
+
   live columns = [
     data_table.column("name", "Name", sortable: false),
     drawn_column("report", "Reported"),
@@ -63,7 +66,7 @@ view Cell(entry: Entry, field: Str) {
       if topic == :week { <Cut minutes={limit?.week_cut}/> }
     } else {
       match field {
-        "name" => <strong>{entry.title()}</strong> <small>{entry.position()}</small>
+        "name" => <strong>{desk.sheet.title(entry)}</strong> <small>{entry.position()}</small>
         "report" => <Reported entry={entry} working={working}/>
         "legs" => {
           if entry.report() is some(report) {
@@ -110,7 +113,7 @@ view Change(entry: Entry, topic: Topic?, text: Str, subject: Str? = none) {
   <button
     class="link"
     class.unasked={text == "Not asked"}
-    aria-label="{entry.title()}, {subject else topic?.name else "reported"}: {text}"
+    aria-label="{desk.sheet.title(entry)}, {subject else topic?.name else "reported"}: {text}"
     on.click={@opened = (entry.id, topic)}
   >
     {text}

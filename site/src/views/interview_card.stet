@@ -66,7 +66,7 @@ view ToCome() {
       for entry in desk.sheet.people {
         topics = later.filter(it => it.person.id == entry.id).map(it => Text(subject(it.topic)))
         if not topics.is_empty() {
-          <li><strong>{entry.title()}</strong> ": {words.list(topics)}"</li>
+          <li><strong>{desk.sheet.title(entry)}</strong> ": {words.list(topics)}"</li>
         }
       }
       if later.is_empty() { <li>"Nothing else."</li> }
@@ -110,5 +110,5 @@ view Finished() {
 
 fn unknown_answers(entry: Entry) -> List<Text> {
   topics = Topic.all.filter(topic => entry.history.answer(topic) == :unknown)
-  topics.map(topic => "{subject(topic)} for {entry.title()}")
+  topics.map(topic => "{subject(topic)} for {desk.sheet.title(entry)}")
 }

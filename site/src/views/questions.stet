@@ -28,7 +28,7 @@ pub view ReportQuestion(entry: Entry, id: HtmlName, on.answer: Report) {
   }
 
   <form class="question" on.submit={submit()}>
-    <h3 id={id} tabindex="-1">"When did {entry.title()} report for duty?"</h3>
+    <h3 id={id} tabindex="-1">"When did {desk.sheet.title(entry)} report for duty?"</h3>
     <p class="muted">
       "It's taken to be within the 24 hours up to the time now, {clock.digits(desk.sheet.now)}."
     </p>
@@ -47,7 +47,7 @@ pub view ReportQuestion(entry: Entry, id: HtmlName, on.answer: Report) {
         and other.report() is some(same) {
       <div class="answers">
         <button type="button" class="quick" on.click={on.answer(same)}>
-          "Same as {other.title()}: {clock.digits(same.time)}, {same.legs_flown.with_noun("leg", "legs")}"
+          "Same as {desk.sheet.title(other)}: {clock.digits(same.time)}, {same.legs_flown.with_noun("leg", "legs")}"
         </button>
       </div>
     }
@@ -68,7 +68,7 @@ pub view HistoryQuestion(entry: Entry, topic: Topic, id: HtmlName, on.answer: An
     usual_answers(topic, desk.rules) + [no_answer(topic, entry.history.answer(topic), desk.rules)]
 
   <form class="question" on.submit={submit()}>
-    <h3 id={id} tabindex="-1">{wording(topic, entry.title())}</h3>
+    <h3 id={id} tabindex="-1">{wording(topic, desk.sheet.title(entry))}</h3>
     <p class="muted">{rule(topic, desk.rules)}</p>
     <div class="answers">
       for (label, answer) in choices key label {
