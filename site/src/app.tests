@@ -90,3 +90,11 @@ test "the longest day with a wide-body's crew is worked out" {
   tab.click("12 h or more")
   expect tab.count(css(".outlook [data-kind]")) > 1
 }
+
+test "a correction that's open when another tab changes flight isn't put to someone else" {
+  tab = pages.open_with(Example.past_midnight.sheet())
+  tab.click("Yaiza Medina, reported: 17:50")
+  expect tab.count(css("dialog")) == 1
+  open_example(open_tab("/"), "Fog at Porto")
+  expect tab.texts(css("dialog h3")) == []
+}
