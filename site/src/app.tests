@@ -42,11 +42,24 @@ test "an example keeps the rulebook, and Undo brings back the flight that it rep
   expect tab.is_visible("Tern 412")
 }
 
-test "what was half typed for one flight isn't left for the next" {
+test "what was half typed for one flight isn't left for the next, however that comes" {
   tab = open_tab("/")
-  tab.type("Or exactly", "9:15")
+  tab.click("Flight and crew")
+  enter(tab, "Flight name", "Tern 1")
   open_example(tab, "Fog at Porto")
-  expect tab.value("Or exactly") == ""
+  (field, fresh) = each(("Or exactly", ""), ("Delay", "55 min"), ("Length of leg 1", "1 h 10 min"))
+  if field == "Length of leg 1" { tab.click("Flight and crew") }
+  tab.type(field, "9:1")
+  tab.press_in(field, "enter")
+  expect tab.value(field) == "9:1"
+  match each("this tab", "another tab", "Undo") {
+    "this tab" => open_example(tab, "Fog at Porto")
+    "another tab" => open_example(open_tab("/"), "Fog at Porto")
+    else => tab.click("Undo")
+  }
+
+  if field == "Length of leg 1" { tab.click("Flight and crew") }
+  expect tab.value(field) == fresh
 }
 
 test "a damaged save is reported, and not mistaken for a flight" {
