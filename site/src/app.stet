@@ -24,16 +24,13 @@ table Section | label: Str {
 
 var open_section = Section.interview
 
-// This is the key of the panel, so that nothing half typed for one flight is left for the next.
-var flights_begun = 0
-
 view Page() {
   <div>
     <header class="masthead dark">
       <div class="inner">
         <Bar/>
         <Board/>
-        <DelaySlider/>
+        <DelaySlider key={desk.flights_begun}/>
       </div>
     </header>
     <main class="inner">
@@ -51,7 +48,7 @@ view Page() {
       >
         view label(item) { {item.label} }
       </tabs.Tabs>
-      <tabs.Panel key={@flights_begun} id="tabs" class="panels">
+      <tabs.Panel key={desk.flights_begun} id="tabs" class="panels">
         match @open_section {
           :interview => <Interview/>
           :flight => <FlightAndCrew/>
@@ -86,10 +83,9 @@ view Bar() {
   </div>
 }
 
-// The rulebook is kept. Nothing is asked first, since Undo brings the old flight back.
+// Nothing is asked first, since Undo brings the old flight back.
 fn begin(sheet: Sheet, first_section: Section) {
-  desk.change(it => it.sheet = copy sheet)
-  @flights_begun += 1
+  desk.begin(sheet)
   @open_section = first_section
 }
 

@@ -12,7 +12,7 @@ import ./rules/rulebook { Rulebook }
 import ./rules/search
 import ./rules/sheet { Delay, Entry, Report, Sheet }
 
-pub data Saved { sheet: Sheet, rules: Rulebook = Rulebook {} }
+pub data Saved { sheet: Sheet, rules: Rulebook = Rulebook {}, flights_begun: Int = 0 }
 Saved is Json
 
 var earlier = History<Saved>.new()
@@ -25,6 +25,11 @@ live store =
 pub live is_unreadable = @store.is_unreadable
 pub live sheet = @store.value.sheet
 pub live rules = @store.value.rules
+
+// Views take this as their key, so that nothing half typed for one flight is left for the next.
+// It's saved so that it follows Undo and other tabs.
+pub live flights_begun = @store.value.flights_begun
+
 pub live day = @sheet.day(@rules)
 pub live recommended = if @day is some(today) { search.recommend(today) } else { none }
 pub live questions = if @day is some(today) { interview.questions(today) } else { [] }
@@ -56,6 +61,14 @@ pub fn undo() {
   @is_sliding = false
   var saved = copy @store.value
   if @earlier.undo(edit saved) { @store.set(saved) }
+}
+
+// The rulebook is kept.
+pub fn begin(next: Sheet) {
+  change(it => {
+    it.sheet = copy next
+    it.flights_begun += 1
+  })
 }
 
 pub fn change_entry(id: Int, make_change: pure fn(edit Entry)) {

@@ -14,10 +14,9 @@ import ./words
 data Row { id: Int, name: Text }
 Row is fields.Fields
 
-// A person's answer that's open for changing. With no topic, it's their report.
-var opened: (Int, Topic?)? = none
-
 pub view Answers() {
+  // A person's answer that's open for changing. With no topic, it's their report.
+  var opened: (Int, Topic?)? = none
   live rows = (desk.sheet.crew() + desk.sheet.standbys()).map(it => Row {
     id: it.id,
     name: desk.sheet.title(it),
@@ -42,11 +41,13 @@ pub view Answers() {
     </header>
     <data_table.Table table={@table} label="Answers" empty="There's nobody on this flight.">
       view cell(row, field) {
-        if desk.sheet.entry(row.id) is some(entry) { <Cell entry={entry} field={field}/> }
+        if desk.sheet.entry(row.id) is some(entry) {
+          <Cell entry={entry} field={field} on.open={@opened = (entry.id, value)}/>
+        }
       }
     </data_table.Table>
     if @opened is some((id, topic)) and desk.sheet.entry(id) is some(entry) {
-      <Revision key={id} entry={entry} topic={topic}/>
+      <Revision key={id} entry={entry} topic={topic} on.close={@opened = none}/>
     }
   </section>
 }
@@ -55,22 +56,33 @@ fn drawn_column(field: Str, label: Str) -> data_table.Column {
   data_table.column(field, label, sortable: false, has_data: false)
 }
 
-view Cell(entry: Entry, field: Str) {
+view Cell(entry: Entry, field: Str, on.open: Topic?) {
   working = desk.working(entry.id)
   limit = working?.1
 
   <div class="cell" data-field={field}>
     if Topic.from_name(field) is some(topic) {
-      <Change entry={entry} topic={topic} text={answer_text(entry.history.answer(topic), topic)}/>
+      <Change
+        entry={entry}
+        topic={topic}
+        text={answer_text(entry.history.answer(topic), topic)}
+        on.open={on.open(topic)}
+      />
       if topic == :rest { <Cut minutes={limit?.rest_cut}/> }
       if topic == :week { <Cut minutes={limit?.week_cut}/> }
     } else {
       match field {
         "name" => <strong>{desk.sheet.title(entry)}</strong> <small>{entry.position()}</small>
-        "report" => <Reported entry={entry} working={working}/>
+        "report" => <Reported entry={entry} working={working} on.open={on.open(none)}/>
         "legs" => {
           if entry.report() is some(report) {
-            <Change entry={entry} topic={none} subject="legs flown" text="{report.legs_flown}"/>
+            <Change
+              entry={entry}
+              topic={none}
+              subject="legs flown"
+              text="{report.legs_flown}"
+              on.open={on.open(none)}
+            />
           } else {
             <span class="muted">"–"</span>
           }
@@ -88,7 +100,7 @@ view Cell(entry: Entry, field: Str) {
   </div>
 }
 
-view Reported(entry: Entry, working: (Person, Limit)?) {
+view Reported(entry: Entry, working: (Person, Limit)?, on.open) {
   if entry.is_standby() {
     <span>
       if working is some((person, _)) {
@@ -102,19 +114,20 @@ view Reported(entry: Entry, working: (Person, Limit)?) {
       entry={entry}
       topic={none}
       text={clock.time_text(clock.last_time(report.time, desk.sheet.now))}
+      on.open={on.open()}
     />
   } else {
-    <Change entry={entry} topic={none} text="Not asked"/>
+    <Change entry={entry} topic={none} text="Not asked" on.open={on.open()}/>
   }
   if working is some((_, limit)) { <small>"Allows {length_text(limit.base)}"</small> }
 }
 
-view Change(entry: Entry, topic: Topic?, text: Str, subject: Str? = none) {
+view Change(entry: Entry, topic: Topic?, text: Str, subject: Str? = none, on.open) {
   <button
     class="link"
     class.unasked={text == "Not asked"}
     aria-label="{desk.sheet.title(entry)}, {subject else topic?.name else "reported"}: {text}"
-    on.click={@opened = (entry.id, topic)}
+    on.click={on.open()}
   >
     {text}
   </button>
@@ -134,8 +147,8 @@ fn answer_text(answer: Answer, topic: Topic) -> Text {
   }
 }
 
-view Revision(entry: Entry, topic: Topic?) {
-  <dialog.Dialog aria-labelledby="revision" on.close={@opened = none}>
+view Revision(entry: Entry, topic: Topic?, on.close) {
+  <dialog.Dialog aria-labelledby="revision" on.close={on.close()}>
     if topic is some(asked) {
       <HistoryQuestion
         entry={entry}
@@ -143,7 +156,7 @@ view Revision(entry: Entry, topic: Topic?) {
         id="revision"
         on.answer={
           desk.answer(entry.id, asked, value)
-          @opened = none
+          on.close()
         }
       />
     } else {
@@ -152,10 +165,10 @@ view Revision(entry: Entry, topic: Topic?) {
         id="revision"
         on.answer={
           desk.report(entry.id, value)
-          @opened = none
+          on.close()
         }
       />
     }
-    <footer><button class="ghost" on.click={@opened = none}>"Cancel"</button></footer>
+    <footer><button class="ghost" on.click={on.close()}>"Cancel"</button></footer>
   </dialog.Dialog>
 }
