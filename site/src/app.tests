@@ -111,3 +111,14 @@ test "a correction that's open when another tab changes flight isn't put to some
   open_example(open_tab("/"), "Fog at Porto")
   expect tab.texts(css("dialog h3")) == []
 }
+
+test "a flight isn't lost by looking at an example and coming back another day" {
+  mine = Sheet { ..Example.no_allowance.sheet(), flight: "Tern 5" }
+  tab = pages.open_with(mine)
+  open_example(tab, "Fog at Porto")
+  tab.reload()
+  expect (tab.stored(:local, "desk") else "").contains("Tern 5")
+  tab.click("Earlier flights")
+  tab.click("Tern 5, from EDI at 15:30")
+  expect pages.saved(tab).sheet == mine
+}
