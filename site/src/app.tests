@@ -122,3 +122,31 @@ test "a flight isn't lost by looking at an example and coming back another day" 
   tab.click("Tern 5, from EDI at 15:30")
   expect pages.saved(tab).sheet == mine
 }
+
+test "the last ten flights can be brought back, however they were replaced and Undo was lost" {
+  tab = open_tab("/")
+  other = open_tab("/")
+  var entered = List<Sheet>()
+  for number in 0..10 {
+    tab.click("Flight and crew")
+    enter(tab, "Flight name", "Tern {number}")
+    entered.push(pages.saved(tab).sheet)
+    replacing = if number % 2 == 0 { tab } else { other }
+    if number % 3 == 0 {
+      replacing.click("New flight")
+    } else {
+      open_example(replacing, "Fog at Porto")
+    }
+
+    if number % 4 == 0 { replacing.reload() }
+  }
+
+  expect entered.filter(
+    it => not (tab.stored(:local, "desk") else "").contains("\"{it.flight}\"")
+  ).size == 0
+  for sheet in entered {
+    tab.click("Earlier flights")
+    tab.click(css("[role=menuitem]", showing: "{sheet.flight},"))
+    expect pages.saved(tab).sheet == sheet
+  }
+}
