@@ -4,6 +4,7 @@ import widgets/menus
 import widgets/tabs
 import widgets/toasts
 import ./desk
+import ./rules/clock
 import ./rules/examples { Example }
 import ./rules/sheet { Sheet }
 import ./views/answers { Answers }
@@ -77,13 +78,31 @@ view Bar() {
         </menus.MenuItem>
       }
     </menus.Menu>
+    <EarlierFlights/>
     <button on.click={begin(examples.blank(desk.device_time()), :flight)}>
       <Icon name={icons.plus}/>"New flight"
     </button>
   </div>
 }
 
-// Nothing is asked first, since Undo brings the old flight back.
+view EarlierFlights() {
+  <menus.Menu class="ghost">
+    view label() { "Earlier flights" <Icon name={icons.chevron_down}/> }
+    for place, sheet in desk.earlier_flights key place {
+      <menus.MenuItem on.click={begin(sheet, :interview)}>{describe(sheet)}</menus.MenuItem>
+    }
+    if desk.earlier_flights.is_empty() {
+      <menus.MenuItem disabled={true}>"None yet"</menus.MenuItem>
+    }
+  </menus.Menu>
+}
+
+fn describe(sheet: Sheet) -> Text {
+  name = if sheet.flight.is_blank() { "Unnamed flight" } else { sheet.flight.trim() }
+  "{name}, from {sheet.legs()[0].from} at {clock.digits(sheet.scheduled)}"
+}
+
+// Nothing is asked first, since the old flight can be brought back.
 fn begin(sheet: Sheet, first_section: Section) {
   desk.begin(sheet)
   @open_section = first_section

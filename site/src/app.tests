@@ -117,7 +117,6 @@ test "a flight isn't lost by looking at an example and coming back another day" 
   tab = pages.open_with(mine)
   open_example(tab, "Fog at Porto")
   tab.reload()
-  expect (tab.stored(:local, "desk") else "").contains("Tern 5")
   tab.click("Earlier flights")
   tab.click("Tern 5, from EDI at 15:30")
   expect pages.saved(tab).sheet == mine
@@ -141,9 +140,6 @@ test "the last ten flights can be brought back, however they were replaced and U
     if number % 4 == 0 { replacing.reload() }
   }
 
-  expect entered.filter(
-    it => not (tab.stored(:local, "desk") else "").contains("\"{it.flight}\"")
-  ).size == 0
   for sheet in entered {
     tab.click("Earlier flights")
     tab.click(css("[role=menuitem]", showing: "{sheet.flight},"))

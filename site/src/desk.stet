@@ -11,8 +11,15 @@ import ./rules/interview
 import ./rules/rulebook { Rulebook }
 import ./rules/search
 import ./rules/sheet { Delay, Entry, Report, Sheet }
+import ./rules/shelf { put_aside }
 
-pub data Saved { sheet: Sheet, rules: Rulebook = Rulebook {}, flights_begun: Int = 0 }
+pub data Saved {
+  sheet: Sheet,
+  rules: Rulebook = Rulebook {},
+  flights_begun: Int = 0,
+  shelf: List<Sheet> = [],
+}
+
 Saved is Json
 
 var earlier = History<Saved>.new()
@@ -25,6 +32,7 @@ live store =
 pub live is_unreadable = @store.is_unreadable
 pub live sheet = @store.value.sheet
 pub live rules = @store.value.rules
+pub live earlier_flights = @store.value.shelf
 
 // Views take this as their key, so that nothing half typed for one flight is left for the next.
 // It's saved so that it follows Undo and other tabs.
@@ -63,9 +71,10 @@ pub fn undo() {
   if @earlier.undo(edit saved) { @store.set(saved) }
 }
 
-// The rulebook is kept.
+// The rulebook is kept, and so is the flight that's replaced.
 pub fn begin(next: Sheet) {
   change(it => {
+    it.shelf = put_aside(it.shelf, it.sheet, next)
     it.sheet = copy next
     it.flights_begun += 1
   })
