@@ -76,3 +76,12 @@ test "the recommended day counts the hold and the dropped leg" {
   shortened.click("As recommended")
   expect stretch(shortened, 1, ".allowed") == "17:50–02:50"
 }
+
+test "each leg's times and each person's limit are written out" {
+  tab = open_tab("/")
+  tab.click("12 h or more")
+  expect tab.texts(css(".schedule"))
+    == ["OPO → MAD 15:05–16:15, then MAD → OPO 16:55–18:10. Duty ends at 18:25."]
+  expect tab.texts(css(".lane:nth-child(2) .span"))
+    == ["From 05:45, with a limit of 16:45, or 17:45 at best"]
+}
