@@ -85,3 +85,15 @@ test "each leg's times and each person's limit are written out" {
   expect tab.texts(css(".lane:nth-child(2) .span"))
     == ["From 05:45, with a limit of 16:45, or 17:45 at best"]
 }
+
+test "every time that a mouse can find on the timeline can be read without one" {
+  tab = open_with(each(Example.all).sheet())
+  tab.click(each("As rostered", "As recommended"))
+  written = tab.texts(css("[aria-label='Duty timeline'], .board .times")).join(" ")
+  for lane in 1..=tab.count(css(".lane")) {
+    for place in 1..=tab.count(css(".lane:nth-child({lane + 1}) .track > [title]")) {
+      hover = stretch(tab, lane, ":nth-child({place} of [title])") else panic("it has a title")
+      for time in hover.split_text("–") { expect (time, written.contains(time)) == (time, true) }
+    }
+  }
+}
