@@ -5,6 +5,9 @@
 .last { text-align: end; font-variant-numeric: tabular-nums; }
 .last strong { font-size: 1.05rem; }
 
+.span, .schedule { color: var(--muted-foreground); font-size: 0.8rem; overflow-wrap: anywhere; }
+.span { grid-column: 2; font-size: 0.75rem; }
+
 .ticks { position: relative; grid-column: 2; height: 1.1rem; font-size: 0.75rem; }
 .ticks span { position: absolute; translate: -50%; }
 
@@ -35,6 +38,7 @@
 @media (max-width: 46rem) {
   .heading, .lane { grid-template-columns: 1fr auto; }
   .track, .ticks { grid-area: 2 / 1 / auto / -1; margin-inline: 0.5rem; }
+  .span { grid-column: 1 / -1; }
   .heading .last { grid-column: 2; }
   .ticks { font-size: 0.65rem; }
   .track .leg { font-size: 0; }

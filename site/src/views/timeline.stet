@@ -95,9 +95,32 @@ view Lanes(day: Day, plan: Plan) {
         </div>
         <Track day={day} plan={plan} person={person} cover={plan.covers[seat]} axis={axis}/>
         <LastDeparture day={day} plan={plan} person={person} cover={plan.covers[seat]}/>
+        <small class="span">{span(day, plan, person)}</small>
       </div>
     }
+    <p class="schedule">{schedule(day, plan)}</p>
   </div>
+}
+
+fn span(day: Day, plan: Plan, person: Person) -> Text {
+  limit = person.must_finish(day.rules, plan.legs)
+  at_best = person_at_best(person).must_finish(day.rules, plan.legs)
+  doubt = if at_best > limit { ", or {time_text(at_best)} at best" } else { "" }
+  "From {time_text(person.reported)}, with a limit of {time_text(limit)}{doubt}"
+}
+
+fn schedule(day: Day, plan: Plan) -> Text {
+  var legs = List<Text>()
+  for index, leg in day.legs[..plan.legs] {
+    leaves = takeoff(day, plan, index)
+    legs.push("{leg.from} → {leg.to} {digits(leaves)}–{digits(leaves + leg.flying)}")
+  }
+
+  "{legs.join(", then ")}. Duty ends at {time_text(plan.departure + day.work(plan.legs))}."
+}
+
+fn takeoff(day: Day, plan: Plan, leg: Size) -> Int {
+  plan.departure + day.legs[..leg].sum(before => before.flying + day.turnaround)
 }
 
 view Track(day: Day, plan: Plan, person: Person, cover: Cover, axis: Axis) {
@@ -120,8 +143,8 @@ view Track(day: Day, plan: Plan, person: Person, cover: Cover, axis: Axis) {
     <Stretch class="duty" axis={axis} from={person.reported} to={finish}/>
     <Stretch class="worked" axis={axis} from={person.reported} to={now}/>
     for index, leg in day.legs[..plan.legs] key index {
-      takeoff = plan.departure + day.legs[..index].sum(before => before.flying + day.turnaround)
-      <Stretch class="leg" axis={axis} from={takeoff} to={takeoff + leg.flying} label={leg.to}/>
+      leaves = takeoff(day, plan, index)
+      <Stretch class="leg" axis={axis} from={leaves} to={leaves + leg.flying} label={leg.to}/>
     }
     <Stretch
       class={if cover is :extended(_) { "extension" } else { "over" }}
