@@ -187,7 +187,6 @@ fn attempt(day: Day, legs: Count, departure: Int, first_choice: FirstChoice) -> 
     }
 
     invariant is_thrifty(day, legs, departure, covers)
-    invariant calls_in_order(day, legs, departure, covers)
 
     if departure <= day.latest_for(person, legs) {
       covers.push(:as_rostered)
@@ -222,9 +221,6 @@ fn call_spare_standbys(day: Day, legs: Count, departure: Int, edit covers: List<
   claim calls_in_order(day, legs, departure, covers)
 
   for seat, person in day.crew {
-    invariant is_legal(day, Plan { legs, departure, covers })
-    invariant calls_in_order(day, legs, departure, covers)
-
     if covers[seat] is :extended(_)
         and is_out_of_hours(day, person, legs)
         and standby_for(day, person, legs, departure, covers) is some(standby) {

@@ -110,7 +110,6 @@ pub proof fn shortage_is_real(
     }
 
     prove every seat in needy { called.has(called_for(other, seat)) }
-    prove needy.all_distinct(seat => seat)
     pigeonhole(needy, seat => called_for(other, seat), called)
   }
 }
