@@ -14,35 +14,47 @@ The page opens on an example. For a flight of your own, choose **New flight**, e
 - **The interview** asks everyone when they reported and how many legs they've flown. It asks about rest, the last 7 days and extensions only where the answer could change the latest departure or the recommendation. Until it has an answer, it assumes the worst.
 - **The slider** sets the delay, and its colors show what every other delay would call for.
 - **The note** can be copied once no answer could change the recommendation. If one could still move the latest departure, the note says "so far" and how late it could go, as the board does.
+- **The other ways** are listed under the recommendation. Once there's a verdict, one gets a "No" only if no skipped question could change that.
 - **Any answer** can be changed in the table at the bottom, which also shows the working.
 - **The rulebook's numbers** can all be edited, apart from the periods of 7 and 28 days.
 
-Everything is saved in the browser, and **Undo** takes back any change since the page was opened, unless another tab has made one since.
+Everything is saved in the browser, and all its tabs show the same flight. **Undo** takes back up to 1,000 changes since the page was opened, unless another tab has made one since. **Earlier flights** has the last ten that were replaced by a new one or an example.
+
+## Questions for the owner
+- **Should the time now move by itself?** It doesn't, which keeps the examples still. But a page that's left open goes on saying "Yes" after the latest departure has passed, and counts a standby's notice from the old time.
+- **Should a report be allowed to lie ahead?** It's taken to be in the 24 hours up to the time now. So at 13:40, a report of 13:45 is yesterday's, and the crew is stood down. The alternative is to refuse such a time, or to take it as still to come.
+- **Are delays of 12 hours or more needed?** The scheduled departure is taken to be within 12 hours of the time now. So from 20:00, a flight that was due at 08:00 is tomorrow's, and even a fresh crew is stood down. Mending that takes a date.
+- **How much should missing rest cost?** Short or unknown rest takes at most 2 hours off a limit and rules out an extension, but by itself it grounds nobody: someone who had no rest at all may still work 11 hours. That's what lets the interview skip people who have hours in hand. To be stricter, raise that cut in the rulebook, and more people will be asked.
+- **May a standby be brought in early to get a longer band?** They aren't. One who reports at 20:00 gets the night's 11 hours, though 19:59 would give 12, and a leg may be dropped for want of that hour.
+- **Should the page check who's on the crew?** It takes the list as given, so a crew with no pilot gets a "Yes". And typing over a name keeps that row's answers, so a different person has to be added as a new one.
 
 ## The rules that it keeps
 ### Proved
 These hold for every day and every rulebook. The claims are in site/src/rules, in the files that are named here.
 
-- **The latest departure is exact to the minute, and is set by the most restricted person.** Up to that minute the whole crew can fly every leg within their limits, and from the next someone can't. Just those who reach their limit then are picked out as setting it. (day)
+- **The latest departure is exact to the minute, and is set by the most restricted person.** Up to that minute the whole crew can fly every leg within their limits, and from the next someone can't. Open questions count at their worst. Once no answer could move it, it's said to be set by just those who'd reach their limit then even at best. (day, interview)
 - **An extension is never offered to someone who has used up their allowance,** or whose allowance isn't known. It's also just as long as is needed, and within the rulebook's longest. It goes only to someone known to have had a full rest, unless the rulebook asks for no rest at all. (search)
 - **Unknown rest never counts as rest taken,** for the crew or for a standby. It counts as none. Whatever lies behind a "Don't know" or a skipped question, a plan that was offered takes nobody past their limit and extension, or their allowance. (duty, interview)
-- **Every plan that's offered is legal.** Each seat is filled by someone who's within their limit or their extension. A standby has the right role, is ready in time and fills only one seat, and the flight isn't held too long. Nobody is called while a standby who's higher in the list could have come instead. (search)
+- **Every plan that's offered is legal.** Each seat is filled by someone who's within their limit or their extension. A standby has the right role, is ready in time and fills only one seat, and the flight isn't held too long. Nobody is called while a standby who's higher in the list could have come instead. Calling one is listed as another way only if it relieves someone who's out of hours. (search)
 - **The recommendation is the least disruptive legal plan, and one is found whenever there is one.** "Go ahead" is recommended whenever the crew can leave when expected, and only then. A plan that a longer delay would allow is never missed, if the flight can be held that long. (search, staffing, outlook)
 - **The interview skips nothing that matters, and asks nothing twice under the same rulebook.** Once no question is about the recommendation, no further answers could allow a less disruptive plan. Until the interview ends, answers can only move the latest departure within the range that's given for it, and after that they couldn't move it at all. (interview)
 - **What's recorded reaches these rules as it was recorded:** the crew, the standbys, the length of each leg and turnaround, and the rulebook. Nobody is left out or added, each standby gets all their notice, and the flight is expected after its delay, or now if that's later. An answer is recorded for the person and the question that it's given for, and a newcomer starts with none. (sheet)
 - **A round answer, such as "12 h or more" or "45 h or less", never lengthens anyone's day** or earns an extension that the exact figure wouldn't, however the rulebook is changed later. If the rulebook moves past it, it's asked for again wherever that matters. (duty, interview)
+- **A flight with anything entered in it is kept when another replaces it,** and no earlier flight is dropped until there are ten. (shelf)
 
 ### Where the proofs stop
-- They run from the recorded flight to the latest departure, the plans and the questions. Nothing is proved about how typing is recorded, or how a result is shown or copied.
-- "Legal" and "least disruptive" mean what `overrun` in day.stet, and `is_legal` and `is_no_worse` in plan.stet, say. A plan drops legs only from the end, never extends a standby, and never brings one in before their briefing.
+- They run from the recorded flight to the latest departure, the plans and the questions. Nothing is proved about how typing is recorded, or how a result is shown, copied or saved.
+- "Legal" and "least disruptive" mean what `overrun` and `can_step_in` in day.stet, and `is_legal` and `is_no_worse` in plan.stet, say. A plan drops legs only from the end, never extends a standby, and never brings one in before their briefing.
 - They say nothing of a call that panics. That none does is tested, on generated flights.
 
 ### Only tested
 - That a skipped question couldn't even change which of two equally good plans is recommended. Interviews on 1,000 generated days are compared with asking everyone everything, with none, some or all of the answers being "Don't know".
 - That nobody is questioned needlessly.
 - That a kind of plan is listed as possible whenever it would save the day, and the slider's periods.
+- That no skipped question could make a "No" or its reason false, once there's a verdict.
+- That people who'd share a name are told apart by a number.
 - Reading and writing times, the route's names, and adding, changing or removing a leg, or changing or removing a person.
-- All that the page shows and does: the board, the copied note, the wording, the timeline, the slider, the forms, saving and Undo. It's read back under the original rulebook and under another, and through whole interviews on 20 generated flights.
+- All that the page shows and does: the board, the copied note, the wording, the timeline, the slider, the forms, saving and Undo. It's read back under the original rulebook and under another, and through whole interviews on 20 generated flights, and on 10 whose rulebook is changed partway.
 
 The generated days fall at any hour and minute, on both sides of midnight, with all three roles and with every number in the rulebook varied. The search is also compared with trying every plan, on 2,000 of them.
 
@@ -50,11 +62,10 @@ The generated days fall at any hour and minute, on both sides of midnight, with 
 A saved flight is checked for numbers that are out of range as it's read. If it fails, the page says so and shows an example.
 
 ## Where the brief was silent
-- **How much should missing rest cost?** Short or unknown rest takes at most 2 hours off a limit and rules out an extension, but by itself it grounds nobody. That's what lets the interview skip people who have hours in hand. To be stricter, raise that cut in the rulebook, and more people will be asked.
 - **Which is worse, a standby or a dropped leg?** A dropped leg, unless the rulebook says otherwise. Both are worse than any extension.
 - Legs are dropped from the end of the day, and a standby joins at its start. There can be up to 8 legs, and 12 hours of delay.
 - Standbys are called for their own role only, in the order of the list if several could make the same departure. One reports just in time for the plan's departure, and the flight may be held until their notice is up or a longer band starts.
-- All times are on one clock, with no zones or changes for summer. A report is taken to be in the 24 hours up to the time now, and the scheduled departure within 12 hours of it. The time now doesn't move by itself.
+- All times are on one clock, with no zones or changes for summer.
 - "12 h or more" counts as 12 h, and "45 h or less" as 45 h, until someone gives a better answer.
 
 ## The code
