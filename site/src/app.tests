@@ -1,13 +1,8 @@
 import test_tabs { BrowserTab, css, open_tab, role }
 import ./rules/sheet { Report }
-import ./views/pages { enter, latest, question, verdict }
+import ./views/pages { enter, latest, open_example, question, verdict }
 
 with test_tabs
-
-fn open_example(tab: BrowserTab, title: Str) {
-  tab.click("Examples")
-  tab.click(title)
-}
 
 test "a new flight goes from an empty form to a recommendation" {
   tab = open_tab("/")

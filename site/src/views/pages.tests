@@ -63,3 +63,37 @@ pub fn enter(tab: BrowserTab, field: Str, typed: Str) {
   tab.type(field, typed)
   tab.press_in(field, "enter")
 }
+
+pub fn open_example(tab: BrowserTab, title: Str) {
+  tab.click("Examples")
+  tab.click(title)
+}
+
+// The time now, the scheduled departure and the expected one, as the board gives them.
+pub fn times(tab: BrowserTab) -> List<Text> { tab.texts(css(".times dd")) }
+
+// Enters a new flight of one leg, as far as the first question to its two pilots.
+pub fn new_flight(leg: Str, now: Str = "13:40", scheduled: Str = "14:10") -> BrowserTab {
+  tab = open_tab("/")
+  tab.click("New flight")
+  enter(tab, "Time now", now)
+  enter(tab, "Scheduled", scheduled)
+  enter(tab, "Length of leg 1", leg)
+  tab.click("On to the interview")
+  tab
+}
+
+pub fn report(tab: BrowserTab, time: Str, legs_flown: Int) {
+  tab.type("Reported at", time)
+  enter(tab, "Legs flown since", "{legs_flown}")
+}
+
+// Gives each of these people a full rest, a light week and no extensions left.
+pub fn vouch_for(tab: BrowserTab, names: [Str]) {
+  for name in names {
+    for (topic, answer) in [("rest", "12 h or more"), ("week", "45 h or less"), ("extensions", "Two")] {
+      tab.click("{name}, {topic}: Not asked")
+      tab.click(css("dialog button", text: answer))
+    }
+  }
+}
