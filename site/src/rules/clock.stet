@@ -11,8 +11,14 @@ pub type TimeOfDay = Int where 0 <= it < full_day
 pub type Minutes = Int where 0 <= it <= full_week
 
 // A time counts from the midnight that began today. So yesterday's are negative, and a duty that
-// crosses midnight needs no special case. Every time that can be entered is well inside this range.
-pub type Time = Int where -full_week <= it <= 4 * full_week
+// crosses midnight needs no special case. The range holds however long a flight is left.
+pub type Time = Int where -(1 << 38) <= it <= 1 << 38
+
+// What the device's clock says, in minutes since 1970. The range holds any Moment.
+pub type DeviceMinute = Int where -(1 << 34) <= it <= 1 << 34
+
+// How many minutes a flight's clock has run. It goes down if the device's clock is set back.
+pub type Elapsed = Int where -(1 << 36) <= it <= 1 << 36
 
 pub fn time_of_day(time: Int) -> TimeOfDay {
   claim (time - result) % (24 * 60) == 0
@@ -21,14 +27,14 @@ pub fn time_of_day(time: Int) -> TimeOfDay {
 }
 
 // The last time that the clock showed `shown`, which may be `now` itself.
-pub fn last_time(shown: TimeOfDay, now: TimeOfDay) -> Time {
+pub fn last_time(shown: TimeOfDay, now: Time) -> Time {
   claim time_of_day(result) == shown and now - full_day < result <= now
 
-  if shown <= now { shown } else { shown - full_day }
+  now - time_of_day(now - shown)
 }
 
 // The time within twelve hours of `now` at which the clock shows `shown`.
-pub fn nearest_time(shown: TimeOfDay, now: TimeOfDay) -> Time {
+pub fn nearest_time(shown: TimeOfDay, now: Time) -> Time {
   claim time_of_day(result) == shown and now - 12 * hour < result <= now + 12 * hour
 
   last = last_time(shown, now)

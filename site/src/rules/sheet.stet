@@ -1,6 +1,6 @@
 // What the controller has entered about a flight, and how that becomes a day for the rules to
 // judge.
-import ./clock { Minutes, Time, TimeOfDay, hour }
+import ./clock { DeviceMinute, Elapsed, Minutes, Time, TimeOfDay, hour }
 import ./day { Day, Leg, max_legs }
 import ./duty { Person, Role }
 import ./history { Answer, History, Topic }
@@ -10,7 +10,7 @@ pub const max_delay = 12 * hour
 
 pub type Delay = Int where 0 <= it <= max_delay
 
-pub data Report { time: TimeOfDay, legs_flown: Count }
+pub data Report { time: TimeOfDay, legs_flown: Count, read_at: Elapsed = 0 }
 
 // A member of the crew is `on_duty(none)` until they've been asked when they reported.
 pub type Post = on_duty(Report?) | on_standby(notice: Minutes)
@@ -20,10 +20,17 @@ pub data Entry { key id: Int, name: Text, role: Role, post: Post, history: Histo
 // Each leg starts where the one before it ended, so it's enough to list where they land.
 pub data Stop { key id: Int, airport: Text, flying: Minutes }
 
+// A time is entered with no date, and its day is read by the time now. So that it stays on that
+// day, it keeps what `elapsed` was when it was read.
 pub data Sheet {
   flight: Text,
   now: TimeOfDay,
+
+  // What the device's clock said when it was `now`, or none if the flight's clock is stopped.
+  running_from: DeviceMinute? = none,
+  elapsed: Elapsed = 0,
   scheduled: TimeOfDay,
+  scheduled_read_at: Elapsed = 0,
   delay: Delay,
   origin: Text,
   stops: List<Stop>,
@@ -60,11 +67,48 @@ pub fn Sheet.crew(self) -> List<Entry> { @people.filter(entry => not entry.is_st
 
 pub fn Sheet.standbys(self) -> List<Entry> { @people.filter(entry => entry.is_standby()) }
 
-pub fn Sheet.scheduled_time(self) -> Time { clock.nearest_time(@scheduled, @now) }
+// What the time was when the clock had run this long.
+fn Sheet.time_at(self, elapsed: Elapsed) -> Time { @now - (@elapsed - elapsed) }
+
+pub fn Sheet.scheduled_time(self) -> Time {
+  clock.nearest_time(@scheduled, @time_at(@scheduled_read_at))
+}
+
+pub fn Sheet.report_time(self, report: Report) -> Time {
+  clock.last_time(report.time, @time_at(report.read_at))
+}
+
+pub fn Sheet.schedule(edit self, time: TimeOfDay) {
+  claim @scheduled_time() == clock.nearest_time(time, @now)
+
+  @scheduled = time
+  @scheduled_read_at = @elapsed
+}
+
+// Every time that has been entered is read afresh by the new time now.
+pub fn Sheet.set_now(edit self, now: TimeOfDay) {
+  claim @now == now and @scheduled_time() == clock.nearest_time(old @scheduled, now)
+  claim @people.size == old @people.size and every place, entry in old @people {
+    @people[place]
+      == if entry.report() is some(report) {
+        Entry { ..entry, post: :on_duty(Report { ..report, read_at: @elapsed }) }
+      } else {
+        entry
+      }
+  }
+
+  @now = now
+  @scheduled_read_at = @elapsed
+  for edit entry in @people {
+    if entry.report() is some(report) {
+      entry.post = :on_duty(Report { ..report, read_at: @elapsed })
+    }
+  }
+}
 
 // A flight can't leave in the past, however short its delay is said to be.
 pub fn Sheet.expected(self) -> Time {
-  spec delayed = clock.nearest_time(@scheduled, @now) + @delay
+  spec delayed = clock.nearest_time(@scheduled, @time_at(@scheduled_read_at)) + @delay
   claim result == if delayed < @now { @now } else { delayed }
 
   max(@scheduled_time() + @delay, @now)
@@ -122,8 +166,8 @@ pub fn Sheet.day(self, rules: Rulebook) -> Day? {
   for entry in @people {
     match entry.post {
       :on_duty(report) => {
-        Report { time, legs_flown } = try report
-        crew.push(@person(entry, clock.last_time(time, @now), legs_flown))
+        given = try report
+        crew.push(@person(entry, @report_time(given), given.legs_flown))
       }
 
       :on_standby(notice) => standbys.push(@person(entry, @now + notice, 0))
@@ -138,7 +182,7 @@ spec fn is_as_entered(person: Person, entry: Entry, sheet: Sheet) -> Bool {
   report = entry.report() else return false
   is_same_person(person, entry, sheet)
     and person.legs_flown == report.legs_flown
-    and person.reported == clock.last_time(report.time, sheet.now)
+    and person.reported == clock.last_time(report.time, sheet.time_at(report.read_at))
 }
 
 // A standby gets all their notice.

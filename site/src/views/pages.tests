@@ -91,7 +91,9 @@ pub fn report(tab: BrowserTab, time: Str, legs_flown: Int) {
 // Gives each of these people a full rest, a light week and no extensions left.
 pub fn vouch_for(tab: BrowserTab, names: [Str]) {
   for name in names {
-    for (topic, answer) in [("rest", "12 h or more"), ("week", "45 h or less"), ("extensions", "Two")] {
+    for (topic, answer) in [
+      ("rest", "12 h or more"), ("week", "45 h or less"), ("extensions", "Two"),
+    ] {
       tab.click("{name}, {topic}: Not asked")
       tab.click(css("dialog button", text: answer))
     }
