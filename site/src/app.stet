@@ -79,7 +79,7 @@ view Bar() {
       }
     </menus.Menu>
     <EarlierFlights/>
-    <button on.click={begin(examples.blank(desk.device_time()), :flight)}>
+    <button on.click={begin(desk.new_flight(), :flight)}>
       <Icon name={icons.plus}/>"New flight"
     </button>
   </div>

@@ -3,7 +3,7 @@ import json { Json }
 import locale
 import storage
 import extra/undo { History }
-import ./rules/clock { TimeOfDay }
+import ./rules/clock { DeviceMinute, TimeOfDay }
 import ./rules/duty { Limit, Person }
 import ./rules/examples { Example }
 import ./rules/history { Answer, Topic }
@@ -12,6 +12,7 @@ import ./rules/rulebook { Rulebook }
 import ./rules/search
 import ./rules/sheet { Delay, Entry, Report, Sheet }
 import ./rules/shelf { put_aside }
+import ./rules/timekeeping
 
 pub data Saved {
   sheet: Sheet,
@@ -24,13 +25,14 @@ Saved is Json
 
 var earlier = History<Saved>.new()
 var is_sliding = false
+var device_minute = minute_of(Clock.now())
 
 // Undoing after another tab's change would erase that change, so the steps are forgotten.
 live store =
   storage.slot("desk", Saved { sheet: Example.fog.sheet() }, on.outside_change: @earlier.clear())
 
 pub live is_unreadable = @store.is_unreadable
-pub live sheet = @store.value.sheet
+pub live sheet = timekeeping.as_of(@store.value.sheet, @device_minute)
 pub live rules = @store.value.rules
 pub live earlier_flights = @store.value.shelf
 
@@ -100,8 +102,48 @@ pub fn slide_delay(delay: Delay) {
 
 pub fn finish_sliding() { @is_sliding = false }
 
-pub fn device_time() -> TimeOfDay {
-  now = Clock.now()
-  local = now + (locale.utc_offset(now) else 0s)
-  clock.time_of_day(local.ms().floor_div(60_000))
+// A minute passing saves nothing, so it's no step for Undo, and no change to another tab. Timers
+// pause while a device sleeps, so this looks every second, and doesn't just wait out the minute.
+task keep_time {
+  run while @store.value.sheet.running_from is not none
+
+  loop {
+    _ = read_device()
+    await sleep(1s - 1ms * Clock.now().ms().floor_mod(1000))
+  }
+}
+
+fn read_device() -> DeviceMinute {
+  @device_minute = minute_of(Clock.now())
+  @device_minute
+}
+
+fn minute_of(moment: Moment) -> DeviceMinute { moment.seconds().floor_div(60) }
+
+fn local_time(minute: DeviceMinute) -> TimeOfDay {
+  moment = Moment.from_seconds(minute * 60)
+  clock.time_of_day(minute_of(moment + (locale.utc_offset(moment) else 0s)))
+}
+
+pub fn new_flight() -> Sheet {
+  minute = read_device()
+  Sheet { ..examples.blank(local_time(minute)), running_from: minute }
+}
+
+// Makes a change that goes by the time now, to which the saved flight is brought up first.
+fn change_at(minute: DeviceMinute, make_change: pure fn(edit Sheet)) {
+  change(it => {
+    it.sheet = timekeeping.as_of(it.sheet, minute)
+    make_change(edit it.sheet)
+  })
+}
+
+pub fn schedule(time: TimeOfDay) { change_at(read_device(), it => it.schedule(time)) }
+
+pub fn set_now(now: TimeOfDay) { change_at(read_device(), it => it.set_now(now)) }
+
+pub fn take_time_from_device() {
+  minute = read_device()
+  now = local_time(minute)
+  change_at(minute, it => it.set_now(now))
 }

@@ -1,6 +1,7 @@
 // The flights that have been put aside for another, with the most recent first.
 import ./examples { Example }
 import ./sheet { Sheet }
+import ./timekeeping { has_same_entries }
 
 const max_flights = 10
 
@@ -21,5 +22,6 @@ pub fn put_aside(shelf: [Sheet], replaced: Sheet, next: Sheet) -> List<Sheet> {
 
 // Whether the page could make this flight again, since nothing has been entered in it.
 fn is_untouched(sheet: Sheet) -> Bool {
-  sheet == examples.blank(sheet.now) or Example.all.any(example => sheet == example.sheet())
+  has_same_entries(sheet, examples.blank(sheet.scheduled))
+    or Example.all.any(example => sheet == example.sheet())
 }

@@ -1,7 +1,8 @@
 fn flight(number: Int) -> Sheet { Sheet { ..Example.fog.sheet(), flight: "{number}" } }
 
 test "an example or a new flight that's untouched doesn't take up room" {
-  untouched = each(Example.past_midnight.sheet(), examples.blank(600))
+  left_running = timekeeping.as_of(Sheet { ..examples.blank(600), running_from: 0 }, 5)
+  untouched = each(Example.past_midnight.sheet(), examples.blank(600), left_running)
   expect put_aside([flight(1)], untouched, flight(2)) == [flight(1)]
 }
 

@@ -12,8 +12,20 @@ pub fn as_of(sheet: Sheet, device: DeviceMinute) -> Sheet {
   Sheet { ..after(sheet, device - from), running_from: device }
 }
 
+// The same entries, at the point that another version's clock has reached, and running if that is.
+pub fn with_clock_of(sheet: Sheet, other: Sheet) -> Sheet {
+  Sheet { ..after(sheet, other.elapsed - sheet.elapsed), running_from: other.running_from }
+}
+
+// Whether two flights differ only in how long their clocks have run, and whether they still do.
+pub fn has_same_entries(sheet: Sheet, other: Sheet) -> Bool { with_clock_of(sheet, other) == other }
+
 fn after(sheet: Sheet, minutes: Int) -> Sheet {
-  Sheet { ..sheet, now: clock.time_of_day(sheet.now + minutes), elapsed: sheet.elapsed + minutes }
+  Sheet {
+    ..copy sheet,
+    now: clock.time_of_day(sheet.now + minutes),
+    elapsed: sheet.elapsed + minutes,
+  }
 }
 
 // Times count from the last midnight. This is how far that has moved once `minutes` have passed.

@@ -113,7 +113,7 @@ view Reported(entry: Entry, working: (Person, Limit)?, on.open) {
     <Change
       entry={entry}
       topic={none}
-      text={clock.time_text(clock.last_time(report.time, desk.sheet.now))}
+      text={clock.time_text(desk.sheet.report_time(report))}
       on.open={on.open()}
     />
   } else {

@@ -13,7 +13,7 @@ pub view FlightForm() {
   <section class="panel" aria-label="Flight">
     <header>
       <h2>"Flight"</h2>
-      <button class="ghost small" on.click={use_device_clock()}>
+      <button class="ghost small" on.click={desk.take_time_from_device()}>
         <Icon name={icons.clock}/>"Take the time now from this device"
       </button>
     </header>
@@ -28,12 +28,7 @@ pub view FlightForm() {
       </label>
       <label>
         "Time now"
-        <Field
-          label="Time now"
-          saved={sheet.now}
-          format={:time}
-          on.change={desk.change(it => it.sheet.now = value)}
-        />
+        <Field label="Time now" saved={sheet.now} format={:time} on.change={desk.set_now(value)}/>
       </label>
       <label>
         "Scheduled"
@@ -41,12 +36,12 @@ pub view FlightForm() {
           label="Scheduled"
           saved={sheet.scheduled}
           format={:time}
-          on.change={desk.change(it => it.sheet.scheduled = value)}
+          on.change={desk.schedule(value)}
         />
       </label>
     </div>
     <p class="muted">
-      "Give every time by the same 24-hour clock. The time now doesn't move by itself."
+      "Give every time by the same 24-hour clock. Setting the time now decides afresh which day each is on."
     </p>
     <h2>"Legs still to fly"</h2>
     <div class="fields">
@@ -80,11 +75,6 @@ pub view FlightForm() {
       </button>
     </div>
   </section>
-}
-
-fn use_device_clock() {
-  now = desk.device_time()
-  desk.change(it => it.sheet.now = now)
 }
 
 view StopRow(number: Int, stop: Stop) {

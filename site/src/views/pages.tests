@@ -99,3 +99,12 @@ pub fn vouch_for(tab: BrowserTab, names: [Str]) {
     }
   }
 }
+
+// Adds the standby who's at this place in the list, with 45 minutes of notice.
+pub fn add_standby(tab: BrowserTab, place: Int, role: Str) {
+  tab.click("Flight and crew")
+  tab.click("Add a standby")
+  tab.type("Role of standby {place}", role)
+  enter(tab, "Notice for standby {place}", "45")
+  tab.click("Interview")
+}

@@ -24,7 +24,7 @@ pub view ReportQuestion(entry: Entry, id: HtmlName, on.answer: Report) {
       return
     }
 
-    on.answer(Report { time: reported, legs_flown })
+    on.answer(Report { time: reported, legs_flown, read_at: desk.sheet.elapsed })
   }
 
   <form class="question" on.submit={submit()}>

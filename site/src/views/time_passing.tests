@@ -2,7 +2,7 @@
 import random
 import test_tabs { BrowserTab, css, open_tab, wait }
 import ../rules/clock { digits, full_day, hour, time_text }
-import ./pages { latest, new_flight, note, open_example, report, times, verdict, vouch_for }
+import ./pages { enter, latest, new_flight, note, open_example, report, times, verdict, vouch_for }
 
 with test_tabs
 
@@ -84,4 +84,85 @@ test "however a flight is left, and at whatever hour, only the time now moves" {
     expect latest(tab) == time_text(last - midnight)
     expect verdict(tab) == if now <= last { "Yes" } else { "No" }
   }
+}
+
+test "a flight that's left for a day is yesterday's, and still gets a No after 60" {
+  absence = each(Absence.closed, Absence.under_earlier_flights)
+  tab = leave(tight_flight(), absence, 24h)
+  expect times(tab) == ["13:40", "14:10 yesterday", "13:40"]
+  expect (latest(tab), verdict(tab)) == ("14:15 yesterday", "No")
+  expect tab.is_visible("Captain, reported: 05:00 yesterday")
+  later = leave(tab, absence, 24h * 59)
+  expect (latest(later), verdict(later)) == ("14:15 60 days ago", "No")
+}
+
+test "a flight that comes back too late doesn't say Yes even for a moment" {
+  tab = tight_flight()
+  other = open_tab("/")
+  open_example(tab, "Fog at Porto")
+  wait(1h)
+  is_undone = each(true, false)
+  always(
+    () => verdict(tab) != "Yes" and verdict(other) != "Yes",
+    () => {
+      if is_undone { tab.click("Undo") } else { bring_back(tab) }
+    },
+  )
+  expect (verdict(tab), verdict(other)) == ("No", "No")
+}
+
+test "standbys get their notice from the time now, and a half-typed name is left alone" {
+  tab = tight_flight()
+  pages.add_standby(tab, 1, "Captain")
+  pages.add_standby(tab, 2, "First officer")
+  other = open_tab("/")
+  other.click("Flight and crew")
+  wait(36m)
+  other.type("Name of standby 1", "Hen")
+  for (reporting, departure, finish) in [("15:01", "15:31", "18:46"), ("15:05", "15:35", "18:50")] {
+    expect tab.texts(css(".chosen li")) == [
+      "Call Standby captain 3 to replace Captain, reporting at {reporting}.",
+      "Call Standby first officer 4 to replace First officer, reporting at {reporting}.",
+      "Depart at {departure}, after holding for 1 h 15 min. Duty ends in ? at {finish}.",
+    ]
+    wait(4m)
+  }
+
+  expect other.value("Name of standby 1") == "Hen" and other.is_focused("Name of standby 1")
+  expect tab.is_enabled("Undo")
+}
+
+test "typing the time now reads every time afresh, and Undo gives back the clock that ran on" {
+  tab = leave(tight_flight(), :closed, 24h)
+  tab.click("Flight and crew")
+  enter(tab, "Time now", "14:00")
+  wait(5m)
+  expect (times(tab), latest(tab)) == (["14:05", "14:10", "14:10"], "14:15")
+  expect tab.value("Time now") == "14:05"
+  tab.click("Undo")
+  expect times(tab) == ["13:45", "14:10 yesterday", "13:45"]
+}
+
+// The device's clock starts just after 09:00.
+test "a time that's taken from the device reads every time afresh, and keeps step with it" {
+  tab = leave(tight_flight(), :closed, 24h + 30s)
+  tab.click("Flight and crew")
+  tab.click("Take the time now from this device")
+  expect (times(tab), latest(tab)) == (["09:00", "14:10", "14:10"], "14:15")
+  wait(30s)
+  expect times(tab)[0] == "09:01"
+}
+
+test "a time that's entered later is read by the time then, but “Same as” keeps its day" {
+  first = new_flight("1 h")
+  report(first, "05:00", 2)
+  tab = leave(first, :closed, 24h)
+  tab.click("Same as Captain: 05:00, 2 legs")
+  tab.click("Captain, reported: 05:00 yesterday")
+  report(tab, "06:00", 2)
+  expect tab.is_visible("Captain, reported: 06:00")
+  expect tab.is_visible("First officer, reported: 05:00 yesterday")
+  tab.click("Flight and crew")
+  enter(tab, "Scheduled", "15:00")
+  expect times(tab) == ["13:40", "15:00", "15:00"]
 }
