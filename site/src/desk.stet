@@ -11,7 +11,7 @@ import ./rules/interview
 import ./rules/rulebook { Rulebook }
 import ./rules/search
 import ./rules/sheet { Delay, Entry, Report, Sheet }
-import ./rules/shelf { put_aside }
+import ./rules/shelf { put_aside, with_latest_clock }
 import ./rules/timekeeping
 
 pub data Saved {
@@ -67,10 +67,20 @@ pub fn change(make_change: pure fn(edit Saved)) {
   if @store.value != before { @earlier.record(before) }
 }
 
+// Undo takes back what was entered. It starts or stops no clock, and takes back none of its minutes.
 pub fn undo() {
   @is_sliding = false
-  var saved = copy @store.value
-  if @earlier.undo(edit saved) { @store.set(saved) }
+  latest = copy @store.value
+  var saved = copy latest
+  if not @earlier.undo(edit saved) { return }
+  saved.sheet = if saved.flights_begun == latest.flights_begun {
+    timekeeping.with_clock_of(saved.sheet, latest.sheet)
+  } else {
+    with_latest_clock(saved.sheet, latest.shelf)
+  }
+
+  saved.shelf = saved.shelf.map(kept => with_latest_clock(kept, [latest.sheet] + latest.shelf))
+  @store.set(saved)
 }
 
 // The rulebook is kept, and so is the flight that's replaced.
@@ -146,4 +156,9 @@ pub fn take_time_from_device() {
   minute = read_device()
   now = local_time(minute)
   change_at(minute, it => it.set_now(now))
+}
+
+pub fn set_running(is_running: Bool) {
+  minute = read_device()
+  @store.change(it => timekeeping.set_running(edit it.sheet, is_running, minute))
 }

@@ -20,6 +20,13 @@ pub fn put_aside(shelf: [Sheet], replaced: Sheet, next: Sheet) -> List<Sheet> {
   flights
 }
 
+// A flight that Undo brings back, as it is among today's `flights`. Its clock may have been started
+// or stopped since, which Undo doesn't take back.
+pub fn with_latest_clock(kept: Sheet, flights: [Sheet]) -> Sheet {
+  if is_untouched(kept) or flights.has(kept) { return kept }
+  flights.first_where(flight => has_same_entries(kept, flight)) else kept
+}
+
 // Whether the page could make this flight again, since nothing has been entered in it.
 fn is_untouched(sheet: Sheet) -> Bool {
   has_same_entries(sheet, examples.blank(sheet.scheduled))

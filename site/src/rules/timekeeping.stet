@@ -12,6 +12,17 @@ pub fn as_of(sheet: Sheet, device: DeviceMinute) -> Sheet {
   Sheet { ..after(sheet, device - from), running_from: device }
 }
 
+// Starts the clock from the time shown, or stops it there.
+pub fn set_running(edit sheet: Sheet, is_running: Bool, device: DeviceMinute) {
+  claim (sheet.running_from is not none) == is_running
+  claim if as_of(old sheet, device) returns before and as_of(sheet, device) returns shown {
+    shown == Sheet { ..before, running_from: shown.running_from }
+  }
+
+  sheet = as_of(sheet, device)
+  sheet.running_from = if is_running { device } else { none }
+}
+
 // The same entries, at the point that another version's clock has reached, and running if that is.
 pub fn with_clock_of(sheet: Sheet, other: Sheet) -> Sheet {
   Sheet { ..after(sheet, other.elapsed - sheet.elapsed), running_from: other.running_from }

@@ -19,6 +19,9 @@ h2, dt {
 dt { font-size: 0.68rem; }
 dd { margin: 0; font-size: 1.1rem; font-variant-numeric: tabular-nums; }
 .expected { font-weight: 700; }
+.clock { display: flex; flex-wrap: wrap; gap: 0.25rem 0.75rem; align-items: center; color: var(--muted-foreground); }
+.clock button { background: #ffffff1f; }
+.stopped span { color: var(--amber); font-weight: 600; }
 
 .latest { width: 25rem; justify-items: center; text-align: center; }
 .latest > p:last-child, #margin { color: var(--muted-foreground); }

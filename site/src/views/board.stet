@@ -1,4 +1,5 @@
 // The departure board, which keeps the answer in sight whatever is being edited.
+import icons { Icon }
 import ../desk
 import ../rules/clock { length_text, time_text }
 import ../rules/day { Day }
@@ -38,7 +39,20 @@ view Flight() {
       <div><dt>"Scheduled"</dt><dd>{time_text(sheet.scheduled_time())}</dd></div>
       <div><dt>"Expected"</dt><dd class="expected">{time_text(sheet.expected())}</dd></div>
     </dl>
+    <ClockControl is_running={sheet.running_from is not none}/>
   </div>
+}
+
+view ClockControl(is_running: Bool) {
+  <p class="clock" class.stopped={not is_running}>
+    <span id="clock">
+      if is_running { "The clock is running." } else { "The clock is stopped." }
+    </span>
+    <button class="small" on.click={desk.set_running(not is_running)}>
+      <Icon name={if is_running { icons.pause } else { icons.play }}/>
+      if is_running { "Stop the clock" } else { "Start the clock" }
+    </button>
+  </p>
 }
 
 // A flap is keyed by what it shows, so a digit that changes is drawn afresh and flips into place.

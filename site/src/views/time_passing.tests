@@ -166,3 +166,90 @@ test "a time that's entered later is read by the time then, but “Same as” ke
   enter(tab, "Scheduled", "15:00")
   expect times(tab) == ["13:40", "15:00", "15:00"]
 }
+
+fn clock_shows(tab: BrowserTab) -> Text { "{times(tab)[0]}. {tab.texts(css("#clock")).join("")}" }
+
+test "an example's clock is stopped, and starts and stops at the time shown, in every tab" {
+  (tab, other) = (open_tab("/"), open_tab("/"))
+  wait(1h)
+  expect clock_shows(tab) == "13:40. The clock is stopped."
+  tab.click("Start the clock")
+  wait(10m)
+  expect [tab, other].all(it => clock_shows(it) == "13:50. The clock is running.")
+  other.click("Stop the clock")
+  wait(1h)
+  tab.reload()
+  expect clock_shows(tab) == "13:50. The clock is stopped."
+  tab.click("Start the clock")
+  wait(1m)
+  expect clock_shows(other) == "13:51. The clock is running."
+}
+
+test "setting the time now doesn't start a stopped clock" {
+  tab = open_tab("/")
+  tab.click("Flight and crew")
+  tab.click("Take the time now from this device")
+  enter(tab, "Time now", "14:00")
+  wait(5m)
+  expect clock_shows(tab) == "14:00. The clock is stopped."
+}
+
+test "flights that were saved before there was a clock open with it stopped" {
+  flight = `{"flight":"Tern 5","now":820,"scheduled":850,"delay":0,"origin":"OPO","turnaround":40,`
+    + `"stops":[{"id":1,"airport":"MAD","flying":180}],"people":[{"id":1,"name":"Ada",`
+    + `"role":"captain","post":{"on_duty":{"time":300,"legs_flown":2}}}]}`
+  tab = open_tab("/")
+  tab.store(
+    :local,
+    "desk",
+    `{"sheet":` + flight + `,"shelf":[` + flight.replace("Tern 5", "Tern 6") + "]}",
+  )
+  tab.reload()
+  wait(1h)
+  expect (clock_shows(tab), latest(tab)) == ("13:40. The clock is stopped.", "11:15")
+  bring_back(tab, name: "Tern 6")
+  wait(1h)
+  expect (clock_shows(tab), latest(tab)) == ("13:40. The clock is stopped.", "11:15")
+}
+
+test "Undo neither starts a clock, stops it, nor turns it back" {
+  tab = open_tab("/")
+  tab.click("12 h or more")
+  tab.click("45 h or less")
+  tab.click("Start the clock")
+  wait(10m)
+  tab.click("Undo")
+  expect clock_shows(tab) == "13:50. The clock is running."
+  tab.click("45 h or less")
+  tab.click("Stop the clock")
+  wait(10m)
+  for _ in 0..2 { tab.click("Undo") }
+  expect clock_shows(tab) == "13:50. The clock is stopped."
+  expect tab.is_visible("Inês Carvalho, rest: Not asked") and tab.is_disabled("Undo")
+}
+
+test "a clock that was started runs on when Undo puts its flight aside, or brings it back" {
+  tab = open_tab("/")
+  tab.click("12 h or more")
+  open_example(tab, "No extensions left")
+  bring_back(tab, name: "Tern 412")
+  tab.click("Start the clock")
+  wait(10m)
+  tab.click("Undo")
+  expect clock_shows(tab) == "16:05. The clock is stopped."
+  wait(10m)
+  if each(true, false) { tab.click("Undo") } else { bring_back(tab, name: "Tern 412") }
+  expect clock_shows(tab) == "14:00. The clock is running."
+}
+
+test "Undo doesn't give an example the clock of a copy that was started" {
+  tab = open_tab("/")
+  tab.click("Start the clock")
+  open_example(tab, "Fog at Porto")
+  tab.click("New flight")
+  wait(10m)
+  tab.click("Undo")
+  expect clock_shows(tab) == "13:40. The clock is stopped."
+  tab.click("Undo")
+  expect clock_shows(tab) == "13:50. The clock is running."
+}
