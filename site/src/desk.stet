@@ -32,6 +32,10 @@ live store =
   storage.slot("desk", Saved { sheet: Example.fog.sheet() }, on.outside_change: @earlier.clear())
 
 pub live is_unreadable = @store.is_unreadable
+
+// All that has been entered, which a minute passing doesn't change.
+pub live entered = @store.value
+
 pub live sheet = timekeeping.as_of(@store.value.sheet, @device_minute)
 pub live rules = @store.value.rules
 pub live earlier_flights = @store.value.shelf

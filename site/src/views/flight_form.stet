@@ -28,7 +28,13 @@ pub view FlightForm() {
       </label>
       <label>
         "Time now"
-        <Field label="Time now" saved={sheet.now} format={:time} on.change={desk.set_now(value)}/>
+        <Field
+          label="Time now"
+          saved={sheet.now}
+          elapsed={sheet.elapsed}
+          format={:time}
+          on.change={desk.set_now(value)}
+        />
       </label>
       <label>
         "Scheduled"

@@ -2,29 +2,45 @@
 import icons { Icon }
 import ../desk
 import ../rules/history { Answer, Topic }
-import ../rules/interview { Stake }
+import ../rules/interview { Question, Stake }
 import ../rules/sheet { Entry, Report }
 import ./questions { HistoryQuestion, ReportQuestion }
 import ./words
 
+// Whose id a question is for, and its topic.
+type About = (Int, Topic)
+
+fn about(question: Question) -> About { (question.person.id, question.topic) }
+
 pub view InterviewCard() {
   live unreported = desk.sheet.crew().filter(entry => entry.report() is none)
+  live first = desk.questions.first().map(about)
 
-  <section class="panel interview" aria-label="Interview">
+  // A minute passing may put another question first, but not while someone is answering this one.
+  var started: About? = none
+
+  task follow_entries {
+    restart on desk.entered
+
+    if @started != @first { @started = none }
+  }
+
+  <section class="panel interview" aria-label="Interview" tabindex="-1">
     if @unreported.first() is some(entry) {
       <Heading entry={entry} note="{@unreported.size} still to report"/>
       <ReportQuestion key={entry.id} entry={entry} id="question" on.answer={report(entry, value)}/>
-    } else if desk.questions.first() is some(question)
-        and desk.sheet.entry(question.person.id) is some(entry) {
-      <Heading entry={entry} note={at_stake(question.stake)}/>
+    } else if (@started else @first) is some((id, topic)) and desk.sheet.entry(id) is some(entry) {
+      stake = desk.questions.first_where(it => about(it) == (id, topic))?.stake
+      <Heading entry={entry} note={at_stake(stake)}/>
       <HistoryQuestion
-        key="{entry.id} {question.topic.name}"
+        key="{id} {topic.name}"
         entry={entry}
-        topic={question.topic}
+        topic={topic}
         id="question"
-        on.answer={answer(entry, question.topic, value)}
+        on.start={@started = (id, topic)}
+        on.answer={answer(entry, topic, value)}
       />
-      <ToCome/>
+      <ToCome later={desk.questions.filter(it => about(it) != (id, topic))}/>
     } else {
       <header><h2>"Interview"</h2></header>
       <Finished/>
@@ -42,9 +58,10 @@ fn answer(entry: Entry, topic: Topic, given: Answer) {
   Window.focus("question")
 }
 
-table at_stake(stake: Stake) -> Str {
-  :plan   => "Could change the recommendation"
-  :latest => "Only affects the latest departure"
+table at_stake(stake: Stake?) -> Str {
+  some(:plan)   => "Could change the recommendation"
+  some(:latest) => "Only affects the latest departure"
+  none          => "No longer needed"
 }
 
 view Heading(entry: Entry, note: Str) {
@@ -57,9 +74,7 @@ view Heading(entry: Entry, note: Str) {
 }
 
 // The list is only as things stand, since each answer can raise a question or rule one out.
-view ToCome() {
-  later = desk.questions[min(1, desk.questions.size)..]
-
+view ToCome(later: [Question]) {
   <div class="to-come">
     <h2>"After this, as things stand"</h2>
     <ul>

@@ -54,8 +54,8 @@ pub view ReportQuestion(entry: Entry, id: HtmlName, on.answer: Report) {
   </form>
 }
 
-// Asks about rest, the week's duty or extensions.
-pub view HistoryQuestion(entry: Entry, topic: Topic, id: HtmlName, on.answer: Answer) {
+// Asks about rest, the week's duty or extensions. `on.start` runs when someone goes to answer.
+pub view HistoryQuestion(entry: Entry, topic: Topic, id: HtmlName, on.start, on.answer: Answer) {
   live format = if topic == :extensions { Format.count } else { in_hours }
   var typed = ""
   var is_wrong = false
@@ -70,12 +70,12 @@ pub view HistoryQuestion(entry: Entry, topic: Topic, id: HtmlName, on.answer: An
   <form class="question" on.submit={submit()}>
     <h3 id={id} tabindex="-1">{wording(topic, desk.sheet.title(entry))}</h3>
     <p class="muted">{rule(topic, desk.rules)}</p>
-    <div class="answers">
+    <div class="answers" on.focusin={on.start()}>
       for (label, answer) in choices key label {
         <button type="button" class="quick" on.click={on.answer(answer)}>{label}</button>
       }
     </div>
-    <div class="answers">
+    <div class="answers" on.focusin={on.start()}>
       <label>
         "Or exactly"
         <input placeholder={example(topic)} autocomplete="off" value={edit @typed}/>

@@ -2,7 +2,9 @@
 import random
 import test_tabs { BrowserTab, css, open_tab, wait }
 import ../rules/clock { digits, full_day, hour, time_text }
-import ./pages { enter, latest, new_flight, note, open_example, report, times, verdict, vouch_for }
+import ./pages {
+  enter, latest, new_flight, note, open_example, question, report, times, verdict, vouch_for,
+}
 
 with test_tabs
 
@@ -252,4 +254,98 @@ test "Undo doesn't give an example the clock of a copy that was started" {
   expect clock_shows(tab) == "13:40. The clock is stopped."
   tab.click("Undo")
   expect clock_shows(tab) == "13:50. The clock is running."
+}
+
+test "a minute passing leaves any field as it's being typed" {
+  (section, field) = each(
+    ("Interview", "Reported at"),
+    ("Interview", "Delay"),
+    ("Flight and crew", "Time now"),
+    ("Flight and crew", "Scheduled"),
+    ("Flight and crew", "Flight name"),
+    ("Rulebook", "Full rest"),
+  )
+  tab = new_flight("1 h")
+  tab.click(section)
+  tab.type(field, "9:1")
+  wait(1m)
+  expect (times(tab)[0], tab.value(field), tab.is_focused(field)) == ("13:41", "9:1", true)
+}
+
+test "the field for the time now keeps still while it's in use, and keeps what it refused" {
+  tab = new_flight("1 h")
+  tab.click("Flight and crew")
+  tab.focus("Time now")
+  wait(1m)
+  expect tab.value("Time now") == "13:40"
+  tab.focus("Scheduled")
+  expect (tab.value("Time now"), times(tab)[0]) == ("13:41", "13:41")
+  enter(tab, "Time now", "9:1")
+  wait(1m)
+  expect tab.value("Time now") == "9:1" and tab.has_text(css(".field small"), "It's still 13:42.")
+}
+
+test "typing the time that's already shown reads it afresh" {
+  tab = leave(new_flight("1 h"), :closed, 24h)
+  tab.click("Flight and crew")
+  field = each("Time now", "Scheduled")
+  tab.type(field, tab.value(field))
+  tab.press(each("enter", "tab"))
+  expect times(tab) == ["13:40", "14:10", "14:10"]
+}
+
+// It's 14:15, and the captain will need an extension from the next minute.
+fn asking_the_first_officer() -> BrowserTab {
+  tab = new_flight("3 h", now: "14:15")
+  for _ in 0..2 { report(tab, "05:00", 2) }
+  for answer in ["12 h or more", "45 h or less"] { tab.click(answer) }
+  tab
+}
+
+test "the interview follows the time, and keeps the focus" {
+  tab = asking_the_first_officer()
+  expect question(tab) == "How long did First officer rest before this duty?"
+  wait(1m)
+  expect question(tab) == "How many extensions has Captain had in the last 28 days?"
+  expect tab.is_focused(css(".interview"))
+}
+
+test "a question that's being answered stays, though another comes first or it stops mattering" {
+  tab = asking_the_first_officer()
+  tab.type("Or exactly", "13")
+  wait(1m)
+  expect tab.value("Or exactly") == "13" and tab.is_focused("Or exactly")
+  expect tab.texts(css(".to-come li"))
+    == ["Captain: extensions", "First officer: the last 7 days and extensions"]
+  tab.press("enter")
+  expect tab.is_visible("First officer, rest: 13 h")
+  tab.focus("One")
+  wait(1h)
+  expect tab.is_focused("One") and tab.is_visible("No longer needed")
+  tab.click("Undo")
+  expect question(tab) == "How long did First officer rest before this duty?"
+}
+
+test "a minute passing leaves a dialog open, and as it was" {
+  tab = tight_flight()
+  tab.click("Captain, reported: 05:00")
+  tab.type("Reported at", "05:3")
+  wait(36m)
+  expect verdict(tab) == "No"
+  expect tab.value("Reported at") == "05:3" and tab.is_focused("Reported at")
+}
+
+test "a drag goes on through a minute passing, and is still undone in one step" {
+  tab = open_tab("/")
+  tab.click("Start the clock")
+  slider = css("input[type=range]")
+  tab.point_at(slider, 200.0, 15.0)
+  tab.pointer_down()
+  midway = tab.value("Delay")
+  wait(1m)
+  tab.point_at(slider, 400.0, 15.0)
+  tab.pointer_up()
+  expect midway != "55 min" and tab.value("Delay") != midway
+  tab.click("Undo")
+  expect times(tab) == ["13:41", "14:10", "15:05"] and tab.is_disabled("Undo")
 }
