@@ -20,8 +20,14 @@ The page opens on an example. For a flight of your own, choose **New flight**, e
 
 Everything is saved in the browser, and all its tabs show the same flight. **Undo** takes back up to 1,000 changes since the page was opened, unless another tab has made one since. **Earlier flights** has the last ten that were replaced by a new one or an example.
 
+## The time now
+- **On a new flight it runs,** also while the page is closed or the flight is under Earlier flights. Its minutes turn with the device's, and it follows if the device's clock is set forward or back.
+- **On an example it's stopped,** as it is on a flight that was saved before the page had a clock. The board says so, and has a button that starts it from the time shown, or stops it.
+- **A time stays on the day that it was read as,** however long the flight is left. It's read by the time now as it's entered or corrected, and "Same as" copies the day too. Typing the time now, or taking it from the device, reads every time afresh, and doesn't start or stop the clock.
+- **Undo** takes back a time now that was typed or taken. It takes back no minute that has passed, and never starts or stops a clock.
+- **A minute passing disturbs nothing that's in use.** A question that someone has gone to answer stays until it's answered or something else is changed, and says so if it's no longer needed.
+
 ## Questions for the owner
-- **Should the time now move by itself?** It doesn't, which keeps the examples still. But a page that's left open goes on saying "Yes" after the latest departure has passed, and counts a standby's notice from the old time.
 - **Should a report be allowed to lie ahead?** It's taken to be in the 24 hours up to the time now. So at 13:40, a report of 13:45 is yesterday's, and the crew is stood down. The alternative is to refuse such a time, or to take it as still to come.
 - **Are delays of 12 hours or more needed?** The scheduled departure is taken to be within 12 hours of the time now. So from 20:00, a flight that was due at 08:00 is tomorrow's, and even a fresh crew is stood down. Mending that takes a date.
 - **How much should missing rest cost?** Short or unknown rest takes at most 2 hours off a limit and rules out an extension, but by itself it grounds nobody: someone who had no rest at all may still work 11 hours. That's what lets the interview skip people who have hours in hand. To be stricter, raise that cut in the rulebook, and more people will be asked.
@@ -33,6 +39,7 @@ Everything is saved in the browser, and all its tabs show the same flight. **Und
 These hold for every day and every rulebook. The claims are in site/src/rules, in the files that are named here.
 
 - **The latest departure is exact to the minute, and is set by the most restricted person.** Up to that minute the whole crew can fly every leg within their limits, and from the next someone can't. Open questions count at their worst. Once no answer could move it, it's said to be set by just those who'd reach their limit then even at best. (day, interview)
+- **Time passing moves only the time now.** While the clock runs, that keeps pace with the device, and the scheduled departure, the reports and the latest departure stay where they were. Once the latest departure has passed, "Go ahead" is never recommended. Starting or stopping the clock doesn't change the time. (timekeeping)
 - **An extension is never offered to someone who has used up their allowance,** or whose allowance isn't known. It's also just as long as is needed, and within the rulebook's longest. It goes only to someone known to have had a full rest, unless the rulebook asks for no rest at all. (search)
 - **Unknown rest never counts as rest taken,** for the crew or for a standby. It counts as none. Whatever lies behind a "Don't know" or a skipped question, a plan that was offered takes nobody past their limit and extension, or their allowance. (duty, interview)
 - **Every plan that's offered is legal.** Each seat is filled by someone who's within their limit or their extension. A standby has the right role, is ready in time and fills only one seat, and the flight isn't held too long. Nobody is called while a standby who's higher in the list could have come instead. Calling one is listed as another way only if it relieves someone who's out of hours. (search)
@@ -50,6 +57,7 @@ These hold for every day and every rulebook. The claims are in site/src/rules, i
 ### Only tested
 - That a skipped question couldn't even change which of two equally good plans is recommended. Interviews on 1,000 generated days are compared with asking everyone everything, with none, some or all of the answers being "Don't know".
 - That nobody is questioned needlessly.
+- That the page reads the device's clock and follows it, on 15 generated flights that are left in five ways for up to 400 days, and that neither this nor Undo disturbs what it shouldn't.
 - That a kind of plan is listed as possible whenever it would save the day, and the slider's periods.
 - That no skipped question could make a "No" or its reason false, once there's a verdict.
 - That people who'd share a name are told apart by a number.
