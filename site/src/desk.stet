@@ -71,7 +71,8 @@ pub fn change(make_change: pure fn(edit Saved)) {
   if @store.value != before { @earlier.record(before) }
 }
 
-// Undo takes back what was entered. It starts or stops no clock, and takes back none of its minutes.
+// Undo takes back what was entered. It starts or stops no clock, and takes back none of its
+// minutes.
 pub fn undo() {
   @is_sliding = false
   latest = copy @store.value

@@ -4,6 +4,7 @@ import ./clock { DeviceMinute, Elapsed, Minutes, Time, TimeOfDay, hour }
 import ./day { Day, Leg, max_legs }
 import ./duty { Person, Role }
 import ./history { Answer, History, Topic }
+import ./plan { Plan, is_legal }
 import ./rulebook { Count, Rulebook }
 
 pub const max_delay = 12 * hour
@@ -75,6 +76,15 @@ pub fn Sheet.scheduled_time(self) -> Time {
 }
 
 pub fn Sheet.report_time(self, report: Report) -> Time {
+  // With no legs flown, a time up to 4 hours ahead is still to come. Any other is in the past day.
+  spec then = @time_at(report.read_at)
+  spec ahead = (report.time - then).floor_mod(24 * 60)
+  claim if report.legs_flown == 0 and ahead <= 4 * 60 {
+    result == then + ahead
+  } else {
+    clock.time_of_day(result) == report.time and then - 24 * 60 < result <= then
+  }
+
   clock.last_time(report.time, @time_at(report.read_at))
 }
 
@@ -178,11 +188,20 @@ pub fn Sheet.day(self, rules: Rulebook) -> Day? {
   Day { rules, expected: @expected(), legs: @legs(), turnaround: @turnaround, crew, standbys }
 }
 
+// No plan departs in the past, or before everyone who flies in it has reported.
+pub proof fn nobody_is_left_behind(sheet: Sheet, rules: Rulebook, plan: Plan) {
+  claim if sheet.day(rules) returns some(judged) and is_legal(judged, plan) {
+    sheet.now <= plan.departure and every seat in 0..judged.crew.size {
+      if plan.person_in(judged, seat) returns person { person.reported <= plan.departure }
+    }
+  }
+}
+
 spec fn is_as_entered(person: Person, entry: Entry, sheet: Sheet) -> Bool {
   report = entry.report() else return false
   is_same_person(person, entry, sheet)
     and person.legs_flown == report.legs_flown
-    and person.reported == clock.last_time(report.time, sheet.time_at(report.read_at))
+    and person.reported == sheet.report_time(report)
 }
 
 // A standby gets all their notice.

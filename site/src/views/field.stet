@@ -8,7 +8,12 @@ pub view Field(label: Str, saved: Int, format: Format, elapsed: Int? = none, on.
   var refused: Text? = none
   var draft: Text? = none
   var is_typed = false
-  live as_set = if elapsed is some(minutes) { Int(clock.time_of_day(saved - minutes)) } else { saved }
+  live as_set = if elapsed is some(minutes) {
+    Int(clock.time_of_day(saved - minutes))
+  } else {
+    saved
+  }
+
   live shown = @draft else @refused else format.show(saved)
 
   task start_over {
