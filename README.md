@@ -24,11 +24,11 @@ Everything is saved in the browser, and all its tabs show the same flight. **Und
 - **On a new flight it runs,** also while the page is closed or the flight is under Earlier flights. Its minutes turn with the device's, and it follows if the device's clock is set forward or back.
 - **On an example it's stopped,** as it is on a flight that was saved before the page had a clock. The board says so, and has a button that starts it from the time shown, or stops it.
 - **A time stays on the day that it was read as,** however long the flight is left. It's read by the time now as it's entered or corrected, and "Same as" copies the day too. Typing the time now, or taking it from the device, reads every time afresh, and doesn't start or stop the clock.
+- **A report may lie ahead.** For someone with no legs flown, one up to and including 4 hours after the time now is still to come. Any other is in the past 24 hours. The flight isn't expected before the whole crew has reported, and where that's what holds it, the board and the note name the last to report.
 - **Undo** takes back a time now that was typed or taken. It takes back no minute that has passed, and never starts or stops a clock.
 - **A minute passing disturbs nothing that's in use.** A question that someone has gone to answer stays until it's answered or something else is changed, and says so if it's no longer needed.
 
 ## Questions for the owner
-- **Should a report be allowed to lie ahead?** It's taken to be in the 24 hours up to the time now. So at 13:40, a report of 13:45 is yesterday's, and the crew is stood down. The alternative is to refuse such a time, or to take it as still to come.
 - **Are delays of 12 hours or more needed?** The scheduled departure is taken to be within 12 hours of the time now. So from 20:00, a flight that was due at 08:00 is tomorrow's, and even a fresh crew is stood down. Mending that takes a date.
 - **How much should missing rest cost?** Short or unknown rest takes at most 2 hours off a limit and rules out an extension, but by itself it grounds nobody: someone who had no rest at all may still work 11 hours. That's what lets the interview skip people who have hours in hand. To be stricter, raise that cut in the rulebook, and more people will be asked.
 - **May a standby be brought in early to get a longer band?** They aren't. One who reports at 20:00 gets the night's 11 hours, though 19:59 would give 12, and a leg may be dropped for want of that hour.
@@ -40,12 +40,13 @@ These hold for every day and every rulebook. The claims are in site/src/rules, i
 
 - **The latest departure is exact to the minute, and is set by the most restricted person.** Up to that minute the whole crew can fly every leg within their limits, and from the next someone can't. Open questions count at their worst. Once no answer could move it, it's said to be set by just those who'd reach their limit then even at best. (day, interview)
 - **Time passing moves only the time now.** While the clock runs, that keeps pace with the device, and the scheduled departure, the reports and the latest departure stay where they were. Once the latest departure has passed, "Go ahead" is never recommended. Starting or stopping the clock doesn't change the time. (timekeeping)
+- **No plan departs before everyone who flies in it has reported,** or before the time now. Each report is on the day that the 4-hour rule above gives it. (sheet)
 - **An extension is never offered to someone who has used up their allowance,** or whose allowance isn't known. It's also just as long as is needed, and within the rulebook's longest. It goes only to someone known to have had a full rest, unless the rulebook asks for no rest at all. (search)
 - **Unknown rest never counts as rest taken,** for the crew or for a standby. It counts as none. Whatever lies behind a "Don't know" or a skipped question, a plan that was offered takes nobody past their limit and extension, or their allowance. (duty, interview)
 - **Every plan that's offered is legal.** Each seat is filled by someone who's within their limit or their extension. A standby has the right role, is ready in time and fills only one seat, and the flight isn't held too long. Nobody is called while a standby who's higher in the list could have come instead. Calling one is listed as another way only if it relieves someone who's out of hours. (search)
 - **The recommendation is the least disruptive legal plan, and one is found whenever there is one.** "Go ahead" is recommended whenever the crew can leave when expected, and only then. A plan that a longer delay would allow is never missed, if the flight can be held that long. (search, staffing, outlook)
 - **The interview skips nothing that matters, and asks nothing twice under the same rulebook.** Once no question is about the recommendation, no further answers could allow a less disruptive plan. Until the interview ends, answers can only move the latest departure within the range that's given for it, and after that they couldn't move it at all. (interview)
-- **What's recorded reaches these rules as it was recorded:** the crew, the standbys, the length of each leg and turnaround, and the rulebook. Nobody is left out or added, each standby gets all their notice, and the flight is expected after its delay, or now if that's later. An answer is recorded for the person and the question that it's given for, and a newcomer starts with none. (sheet)
+- **What's recorded reaches these rules as it was recorded:** the crew, the standbys, the length of each leg and turnaround, and the rulebook. Nobody is left out or added, each standby gets all their notice, and the flight is expected after its delay, or now, or at the crew's last report, whichever is latest. An answer is recorded for the person and the question that it's given for, and a newcomer starts with none. (sheet)
 - **A round answer, such as "12 h or more" or "45 h or less", never lengthens anyone's day** or earns an extension that the exact figure wouldn't, however the rulebook is changed later. If the rulebook moves past it, it's asked for again wherever that matters. (duty, interview)
 - **A flight with anything entered in it is kept when another replaces it,** and no earlier flight is dropped until there are ten. (shelf)
 

@@ -9,6 +9,9 @@ import ./rulebook { Count, Rulebook }
 
 pub const max_delay = 12 * hour
 
+// How long after the time now someone who has flown no legs may be due to report.
+pub const max_report_ahead = 4 * hour
+
 pub type Delay = Int where 0 <= it <= max_delay
 
 pub data Report { time: TimeOfDay, legs_flown: Count, read_at: Elapsed = 0 }
@@ -85,7 +88,8 @@ pub fn Sheet.report_time(self, report: Report) -> Time {
     clock.time_of_day(result) == report.time and then - 24 * 60 < result <= then
   }
 
-  clock.last_time(report.time, @time_at(report.read_at))
+  furthest = if report.legs_flown == 0 { max_report_ahead } else { 0 }
+  clock.last_time(report.time, @time_at(report.read_at) + furthest)
 }
 
 pub fn Sheet.schedule(edit self, time: TimeOfDay) {
@@ -116,12 +120,42 @@ pub fn Sheet.set_now(edit self, now: TimeOfDay) {
   }
 }
 
-// A flight can't leave in the past, however short its delay is said to be.
-pub fn Sheet.expected(self) -> Time {
+// When the flight could leave if its crew were there. That isn't in the past, however short its
+// delay is said to be.
+fn Sheet.ready_time(self) -> Time {
   spec delayed = clock.nearest_time(@scheduled, @time_at(@scheduled_read_at)) + @delay
   claim result == if delayed < @now { @now } else { delayed }
 
   max(@scheduled_time() + @delay, @now)
+}
+
+// The first minute at which the flight is ready and everyone on the crew has reported.
+pub fn Sheet.expected(self) -> Time {
+  claim result >= @ready_time() and every entry in @people {
+    if entry.report() is some(report) { result >= @report_time(report) }
+  }
+
+  claim result == @ready_time() or any entry in @people { @reports_at(entry, result) }
+
+  var expected = @ready_time()
+  for entry in @people {
+    if entry.report() is some(report) { expected = max(expected, @report_time(report)) }
+  }
+
+  expected
+}
+
+// The last of the crew to report, if the flight would be ready before then.
+pub fn Sheet.awaited(self) -> List<Entry> {
+  claim result.is_empty() == (@expected() == @ready_time())
+
+  expected = @expected()
+  if expected == @ready_time() { return [] }
+  @people.filter(entry => @reports_at(entry, expected))
+}
+
+fn Sheet.reports_at(self, entry: Entry, time: Time) -> Bool {
+  entry.report() is some(report) and @report_time(report) == time
 }
 
 pub fn Sheet.legs(self) -> List<Leg> {

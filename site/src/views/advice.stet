@@ -5,6 +5,7 @@ import ../rules/duty { Person }
 import ../rules/interview
 import ../rules/plan { Kind, Plan }
 import ../rules/search
+import ../rules/sheet { Sheet }
 import ./words
 
 pub table title(kind: Kind?) -> Str {
@@ -41,12 +42,20 @@ pub fn doubt(day: Day) -> Text? {
   "Answers could move it as late as {time_text(try interview.latest_at_best(day))}."
 }
 
+// Whom the flight waits for, if that's what holds it.
+pub fn waiting(sheet: Sheet) -> Text? {
+  names = sheet.awaited().map(entry => sheet.title(entry))
+  if names.is_empty() { return none }
+  "It waits for {words.list(names)} to report at {time_text(sheet.expected())}."
+}
+
 // A note to hand to the next controller.
-pub fn note(flight: Str, day: Day, plan: Plan?) -> Text {
-  name = if flight.is_blank() { "The flight" } else { flight.trim() }
+pub fn note(sheet: Sheet, day: Day, plan: Plan?) -> Text {
+  name = if sheet.flight.is_blank() { "The flight" } else { sheet.flight.trim() }
+  expected = "{name} is expected to leave {day.legs[0].from} at {time_text(day.expected)}."
   latest = "{time_text(day.latest())}, set by {most_restricted(day)}."
   opening: List<Text> = [
-    "{name} is expected to leave {day.legs[0].from} at {time_text(day.expected)}.",
+    if waiting(sheet) is some(reason) { "{expected} {reason}" } else { expected },
     if doubt(day) is some(warning) {
       "Latest departure, so far: {latest} {warning}"
     } else {

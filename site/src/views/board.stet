@@ -39,6 +39,7 @@ view Flight() {
       <div><dt>"Scheduled"</dt><dd>{time_text(sheet.scheduled_time())}</dd></div>
       <div><dt>"Expected"</dt><dd class="expected">{time_text(sheet.expected())}</dd></div>
     </dl>
+    if advice.waiting(sheet) is some(reason) { <p id="waiting">{reason}</p> }
     <ClockControl is_running={sheet.running_from is not none}/>
   </div>
 }

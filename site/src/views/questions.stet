@@ -3,7 +3,7 @@ import ../desk
 import ../rules/clock { length_text }
 import ../rules/history { Answer, Topic }
 import ../rules/rulebook { Rulebook }
-import ../rules/sheet { Entry, Report }
+import ../rules/sheet { Entry, Report, max_report_ahead }
 import ./format { Format, in_hours }
 import ./words
 
@@ -30,7 +30,7 @@ pub view ReportQuestion(entry: Entry, id: HtmlName, on.answer: Report) {
   <form class="question" on.submit={submit()}>
     <h3 id={id} tabindex="-1">"When did {desk.sheet.title(entry)} report for duty?"</h3>
     <p class="muted">
-      "It's taken to be within the 24 hours up to the time now, {clock.digits(desk.sheet.now)}."
+      "It's now {clock.digits(desk.sheet.now)}. With no legs flown, a time up to and including {length_text(max_report_ahead)} from now is still to come. Any other is in the past 24 hours."
     </p>
     <div class="answers">
       <label>

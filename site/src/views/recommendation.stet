@@ -33,7 +33,7 @@ pub view Recommendation() {
 action copy_note(day: Day) {
   skip if running
 
-  if await Clipboard.write(advice.note(desk.sheet.flight, day, desk.recommended)) {
+  if await Clipboard.write(advice.note(desk.sheet, day, desk.recommended)) {
     toasts.show("The note is on the clipboard.", kind: :success)
   } else {
     toasts.show("This browser wouldn't copy the note.", kind: :error)
