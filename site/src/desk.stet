@@ -84,7 +84,8 @@ pub fn undo() {
     with_latest_clock(saved.sheet, latest.shelf)
   }
 
-  saved.shelf = saved.shelf.map(kept => with_latest_clock(kept, [latest.sheet] + latest.shelf))
+  flights = [latest.sheet] + latest.shelf
+  saved.shelf = saved.shelf.map(kept => with_latest_clock(kept, flights))
   @store.set(saved)
 }
 
