@@ -173,3 +173,48 @@ test "an interview that began under an easier rulebook ends as if it had begun u
   expect (question(tab), latest(tab)) == ("Nothing more to ask", time_text(told.latest()))
   expect_plan(tab, told, search.recommend(told))
 }
+
+// Who flies is read from the page's own steps, and their rest from what was entered.
+fn warnings_due(tab: BrowserTab, sheet: Sheet, rules: Rulebook) -> List<Text> {
+  steps = tab.texts(css(".chosen li")).join(" ")
+  var due = List<Text>()
+  if sheet.crew().all(entry => entry.role != :captain) { due.push("The crew has no captain.") }
+  for entry in sheet.people {
+    flies = if entry.is_standby() {
+      steps.contains("Call {entry.name} to")
+    } else {
+      steps.contains("Depart at") and not steps.contains("replace {entry.name},")
+    }
+
+    if not flies { continue }
+    match entry.history.rest {
+      :unknown => due.push("It isn't known how long {entry.name} rested.")
+      :known(rest) if rest < rules.full_rest => due.push(
+        "{entry.name} rested {length_text(rest)}, short of the full {length_text(rules.full_rest)}."
+      )
+      else => {}
+    }
+  }
+
+  due.sorted()
+}
+
+test "a note warns of just those who fly on short or unknown rest, and of a missing captain"
+    with test_tabs {
+  set_time_limit(120s)
+  var all_due = List<Text>()
+  for seed in 0..3 * flights {
+    (sheet, rules) = (with_every_answer(seed), random_flight(seed).1)
+    tab = open_with(sheet, rules: rules)
+    due = warnings_due(tab, sheet, rules)
+    given = note(tab).filter_map(line => line.strip_prefix("Warning: ").map(it => Text(it)))
+    expect (seed, given.sorted()) == (seed, due)
+    all_due += due
+    tab.close()
+  }
+
+  // The flights have to reach every kind of warning, and a standby, who's numbered from 10.
+  for part in ["no captain", "isn't known", "short of", "Person 10"] {
+    expect all_due.any(warning => warning.contains(part))
+  }
+}
