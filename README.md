@@ -14,6 +14,7 @@ The page opens on an example. For a flight of your own, choose **New flight**, e
 - **The interview** asks everyone when they reported and how many legs they've flown. It asks about rest, the last 7 days and extensions only where the answer could change the latest departure or the recommendation. Until it has an answer, it assumes the worst.
 - **The slider** sets the delay, and its colors show what every other delay would call for.
 - **The note** can be copied once no answer could change the recommendation. If one could still move the latest departure, the note says "so far" and how late it could go, as the board does.
+- **Warnings** in the recommendation and the note name everyone who flies in the recommended plan, standbys included, whose rest is known to be short of the full rest or was answered "Don't know". There's also one if the crew has no captain. The board counts them beside the verdict, and they change no limit, verdict, plan or question.
 - **The other ways** are listed under the recommendation. Once there's a verdict, one gets a "No" only if no skipped question could change that.
 - **Any answer** can be changed in the table at the bottom, which also shows the working.
 - **The rulebook's numbers** can all be edited, apart from the periods of 7 and 28 days.
@@ -43,6 +44,7 @@ These hold for every day and every rulebook. The claims are in site/src/rules, i
 - **No plan departs before everyone who flies in it has reported,** or before the time now. Each report is on the day that the 4-hour rule above gives it. (sheet)
 - **An extension is never offered to someone who has used up their allowance,** or whose allowance isn't known. It's also just as long as is needed, and within the rulebook's longest. It goes only to someone known to have had a full rest, unless the rulebook asks for no rest at all. (search)
 - **Unknown rest never counts as rest taken,** for the crew or for a standby. It counts as none. Whatever lies behind a "Don't know" or a skipped question, a plan that was offered takes nobody past their limit and extension, or their allowance. (duty, interview)
+- **Nobody flies on rest that's known to be short, or was answered "Don't know", without a warning that names them** and gives any figure. Nobody else gets one, such as someone who's replaced or was never asked. A missing captain is warned of just when the crew has none. (warnings)
 - **Every plan that's offered is legal.** Each seat is filled by someone who's within their limit or their extension. A standby has the right role, is ready in time and fills only one seat, and the flight isn't held too long. Nobody is called while a standby who's higher in the list could have come instead. Calling one is listed as another way only if it relieves someone who's out of hours. (search)
 - **The recommendation is the least disruptive legal plan, and one is found whenever there is one.** "Go ahead" is recommended whenever the crew can leave when expected, and only then. A plan that a longer delay would allow is never missed, if the flight can be held that long. (search, staffing, outlook)
 - **The interview skips nothing that matters, and asks nothing twice under the same rulebook.** Once no question is about the recommendation, no further answers could allow a less disruptive plan. Until the interview ends, answers can only move the latest departure within the range that's given for it, and after that they couldn't move it at all. (interview)
@@ -51,7 +53,7 @@ These hold for every day and every rulebook. The claims are in site/src/rules, i
 - **A flight with anything entered in it is kept when another replaces it,** and no earlier flight is dropped until there are ten. (shelf)
 
 ### Where the proofs stop
-- They run from the recorded flight to the latest departure, the plans and the questions. Nothing is proved about how typing is recorded, or how a result is shown, copied or saved.
+- They run from the recorded flight to the latest departure, the plans, the warnings and the questions. Nothing is proved about how typing is recorded, or how a result is shown, copied or saved.
 - "Legal" and "least disruptive" mean what `overrun` and `can_step_in` in day.stet, and `is_legal` and `is_no_worse` in plan.stet, say. A plan drops legs only from the end, never extends a standby, and never brings one in before their briefing.
 - They say nothing of a call that panics. That none does is tested, on generated flights.
 
@@ -61,6 +63,7 @@ These hold for every day and every rulebook. The claims are in site/src/rules, i
 - That the page reads the device's clock and follows it, on 15 generated flights that are left in five ways for up to 400 days, and that neither this nor Undo disturbs what it shouldn't.
 - That a kind of plan is listed as possible whenever it would save the day, and the slider's periods.
 - That no skipped question could make a "No" or its reason false, once there's a verdict.
+- That the warnings reach the board, the recommendation and the note, which is read back on 60 generated flights, and that the right people are named as being waited for.
 - That people who'd share a name are told apart by a number.
 - Reading and writing times, the route's names, and adding, changing or removing a leg, or changing or removing a person.
 - All that the page shows and does: the board, the copied note, the wording, the timeline, the slider, the forms, saving and Undo. It's read back under the original rulebook and under another, and through whole interviews on 20 generated flights, and on 10 whose rulebook is changed partway.
@@ -75,7 +78,7 @@ A saved flight is checked for numbers that are out of range as it's read. If it 
 - Legs are dropped from the end of the day, and a standby joins at its start. There can be up to 8 legs, and 12 hours of delay.
 - Standbys are called for their own role only, in the order of the list if several could make the same departure. One reports just in time for the plan's departure, and the flight may be held until their notice is up or a longer band starts.
 - All times are on one clock, with no zones or changes for summer.
-- "12 h or more" counts as 12 h, and "45 h or less" as 45 h, until someone gives a better answer.
+- "12 h or more" counts as 12 h, and "45 h or less" as 45 h, until someone gives a better answer. If the full rest is raised past it, that isn't known to be short, so it gets no warning. After "Don't know, so count it as 12 h", it's warned of as 12 h.
 
 ## The code
 site/src/rules has the rules, with no state or views. desk.stet has the state, and views/ and app.stet draw it.

@@ -13,6 +13,7 @@ import ./rules/search
 import ./rules/sheet { Delay, Entry, Report, Sheet }
 import ./rules/shelf { put_aside, with_latest_clock }
 import ./rules/timekeeping
+import ./rules/warnings
 
 pub data Saved {
   sheet: Sheet,
@@ -46,6 +47,7 @@ pub live flights_begun = @store.value.flights_begun
 
 pub live day = @sheet.day(@rules)
 pub live recommended = if @day is some(today) { search.recommend(today) } else { none }
+pub live crew_warnings = if @day is some(today) { warnings.warnings(today, @recommended) } else { [] }
 pub live questions = if @day is some(today) { interview.questions(today) } else { [] }
 
 // Whether no open question could change the recommendation.

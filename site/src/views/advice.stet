@@ -6,6 +6,7 @@ import ../rules/interview
 import ../rules/plan { Kind, Plan }
 import ../rules/search
 import ../rules/sheet { Sheet }
+import ../rules/warnings { Warning }
 import ./words
 
 pub table title(kind: Kind?) -> Str {
@@ -49,6 +50,14 @@ pub fn waiting(sheet: Sheet) -> Text? {
   "It waits for {words.list(names)} to report at {time_text(sheet.expected())}."
 }
 
+pub fn warning_text(day: Day, warning: Warning) -> Text {
+  match warning {
+    :no_captain => "The crew has no captain."
+    :short_rest(name, rest) => "{name} rested {length_text(rest)}, short of the full {length_text(day.rules.full_rest)}."
+    :unknown_rest(name) => "It isn't known how long {name} rested."
+  }
+}
+
 // A note to hand to the next controller.
 pub fn note(sheet: Sheet, day: Day, plan: Plan?) -> Text {
   name = if sheet.flight.is_blank() { "The flight" } else { sheet.flight.trim() }
@@ -63,7 +72,8 @@ pub fn note(sheet: Sheet, day: Day, plan: Plan?) -> Text {
     },
     "Recommended: {headline(day, plan)}.",
   ]
-  (opening + steps(day, plan)).join("\n")
+  closing = warnings.warnings(day, plan).map(it => "Warning: {warning_text(day, it)}")
+  (opening + steps(day, plan) + closing).join("\n")
 }
 
 // What to say of a kind of plan that isn't recommended, given the best one of that kind.

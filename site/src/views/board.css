@@ -51,6 +51,8 @@ strong { color: var(--foreground); }
 
 .verdict { text-align: end; }
 .answer { color: var(--kind, var(--foreground)); }
+#warned { color: var(--amber); font-weight: 600; }
+#warned :global(svg) { margin-inline-end: 0.4rem; }
 
 @media (prefers-reduced-motion: no-preference) {
   .flap { animation: flip 0.25s ease-out; }

@@ -97,6 +97,12 @@ view Verdict() {
       <p class="answer">"Too soon to say"</p>
       <p id="margin">"Answer the interview below to find out."</p>
     }
+    if not desk.crew_warnings.is_empty() {
+      <p id="warned">
+        <Icon name={icons.triangle_alert}/>
+        "{desk.crew_warnings.size.with_noun("warning", "warnings")}: see the recommendation"
+      </p>
+    }
   </div>
 }
 

@@ -13,6 +13,8 @@ h3 { display: flex; gap: 0.5rem; align-items: center; color: var(--kind); font-s
 ul { display: grid; gap: 0.15rem; padding: 0; list-style: none; font-size: 1rem; }
 li { margin: 0; }
 
+.warnings { gap: 0.4rem; overflow-wrap: anywhere; }
+
 .others { display: grid; gap: 0.5rem; color: var(--muted-foreground); overflow-wrap: anywhere; }
 .others > div { display: grid; grid-template-columns: 8.5rem 1fr; gap: 0 0.75rem; align-items: start; }
 dt { display: flex; gap: 0.4rem; align-items: center; font-weight: 600; }

@@ -21,6 +21,7 @@ pub view Recommendation() {
     </header>
     if desk.day is some(day) {
       <Chosen day={day} plan={desk.recommended}/>
+      if not desk.crew_warnings.is_empty() { <Warnings day={day}/> }
       <Others day={day} chosen={desk.recommended?.kind(day)}/>
     } else {
       <p class="muted">
@@ -49,6 +50,16 @@ view Chosen(day: Day, plan: Plan?) {
       for place, step in advice.steps(day, plan) key place { <li>{step}</li> }
     </ul>
   </div>
+}
+
+view Warnings(day: Day) {
+  <ul class="warnings" aria-label="Warnings">
+    for place, warning in desk.crew_warnings key place {
+      <li class="alert warning">
+        <Icon name={icons.triangle_alert}/>{advice.warning_text(day, warning)}
+      </li>
+    }
+  </ul>
 }
 
 view Others(day: Day, chosen: Kind?) {

@@ -1,0 +1,52 @@
+// What whoever signs for a flight has to be told. No limit, plan or question depends on it.
+import ./clock { Minutes }
+import ./day { Day }
+import ./duty { Person }
+import ./plan { Plan }
+
+pub type Warning = no_captain | short_rest(name: Text, rest: Minutes) | unknown_rest(name: Text)
+
+// With no plan, nobody flies.
+pub fn warnings(day: Day, plan: Plan?) -> List<Warning> {
+  claim result.has(:no_captain) == every person in day.crew { person.role != :captain }
+
+  // Nobody flies on short or unknown rest without a warning that names them.
+  claim if plan is some(chosen) {
+    every seat in 0..chosen.covers.size {
+      if doubt(day, flier(day, chosen, seat)) is some(due) { result.has(due) }
+    }
+  }
+
+  // Nobody else is warned of, such as someone who's replaced or was never asked.
+  claim every warning in result {
+    warning == :no_captain or (plan is some(chosen) and any seat in 0..chosen.covers.size {
+      doubt(day, flier(day, chosen, seat)) == warning
+    })
+  }
+
+  var found = List<Warning>()
+  if not day.crew.any(person => person.role == :captain) { found.push(:no_captain) }
+  flown = plan else return found
+  for seat in 0..flown.covers.size {
+    person = flown.person_in(day, seat)
+    match person.history.rest {
+      :known(rest) if rest < day.rules.full_rest => found.push(:short_rest(person.name, rest))
+      :unknown => found.push(:unknown_rest(person.name))
+      :known(_) | :or_better(_) | :not_asked => {}
+    }
+  }
+
+  found
+}
+
+// Who flies in a seat. It's kept apart from `person_in`, so that one slip can't change both.
+spec fn flier(day: Day, plan: Plan, seat: Int) -> Person? {
+  if plan.covers.get(seat) is some(:replaced(index)) { day.standbys.get(index) } else { day.crew.get(seat) }
+}
+
+spec fn doubt(day: Day, flying: Person?) -> Warning? {
+  person = try flying
+  if person.history.rest == :unknown { return :unknown_rest(person.name) }
+  :known(rest) = person.history.rest else return none
+  if rest >= day.rules.full_rest { none } else { :short_rest(person.name, rest) }
+}
