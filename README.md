@@ -29,11 +29,12 @@ Everything is saved in the browser, and all its tabs show the same flight. **Und
 - **Undo** takes back a time now that was typed or taken. It takes back no minute that has passed, and never starts or stops a clock.
 - **A minute passing disturbs nothing that's in use.** A question that someone has gone to answer stays until it's answered or something else is changed, and says so if it's no longer needed.
 
-## Questions for the owner
-- **Are delays of 12 hours or more needed?** The scheduled departure is taken to be within 12 hours of the time now. So from 20:00, a flight that was due at 08:00 is tomorrow's, and even a fresh crew is stood down. Mending that takes a date.
-- **How much should missing rest cost?** Short or unknown rest takes at most 2 hours off a limit and rules out an extension, but by itself it grounds nobody: someone who had no rest at all may still work 11 hours. That's what lets the interview skip people who have hours in hand. To be stricter, raise that cut in the rulebook, and more people will be asked.
-- **May a standby be brought in early to get a longer band?** They aren't. One who reports at 20:00 gets the night's 11 hours, though 19:59 would give 12, and a leg may be dropped for want of that hour.
-- **Should the page check who's on the crew?** It takes the list as given, so a crew with no pilot gets a "Yes". And typing over a name keeps that row's answers, so a different person has to be added as a new one.
+## The owner's decisions
+- **Short or unknown rest grounds nobody by itself,** since the brief asks about rest only where it matters. With the full rest set to 0, unknown rest may be extended.
+- **A scheduled departure is read as within 12 hours of the time now.**
+- **A standby isn't brought in early to get a longer band.**
+- **Typing over a name corrects it, and keeps the answers.** A different person has to be added as a new one.
+- **A dropped leg is worse than a standby, unless the rulebook says otherwise.**
 
 ## The rules that it keeps
 ### Proved
@@ -74,7 +75,7 @@ The generated days fall at any hour and minute, on both sides of midnight, with 
 A saved flight is checked for numbers that are out of range as it's read. If it fails, the page says so and shows an example.
 
 ## Where the brief was silent
-- **Which is worse, a standby or a dropped leg?** A dropped leg, unless the rulebook says otherwise. Both are worse than any extension.
+- A standby and a dropped leg are both worse than any extension.
 - Legs are dropped from the end of the day, and a standby joins at its start. There can be up to 8 legs, and 12 hours of delay.
 - Standbys are called for their own role only, in the order of the list if several could make the same departure. One reports just in time for the plan's departure, and the flight may be held until their notice is up or a longer band starts.
 - All times are on one clock, with no zones or changes for summer.
