@@ -67,3 +67,14 @@ test "the outlook follows the rulebook, and marks a period up to its last minute
   ]
   expect tab.texts(css(".outlook [aria-current=true]")) == ["Go ahead until 23:50"]
 }
+
+test "a click that leaves an unreadable delay still lands, since the complaint moves nothing" {
+  tab = open_tab("/")
+  tab.resize(each(1280, 360), 900)
+  before = tab.bounding_box(css(".masthead")).height
+  tab.type("Delay", "-1")
+  tab.click("As recommended")
+  expect tab.attribute("As recommended", "aria-pressed") == "true" and tab.count(role(:alert)) == 1
+  expect tab.bounding_box(css(".masthead")).height == before
+  expect not tab.overflows_horizontally(css("html"))
+}
