@@ -1,4 +1,21 @@
-.field { display: inline-grid; gap: 0.2rem; justify-items: start; }
-input { width: 7.25rem; font-variant-numeric: tabular-nums; }
+.field { display: inline-block; }
+input { display: block; width: 7.25rem; font-variant-numeric: tabular-nums; }
 .short { width: 4.5rem; }
-small { max-width: 14rem; line-height: 1.3; }
+
+/* This can appear in the middle of a click elsewhere, so it mustn't move or block what's clicked. */
+small {
+  display: block;
+  position: absolute;
+  z-index: 2;
+  max-width: 14rem;
+  margin-top: 0.2rem;
+  padding: 0.3rem 0.5rem;
+  border: 1px solid;
+  border-radius: 0.4rem;
+  background: var(--card);
+  line-height: 1.3;
+  pointer-events: none;
+}
+
+/* The field that's in use shows over another's complaint. */
+input:focus { position: relative; z-index: 3; background: var(--card); }
