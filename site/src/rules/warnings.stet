@@ -19,9 +19,9 @@ pub fn warnings(day: Day, plan: Plan?) -> List<Warning> {
 
   // Nobody else is warned of, such as someone who's replaced or was never asked.
   claim every warning in result {
-    warning == :no_captain or (plan is some(chosen) and any seat in 0..chosen.covers.size {
-      doubt(day, flier(day, chosen, seat)) == warning
-    })
+    warning == :no_captain
+      or (plan is some(chosen)
+        and any seat in 0..chosen.covers.size { doubt(day, flier(day, chosen, seat)) == warning })
   }
 
   var found = List<Warning>()
@@ -41,7 +41,11 @@ pub fn warnings(day: Day, plan: Plan?) -> List<Warning> {
 
 // Who flies in a seat. It's kept apart from `person_in`, so that one slip can't change both.
 spec fn flier(day: Day, plan: Plan, seat: Int) -> Person? {
-  if plan.covers.get(seat) is some(:replaced(index)) { day.standbys.get(index) } else { day.crew.get(seat) }
+  if plan.covers.get(seat) is some(:replaced(index)) {
+    day.standbys.get(index)
+  } else {
+    day.crew.get(seat)
+  }
 }
 
 spec fn doubt(day: Day, flying: Person?) -> Warning? {

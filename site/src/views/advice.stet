@@ -53,7 +53,8 @@ pub fn waiting(sheet: Sheet) -> Text? {
 pub fn warning_text(day: Day, warning: Warning) -> Text {
   match warning {
     :no_captain => "The crew has no captain."
-    :short_rest(name, rest) => "{name} rested {length_text(rest)}, short of the full {length_text(day.rules.full_rest)}."
+    :short_rest(name, rest) =>
+      "{name} rested {length_text(rest)}, short of the full {length_text(day.rules.full_rest)}."
     :unknown_rest(name) => "It isn't known how long {name} rested."
   }
 }
