@@ -29,6 +29,15 @@ Everything is saved in the browser, and all its tabs show the same flight. **Und
 - **Undo** takes back a time now that was typed or taken. It takes back no minute that has passed, and never starts or stops a clock.
 - **A minute passing disturbs nothing that's in use.** A question that someone has gone to answer stays until it's answered or something else is changed, and says so if it's no longer needed.
 
+## Places, handing over and getting home
+- **A flight may have a base, and each standby an airport.** Airports match whatever their case or outer spaces, and a blank stop matches none. A standby with no airport is at the base. With no base either, they can join only the first leg, as on flights that were saved before the page had places.
+- **A standby can take over a seat of their role before any leg that leaves their airport,** and flies the rest of the plan. A seat changes hands once at most. They report one briefing before that leg, with all their notice from the time now. That report gives their band, and they're never extended.
+- **Whoever hands over is off duty one wrap-up after their own last landing,** and may be extended to get there. Each person's limit counts only the legs that they fly, and any that they've already flown.
+- **The flight is held only before its first leg,** and waits for the whole crew's reports, even of someone who's replaced. The latest departure is still that of the rostered crew flying every leg.
+- **Whoever can take over soonest is called,** at the earliest leg that they can, and a tie goes by the list.
+- **If several seats of one role change hands,** they take those standbys in the crew's order, soonest first. Then each handover, from the last leg back, is traded with an earlier one if that colleague can get there and its holder can't, or can with less extension. It goes to whoever needs the least. That finds a legal pairing whenever there is one, though not always the one with the fewest minutes of extension.
+- **A plan that drops legs and ends away from the base counts as dropping 2 more,** and loses a tie on that count. The 2 is in the rulebook, and may be 0. If such a plan is recommended, a warning says where the day ends, and names the base.
+
 ## The owner's decisions
 - **Short or unknown rest grounds nobody by itself,** since the brief asks about rest only where it matters. With the full rest set to 0, unknown rest may be extended.
 - **A scheduled departure is read as within 12 hours of the time now.**
@@ -76,8 +85,8 @@ A saved flight is checked for numbers that are out of range as it's read. If it 
 
 ## Where the brief was silent
 - A standby and a dropped leg are both worse than any extension.
-- Legs are dropped from the end of the day, and a standby joins at its start. There can be up to 8 legs, and 12 hours of delay.
-- Standbys are called for their own role only, in the order of the list if several could make the same departure. One reports just in time for the plan's departure, and the flight may be held until their notice is up or a longer band starts.
+- Legs are dropped from the end of the day. There can be up to 8 legs, and 12 hours of delay.
+- The flight may be held until a standby's notice is up, or until they'd report in a longer band.
 - All times are on one clock, with no zones or changes for summer.
 - "12 h or more" counts as 12 h, and "45 h or less" as 45 h, until someone gives a better answer. If the full rest is raised past it, that isn't known to be short, so it gets no warning. After "Don't know, so count it as 12 h", it's warned of as 12 h.
 
