@@ -99,7 +99,7 @@ view EarlierFlights() {
 
 fn describe(sheet: Sheet) -> Text {
   name = if sheet.flight.is_blank() { "Unnamed flight" } else { sheet.flight.trim() }
-  "{name}, from {sheet.legs()[0].from} at {clock.digits(sheet.scheduled)}"
+  "{name}, from {sheet.legs()[0].from.name} at {clock.digits(sheet.scheduled)}"
 }
 
 // Nothing is asked first, since the old flight can be brought back.

@@ -1,16 +1,18 @@
 // The rest of a crew's day, and the latest time at which they may set off on it.
+import ./airport { Airport }
 import ./clock { Minutes, Time }
 import ./duty { Person }
 import ./rulebook { Count, Rulebook }
 
 pub const max_legs = 8
 
-pub data Leg { from: Text, to: Text, flying: Minutes }
+pub data Leg { from: Airport, to: Airport, flying: Minutes }
 
 // A standby's `reported` is the soonest that they could report. `as_called` says when they would.
 pub data Day {
   rules: Rulebook,
   expected: Time,
+  base: Airport = Airport {},
   legs: List<Leg>,
   turnaround: Minutes,
   crew: List<Person>,

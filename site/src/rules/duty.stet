@@ -1,4 +1,5 @@
 // How long one person may be on duty today, and whether that can be extended.
+import ./airport { Airport }
 import ./clock { Minutes, Time }
 import ./history { History }
 import ./rulebook { Count, Rulebook }
@@ -16,6 +17,9 @@ pub data Person {
   reported: Time,
   legs_flown: Count,
   history: History,
+
+  // Where a standby is, if that was given. The crew is wherever the aircraft is.
+  airport: Airport = Airport {},
 }
 
 // A duty limit with its working, so that the page can show where each minute went.

@@ -1,5 +1,6 @@
 // People and days for the rules' tests to start from.
 import random
+import ./airport { Airport }
 import ./clock { Time, hour, time_of_day }
 import ./day { Day, Leg, max_legs }
 import ./duty { Person, Role }
@@ -29,8 +30,8 @@ pub fn person(
 // min. So someone fresh who reported at 06:00 may leave until 15:45, or until 17:45 to go one way.
 pub fn round_trip(expected: Time, crew: List<Person>, standbys: List<Person> = []) -> Day {
   legs: List<Leg> = [
-    Leg { from: "OPO", to: "MAD", flying: 60 },
-    Leg { from: "MAD", to: "OPO", flying: 80 },
+    Leg { from: Airport("OPO"), to: Airport("MAD"), flying: 60 },
+    Leg { from: Airport("MAD"), to: Airport("OPO"), flying: 80 },
   ]
   Day { rules: Rulebook {}, expected, legs, turnaround: 40, crew, standbys }
 }
@@ -45,7 +46,7 @@ pub fn random_day(seed: Int) -> Day {
   turnaround = dice.minutes(0, 45)
   var legs = List<Leg>(), crew = List<Person>(), standbys = List<Person>()
   for _ in 0..dice.one_of([1, 1, 2, 2, 2, 3, 3, 4, max_legs]) {
-    legs.push(Leg { from: "A", to: "B", flying: dice.minutes(15, 90) })
+    legs.push(Leg { from: Airport("A"), to: Airport("B"), flying: dice.minutes(15, 90) })
   }
 
   // Some days are so long that even a standby may run out of hours.

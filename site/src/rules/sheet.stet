@@ -1,5 +1,6 @@
 // What the controller has entered about a flight, and how that becomes a day for the rules to
 // judge.
+import ./airport { Airport }
 import ./clock { DeviceMinute, Elapsed, Minutes, Time, TimeOfDay, hour }
 import ./day { Day, Leg, max_legs }
 import ./duty { Person, Role }
@@ -19,7 +20,16 @@ pub data Report { time: TimeOfDay, legs_flown: Count, read_at: Elapsed = 0 }
 // A member of the crew is `on_duty(none)` until they've been asked when they reported.
 pub type Post = on_duty(Report?) | on_standby(notice: Minutes)
 
-pub data Entry { key id: Int, name: Text, role: Role, post: Post, history: History = History {} }
+pub data Entry {
+  key id: Int,
+  name: Text,
+  role: Role,
+  post: Post,
+  history: History = History {},
+
+  // Where a standby is. If it's blank, they're at the base.
+  airport: Text = "",
+}
 
 // Each leg starts where the one before it ended, so it's enough to list where they land.
 pub data Stop { key id: Int, airport: Text, flying: Minutes }
@@ -36,6 +46,7 @@ pub data Sheet {
   scheduled: TimeOfDay,
   scheduled_read_at: Elapsed = 0,
   delay: Delay,
+  base: Text = "",
   origin: Text,
   stops: List<Stop>,
   turnaround: Minutes,
@@ -159,18 +170,14 @@ fn Sheet.reports_at(self, entry: Entry, time: Time) -> Bool {
 }
 
 pub fn Sheet.legs(self) -> List<Leg> {
-  var legs = List<Leg>(), from = airport_name(@origin)
+  var legs = List<Leg>(), from = Airport(@origin)
   for stop in @stops {
-    to = airport_name(stop.airport)
+    to = Airport(stop.airport)
     legs.push(Leg { from, to, flying: stop.flying })
     from = to
   }
 
   legs
-}
-
-fn airport_name(typed: Str) -> Text {
-  if typed.is_blank() { "?" } else { typed.trim() }
 }
 
 // There's no day to judge until there's a crew, and all of them have said when they reported.
@@ -206,6 +213,14 @@ pub fn Sheet.day(self, rules: Rulebook) -> Day? {
       and every index, stop in @stops { judged.legs[index].flying == stop.flying }
   }
 
+  // So are the places, and each leg leaves from where the one before it landed.
+  claim if result is some(judged) {
+    judged.base == Airport(@base)
+      and judged.legs[0].from == Airport(@origin)
+      and (every index, stop in @stops { judged.legs[index].to == Airport(stop.airport) })
+      and every index in 1..@stops.size { judged.legs[index].from == judged.legs[index - 1].to }
+  }
+
   var crew = List<Person>(), standbys = List<Person>()
   for entry in @people {
     match entry.post {
@@ -219,7 +234,15 @@ pub fn Sheet.day(self, rules: Rulebook) -> Day? {
   }
 
   if crew.is_empty() { return none }
-  Day { rules, expected: @expected(), legs: @legs(), turnaround: @turnaround, crew, standbys }
+  Day {
+    rules,
+    expected: @expected(),
+    base: Airport(@base),
+    legs: @legs(),
+    turnaround: @turnaround,
+    crew,
+    standbys,
+  }
 }
 
 // No plan departs in the past, or before everyone who flies in it has reported.
@@ -244,6 +267,7 @@ spec fn is_standby_as_entered(person: Person, entry: Entry, sheet: Sheet) -> Boo
   is_same_person(person, entry, sheet)
     and person.legs_flown == 0
     and person.reported == sheet.now + notice
+    and person.airport == Airport(entry.airport)
 }
 
 // What isn't known about someone's rest is still unknown when the rules see it.
@@ -255,8 +279,8 @@ spec fn is_same_person(person: Person, entry: Entry, sheet: Sheet) -> Bool {
 }
 
 fn Sheet.person(self, entry: Entry, reported: Time, legs_flown: Count) -> Person {
-  Entry { id, name: _, role, post: _, history } = entry
-  Person { id, name: @title(entry), role, reported, legs_flown, history }
+  Entry { id, name: _, role, post: _, history, airport } = entry
+  Person { id, name: @title(entry), role, reported, legs_flown, history, airport: Airport(airport) }
 }
 
 // Does nothing if the person has gone, as when another tab has just removed them.

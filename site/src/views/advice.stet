@@ -62,7 +62,7 @@ pub fn warning_text(day: Day, warning: Warning) -> Text {
 // A note to hand to the next controller.
 pub fn note(sheet: Sheet, day: Day, plan: Plan?) -> Text {
   name = if sheet.flight.is_blank() { "The flight" } else { sheet.flight.trim() }
-  expected = "{name} is expected to leave {day.legs[0].from} at {time_text(day.expected)}."
+  expected = "{name} is expected to leave {day.legs[0].from.name} at {time_text(day.expected)}."
   latest = "{time_text(day.latest())}, set by {most_restricted(day)}."
   opening: List<Text> = [
     if waiting(sheet) is some(reason) { "{expected} {reason}" } else { expected },
@@ -102,7 +102,7 @@ fn summary(day: Day, plan: Plan) -> Text {
 
 fn measures(day: Day, plan: Plan) -> List<Text> {
   var lines = List<Text>()
-  dropped = day.legs[plan.legs..].map(leg => "{leg.from} → {leg.to}")
+  dropped = day.legs[plan.legs..].map(leg => "{leg.from.name} → {leg.to.name}")
   if not dropped.is_empty() { lines.push("Drop {words.list(dropped)}.") }
   for seat, cover in plan.covers {
     name = day.crew[seat].name
@@ -125,7 +125,7 @@ fn departure(day: Day, plan: Plan) -> Text {
   hold = plan.departure - day.expected
   held = if hold > 0 { ", after holding for {length_text(hold)}" } else { "" }
   finish = time_text(plan.departure + day.work(plan.legs))
-  "Depart at {time_text(plan.departure)}{held}. Duty ends in {day.legs[plan.legs - 1].to} at {finish}."
+  "Depart at {time_text(plan.departure)}{held}. Duty ends in {day.legs[plan.legs - 1].to.name} at {finish}."
 }
 
 // Why there's no plan of this kind, on a day that can't go ahead as it is. `at_worst` is the same

@@ -33,7 +33,7 @@ view Flight() {
     <h2>
       if sheet.flight.is_blank() { "New flight" } else { {sheet.flight} }
     </h2>
-    <p class="route">"{legs[0].from} → {legs.map(leg => leg.to).join(" → ")}"</p>
+    <p class="route">"{legs[0].from.name} → {legs.map(leg => leg.to.name).join(" → ")}"</p>
     <dl class="times">
       <div><dt>"Now"</dt><dd>{time_text(sheet.now)}</dd></div>
       <div><dt>"Scheduled"</dt><dd>{time_text(sheet.scheduled_time())}</dd></div>

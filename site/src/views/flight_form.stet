@@ -27,6 +27,14 @@ pub view FlightForm() {
         />
       </label>
       <label>
+        "Base"
+        <input
+          class="airport"
+          value={sheet.base}
+          on.change={desk.change(it => it.sheet.base = copy value)}
+        />
+      </label>
+      <label>
         "Time now"
         <Field
           label="Time now"

@@ -13,10 +13,15 @@ pub view PeopleForm() {
     <People entries={desk.sheet.crew()} noun="crew member" post={:on_duty(none)}>
       "There's nobody on the crew yet."
     </People>
-    <h2>"Standbys, and how long they need to report"</h2>
+    <h2>"Standbys, how long they need to report, and where they are"</h2>
     <People entries={desk.sheet.standbys()} noun="standby" post={:on_standby(hour)}>
       "There's nobody on standby."
     </People>
+    if not desk.sheet.standbys().is_empty() {
+      <p class="muted">
+        "A standby with no airport is at the base. With no base either, they can join only the first leg."
+      </p>
+    }
   </section>
 }
 
@@ -61,6 +66,15 @@ view PersonRow(entry: Entry, who: Str) {
         format={in_minutes}
         on.change={desk.change_entry(id, it => it.post = :on_standby(value))}
       />
+      <label class="place">
+        "Airport"
+        <input
+          aria-label="Airport of {who}"
+          autocomplete="off"
+          value={entry.airport}
+          on.change={desk.change_entry(id, it => it.airport = copy value)}
+        />
+      </label>
     }
     <button
       class="ghost icon"

@@ -45,3 +45,14 @@ test "with no crew there's nothing to ask" {
   tab.click("Interview")
   expect question(tab) == "There's nobody to ask"
 }
+
+test "the base and a standby's airport start blank, and are saved as they're typed" {
+  tab = open_form(:no_allowance)
+  expect (tab.value("Base"), tab.value("Airport of standby 2")) == ("", "")
+  enter(tab, "Base", "EDI")
+  enter(tab, "Airport of standby 2", "bgo")
+  tab.reload()
+  tab.click("Flight and crew")
+  fields = ["Base", "Airport of standby 1", "Airport of standby 2"]
+  expect fields.map(field => tab.value(field)) == ["EDI", "", "bgo"]
+}

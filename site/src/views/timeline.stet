@@ -113,7 +113,7 @@ fn schedule(day: Day, plan: Plan) -> Text {
   var legs = List<Text>()
   for index, leg in day.legs[..plan.legs] {
     leaves = takeoff(day, plan, index)
-    legs.push("{leg.from} → {leg.to} {digits(leaves)}–{digits(leaves + leg.flying)}")
+    legs.push("{leg.from.name} → {leg.to.name} {digits(leaves)}–{digits(leaves + leg.flying)}")
   }
 
   "{legs.join(", then ")}. Duty ends at {time_text(plan.departure + day.work(plan.legs))}."
@@ -144,7 +144,7 @@ view Track(day: Day, plan: Plan, person: Person, cover: Cover, axis: Axis) {
     <Stretch class="worked" axis={axis} from={person.reported} to={now}/>
     for index, leg in day.legs[..plan.legs] key index {
       leaves = takeoff(day, plan, index)
-      <Stretch class="leg" axis={axis} from={leaves} to={leaves + leg.flying} label={leg.to}/>
+      <Stretch class="leg" axis={axis} from={leaves} to={leaves + leg.flying} label={leg.to.name}/>
     }
     <Stretch
       class={if cover is :extended(_) { "extension" } else { "over" }}
