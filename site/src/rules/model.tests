@@ -3,7 +3,7 @@
 import ./day { Day }
 import ./duty { Person }
 import ./plan { Kind }
-import ./samples { random_day }
+import ./samples { Sort }
 import ./search
 
 // One way to fill the seats so far: the standbys that it calls, the minutes that it extends, and
@@ -64,12 +64,15 @@ fn legal_ways(day: Day) -> List<Way> {
   ways
 }
 
-fn least_disruption(day: Day) -> (Int, Int, Int, Int)? {
+fn least_disruption(day: Day) -> (Int, Int, Int, Int, Int)? {
   scores = legal_ways(day).map(way => {
-    (dropped, called) = (day.legs.size - way.legs, Int(way.filling.called.size))
+    (base, last) = (day.base.name.lower_ascii(), day.legs[way.legs - 1].to.name.lower_ascii())
+    away = Int(way.legs < day.legs.size and base != "?" and last != base)
+    dropped = day.legs.size - way.legs + away * day.rules.away_penalty
+    called = Int(way.filling.called.size)
     match day.rules.last_resort {
-      :drop_leg => (dropped, called, way.departure, way.filling.extended)
-      :call_standby => (called, dropped, way.departure, way.filling.extended)
+      :drop_leg => (dropped, away, called, way.departure, way.filling.extended)
+      :call_standby => (called, dropped, away, way.departure, way.filling.extended)
     }
   })
 
@@ -77,9 +80,10 @@ fn least_disruption(day: Day) -> (Int, Int, Int, Int)? {
 }
 
 test "no legal plan is less disruptive than the one that's recommended" {
+  sort = each(Sort.all)
   var kinds = List<Kind?>(), kinds_after_midnight = List<Kind?>()
   for seed in 0..2000 {
-    day = random_day(seed)
+    day = sort.day(seed)
     best = search.recommend(day)
     expect (seed, best?.disruption(day)) == (seed, least_disruption(day))
     if day.expected < 24 * 60 {
@@ -98,8 +102,9 @@ test "no legal plan is less disruptive than the one that's recommended" {
 
 // The page says "No" to a kind of plan that the search doesn't list.
 test "every kind of plan that would save a late crew's day is listed, and no other" {
+  sort = each(Sort.all)
   for seed in 0..4000 {
-    day = random_day(seed)
+    day = sort.day(seed)
     if day.expected <= day.latest() { continue }
     listed = Kind.all.filter(kind => search.best_of_kind(day, kind) is not none)
     ways = legal_ways(day)

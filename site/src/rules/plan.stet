@@ -37,12 +37,18 @@ pub fn Plan.minutes_extended(self) -> Int {
   @covers.sum(cover => if cover is :extended(minutes) { minutes } else { 0 })
 }
 
+// Whether dropping legs leaves the crew and the aircraft away from their base.
+pub fn Plan.ends_away(self, day: Day) -> Bool {
+  @legs < day.legs.size and not day.base.is_blank() and not day.legs[@legs - 1].to.matches(day.base)
+}
+
 // Plans are compared by these numbers in turn, and the smaller is the less disruptive.
-pub fn Plan.disruption(self, day: Day) -> (Int, Int, Int, Int) {
-  dropped = day.legs.size - @legs
+pub fn Plan.disruption(self, day: Day) -> (Int, Int, Int, Int, Int) {
+  away = Int(@ends_away(day))
+  dropped = day.legs.size - @legs + if away == 1 { day.rules.away_penalty } else { 0 }
   match day.rules.last_resort {
-    :drop_leg => (dropped, @standbys_called(), @departure, @minutes_extended())
-    :call_standby => (@standbys_called(), dropped, @departure, @minutes_extended())
+    :drop_leg => (dropped, away, @standbys_called(), @departure, @minutes_extended())
+    :call_standby => (@standbys_called(), dropped, away, @departure, @minutes_extended())
   }
 }
 
@@ -50,16 +56,30 @@ pub fn Plan.disruption(self, day: Day) -> (Int, Int, Int, Int) {
 // gives. The claims go by this, and it's kept apart from `disruption` so that one slip can't change
 // both.
 pub spec fn is_no_worse(day: Day, plan: Plan, rival: Plan) -> Bool {
-  more_legs = plan.legs - rival.legs
+  more_legs = legs_credited(day, plan.legs) - legs_credited(day, rival.legs)
   fewer_standbys = rival.covers.count(cover => cover is :replaced(_))
     - plan.covers.count(cover => cover is :replaced(_))
-  if more_legs != 0 and (day.rules.last_resort == :drop_leg or fewer_standbys == 0) {
-    return more_legs > 0
+  if day.rules.last_resort == :drop_leg or fewer_standbys == 0 {
+    if more_legs != 0 { return more_legs > 0 }
+    if is_stranded(day, plan.legs) != is_stranded(day, rival.legs) {
+      return is_stranded(day, rival.legs)
+    }
   }
 
   if fewer_standbys != 0 { return fewer_standbys > 0 }
   if plan.departure != rival.departure { return plan.departure < rival.departure }
   plan.covers.sum(extra_minutes) <= rival.covers.sum(extra_minutes)
+}
+
+spec fn legs_credited(day: Day, legs: Int) -> Int {
+  if is_stranded(day, legs) { legs - day.rules.away_penalty } else { legs }
+}
+
+// Whether there's a base, and a day that's cut short after this many legs ends anywhere else.
+pub spec fn is_stranded(day: Day, legs: Int) -> Bool {
+  1 <= legs < day.legs.size
+    and day.base.spelling != ""
+    and day.legs[legs - 1].to.spelling != day.base.spelling
 }
 
 pub spec fn extra_minutes(cover: Cover) -> Int {

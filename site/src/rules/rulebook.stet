@@ -39,6 +39,9 @@ pub data Rulebook {
   briefing: Minutes = 30,
   max_hold: Minutes = 90,
   last_resort: LastResort = :drop_leg,
+
+  // A plan that drops legs and ends away from the base counts as dropping this many more.
+  away_penalty: Count = 2,
 }
 
 // The limit of the band that started most recently. Of two that start together, the stricter

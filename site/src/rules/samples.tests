@@ -89,6 +89,55 @@ pub fn random_day(seed: Int) -> Day {
   Day { ..day, crew }
 }
 
+// A day that keeps coming back to a few airports. Its crew run out of hours along the way, and its
+// standbys are ready just about when one of the legs leaves.
+pub fn random_tour(seed: Int) -> Day {
+  var dice = Dice.new(seed), legs = List<Leg>()
+  usual_limit = dice.minutes(7 * hour, 13 * hour)
+  rules = Rulebook { ..random_rules(edit dice, usual_limit), away_penalty: dice.rng.below(4) }
+  var from = dice.airport(0.05)
+  for _ in 0..dice.one_of([2, 3, 4, 4, 5, 6, max_legs]) {
+    to = dice.airport(0.05)
+    legs.push(Leg { from, to, flying: dice.minutes(15, 2 * hour) })
+    from = to
+  }
+
+  var day = Day {
+    ..round_trip(dice.minutes(0, 47 * hour + 45), [person(0)]),
+    rules,
+    base: dice.airport(0.15),
+    legs,
+    turnaround: dice.minutes(0, 45),
+  }
+
+  roles = dice.rng.sample(Role.all, dice.one_of([1, 1, 2]))
+  fewest = dice.one_of([1, 1, 1, 2, legs.size, legs.size])
+  var crew = List<Person>()
+  for id in 0..dice.rng.between(1, 3) {
+    var member = random_person(edit dice, id, roles, day.expected - usual_limit, rules)
+    lasts = dice.rng.between(fewest, legs.size)
+    over = dice.one_of([0, dice.grain, rules.max_extension, dice.minutes(-3 * hour, hour)])
+    for _ in 0..2 { member.reported += day.expected - day.latest_for(member, lasts) - over }
+    crew.push(member)
+  }
+
+  for id in 0..dice.rng.between(0, 5) {
+    wait = legs[..dice.rng.below(legs.size)].sum(leg => leg.flying + day.turnaround)
+    ready = day.expected + wait - rules.briefing + dice.minutes(-3 * hour, hour)
+    standby = random_person(edit dice, 10 + id, roles, ready, rules)
+    day.standbys.push(Person { ..standby, airport: dice.airport(0.3) })
+  }
+
+  Day { ..day, crew }
+}
+
+// Days with no places, as all were at first, and days with them.
+pub type Sort = plain | tour
+
+pub fn Sort.day(self, seed: Int) -> Day {
+  if self == :tour { random_tour(seed) } else { random_day(seed) }
+}
+
 // What a controller would have entered on a day much like `random_day`, before any interview.
 pub fn random_flight(seed: Int) -> (Sheet, Rulebook) {
   day = random_day(seed)
@@ -148,6 +197,11 @@ pub fn Dice.minutes(edit self, least: Int, most: Int) -> Int {
 }
 
 fn Dice.one_of(edit self, numbers: [Int]) -> Int { numbers[@rng.below(numbers.size)] }
+
+fn Dice.airport(edit self, chance_blank: F64) -> Airport {
+  if @rng.chance(chance_blank) { return Airport("") }
+  Airport(["OPO", "opo ", "MAD", " Mad", "LIS"][@rng.below(5)])
+}
 
 // A number in the rulebook is sometimes 0, which turns its rule off.
 fn Dice.rule(edit self, least: Int, most: Int) -> Int {

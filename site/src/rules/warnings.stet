@@ -2,9 +2,13 @@
 import ./clock { Minutes }
 import ./day { Day }
 import ./duty { Person }
-import ./plan { Plan }
+import ./plan { Plan, is_stranded }
 
-pub type Warning = no_captain | short_rest(name: Text, rest: Minutes) | unknown_rest(name: Text)
+pub type Warning =
+  | no_captain
+  | short_rest(name: Text, rest: Minutes)
+  | unknown_rest(name: Text)
+  | away_from_base(ends_in: Text, base: Text)
 
 // With no plan, nobody flies.
 pub fn warnings(day: Day, plan: Plan?) -> List<Warning> {
@@ -17,9 +21,13 @@ pub fn warnings(day: Day, plan: Plan?) -> List<Warning> {
     }
   }
 
+  // Nor is a day cut short away from its base without one that names both places.
+  claim if plan is some(chosen) and stranding(day, chosen) is some(due) { result.has(due) }
+
   // Nobody else is warned of, such as someone who's replaced or was never asked.
   claim every warning in result {
     warning == :no_captain
+      or (plan is some(chosen) and stranding(day, chosen) == warning)
       or (plan is some(chosen)
         and any seat in 0..chosen.covers.size { doubt(day, flier(day, chosen, seat)) == warning })
   }
@@ -27,6 +35,10 @@ pub fn warnings(day: Day, plan: Plan?) -> List<Warning> {
   var found = List<Warning>()
   if not day.crew.any(person => person.role == :captain) { found.push(:no_captain) }
   flown = plan else return found
+  if flown.ends_away(day) {
+    found.push(:away_from_base(day.legs[flown.legs - 1].to.name, day.base.name))
+  }
+
   for seat in 0..flown.covers.size {
     person = flown.person_in(day, seat)
     match person.history.rest {
@@ -37,6 +49,11 @@ pub fn warnings(day: Day, plan: Plan?) -> List<Warning> {
   }
 
   found
+}
+
+spec fn stranding(day: Day, plan: Plan) -> Warning? {
+  if not is_stranded(day, plan.legs) { return none }
+  :away_from_base(day.legs[plan.legs - 1].to.name, day.base.name)
 }
 
 // Who flies in a seat. It's kept apart from `person_in`, so that one slip can't change both.

@@ -56,6 +56,7 @@ pub fn warning_text(day: Day, warning: Warning) -> Text {
     :short_rest(name, rest) =>
       "{name} rested {length_text(rest)}, short of the full {length_text(day.rules.full_rest)}."
     :unknown_rest(name) => "It isn't known how long {name} rested."
+    :away_from_base(ends_in, base) => "The day ends in {ends_in}, away from the base at {base}."
   }
 }
 

@@ -51,7 +51,7 @@ strong { color: var(--foreground); }
 
 .verdict { text-align: end; }
 .answer { color: var(--kind, var(--foreground)); }
-#warned { color: var(--amber); font-weight: 600; }
+#away, #warned { color: var(--amber); font-weight: 600; }
 #warned :global(svg) { margin-inline-end: 0.4rem; }
 
 @media (prefers-reduced-motion: no-preference) {

@@ -97,6 +97,10 @@ view Verdict() {
       <p class="answer">"Too soon to say"</p>
       <p id="margin">"Answer the interview below to find out."</p>
     }
+    if desk.day is some(day)
+        and desk.crew_warnings.first_where(it => it is :away_from_base(_, _)) is some(warning) {
+      <p id="away">{advice.warning_text(day, warning)}</p>
+    }
     if not desk.crew_warnings.is_empty() {
       <p id="warned">
         <Icon name={icons.triangle_alert}/>

@@ -22,6 +22,7 @@ pub const other_rules = Rulebook {
   allowance: 4,
   briefing: 35,
   max_hold: 70,
+  away_penalty: 5,
 }
 
 // Opens the page as if this sheet had been entered on an earlier visit.

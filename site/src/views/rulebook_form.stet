@@ -183,6 +183,16 @@ view Disruption(rules: Rulebook) {
         <option value="call_standby">"calling a standby"</option>
       </select>
     </p>
+    <p class="rule">
+      "A plan that drops legs and ends away from the base counts as dropping "
+      <Field
+        label="Extra legs for ending away from the base"
+        saved={rules.away_penalty}
+        format={:count}
+        on.change={desk.change(it => it.rules.away_penalty = value)}
+      />
+      " more, and loses a tie on that count."
+    </p>
     <p>"So of all the legal plans, the one that's recommended:"</p>
     <ol>
       if rules.last_resort == :drop_leg {

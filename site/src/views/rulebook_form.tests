@@ -102,6 +102,7 @@ test "each sentence shows its own number" {
     ("Allowance of extensions", "4"),
     ("Briefing for a standby", "35 min"),
     ("Longest hold", "1 h 10 min"),
+    ("Extra legs for ending away from the base", "5"),
   ] {
     expect (field, tab.value(field)) == (field, Text(shown))
   }
