@@ -26,6 +26,13 @@ pub fn Day.work(self, legs: Count) -> Int {
   @legs[..legs].sum(leg => Int(leg.flying)) + (legs - 1) * @turnaround + @rules.wrap_up
 }
 
+// When a leg leaves, if the first leaves at `departure`. Legs are counted from 0.
+pub fn Day.takeoff(self, departure: Int, leg: Count) -> Int {
+  require leg < @legs.size
+
+  departure + @legs[..leg].sum(before => Int(before.flying)) + leg * @turnaround
+}
+
 // One person's last permitted departure, with no extension.
 pub fn Day.latest_for(self, person: Person, legs: Count) -> Int {
   require 1 <= legs <= @legs.size
@@ -35,8 +42,8 @@ pub fn Day.latest_for(self, person: Person, legs: Count) -> Int {
 }
 
 // A standby reports just in time for their briefing, so as not to use up their hours waiting.
-pub fn Day.as_called(self, standby: Person, departure: Int) -> Person {
-  Person { ..standby, reported: max(standby.reported, departure - @rules.briefing) }
+pub fn Day.as_called(self, standby: Person, takeoff: Int) -> Person {
+  Person { ..standby, reported: max(standby.reported, takeoff - @rules.briefing) }
 }
 
 // The whole crew's last permitted departure, with every leg flown and no extension.
@@ -77,18 +84,28 @@ pub fn Day.all_most_restricted(self) -> List<Person> {
 pub spec fn overrun(day: Day, person: Person, legs: Int, departure: Int) -> Int {
   require 1 <= legs <= day.legs.size
 
-  overrun_since(day, person, person.reported, legs, departure)
+  overrun_since(day, person, person.reported, 0, legs, departure)
 }
 
-// Whether a standby can report one briefing before the departure, and then stay within their limit.
-pub spec fn can_step_in(day: Day, standby: Person, legs: Int, departure: Int) -> Bool {
+// Whether a standby can report one briefing before the leg `first`, and then fly the rest of the
+// `legs` within their limit.
+pub spec fn can_step_in(day: Day, standby: Person, first: Int, legs: Int, departure: Int) -> Bool {
   require 1 <= legs <= day.legs.size
 
-  called = departure - day.rules.briefing
-  standby.reported <= called and overrun_since(day, standby, called, legs, departure) <= 0
+  if first < 0 or first >= legs { return false }
+  in_the_air = day.legs[..first].sum(leg => Int(leg.flying))
+  called = departure + in_the_air + first * day.turnaround - day.rules.briefing
+  standby.reported <= called and overrun_since(day, standby, called, first, legs, departure) <= 0
 }
 
-spec fn overrun_since(day: Day, person: Person, reported: Int, legs: Int, departure: Int) -> Int {
+spec fn overrun_since(
+  day: Day,
+  person: Person,
+  reported: Int,
+  first: Int,
+  legs: Int,
+  departure: Int,
+) -> Int {
   require 1 <= legs <= day.legs.size
 
   rules = day.rules
@@ -101,7 +118,7 @@ spec fn overrun_since(day: Day, person: Person, reported: Int, legs: Int, depart
     7 * 24 * 60
   }
 
-  for_legs = max(0, person.legs_flown + legs - rules.free_legs) * rules.leg_cut
+  for_legs = max(0, person.legs_flown + legs - first - rules.free_legs) * rules.leg_cut
   for_rest = min(max(0, rules.full_rest - rest), rules.max_rest_cut)
   for_week = min(max(0, week - rules.heavy_week), rules.max_week_cut)
   on_duty - (rules.base_limit(reported.floor_mod(24 * 60)) - for_legs - for_rest - for_week)

@@ -6,7 +6,9 @@ import ./clock { full_week }
 import ./day { Day, overrun }
 import ./duty { Person }
 import ./history { Answer, History, Topic }
-import ./plan { Plan, is_legal, is_legal_cover, is_no_worse, is_permitted, is_permitted_cover }
+import ./plan {
+  Plan, Stint, is_legal, is_legal_cover, is_no_worse, is_permitted, is_permitted_cover,
+}
 import ./rulebook { Rulebook }
 import ./search
 
@@ -114,13 +116,8 @@ pub fn to_confirm(day: Day, hoped: Plan) -> List<Question> {
   for seat, cover in hoped.covers {
     invariant every question in found { question.stake == :plan and is_open(question, day.rules) }
 
-    person = hoped.person_in(day, seat)
-    topics = if cover is :extended(_) {
-      open_on_extension(day, person)
-    } else {
-      open_on_plan(day, person, hoped)
-    }
-
+    own = open_on_stint(day, hoped.rostered_stint(day, seat))
+    standbys = open_on_stint(day, hoped.standby_stint(day, seat))
     prove is_legal_cover(
       at_best(day),
       person_at_best(day.crew[seat]),
@@ -128,22 +125,27 @@ pub fn to_confirm(day: Day, hoped: Plan) -> List<Question> {
       hoped.departure,
       cover,
     )
-    prove if topics.is_empty() {
+    prove if own.is_empty() and standbys.is_empty() {
       is_permitted_cover(day, day.crew[seat], hoped.legs, hoped.departure, cover)
     }
 
-    for topic in topics { found.push(Question { person, topic, stake: :plan }) }
+    found += own + standbys
   }
 
   found
 }
 
-fn open_on_plan(day: Day, person: Person, hoped: Plan) -> List<Topic> {
-  if hoped.departure <= day.latest_for(person, hoped.legs) {
-    []
+fn open_on_stint(day: Day, hoped: Stint?) -> List<Question> {
+  stint = hoped else return []
+  person = stint.person
+  if stint.extension == 0 and stint.ends <= stint.must_finish(day.rules) { return [] }
+  topics = if stint.extension > 0 {
+    open_on_extension(day, person)
   } else {
     open_on_limit(day, person)
   }
+
+  topics.map(topic => Question { person, topic, stake: :plan })
 }
 
 // The open questions whose answers could lengthen this person's limit.

@@ -1,23 +1,55 @@
 // A way to finish the day, what makes one legal, and which of two is the less disruptive.
 import ./day { Day, can_step_in, overrun }
 import ./duty { Person, may_be_extended }
-import ./rulebook { Count }
+import ./rulebook { Count, Rulebook }
 
-// How one seat is filled. A standby is known by their position in the day's list.
-pub type Cover = as_rostered | extended(minutes: Int) | replaced(standby: Size)
+// A standby, known by their position in the day's list, takes over before this leg. Legs are
+// counted from 0, so it's also how many the rostered person flies.
+pub data Handover { standby: Size, leg: Count }
 
-// The crew flies the first `legs` legs. There's a cover for each of them, in the crew's order.
+// How one seat is filled. The rostered person is extended by `extension` minutes, which may be 0.
+pub data Cover { extension: Int = 0, handover: Handover? = none }
+
+// The first `legs` legs are flown. There's a cover for each seat, in the crew's order.
 pub data Plan { legs: Count, departure: Int, covers: List<Cover> }
 
 // The day with nothing changed, which may well be illegal.
 pub fn Plan.as_rostered(day: Day) -> Plan {
-  covers = List.filled(day.crew.size, Cover.as_rostered)
+  covers = List.filled(day.crew.size, Cover {})
   Plan { legs: day.legs.size, departure: day.expected, covers }
 }
 
-pub fn Plan.person_in(self, day: Day, seat: Size) -> Person {
-  :replaced(index) = @covers[seat] else return day.crew[seat]
-  day.as_called(day.standbys[index], @departure)
+// How many of a plan's `legs` the rostered person flies.
+pub fn Cover.own_legs(self, legs: Count) -> Count { @handover?.leg else legs }
+
+// One person's part in a plan. They fly the legs `from..to`, and their duty is over at `ends`.
+pub data Stint { person: Person, from: Count, to: Count, ends: Int, extension: Int = 0 }
+
+pub fn Stint.legs(self) -> Count { @to - @from }
+
+pub fn Stint.must_finish(self, rules: Rulebook) -> Int { @person.must_finish(rules, @legs()) }
+
+// Someone who's replaced before the first leg has none.
+pub fn Plan.rostered_stint(self, day: Day, seat: Size) -> Stint? {
+  cover = @covers[seat]
+  to = cover.own_legs(@legs)
+  if to == 0 { return none }
+  ends = @departure + day.work(to)
+  Stint { person: day.crew[seat], from: 0, to, ends, extension: cover.extension }
+}
+
+pub fn Plan.standby_stint(self, day: Day, seat: Size) -> Stint? {
+  Handover { standby, leg } = try @covers[seat].handover
+  person = day.as_called(day.standbys[standby], day.takeoff(@departure, leg))
+  Stint { person, from: leg, to: @legs, ends: @departure + day.work(@legs) }
+}
+
+// Everyone who flies in a seat, in the order that they do.
+pub fn Plan.stints(self, day: Day, seat: Size) -> List<Stint> {
+  var stints = List<Stint>()
+  if @rostered_stint(day, seat) is some(stint) { stints.push(stint) }
+  if @standby_stint(day, seat) is some(stint) { stints.push(stint) }
+  stints
 }
 
 // A plan may combine several measures, and is named after the last of these that it takes.
@@ -26,15 +58,17 @@ pub type Kind = go_ahead | extend | call_standby | drop_legs
 pub fn Plan.kind(self, day: Day) -> Kind {
   if @legs < day.legs.size { return :drop_legs }
   if @standbys_called() > 0 { return :call_standby }
-  if @covers.any(cover => cover is :extended(_)) { :extend } else { :go_ahead }
+  if @covers.any(cover => cover.extension > 0) { :extend } else { :go_ahead }
 }
 
-pub fn Plan.standbys_called(self) -> Int { @covers.count(cover => cover is :replaced(_)) }
+pub fn Plan.standbys_called(self) -> Int { @covers.count(cover => cover.handover is not none) }
 
-pub fn Plan.minutes_extended(self) -> Int {
-  claim result == @covers.sum(extra_minutes)
+// Where several seats change hands, their pairing isn't judged by the extensions that it takes.
+fn Plan.minutes_extended(self) -> Int {
+  claim result == minutes_counted(@covers)
 
-  @covers.sum(cover => if cover is :extended(minutes) { minutes } else { 0 })
+  if @standbys_called() <= 1 { return @covers.sum(cover => cover.extension) }
+  @covers.sum(cover => if cover.handover is none { cover.extension } else { 0 })
 }
 
 // Whether dropping legs leaves the crew and the aircraft away from their base.
@@ -57,8 +91,8 @@ pub fn Plan.disruption(self, day: Day) -> (Int, Int, Int, Int, Int) {
 // both.
 pub spec fn is_no_worse(day: Day, plan: Plan, rival: Plan) -> Bool {
   more_legs = legs_credited(day, plan.legs) - legs_credited(day, rival.legs)
-  fewer_standbys = rival.covers.count(cover => cover is :replaced(_))
-    - plan.covers.count(cover => cover is :replaced(_))
+  fewer_standbys = rival.covers.count(cover => cover.handover is not none)
+    - plan.covers.count(cover => cover.handover is not none)
   if day.rules.last_resort == :drop_leg or fewer_standbys == 0 {
     if more_legs != 0 { return more_legs > 0 }
     if is_stranded(day, plan.legs) != is_stranded(day, rival.legs) {
@@ -68,7 +102,7 @@ pub spec fn is_no_worse(day: Day, plan: Plan, rival: Plan) -> Bool {
 
   if fewer_standbys != 0 { return fewer_standbys > 0 }
   if plan.departure != rival.departure { return plan.departure < rival.departure }
-  plan.covers.sum(extra_minutes) <= rival.covers.sum(extra_minutes)
+  minutes_counted(plan.covers) <= minutes_counted(rival.covers)
 }
 
 spec fn legs_credited(day: Day, legs: Int) -> Int {
@@ -82,8 +116,12 @@ pub spec fn is_stranded(day: Day, legs: Int) -> Bool {
     and day.legs[legs - 1].to.spelling != day.base.spelling
 }
 
-pub spec fn extra_minutes(cover: Cover) -> Int {
-  if cover is :extended(minutes) { minutes } else { 0 }
+pub spec fn minutes_counted(covers: [Cover]) -> Int {
+  if covers.count(cover => cover.handover is not none) <= 1 {
+    covers.sum(cover => cover.extension)
+  } else {
+    covers.sum(cover => if cover.handover is none { cover.extension } else { 0 })
+  }
 }
 
 // Every seat is filled legally, no standby fills two, and the flight isn't held too long.
@@ -112,9 +150,20 @@ pub spec fn is_permitted(day: Day, plan: Plan) -> Bool {
 pub spec fn has_no_standby_twice(covers: [Cover]) -> Bool {
   every later in 0..covers.size {
     every earlier in 0..later {
-      covers[later] is not :replaced(_) or covers[earlier] != covers[later]
+      covers[later].handover is none or standby_in(covers[earlier]) != standby_in(covers[later])
     }
   }
+}
+
+// The position of the standby who's called, or -1 if there's none.
+pub spec fn standby_in(cover: Cover) -> Int {
+  if cover.handover is some(handover) { handover.standby } else { -1 }
+}
+
+// How many legs the rostered person flies. It's kept apart from `own_legs`, so that one slip can't
+// change both.
+pub spec fn legs_kept(cover: Cover, legs: Int) -> Int {
+  if cover.handover is some(handover) { handover.leg } else { legs }
 }
 
 pub spec fn is_legal_cover(
@@ -126,15 +175,8 @@ pub spec fn is_legal_cover(
 ) -> Bool {
   require 1 <= legs <= day.legs.size
 
-  match cover {
-    :as_rostered => overrun(day, person, legs, departure) <= 0
-    :extended(minutes) => minutes == overrun(day, person, legs, departure)
-      and 1 <= minutes <= day.rules.max_extension
-      and may_be_extended(person.history, day.rules)
-    :replaced(index) => index < day.standbys.size
-      and day.standbys[index].role == person.role
-      and can_step_in(day, day.standbys[index], legs, departure)
-  }
+  is_permitted_cover(day, person, legs, departure, cover)
+    and cover.extension == minutes_needed(day, person, legs_kept(cover, legs), departure)
 }
 
 pub spec fn is_permitted_cover(
@@ -146,8 +188,35 @@ pub spec fn is_permitted_cover(
 ) -> Bool {
   require 1 <= legs <= day.legs.size
 
-  :extended(minutes) = cover else return is_legal_cover(day, person, legs, departure, cover)
-  minutes >= overrun(day, person, legs, departure)
-    and 1 <= minutes <= day.rules.max_extension
-    and may_be_extended(person.history, day.rules)
+  is_relieved = cover.handover is none
+    or can_relieve(day, standby_in(cover), person, legs_kept(cover, legs), legs, departure)
+  is_relieved
+    and cover.extension >= minutes_needed(day, person, legs_kept(cover, legs), departure)
+    and is_allowed(day, person, cover.extension)
+}
+
+// The extension that it takes to fly the first `legs` legs. It takes none to fly no legs.
+pub spec fn minutes_needed(day: Day, person: Person, legs: Int, departure: Int) -> Int {
+  if 1 <= legs <= day.legs.size { max(0, overrun(day, person, legs, departure)) } else { 0 }
+}
+
+pub spec fn is_allowed(day: Day, person: Person, extension: Int) -> Bool {
+  extension == 0
+    or (extension <= day.rules.max_extension and may_be_extended(person.history, day.rules))
+}
+
+// Whether the standby at this position can take over the person's seat before the leg `first`.
+pub spec fn can_relieve(
+  day: Day,
+  index: Int,
+  person: Person,
+  first: Int,
+  legs: Int,
+  departure: Int,
+) -> Bool {
+  require 1 <= legs <= day.legs.size
+
+  0 <= index < day.standbys.size
+    and day.standbys[index].role == person.role
+    and can_step_in(day, day.standbys[index], first, legs, departure)
 }

@@ -117,7 +117,10 @@ pub fn random_tour(seed: Int) -> Day {
     var member = random_person(edit dice, id, roles, day.expected - usual_limit, rules)
     lasts = dice.rng.between(fewest, legs.size)
     over = dice.one_of([0, dice.grain, rules.max_extension, dice.minutes(-3 * hour, hour)])
-    for _ in 0..2 { member.reported += day.expected - day.latest_for(member, lasts) - over }
+    for _ in 0..2 {
+      member.reported += day.expected - day.latest_for(member, lasts) - over
+    }
+
     crew.push(member)
   }
 

@@ -3,12 +3,12 @@ import ./clock { full_day }
 import ./day { Day, can_step_in, overrun }
 import ./duty { Person }
 import ./plan {
-  Cover, Kind, Plan, has_no_standby_twice, is_legal, is_legal_cover, is_no_worse, is_permitted,
+  Cover, Handover, Kind, Plan, can_relieve, has_no_standby_twice, is_legal, is_legal_cover,
+  is_no_worse, is_permitted, standby_in,
 }
 import ./rulebook { Count }
 import ./staffing {
-  are_offered, calls_in_order, can_relieve, is_first_chance, is_offered, is_thrifty, needs_relief,
-  standby_in,
+  are_offered, calls_in_order, is_first_chance, is_offered, is_thrifty, needs_relief,
 }
 
 // The least disruptive plan, or none if not even one leg can be flown.
@@ -36,7 +36,7 @@ pub fn best_of_kind(day: Day, kind: Kind) -> Plan? {
   // Calling a standby is offered only if it relieves someone who couldn't have left when expected.
   claim if result is some(found) and kind == :call_standby {
     any seat, cover in found.covers {
-      cover is :replaced(_) and overrun(day, day.crew[seat], day.legs.size, day.expected) > 0
+      cover.handover is not none and overrun(day, day.crew[seat], day.legs.size, day.expected) > 0
     }
   }
 
@@ -47,7 +47,9 @@ pub fn best_of_kind(day: Day, kind: Kind) -> Plan? {
 
 fn relieves_someone(day: Day, plan: Plan) -> Bool {
   for seat, cover in plan.covers {
-    if cover is :replaced(_) and is_out_of_hours(day, day.crew[seat], plan.legs) { return true }
+    if cover.handover is not none and is_out_of_hours(day, day.crew[seat], plan.legs) {
+      return true
+    }
   }
 
   false
@@ -68,7 +70,7 @@ pub fn plans(day: Day) -> List<Plan> {
   // An extension is never offered to someone who has used up their allowance, or who may have.
   claim every found in result {
     every seat, cover in found.covers {
-      if cover is :extended(_) {
+      if cover.extension > 0 {
         day.crew[seat].history.extensions is :known(used) and used < day.rules.allowance
       }
     }
@@ -189,7 +191,7 @@ fn attempt(day: Day, legs: Count, departure: Int, first_choice: FirstChoice) -> 
     invariant is_thrifty(day, legs, departure, covers)
 
     if departure <= day.latest_for(person, legs) {
-      covers.push(:as_rostered)
+      covers.push(Cover {})
       continue
     }
 
@@ -221,7 +223,7 @@ fn call_spare_standbys(day: Day, legs: Count, departure: Int, edit covers: List<
   claim calls_in_order(day, legs, departure, covers)
 
   for seat, person in day.crew {
-    if covers[seat] is :extended(_)
+    if covers[seat].extension > 0
         and is_out_of_hours(day, person, legs)
         and standby_for(day, person, legs, departure, covers) is some(standby) {
       covers[seat] = standby
@@ -233,31 +235,38 @@ fn extension_for(day: Day, person: Person, legs: Count, departure: Int) -> Cover
   require 1 <= legs <= day.legs.size and departure > day.latest_for(person, legs)
   claim (result is none) == needs_relief(day, person, legs, departure)
   claim if result is some(cover) {
-    cover is :extended(_) and is_legal_cover(day, person, legs, departure, cover)
+    cover.extension > 0 and is_legal_cover(day, person, legs, departure, cover)
   }
 
   minutes = departure - day.latest_for(person, legs)
   if minutes > day.rules.max_extension { return none }
   if person.obstacle_to_extension(day.rules) is not none { return none }
-  :extended(minutes)
+  Cover { extension: minutes }
 }
 
 // The first standby in the list who can take this person's seat, and hasn't taken another.
 fn standby_for(day: Day, person: Person, legs: Count, departure: Int, filled: [Cover]) -> Cover? {
   require 1 <= legs <= day.legs.size
   claim every index in 0..day.standbys.size {
-    if can_relieve(day, index, person, legs, departure) and not filled.has(:replaced(index)) {
-      result is some(:replaced(called)) and called <= index
+    if can_relieve(day, index, person, 0, legs, departure)
+        and not filled.has(Cover { handover: Handover { standby: index, leg: 0 } }) {
+      result is some(called) and standby_in(called) <= index
     }
   }
 
   claim if result is some(cover) {
-    can_relieve(day, standby_in(cover), person, legs, departure) and not filled.has(cover)
+    can_relieve(day, standby_in(cover), person, 0, legs, departure) and not filled.has(cover)
   }
 
   for index, standby in day.standbys {
-    if standby.role != person.role or filled.has(:replaced(index)) { continue }
-    if can_fly(day, standby, legs, departure) { return :replaced(index) }
+    if standby.role != person.role
+        or filled.has(Cover { handover: Handover { standby: index, leg: 0 } }) {
+      continue
+    }
+
+    if can_fly(day, standby, legs, departure) {
+      return Cover { handover: Handover { standby: index, leg: 0 } }
+    }
   }
 
   none
@@ -265,7 +274,7 @@ fn standby_for(day: Day, person: Person, legs: Count, departure: Int, filled: [C
 
 fn can_fly(day: Day, standby: Person, legs: Count, departure: Int) -> Bool {
   require 1 <= legs <= day.legs.size
-  claim result == can_step_in(day, standby, legs, departure)
+  claim result == can_step_in(day, standby, 0, legs, departure)
 
   ready_time(day, standby) <= departure
     and departure <= day.latest_for(day.as_called(standby, departure), legs)
@@ -273,6 +282,7 @@ fn can_fly(day: Day, standby: Person, legs: Count, departure: Int) -> Bool {
 
 fn is_held_for_nobody(day: Day, legs: Count, departure: Int, covers: [Cover]) -> Bool {
   departure > day.expected and not covers.any(cover => {
-    cover is :replaced(index) and not can_fly(day, day.standbys[index], legs, departure - 1)
+    cover.handover is some(handover)
+      and not can_fly(day, day.standbys[handover.standby], legs, departure - 1)
   })
 }

@@ -4,14 +4,22 @@ import ./samples { at, fresh, person, round_trip }
 
 const spent = History { ..fresh, extensions: :known(2) }
 
+const as_rostered = Cover {}
+
+fn extended(extension: Int) -> Cover { Cover { extension } }
+
+fn replaced(standby: Size, leg: Count = 0, extension: Int = 0) -> Cover {
+  Cover { extension, handover: Handover { standby, leg } }
+}
+
 fn plan(legs: Count, departure: Int, covers: List<Cover>) -> Plan {
   Plan { legs, departure, covers }
 }
 
 test "a crew goes ahead up to its latest departure, and is extended from the next minute" {
-  expect recommend(round_trip(at(15, 45), [person(1)])) == plan(2, at(15, 45), [:as_rostered])
-  expect recommend(round_trip(at(15, 46), [person(1)])) == plan(2, at(15, 46), [:extended(1)])
-  expect recommend(round_trip(at(16, 45), [person(1)])) == plan(2, at(16, 45), [:extended(60)])
+  expect recommend(round_trip(at(15, 45), [person(1)])) == plan(2, at(15, 45), [as_rostered])
+  expect recommend(round_trip(at(15, 46), [person(1)])) == plan(2, at(15, 46), [extended(1)])
+  expect recommend(round_trip(at(16, 45), [person(1)])) == plan(2, at(16, 45), [extended(60)])
 }
 
 // Someone who reported at 15:00 has 12 h, and so may leave until 23:45.
@@ -19,12 +27,12 @@ test "an extension is offered past midnight, to any role" {
   crew: List<Person> = [
     person(1, role: each(Role.captain, Role.first_officer, Role.cabin_crew), reported: at(15)),
   ]
-  expect recommend(round_trip(at(24, 7), crew)) == plan(2, at(24, 7), [:extended(22)])
+  expect recommend(round_trip(at(24, 7), crew)) == plan(2, at(24, 7), [extended(22)])
 }
 
 test "past the longest extension a leg is dropped, and at last nothing can be flown" {
-  expect recommend(round_trip(at(16, 46), [person(1)])) == plan(1, at(16, 46), [:as_rostered])
-  expect recommend(round_trip(at(18, 45), [person(1)])) == plan(1, at(18, 45), [:extended(60)])
+  expect recommend(round_trip(at(16, 46), [person(1)])) == plan(1, at(16, 46), [as_rostered])
+  expect recommend(round_trip(at(18, 45), [person(1)])) == plan(1, at(18, 45), [extended(60)])
   expect recommend(round_trip(at(18, 46), [person(1)])) is none
 }
 
@@ -34,7 +42,7 @@ test "someone with no allowance left is replaced by a standby of their own role"
     person(9, reported: at(15)),
   ]
   day = round_trip(at(16), [person(1, history: spent)], standbys: standbys)
-  expect recommend(day) == plan(2, at(16), [:replaced(1)])
+  expect recommend(day) == plan(2, at(16), [replaced(1)])
 }
 
 test "of several standbys who could make the same departure, the first in the list is called" {
@@ -44,28 +52,28 @@ test "of several standbys who could make the same departure, the first in the li
     person(9, reported: at(15)),
   ]
   day = round_trip(at(16), [person(1, history: spent)], standbys: standbys)
-  expect recommend(day) == plan(2, at(16), [:replaced(1)])
+  expect recommend(day) == plan(2, at(16), [replaced(1)])
 }
 
 test "the only standby goes to the person who can't be extended" {
   day = round_trip(at(16), [person(1), person(2, history: spent)], standbys: [
     person(9, reported: at(15)),
   ])
-  expect recommend(day) == plan(2, at(16), [:extended(15), :replaced(0)])
+  expect recommend(day) == plan(2, at(16), [extended(15), replaced(0)])
 }
 
 test "a flight is held for a standby, but not for too long" {
   crew: List<Person> = [person(1, history: spent)]
   expect recommend(round_trip(at(16), crew, standbys: [person(9, reported: at(17))]))
-    == plan(2, at(17, 30), [:replaced(0)])
+    == plan(2, at(17, 30), [replaced(0)])
   expect recommend(round_trip(at(16), crew, standbys: [person(9, reported: at(17, 1))]))
-    == plan(1, at(16), [:as_rostered])
+    == plan(1, at(16), [as_rostered])
 }
 
 test "waiting for a standby counts against the rest of the crew" {
   crew: List<Person> = [person(1, history: spent), person(2, role: :cabin_crew, reported: at(7))]
   expect recommend(round_trip(at(16), crew, standbys: [person(9, reported: at(16, 30))]))
-    == plan(2, at(17), [:replaced(0), :extended(15)])
+    == plan(2, at(17), [replaced(0), extended(15)])
 }
 
 test "the rulebook says whether a standby or a dropped leg is the last resort" {
@@ -79,9 +87,9 @@ test "the rulebook says whether a standby or a dropped leg is the last resort" {
 test "a flight is held for a standby to report in a longer band, but not for too long" {
   var day = round_trip(at(4), [person(1, reported: at(-1))], standbys: [person(9, reported: at(1))])
   day.legs[1].flying = 605
-  expect recommend(day) == plan(2, at(5, 30), [:replaced(0)])
+  expect recommend(day) == plan(2, at(5, 30), [replaced(0)])
   day.expected -= 1
-  expect recommend(day) == plan(1, at(3, 59), [:as_rostered])
+  expect recommend(day) == plan(1, at(3, 59), [as_rostered])
 }
 
 // Persons 1 and 2 are over already. Person 3 has 15 minutes in hand, and can't be extended.
@@ -96,5 +104,5 @@ test "a standby is offered even if the wait for them takes up another" {
     person(9, role: :cabin_crew, reported: at(16)),
   ]
   expect best_of_kind(round_trip(at(16), crew, standbys: standbys), :call_standby)
-    == plan(2, at(16, 30), [:replaced(0), :extended(45), :replaced(1)])
+    == plan(2, at(16, 30), [replaced(0), extended(45), replaced(1)])
 }

@@ -245,11 +245,15 @@ pub fn Sheet.day(self, rules: Rulebook) -> Day? {
   }
 }
 
-// No plan departs in the past, or before everyone who flies in it has reported.
+// No plan departs in the past, or before the whole crew has reported, and no standby flies a leg
+// before they have.
 pub proof fn nobody_is_left_behind(sheet: Sheet, rules: Rulebook, plan: Plan) {
   claim if sheet.day(rules) returns some(judged) and is_legal(judged, plan) {
     sheet.now <= plan.departure and every seat in 0..judged.crew.size {
-      if plan.person_in(judged, seat) returns person { person.reported <= plan.departure }
+      judged.crew[seat].reported <= plan.departure
+        and if plan.standby_stint(judged, seat) returns some(stint) {
+          stint.person.reported <= judged.takeoff(plan.departure, stint.from)
+        }
     }
   }
 }

@@ -2,9 +2,12 @@
 //
 // For any number of legs, there's a first minute at which the standbys can relieve everyone who has
 // to be. The best plan leaves then, and calls a standby for nobody else.
-import ./day { Day, can_step_in, overrun }
+import ./day { Day, overrun }
 import ./duty { Person, may_be_extended }
-import ./plan { Cover, Plan, has_no_standby_twice, is_legal, is_no_worse, is_permitted }
+import ./plan {
+  Cover, Handover, Plan, can_relieve, has_no_standby_twice, is_legal, is_no_worse, is_permitted,
+  standby_in,
+}
 
 // Someone who's out of hours, beyond what an extension could mend.
 pub spec fn needs_relief(day: Day, person: Person, legs: Int, departure: Int) -> Bool {
@@ -14,24 +17,13 @@ pub spec fn needs_relief(day: Day, person: Person, legs: Int, departure: Int) ->
   over > 0 and (over > day.rules.max_extension or not may_be_extended(person.history, day.rules))
 }
 
-pub spec fn can_relieve(day: Day, index: Int, person: Person, legs: Int, departure: Int) -> Bool {
-  require 1 <= legs <= day.legs.size
-
-  0 <= index < day.standbys.size
-    and day.standbys[index].role == person.role
-    and can_step_in(day, day.standbys[index], legs, departure)
-}
-
-// The position of the standby who's called, or -1 if there's none.
-pub spec fn standby_in(cover: Cover) -> Int {
-  if cover is :replaced(index) { index } else { -1 }
-}
-
 // Whether nobody is called while a standby who's higher in the list could have come instead.
 pub spec fn calls_in_order(day: Day, legs: Int, departure: Int, covers: [Cover]) -> Bool {
   1 <= legs <= day.legs.size and covers.size <= day.crew.size and every seat in 0..covers.size {
     every higher in 0..min(standby_in(covers[seat]), day.standbys.size) {
-      if can_relieve(day, higher, day.crew[seat], legs, departure) { covers.has(:replaced(higher)) }
+      if can_relieve(day, higher, day.crew[seat], 0, legs, departure) {
+        covers.has(Cover { handover: Handover { standby: higher, leg: 0 } })
+      }
     }
   }
 }
@@ -43,7 +35,7 @@ pub spec fn relieves_all(day: Day, legs: Int, departure: Int, covers: [Cover]) -
     and has_no_standby_twice(covers)
     and every seat in 0..covers.size {
       if needs_relief(day, day.crew[seat], legs, departure) {
-        can_relieve(day, standby_in(covers[seat]), day.crew[seat], legs, departure)
+        can_relieve(day, standby_in(covers[seat]), day.crew[seat], 0, legs, departure)
       }
     }
 }
@@ -62,9 +54,9 @@ pub spec fn is_first_chance(day: Day, legs: Int, departure: Int) -> Bool {
 pub spec fn is_thrifty(day: Day, legs: Int, departure: Int, covers: [Cover]) -> Bool {
   1 <= legs <= day.legs.size and covers.size <= day.crew.size and every seat in 0..covers.size {
     if needs_relief(day, day.crew[seat], legs, departure) {
-      can_relieve(day, standby_in(covers[seat]), day.crew[seat], legs, departure)
+      can_relieve(day, standby_in(covers[seat]), day.crew[seat], 0, legs, departure)
     } else {
-      covers[seat] is not :replaced(_)
+      covers[seat].handover is none
     }
   }
 }
@@ -81,7 +73,7 @@ pub proof fn shortage_is_real(
   require is_thrifty(day, legs, departure, filled) and filled.size < day.crew.size
   require needs_relief(day, day.crew[filled.size], legs, departure)
   require every index in 0..day.standbys.size {
-    if can_relieve(day, index, day.crew[filled.size], legs, departure) {
+    if can_relieve(day, index, day.crew[filled.size], 0, legs, departure) {
       any seat in 0..filled.size { standby_in(filled[seat]) == index }
     }
   }
@@ -93,18 +85,18 @@ pub proof fn shortage_is_real(
     relieved = range_list(0, next).filter(seat => {
       0 <= seat < next
         and day.crew[seat].role == day.crew[next].role
-        and filled[seat] is :replaced(_)
+        and filled[seat].handover is not none
     })
 
     called = relieved.map(seat => called_for(filled, seat))
     needy = relieved + [next]
     prove every seat in needy {
       0 <= seat <= next
-        and can_relieve(day, called_for(other, seat), day.crew[next], legs, departure)
+        and can_relieve(day, called_for(other, seat), day.crew[next], 0, legs, departure)
     }
 
     prove every seat in 0..next {
-      if can_relieve(day, standby_in(filled[seat]), day.crew[next], legs, departure) {
+      if can_relieve(day, standby_in(filled[seat]), day.crew[next], 0, legs, departure) {
         relieved.has(seat) and called.has(called_for(filled, seat))
       }
     }

@@ -2,7 +2,7 @@
 import ./clock { Minutes }
 import ./day { Day }
 import ./duty { Person }
-import ./plan { Plan, is_stranded }
+import ./plan { Plan, Stint, is_stranded, legs_kept, standby_in }
 
 pub type Warning =
   | no_captain
@@ -17,19 +17,22 @@ pub fn warnings(day: Day, plan: Plan?) -> List<Warning> {
   // Nobody flies on short or unknown rest without a warning that names them.
   claim if plan is some(chosen) {
     every seat in 0..chosen.covers.size {
-      if doubt(day, flier(day, chosen, seat)) is some(due) { result.has(due) }
+      (if doubt(day, rostered_flier(day, chosen, seat)) is some(due) { result.has(due) })
+        and if doubt(day, standby_flier(day, chosen, seat)) is some(due) { result.has(due) }
     }
   }
 
   // Nor is a day cut short away from its base without one that names both places.
   claim if plan is some(chosen) and stranding(day, chosen) is some(due) { result.has(due) }
 
-  // Nobody else is warned of, such as someone who's replaced or was never asked.
+  // Nobody else is warned of, such as someone who flies no leg or was never asked.
   claim every warning in result {
     warning == :no_captain
       or (plan is some(chosen) and stranding(day, chosen) == warning)
-      or (plan is some(chosen)
-        and any seat in 0..chosen.covers.size { doubt(day, flier(day, chosen, seat)) == warning })
+      or (plan is some(chosen) and any seat in 0..chosen.covers.size {
+        doubt(day, rostered_flier(day, chosen, seat)) == warning
+          or doubt(day, standby_flier(day, chosen, seat)) == warning
+      })
   }
 
   var found = List<Warning>()
@@ -40,15 +43,20 @@ pub fn warnings(day: Day, plan: Plan?) -> List<Warning> {
   }
 
   for seat in 0..flown.covers.size {
-    person = flown.person_in(day, seat)
-    match person.history.rest {
-      :known(rest) if rest < day.rules.full_rest => found.push(:short_rest(person.name, rest))
-      :unknown => found.push(:unknown_rest(person.name))
-      :known(_) | :or_better(_) | :not_asked => {}
-    }
+    if about_rest(day, flown.rostered_stint(day, seat)) is some(warning) { found.push(warning) }
+    if about_rest(day, flown.standby_stint(day, seat)) is some(warning) { found.push(warning) }
   }
 
   found
+}
+
+fn about_rest(day: Day, stint: Stint?) -> Warning? {
+  person = try stint?.person
+  match person.history.rest {
+    :known(rest) if rest < day.rules.full_rest => :short_rest(person.name, rest)
+    :unknown => :unknown_rest(person.name)
+    :known(_) | :or_better(_) | :not_asked => none
+  }
 }
 
 spec fn stranding(day: Day, plan: Plan) -> Warning? {
@@ -56,13 +64,14 @@ spec fn stranding(day: Day, plan: Plan) -> Warning? {
   :away_from_base(day.legs[plan.legs - 1].to.name, day.base.name)
 }
 
-// Who flies in a seat. It's kept apart from `person_in`, so that one slip can't change both.
-spec fn flier(day: Day, plan: Plan, seat: Int) -> Person? {
-  if plan.covers.get(seat) is some(:replaced(index)) {
-    day.standbys.get(index)
-  } else {
-    day.crew.get(seat)
-  }
+// Who flies in a seat. These are kept apart from the stints, so that one slip can't change both.
+spec fn rostered_flier(day: Day, plan: Plan, seat: Int) -> Person? {
+  cover = try plan.covers.get(seat)
+  if legs_kept(cover, plan.legs) > 0 { day.crew.get(seat) } else { none }
+}
+
+spec fn standby_flier(day: Day, plan: Plan, seat: Int) -> Person? {
+  day.standbys.get(standby_in(try plan.covers.get(seat)))
 }
 
 spec fn doubt(day: Day, flying: Person?) -> Warning? {

@@ -107,15 +107,14 @@ fn measures(day: Day, plan: Plan) -> List<Text> {
   if not dropped.is_empty() { lines.push("Drop {words.list(dropped)}.") }
   for seat, cover in plan.covers {
     name = day.crew[seat].name
-    match cover {
-      :as_rostered => {}
-      :extended(minutes) => lines.push("Extend {name} by {length_text(minutes)}.")
-      :replaced(_) => {
-        standby = plan.person_in(day, seat)
-        lines.push(
-          "Call {standby.name} to replace {name}, reporting at {time_text(standby.reported)}."
-        )
-      }
+    if cover.extension > 0 {
+      lines.push("Extend {name} by {length_text(cover.extension)}.")
+    }
+
+    if plan.standby_stint(day, seat)?.person is some(standby) {
+      lines.push(
+        "Call {standby.name} to replace {name}, reporting at {time_text(standby.reported)}."
+      )
     }
   }
 

@@ -61,10 +61,10 @@ fn expect_plan(tab: BrowserTab, day: Day, plan: Plan?) {
   var steps = List<Text>(), answer = "Yes"
   for seat, cover in chosen.covers {
     name = day.crew[seat].name
-    if cover is :extended(minutes) {
-      steps.push("Extend {name} by {length_text(minutes)}.")
+    if cover.extension > 0 {
+      steps.push("Extend {name} by {length_text(cover.extension)}.")
       if answer == "Yes" { answer = "Yes, with an extension" }
-    } else if cover is :replaced(index) {
+    } else if cover.handover?.standby is some(index) {
       reporting = time_text(chosen.departure - day.rules.briefing)
       steps.push("Call {day.standbys[index].name} to replace {name}, reporting at {reporting}.")
       answer = "Only with a standby"

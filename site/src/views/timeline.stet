@@ -2,18 +2,17 @@
 import ../desk
 import ../rules/clock { digits, hour, length_text, time_text }
 import ../rules/day { Day }
-import ../rules/duty { Person }
 import ../rules/interview { person_at_best }
-import ../rules/plan { Cover, Plan }
+import ../rules/plan { Plan, Stint }
 
 // The stretch of time that the drawing covers, in whole hours.
 data Axis { first: Int, last: Int }
 
-fn Axis.covering(day: Day, plan: Plan, people: [Person]) -> Axis {
+fn Axis.covering(day: Day, plan: Plan, stints: [Stint]) -> Axis {
   var first = Int(desk.sheet.now), last = plan.departure + day.work(plan.legs)
-  for person in people {
-    first = min(first, person.reported)
-    last = max(last, person_at_best(person).must_finish(day.rules, plan.legs))
+  for stint in stints {
+    first = min(first, stint.person.reported)
+    last = max(last, limit_at_best(day, stint))
   }
 
   Axis { first: first.floor_div(hour) * hour, last: (last.floor_div(hour) + 1) * hour }
@@ -69,8 +68,8 @@ pub view Timeline(day: Day) {
 }
 
 view Lanes(day: Day, plan: Plan) {
-  people = List.filled_by(day.crew.size, seat => plan.person_in(day, seat))
-  axis = Axis.covering(day, plan, people)
+  seats = List.filled_by(day.crew.size, seat => plan.stints(day, seat))
+  axis = Axis.covering(day, plan, seats.flat_map(stints => stints))
 
   <div class="lanes">
     <div class="heading">
@@ -81,51 +80,51 @@ view Lanes(day: Day, plan: Plan) {
       </div>
       <small class="last">"Last departure"</small>
     </div>
-    for seat, person in people {
-      <div class="lane">
-        <div class="who">
-          <strong>{person.name}</strong>
-          <small>
-            if plan.covers[seat] is :replaced(_) {
-              "For {day.crew[seat].name}"
-            } else {
-              {person.role.label}
-            }
-          </small>
+    for seat, rostered in day.crew {
+      for stint in seats[seat] key stint.person.id {
+        <div class="lane">
+          <div class="who">
+            <strong>{stint.person.name}</strong>
+            <small>
+              if stint.person.id == rostered.id {
+                {rostered.role.label}
+              } else {
+                "For {rostered.name}"
+              }
+            </small>
+          </div>
+          <Track day={day} plan={plan} stint={stint} axis={axis}/>
+          <LastDeparture day={day} plan={plan} stint={stint}/>
+          <small class="span">{span(day, stint)}</small>
         </div>
-        <Track day={day} plan={plan} person={person} cover={plan.covers[seat]} axis={axis}/>
-        <LastDeparture day={day} plan={plan} person={person} cover={plan.covers[seat]}/>
-        <small class="span">{span(day, plan, person)}</small>
-      </div>
+      }
     }
     <p class="schedule">{schedule(day, plan)}</p>
   </div>
 }
 
-fn span(day: Day, plan: Plan, person: Person) -> Text {
-  limit = person.must_finish(day.rules, plan.legs)
-  at_best = person_at_best(person).must_finish(day.rules, plan.legs)
+fn limit_at_best(day: Day, stint: Stint) -> Int {
+  person_at_best(stint.person).must_finish(day.rules, stint.legs())
+}
+
+fn span(day: Day, stint: Stint) -> Text {
+  (limit, at_best) = (stint.must_finish(day.rules), limit_at_best(day, stint))
   doubt = if at_best > limit { ", or {time_text(at_best)} at best" } else { "" }
-  "From {time_text(person.reported)}, with a limit of {time_text(limit)}{doubt}"
+  "From {time_text(stint.person.reported)}, with a limit of {time_text(limit)}{doubt}"
 }
 
 fn schedule(day: Day, plan: Plan) -> Text {
   var legs = List<Text>()
   for index, leg in day.legs[..plan.legs] {
-    leaves = takeoff(day, plan, index)
+    leaves = day.takeoff(plan.departure, index)
     legs.push("{leg.from.name} → {leg.to.name} {digits(leaves)}–{digits(leaves + leg.flying)}")
   }
 
   "{legs.join(", then ")}. Duty ends at {time_text(plan.departure + day.work(plan.legs))}."
 }
 
-fn takeoff(day: Day, plan: Plan, leg: Size) -> Int {
-  plan.departure + day.legs[..leg].sum(before => before.flying + day.turnaround)
-}
-
-view Track(day: Day, plan: Plan, person: Person, cover: Cover, axis: Axis) {
-  limit = person.must_finish(day.rules, plan.legs)
-  finish = plan.departure + day.work(plan.legs)
+view Track(day: Day, plan: Plan, stint: Stint, axis: Axis) {
+  (person, limit, finish) = (stint.person, stint.must_finish(day.rules), stint.ends)
   now = desk.sheet.now
 
   <div
@@ -134,20 +133,16 @@ view Track(day: Day, plan: Plan, person: Person, cover: Cover, axis: Axis) {
     aria-label="On duty from {time_text(person.reported)} to {time_text(finish)}, with a limit of {time_text(limit)}"
   >
     <Stretch class="allowed" axis={axis} from={person.reported} to={limit}/>
-    <Stretch
-      class="open"
-      axis={axis}
-      from={limit}
-      to={person_at_best(person).must_finish(day.rules, plan.legs)}
-    />
+    <Stretch class="open" axis={axis} from={limit} to={limit_at_best(day, stint)}/>
     <Stretch class="duty" axis={axis} from={person.reported} to={finish}/>
     <Stretch class="worked" axis={axis} from={person.reported} to={now}/>
-    for index, leg in day.legs[..plan.legs] key index {
-      leaves = takeoff(day, plan, index)
+    for index in stint.from..stint.to {
+      leg = day.legs[index]
+      leaves = day.takeoff(plan.departure, index)
       <Stretch class="leg" axis={axis} from={leaves} to={leaves + leg.flying} label={leg.to.name}/>
     }
     <Stretch
-      class={if cover is :extended(_) { "extension" } else { "over" }}
+      class={if stint.extension > 0 { "extension" } else { "over" }}
       axis={axis}
       from={limit}
       to={finish}
@@ -169,17 +164,18 @@ view Stretch(class: HtmlName, axis: Axis, from: Int, to: Int, label: Str = "") {
   }
 }
 
-view LastDeparture(day: Day, plan: Plan, person: Person, cover: Cover) {
-  latest = day.latest_for(person, plan.legs)
-  spare = latest - plan.departure
-  is_open = day.latest_for(person_at_best(person), plan.legs) > latest
+// It's the last departure of the first leg that this person flies.
+view LastDeparture(day: Day, plan: Plan, stint: Stint) {
+  spare = stint.must_finish(day.rules) - stint.ends
+  latest = day.takeoff(plan.departure, stint.from) + spare
+  is_open = limit_at_best(day, stint) > stint.must_finish(day.rules)
 
   <div class="last">
     <strong>
       {time_text(latest)} if is_open { <small>" at worst"</small> }
     </strong>
-    if cover is :extended(minutes) {
-      <small class="warning">"Extended {length_text(minutes)}"</small>
+    if stint.extension > 0 {
+      <small class="warning">"Extended {length_text(stint.extension)}"</small>
     } else if spare < 0 {
       <small class="danger">"{length_text(-spare)} over"</small>
     } else {
