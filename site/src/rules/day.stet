@@ -41,6 +41,15 @@ pub fn Day.latest_for(self, person: Person, legs: Count) -> Int {
   person.must_finish(@rules, legs) - @work(legs)
 }
 
+// Whether a standby is where this leg leaves from. One who could be anywhere joins only the first.
+pub fn Day.can_join(self, standby: Person, leg: Count) -> Bool {
+  require leg < @legs.size
+  claim result == is_there(self, standby, leg)
+
+  if not standby.airport.is_blank() { return standby.airport.matches(@legs[leg].from) }
+  if @base.is_blank() { leg == 0 } else { @base.matches(@legs[leg].from) }
+}
+
 // A standby reports just in time for their briefing, so as not to use up their hours waiting.
 pub fn Day.as_called(self, standby: Person, takeoff: Int) -> Person {
   Person { ..standby, reported: max(standby.reported, takeoff - @rules.briefing) }
@@ -87,12 +96,19 @@ pub spec fn overrun(day: Day, person: Person, legs: Int, departure: Int) -> Int 
   overrun_since(day, person, person.reported, 0, legs, departure)
 }
 
-// Whether a standby can report one briefing before the leg `first`, and then fly the rest of the
-// `legs` within their limit.
+pub spec fn is_there(day: Day, standby: Person, leg: Int) -> Bool {
+  require 0 <= leg < day.legs.size
+
+  place = if standby.airport.spelling == "" { day.base } else { standby.airport }
+  if place.spelling == "" { leg == 0 } else { place.spelling == day.legs[leg].from.spelling }
+}
+
+// Whether a standby is where the leg `first` leaves from, can report one briefing before it, and
+// can then fly the rest of the `legs` within their limit.
 pub spec fn can_step_in(day: Day, standby: Person, first: Int, legs: Int, departure: Int) -> Bool {
   require 1 <= legs <= day.legs.size
 
-  if first < 0 or first >= legs { return false }
+  if first < 0 or first >= legs or not is_there(day, standby, first) { return false }
   in_the_air = day.legs[..first].sum(leg => Int(leg.flying))
   called = departure + in_the_air + first * day.turnaround - day.rules.briefing
   standby.reported <= called and overrun_since(day, standby, called, first, legs, departure) <= 0

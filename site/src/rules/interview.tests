@@ -1,5 +1,5 @@
 import ./samples {
-  at, fresh, history_of, person, random_day, round_trip, with_everyone_asked, with_history,
+  Sort, at, fresh, history_of, person, round_trip, with_everyone_asked, with_history,
 }
 
 fn asked(day: Day) -> List<Text> {
@@ -58,10 +58,10 @@ fn interviewed(told: Day) -> Day {
 }
 
 test "the interview ends with the answer that asking everyone everything would give" {
-  chance_unknown = each(0.0, 0.3, 1.0)
+  (sort, chance_unknown) = (each(Sort.all), each(0.0, 0.3, 1.0))
   var unknowns = List<Topic>()
   for seed in 0..1000 {
-    told = with_everyone_asked(random_day(seed), seed, chance_unknown)
+    told = with_everyone_asked(sort.day(seed), seed, chance_unknown)
     day = interviewed(told)
     expect (seed, outcome(day)) == (seed, outcome(told))
     expect (seed, latest_at_best(day)) == (seed, none)
@@ -77,8 +77,9 @@ test "the interview ends with the answer that asking everyone everything would g
 }
 
 test "nobody is questioned unless their answers could change the outcome" {
+  sort = each(Sort.all)
   for seed in 0..1000 {
-    day = random_day(seed)
+    day = sort.day(seed)
     for question in questions(day) {
       at_worst = with_history(at_best(day), question.person.id, question.person.history)
       expect (seed, outcome(at_worst)) != (seed, outcome(at_best(day)))

@@ -115,8 +115,9 @@ pub fn random_tour(seed: Int) -> Day {
   var crew = List<Person>()
   for id in 0..dice.rng.between(1, 3) {
     var member = random_person(edit dice, id, roles, day.expected - usual_limit, rules)
+    if dice.rng.chance(0.5) { member.history = fresh }
     lasts = dice.rng.between(fewest, legs.size)
-    over = dice.one_of([0, dice.grain, rules.max_extension, dice.minutes(-3 * hour, hour)])
+    over = dice.one_of([0, dice.grain, rules.max_extension, dice.minutes(-2 * hour, hour)])
     for _ in 0..2 {
       member.reported += day.expected - day.latest_for(member, lasts) - over
     }
@@ -125,10 +126,11 @@ pub fn random_tour(seed: Int) -> Day {
   }
 
   for id in 0..dice.rng.between(0, 5) {
-    wait = legs[..dice.rng.below(legs.size)].sum(leg => leg.flying + day.turnaround)
-    ready = day.expected + wait - rules.briefing + dice.minutes(-3 * hour, hour)
+    joins = dice.rng.below(legs.size)
+    ready = day.takeoff(day.expected, joins) - rules.briefing + dice.minutes(-90, 30)
     standby = random_person(edit dice, 10 + id, roles, ready, rules)
-    day.standbys.push(Person { ..standby, airport: dice.airport(0.3) })
+    airport = if dice.rng.chance(0.6) { legs[joins].from } else { dice.airport(0.6) }
+    day.standbys.push(Person { ..standby, airport })
   }
 
   Day { ..day, crew }

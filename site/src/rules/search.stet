@@ -2,13 +2,14 @@
 import ./clock { full_day }
 import ./day { Day, can_step_in, overrun }
 import ./duty { Person }
+import ./pairing { cover_for, may_have }
 import ./plan {
-  Cover, Handover, Kind, Plan, can_relieve, has_no_standby_twice, is_legal, is_legal_cover,
-  is_no_worse, is_permitted, standby_in,
+  Cover, Handover, Kind, Plan, can_relieve, is_legal, is_no_worse, is_permitted, standby_in,
 }
 import ./rulebook { Count }
 import ./staffing {
-  are_offered, calls_in_order, is_first_chance, is_offered, is_thrifty, needs_relief,
+  are_offered, calls_in_order, comes_before, is_drafted, is_first_chance, is_offered, is_relieved,
+  is_thrifty,
 }
 
 // The least disruptive plan, or none if not even one leg can be flown.
@@ -121,20 +122,28 @@ fn departures(day: Day) -> List<Int> {
   }
 
   var times: List<Int> = [day.expected]
-  for index, standby in day.standbys {
-    invariant every earlier in day.standbys[..index] {
-      if day.expected < ready_time(day, earlier) <= day.expected + day.rules.max_hold {
-        times.has(ready_time(day, earlier))
-      }
-    }
+  for leg in 0..day.legs.size { times += openings(day, leg) }
+  times
+}
 
-    ready = ready_time(day, standby)
+// The departures within the longest hold from which someone might newly take over before this leg.
+fn openings(day: Day, leg: Count) -> List<Int> {
+  require leg < day.legs.size
+  claim every time in result { day.expected < time <= day.expected + day.rules.max_hold }
+
+  // How long after the flight's departure a standby would report, which is negative at first.
+  lag = day.takeoff(0, leg) - day.rules.briefing
+  var times = List<Int>(), is_manned = false
+  for standby in day.standbys {
+    if not day.can_join(standby, leg) { continue }
+    is_manned = true
+    ready = standby.reported - lag
     if day.expected < ready <= day.expected + day.rules.max_hold { times.push(ready) }
   }
 
-  if not day.standbys.is_empty() {
+  if is_manned {
     for band in [day.rules.day, day.rules.evening, day.rules.night] {
-      times += daily_in_hold(day, band.starts + day.rules.briefing)
+      times += daily_in_hold(day, band.starts - lag)
     }
   }
 
@@ -158,14 +167,12 @@ fn daily_in_hold(day: Day, time: Int) -> List<Int> {
   times
 }
 
-fn ready_time(day: Day, standby: Person) -> Int { standby.reported + day.rules.briefing }
-
 // What to prefer for someone who's out of hours. Extensions call the fewest standbys, and standbys
 // give the controller an alternative.
 type FirstChoice = extension | standby
 
-// Fills each seat in turn. Any standby who can take a seat can take every seat of that role, so no
-// choice here has to be taken back.
+// Calls the soonest standby for each seat that needs one, and then pairs them. Nobody who could
+// wait for a later standby is the worse for a sooner one, so no call has to be taken back.
 fn attempt(day: Day, legs: Count, departure: Int, first_choice: FirstChoice) -> Plan? {
   require 1 <= legs <= day.legs.size
   require day.expected <= departure <= day.expected + day.rules.max_hold
@@ -183,106 +190,100 @@ fn attempt(day: Day, legs: Count, departure: Int, first_choice: FirstChoice) -> 
 
   var covers = List<Cover>()
   for seat, person in day.crew {
-    invariant covers.size == seat and has_no_standby_twice(covers)
-    invariant every done in 0..seat {
-      is_legal_cover(day, day.crew[done], legs, departure, covers[done])
-    }
-
+    invariant covers.size == seat and is_drafted(day, legs, departure, covers)
     invariant is_thrifty(day, legs, departure, covers)
+      and calls_in_order(day, legs, departure, covers)
 
-    if departure <= day.latest_for(person, legs) {
-      covers.push(Cover {})
+    staying = cover_for(day, person, legs, departure, none)
+    if may_have(day, person, staying.extension) {
+      covers.push(staying)
       continue
     }
 
-    extension = extension_for(day, person, legs, departure)
-    standby = standby_for(day, person, legs, departure, covers)
+    relief = standby_for(day, person, legs, departure, covers)
 
     // Giving up here is right, since no other choices would have left a standby for this seat.
     prove every other: List<Cover> {
-      if extension is none and standby is none {
-        not staffing.relieves_all(day, legs, departure, other)
-      }
+      if relief is none { not staffing.relieves_all(day, legs, departure, other) }
     } by {
-      staffing.shortage_is_real(day, legs, departure, covers, other)
+      staffing.shortage_is_real(day, legs, departure, covers, seat, legs, other)
     }
 
-    covers.push(extension else try standby)
+    covers.push(try relief)
   }
 
   if first_choice == :standby { call_spare_standbys(day, legs, departure, edit covers) }
+  if not pairing.pair(day, legs, departure, edit covers) { return none }
   if is_held_for_nobody(day, legs, departure, covers) { return none }
   Plan { legs, departure, covers }
 }
 
 // The standbys who are left over take the place of people who'd be extended even with no hold.
 fn call_spare_standbys(day: Day, legs: Count, departure: Int, edit covers: List<Cover>) {
-  proved require is_legal(day, Plan { legs, departure, covers })
+  proved require covers.size == day.crew.size and is_drafted(day, legs, departure, covers)
   proved require calls_in_order(day, legs, departure, covers)
-  claim is_legal(day, Plan { legs, departure, covers })
+  claim covers.size == day.crew.size and is_drafted(day, legs, departure, covers)
   claim calls_in_order(day, legs, departure, covers)
 
   for seat, person in day.crew {
-    if covers[seat].extension > 0
+    if covers[seat].handover is none
+        and covers[seat].extension > 0
         and is_out_of_hours(day, person, legs)
-        and standby_for(day, person, legs, departure, covers) is some(standby) {
-      covers[seat] = standby
+        and standby_for(day, person, legs, departure, covers) is some(relief) {
+      covers[seat] = relief
     }
   }
 }
 
-fn extension_for(day: Day, person: Person, legs: Count, departure: Int) -> Cover? {
-  require 1 <= legs <= day.legs.size and departure > day.latest_for(person, legs)
-  claim (result is none) == needs_relief(day, person, legs, departure)
-  claim if result is some(cover) {
-    cover.extension > 0 and is_legal_cover(day, person, legs, departure, cover)
-  }
-
-  minutes = departure - day.latest_for(person, legs)
-  if minutes > day.rules.max_extension { return none }
-  if person.obstacle_to_extension(day.rules) is not none { return none }
-  Cover { extension: minutes }
-}
-
-// The first standby in the list who can take this person's seat, and hasn't taken another.
+// Of the standbys who haven't taken another seat, the one who can take this person's soonest, and
+// then the first in the list. The person may not be able to get there.
 fn standby_for(day: Day, person: Person, legs: Count, departure: Int, filled: [Cover]) -> Cover? {
   require 1 <= legs <= day.legs.size
   claim every index in 0..day.standbys.size {
-    if can_relieve(day, index, person, 0, legs, departure)
-        and not filled.has(Cover { handover: Handover { standby: index, leg: 0 } }) {
-      result is some(called) and standby_in(called) <= index
+    every leg in 0..legs {
+      if can_relieve(day, index, person, leg, legs, departure) and not is_called(filled, index) {
+        result is some(cover) and not comes_before(index, leg, cover)
+      }
     }
   }
 
   claim if result is some(cover) {
-    can_relieve(day, standby_in(cover), person, 0, legs, departure) and not filled.has(cover)
+    is_relieved(day, person, legs, departure, cover)
+      and staffing.is_drafted_cover(day, person, legs, departure, cover)
+      and not is_called(filled, standby_in(cover))
   }
 
-  for index, standby in day.standbys {
-    if standby.role != person.role
-        or filled.has(Cover { handover: Handover { standby: index, leg: 0 } }) {
-      continue
-    }
-
-    if can_fly(day, standby, legs, departure) {
-      return Cover { handover: Handover { standby: index, leg: 0 } }
+  for leg in 0..legs {
+    for index, standby in day.standbys {
+      if standby.role != person.role or not day.can_join(standby, leg) { continue }
+      if not is_called(filled, index) and can_fly(day, standby, leg, legs, departure) {
+        return cover_for(day, person, legs, departure, Handover { standby: index, leg })
+      }
     }
   }
 
   none
 }
 
-fn can_fly(day: Day, standby: Person, legs: Count, departure: Int) -> Bool {
-  require 1 <= legs <= day.legs.size
-  claim result == can_step_in(day, standby, 0, legs, departure)
+fn is_called(covers: [Cover], index: Int) -> Bool {
+  covers.any(cover => cover.handover is some(handover) and handover.standby == index)
+}
 
-  ready_time(day, standby) <= departure
-    and departure <= day.latest_for(day.as_called(standby, departure), legs)
+// Whether a standby can take over before the leg `first`, and fly the rest of the `legs`.
+fn can_fly(day: Day, standby: Person, first: Count, legs: Count, departure: Int) -> Bool {
+  require first < legs <= day.legs.size
+  claim result == can_step_in(day, standby, first, legs, departure)
+
+  takeoff = day.takeoff(departure, first)
+  day.can_join(standby, first)
+    and standby.reported + day.rules.briefing <= takeoff
+    and departure + day.work(legs)
+      <= day.as_called(standby, takeoff).must_finish(day.rules, legs - first)
 }
 
 fn is_held_for_nobody(day: Day, legs: Count, departure: Int, covers: [Cover]) -> Bool {
   departure > day.expected and not covers.any(cover => {
-    cover.handover is some(handover)
-      and not can_fly(day, day.standbys[handover.standby], legs, departure - 1)
+    cover.handover is some(Handover { standby, leg })
+      and not can_fly(day, day.standbys[standby], leg, legs, departure - 1)
   })
 }

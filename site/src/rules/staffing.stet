@@ -2,40 +2,80 @@
 //
 // For any number of legs, there's a first minute at which the standbys can relieve everyone who has
 // to be. The best plan leaves then, and calls a standby for nobody else.
-import ./day { Day, overrun }
-import ./duty { Person, may_be_extended }
+import ./day { Day }
+import ./duty { Person }
 import ./plan {
-  Cover, Handover, Plan, can_relieve, has_no_standby_twice, is_legal, is_no_worse, is_permitted,
-  standby_in,
+  Cover, Plan, can_relieve, has_no_standby_twice, is_allowed, is_legal, is_no_worse, is_permitted,
+  legs_kept, minutes_needed, standby_in,
 }
 
-// Someone who's out of hours, beyond what an extension could mend.
+// Someone who can't fly the first `legs` legs, even with an extension.
 pub spec fn needs_relief(day: Day, person: Person, legs: Int, departure: Int) -> Bool {
-  require 1 <= legs <= day.legs.size
-
-  over = overrun(day, person, legs, departure)
-  over > 0 and (over > day.rules.max_extension or not may_be_extended(person.history, day.rules))
+  not is_allowed(day, person, minutes_needed(day, person, legs, departure))
 }
 
-// Whether nobody is called while a standby who's higher in the list could have come instead.
+// Whether someone can fly as far as their handover, or to the end if they have none.
+pub spec fn can_get_there(day: Day, person: Person, legs: Int, departure: Int, cover: Cover) -> Bool {
+  not needs_relief(day, person, legs_kept(cover, legs), departure)
+}
+
+// Whether the cover has a standby, who can take over this person's seat where it says.
+pub spec fn is_relieved(day: Day, person: Person, legs: Int, departure: Int, cover: Cover) -> Bool {
+  1 <= legs <= day.legs.size
+    and can_relieve(day, standby_in(cover), person, legs_kept(cover, legs), legs, departure)
+}
+
+// Whether a standby takes over some seat, before this leg or an earlier one.
+pub spec fn is_called_by(covers: [Cover], index: Int, leg: Int) -> Bool {
+  any seat in 0..covers.size { standby_in(covers[seat]) == index and legs_kept(covers[seat], 0) <= leg }
+}
+
+// Whether each standby joins at the earliest leg that they can, and nobody is called while another
+// could have come instead who'd take over sooner, or as soon and is higher in the list.
 pub spec fn calls_in_order(day: Day, legs: Int, departure: Int, covers: [Cover]) -> Bool {
   1 <= legs <= day.legs.size and covers.size <= day.crew.size and every seat in 0..covers.size {
-    every higher in 0..min(standby_in(covers[seat]), day.standbys.size) {
-      if can_relieve(day, higher, day.crew[seat], 0, legs, departure) {
-        covers.has(Cover { handover: Handover { standby: higher, leg: 0 } })
+    every index in 0..day.standbys.size {
+      every leg in 0..legs {
+        if comes_before(index, leg, covers[seat])
+            and can_relieve(day, index, day.crew[seat], leg, legs, departure) {
+          is_called_by(covers, index, leg)
+        }
       }
     }
   }
 }
 
-// Whether these covers give a different standby to everyone who needs one.
+pub spec fn comes_before(index: Int, leg: Int, cover: Cover) -> Bool {
+  cover.handover is some(chosen) and (leg < chosen.leg or (leg == chosen.leg and index < chosen.standby))
+}
+
+// Whether the seats that are filled so far are legal, except that people may not be able to get to
+// their handovers.
+pub spec fn is_drafted(day: Day, legs: Int, departure: Int, covers: [Cover]) -> Bool {
+  1 <= legs <= day.legs.size
+    and covers.size <= day.crew.size
+    and has_no_standby_twice(covers)
+    and every seat in 0..covers.size { is_drafted_cover(day, day.crew[seat], legs, departure, covers[seat]) }
+}
+
+pub spec fn is_drafted_cover(day: Day, person: Person, legs: Int, departure: Int, cover: Cover) -> Bool {
+  cover.extension == minutes_needed(day, person, legs_kept(cover, legs), departure)
+    and if cover.handover is none {
+      not needs_relief(day, person, legs, departure)
+    } else {
+      is_relieved(day, person, legs, departure, cover)
+    }
+}
+
+// Whether these covers give a different standby to everyone who needs one, and soon enough.
 pub spec fn relieves_all(day: Day, legs: Int, departure: Int, covers: [Cover]) -> Bool {
   1 <= legs <= day.legs.size
     and covers.size == day.crew.size
     and has_no_standby_twice(covers)
     and every seat in 0..covers.size {
       if needs_relief(day, day.crew[seat], legs, departure) {
-        can_relieve(day, standby_in(covers[seat]), day.crew[seat], 0, legs, departure)
+        is_relieved(day, day.crew[seat], legs, departure, covers[seat])
+          and can_get_there(day, day.crew[seat], legs, departure, covers[seat])
       }
     }
 }
@@ -52,55 +92,55 @@ pub spec fn is_first_chance(day: Day, legs: Int, departure: Int) -> Bool {
 
 // Whether the seats that are filled so far use a standby just where they have to.
 pub spec fn is_thrifty(day: Day, legs: Int, departure: Int, covers: [Cover]) -> Bool {
-  1 <= legs <= day.legs.size and covers.size <= day.crew.size and every seat in 0..covers.size {
-    if needs_relief(day, day.crew[seat], legs, departure) {
-      can_relieve(day, standby_in(covers[seat]), day.crew[seat], 0, legs, departure)
-    } else {
-      covers[seat].handover is none
-    }
+  covers.size <= day.crew.size and every seat in 0..covers.size {
+    (covers[seat].handover is not none) == needs_relief(day, day.crew[seat], legs, departure)
   }
 }
 
-// If thrifty choices leave no standby for the next seat, then so would any others, since more
-// people of that role need one than there are.
+// Whether a seat has the same role as this person's, and changes hands before they've flown `reach`
+// legs.
+pub spec fn competes(day: Day, covers: [Cover], seat: Int, person: Person, reach: Int) -> Bool {
+  0 <= seat < covers.size
+    and seat < day.crew.size
+    and day.crew[seat].role == person.role
+    and legs_kept(covers[seat], reach) < reach
+}
+
+// The person in the seat `stuck` can't fly `reach` legs. If everyone who could take over sooner has
+// gone to others who can't either, then no choices would do, since more need one than there are.
 pub proof fn shortage_is_real(
   day: Day,
   legs: Int,
   departure: Int,
   filled: [Cover],
+  stuck: Int,
+  reach: Int,
   other: [Cover],
 ) {
-  require is_thrifty(day, legs, departure, filled) and filled.size < day.crew.size
-  require needs_relief(day, day.crew[filled.size], legs, departure)
+  require is_drafted(day, legs, departure, filled) and 0 <= stuck < day.crew.size and 1 <= reach <= legs
+  require needs_relief(day, day.crew[stuck], reach, departure)
+  require not competes(day, filled, stuck, day.crew[stuck], reach)
+  require every seat in 0..filled.size {
+    if competes(day, filled, seat, day.crew[stuck], reach) {
+      needs_relief(day, day.crew[seat], reach, departure)
+    }
+  }
+
   require every index in 0..day.standbys.size {
-    if can_relieve(day, index, day.crew[filled.size], 0, legs, departure) {
-      any seat in 0..filled.size { standby_in(filled[seat]) == index }
+    every leg in 0..reach {
+      if can_relieve(day, index, day.crew[stuck], leg, legs, departure) {
+        is_called_by(filled, index, leg)
+      }
     }
   }
 
   claim not relieves_all(day, legs, departure, other)
 
   if relieves_all(day, legs, departure, other) {
-    next = filled.size
-    relieved = range_list(0, next).filter(seat => {
-      0 <= seat < next
-        and day.crew[seat].role == day.crew[next].role
-        and filled[seat].handover is not none
-    })
-
+    person = day.crew[stuck]
+    relieved = range_list(0, filled.size).filter(seat => competes(day, filled, seat, person, reach))
     called = relieved.map(seat => called_for(filled, seat))
-    needy = relieved + [next]
-    prove every seat in needy {
-      0 <= seat <= next
-        and can_relieve(day, called_for(other, seat), day.crew[next], 0, legs, departure)
-    }
-
-    prove every seat in 0..next {
-      if can_relieve(day, standby_in(filled[seat]), day.crew[next], 0, legs, departure) {
-        relieved.has(seat) and called.has(called_for(filled, seat))
-      }
-    }
-
+    needy = relieved + [stuck]
     prove every seat in needy { called.has(called_for(other, seat)) }
     pigeonhole(needy, seat => called_for(other, seat), called)
   }
@@ -141,6 +181,7 @@ pub spec fn are_offered(day: Day, legs: Int, departures: [Int], plans: [Plan]) -
 // With the thrifty plan for each first chance, a list has one that's as good as any rival.
 pub proof fn nothing_is_missed(day: Day, plans: [Plan], rival: Plan) {
   require is_permitted(day, rival) and every plan in plans { is_legal(day, plan) }
+  require every plan in plans { calls_in_order(day, plan.legs, plan.departure, plan.covers) }
   require every time in day.expected..=rival.departure { is_offered(day, rival.legs, time, plans) }
   claim any plan in plans { is_no_worse(day, plan, rival) }
 
@@ -159,6 +200,7 @@ pub proof fn nothing_is_missed(day: Day, plans: [Plan], rival: Plan) {
 // A thrifty plan is as good as any that flies the same legs and leaves no sooner.
 proof fn thrifty_is_best(day: Day, plan: Plan, rival: Plan) {
   require is_legal(day, plan) and is_thrifty(day, plan.legs, plan.departure, plan.covers)
+  require calls_in_order(day, plan.legs, plan.departure, plan.covers)
   require is_permitted(day, rival) and rival.legs == plan.legs and rival.departure >= plan.departure
   claim is_no_worse(day, plan, rival)
 }

@@ -1,5 +1,5 @@
 import ../rules/history { History }
-import ../rules/samples { history_of, random_day, with_everyone_asked, with_history }
+import ../rules/samples { Sort, history_of, with_everyone_asked, with_history }
 import ../rules/search
 
 // Whatever is said of `day` without a doubt has to be true of `told`, where everyone was asked.
@@ -38,8 +38,9 @@ fn expect_true_objection(seed: Int, kind: Kind, said: Str, told: Day) {
 }
 
 test "once there's a verdict, nothing that's said would be made false by a skipped question" {
+  sort = each(Sort.all)
   for seed in 0..2000 {
-    told = with_everyone_asked(random_day(seed), seed, 0.1)
+    told = with_everyone_asked(sort.day(seed), seed, 0.1)
     var day = told
     for someone in told.crew + told.standbys { day = with_history(day, someone.id, History {}) }
     loop {
