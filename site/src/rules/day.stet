@@ -11,6 +11,7 @@ pub data Leg { from: Airport, to: Airport, flying: Minutes }
 // A standby's `reported` is the soonest that they could report. `as_called` says when they would.
 pub data Day {
   rules: Rulebook,
+  now: Time,
   expected: Time,
   base: Airport = Airport {},
   legs: List<Leg>,

@@ -1,9 +1,10 @@
-import ./samples { random_flight }
+import ./samples { Sort, random_flight }
 
 test "every delay is in just one period, whose kind is what that delay is recommended" {
+  sort = each(Sort.all)
   var most_periods = 0
   for seed in 0..150 {
-    (sheet, rules) = random_flight(seed)
+    (sheet, rules) = random_flight(seed, sort: sort)
     periods = outlook(sheet, rules)
     for delay in 0..=12 * 60 {
       day = Sheet { ..sheet, delay }.day(rules) else panic("the crew has reported")

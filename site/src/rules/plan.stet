@@ -44,6 +44,12 @@ pub fn Plan.standby_stint(self, day: Day, seat: Size) -> Stint? {
   Stint { person, from: leg, to: @legs, ends: @departure + day.work(@legs) }
 }
 
+// The last minute at which a standby can be called, and still have all their notice.
+pub fn Plan.last_call(self, day: Day, handover: Handover) -> Int {
+  notice = day.standbys[handover.standby].reported - day.now
+  day.takeoff(@departure, handover.leg) - day.rules.briefing - notice
+}
+
 // Everyone who flies in a seat, in the order that they do.
 pub fn Plan.stints(self, day: Day, seat: Size) -> List<Stint> {
   var stints = List<Stint>()

@@ -33,7 +33,7 @@ pub fn round_trip(expected: Time, crew: List<Person>, standbys: List<Person> = [
     Leg { from: Airport("OPO"), to: Airport("MAD"), flying: 60 },
     Leg { from: Airport("MAD"), to: Airport("OPO"), flying: 80 },
   ]
-  Day { rules: Rulebook {}, expected, legs, turnaround: 40, crew, standbys }
+  Day { rules: Rulebook {}, now: 0, expected, legs, turnaround: 40, crew, standbys }
 }
 
 // A day that's close to its limits, at any hour that a flight can be expected, and under a rulebook
@@ -77,7 +77,7 @@ pub fn random_day(seed: Int) -> Day {
   }
 
   // Chance alone seldom puts anyone at the edge of their limit or of the longest extension.
-  day = Day { rules, expected, legs, turnaround, crew, standbys }
+  day = Day { rules, now: 0, expected, legs, turnaround, crew, standbys }
   for edit member in crew {
     if dice.rng.chance(0.25) { continue }
     (longest, step) = (rules.max_extension, dice.grain)
@@ -143,9 +143,9 @@ pub fn Sort.day(self, seed: Int) -> Day {
   if self == :tour { random_tour(seed) } else { random_day(seed) }
 }
 
-// What a controller would have entered on a day much like `random_day`, before any interview.
-pub fn random_flight(seed: Int) -> (Sheet, Rulebook) {
-  day = random_day(seed)
+// What a controller would have entered on a day much like a generated one, before any interview.
+pub fn random_flight(seed: Int, sort: Sort = :plain) -> (Sheet, Rulebook) {
+  day = sort.day(seed)
   var dice = Dice.new(seed), stops = List<Stop>(), people = List<Entry>()
   now = day.expected - dice.minutes(0, 2 * hour) - day.rules.briefing
   delay = dice.minutes(0, 4 * hour)
@@ -153,7 +153,8 @@ pub fn random_flight(seed: Int) -> (Sheet, Rulebook) {
   // Two in three are moved to either side of midnight, where times fall on different days.
   shift = [at(23, 45) - now, at(0, 15) - now, 0][seed % 3]
   for index, leg in day.legs {
-    stops.push(Stop { id: index, airport: "P{index + 1}", flying: leg.flying })
+    airport = if sort == :tour { typed(leg.to) } else { "P{index + 1}" }
+    stops.push(Stop { id: index, airport, flying: leg.flying })
   }
 
   for member in day.crew {
@@ -172,7 +173,7 @@ pub fn random_flight(seed: Int) -> (Sheet, Rulebook) {
 
   for standby in day.standbys {
     post = Post.on_standby(max(0, standby.reported - now))
-    people.push(Entry { id: standby.id, name: standby.name, role: standby.role, post })
+    people.push(Entry { id: standby.id, name: standby.name, role: standby.role, post, airport: typed(standby.airport) })
   }
 
   dice.rng.shuffle(edit people)
@@ -181,7 +182,8 @@ pub fn random_flight(seed: Int) -> (Sheet, Rulebook) {
     now: time_of_day(now + shift),
     scheduled: time_of_day(day.expected - delay + shift),
     delay,
-    origin: "P0",
+    base: typed(day.base),
+    origin: if sort == :tour { typed(day.legs[0].from) } else { "P0" },
     stops,
     turnaround: day.turnaround,
     people,
@@ -189,6 +191,8 @@ pub fn random_flight(seed: Int) -> (Sheet, Rulebook) {
 
   (sheet, day.rules)
 }
+
+fn typed(airport: Airport) -> Text { if airport.is_blank() { "" } else { airport.name } }
 
 // Every time on one day is a multiple of `grain`. A coarse one makes ties common.
 pub data Dice { rng: random.Rng, grain: Int }

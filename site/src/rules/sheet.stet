@@ -207,6 +207,7 @@ pub fn Sheet.day(self, rules: Rulebook) -> Day? {
   // The flight and the rulebook are as they were entered, too.
   claim if result is some(judged) {
     judged.rules == rules
+      and judged.now == @now
       and judged.expected == @expected()
       and judged.turnaround == @turnaround
       and judged.legs.size == @stops.size
@@ -236,6 +237,7 @@ pub fn Sheet.day(self, rules: Rulebook) -> Day? {
   if crew.is_empty() { return none }
   Day {
     rules,
+    now: @now,
     expected: @expected(),
     base: Airport(@base),
     legs: @legs(),

@@ -111,14 +111,21 @@ fn measures(day: Day, plan: Plan) -> List<Text> {
       lines.push("Extend {name} by {length_text(cover.extension)}.")
     }
 
-    if plan.standby_stint(day, seat)?.person is some(standby) {
-      lines.push(
-        "Call {standby.name} to replace {name}, reporting at {time_text(standby.reported)}."
-      )
-    }
+    lines += handing_over(day, plan, seat)
   }
 
   lines
+}
+
+// Someone who's replaced before the first leg has no landing left for their duty to end after.
+fn handing_over(day: Day, plan: Plan, seat: Size) -> List<Text> {
+  handover = plan.covers[seat].handover else return []
+  standby = plan.standby_stint(day, seat)?.person else panic("a handover has a standby")
+  (name, place) = (day.crew[seat].name, day.legs[handover.leg].from.name)
+  (by, reporting) = (time_text(plan.last_call(day, handover)), time_text(standby.reported))
+  call = "Call {standby.name} by {by} to replace {name} in {place} before leg {handover.leg + 1}, reporting at {reporting}."
+  own = plan.rostered_stint(day, seat) else return [call]
+  [call, "{name}'s duty ends in {place} at {time_text(own.ends)}."]
 }
 
 fn departure(day: Day, plan: Plan) -> Text {
@@ -178,10 +185,21 @@ fn why_not_extended(day: Day, person: Person) -> Text? {
 fn why_no_standby(day: Day, over: [Person]) -> Text {
   stuck = over.filter(person => why_not_extended(day, person) is not none)
   needy = if stuck.is_empty() { over[..] } else { stuck[..] }
-  if needy.first_where(person => not day.standbys.any(it => it.role == person.role))
-      is some(person) {
-    return "There's no {person.role.noun} on standby."
+  for person in needy {
+    of_role = day.standbys.filter(it => it.role == person.role)
+    if of_role.is_empty() { return "There's no {person.role.noun} on standby." }
+    if not of_role.any(standby => is_along_the_route(day, standby)) {
+      return "There's no {person.role.noun} on standby along the route."
+    }
   }
 
   "The standbys can't make up a legal crew by {time_text(day.expected + day.rules.max_hold)}."
+}
+
+fn is_along_the_route(day: Day, standby: Person) -> Bool {
+  for leg in 0..day.legs.size {
+    if day.can_join(standby, leg) { return true }
+  }
+
+  false
 }

@@ -22,6 +22,12 @@ fn expect_only_truth(seed: Int, day: Day, told: Day) {
 
 fn expect_true_objection(seed: Int, kind: Kind, said: Str, told: Day) {
   expect (seed, said, search.best_of_kind(told, kind)) == (seed, said, none)
+  for standby in told.standbys {
+    if not said.contains("no {standby.role.noun} on standby") { continue }
+    expect (seed, said.ends_with("along the route.")) == (seed, true)
+    for leg in 0..told.legs.size { expect (seed, told.can_join(standby, leg)) == (seed, false) }
+  }
+
   late = told.crew.filter(person => told.latest_for(person, told.legs.size) < told.expected)
   for person in told.crew {
     over = length_text(told.expected - told.latest_for(person, told.legs.size))

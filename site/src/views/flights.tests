@@ -7,7 +7,7 @@ import ../rules/history { Answer, Topic }
 import ../rules/interview
 import ../rules/plan { Kind, Plan }
 import ../rules/rulebook { Rulebook }
-import ../rules/samples { Dice, random_flight, random_truth }
+import ../rules/samples { Dice, Sort, random_flight, random_truth }
 import ../rules/search
 import ../rules/sheet { Sheet }
 import ./pages { answer_exactly, enter, latest, note, open_with, question, saved, verdict }
@@ -58,37 +58,52 @@ fn expect_plan(tab: BrowserTab, day: Day, plan: Plan?) {
     return
   }
 
+  // When the aircraft leaves each airport, or would, and when a duty that ends there is over.
+  var leaves: List<Int> = [chosen.departure], off_duty: List<Int> = [0]
+  for index, leg in day.legs {
+    off_duty.push(leaves[index] + leg.flying + day.rules.wrap_up)
+    leaves.push(leaves[index] + leg.flying + day.turnaround)
+  }
+
+  places = [day.legs[0].from.name] + day.legs.map(leg => leg.to.name)
   var steps = List<Text>(), answer = "Yes"
   for seat, cover in chosen.covers {
     name = day.crew[seat].name
     if cover.extension > 0 {
       steps.push("Extend {name} by {length_text(cover.extension)}.")
       if answer == "Yes" { answer = "Yes, with an extension" }
-    } else if cover.handover?.standby is some(index) {
-      reporting = time_text(chosen.departure - day.rules.briefing)
-      steps.push("Call {day.standbys[index].name} to replace {name}, reporting at {reporting}.")
-      answer = "Only with a standby"
     }
+
+    handover = cover.handover else continue
+    (standby, leg) = (day.standbys[handover.standby], handover.leg)
+    some(:on_standby(notice)) =
+      saved(tab).sheet.entry(standby.id)?.post else panic("they're on standby")
+    reporting = leaves[leg] - day.rules.briefing
+    steps.push(
+      "Call {standby.name} by {time_text(reporting - notice)} to replace {name} in {places[leg]} before leg {leg + 1}, reporting at {time_text(reporting)}."
+    )
+    if leg > 0 {
+      steps.push("{name}'s duty ends in {places[leg]} at {time_text(off_duty[leg])}.")
+    }
+
+    answer = "Only with a standby"
   }
 
   var shown = tab.texts(css(".chosen li"))
   if chosen.legs < day.legs.size {
-    expect shown.remove(0).starts_with("Drop P{chosen.legs} → P{chosen.legs + 1}")
+    expect shown.remove(0).starts_with("Drop {places[chosen.legs]} → {places[chosen.legs + 1]}")
     answer = "Only part of the day"
   }
 
-  landing = chosen.departure
-    + day.legs[..chosen.legs].sum(it => it.flying + day.turnaround)
-    - day.turnaround
   last = shown.pop() else ""
   expect last.starts_with("Depart at {time_text(chosen.departure)}")
-  expect last.ends_with("in P{chosen.legs} at {time_text(landing + day.rules.wrap_up)}.")
+  expect last.ends_with("in {places[chosen.legs]} at {time_text(off_duty[chosen.legs])}.")
   expect (verdict(tab), shown) == (answer, steps)
 }
 
 // The flight's sheet as it would be if everyone were asked everything.
-fn with_every_answer(seed: Int) -> Sheet {
-  (blank, rules) = random_flight(seed)
+fn with_every_answer(seed: Int, sort: Sort = :plain) -> Sheet {
+  (blank, rules) = random_flight(seed, sort: sort)
   var dice = Dice.new(-seed), sheet = blank
   for entry in blank.people {
     truth = random_truth(edit dice, rules)
@@ -108,12 +123,36 @@ test "the flights reach every outcome, or the test below shows little" {
   expect days.any(day => day.expected >= 24 * 60) and days.any(day => day.latest() < 0)
 }
 
+// The seeds of the first tours on which a seat changes hands on the way.
+fn handovers(count: Int) -> List<Int> {
+  var seeds = List<Int>(), seed = 0
+  while seeds.size < count {
+    day = day_of(with_every_answer(seed, sort: :tour), random_flight(seed, sort: :tour).1)
+    covers = search.recommend(day)?.covers else []
+    if covers.any(cover => cover.handover is some(handover) and handover.leg > 0) {
+      seeds.push(seed)
+    }
+
+    seed += 1
+  }
+
+  seeds
+}
+
 test "an interview on the page ends with what asking everyone everything would give"
     with test_tabs {
   set_time_limit(120s)
-  seed = each(0..flights)
-  (blank, rules) = random_flight(seed)
-  everything = with_every_answer(seed)
+  expect_whole_interview(each(0..flights), :plain)
+}
+
+test "so does one about a flight with a handover" with test_tabs {
+  set_time_limit(120s)
+  expect_whole_interview(each(handovers(10)), :tour)
+}
+
+fn expect_whole_interview(seed: Int, sort: Sort) {
+  (blank, rules) = random_flight(seed, sort: sort)
+  everything = with_every_answer(seed, sort: sort)
   told = day_of(everything, rules)
   var sheet = copy blank
   tab = open_with(sheet, rules: rules)
@@ -176,14 +215,17 @@ test "an interview that began under an easier rulebook ends as if it had begun u
 
 // Who flies is read from the page's own steps, and their rest from what was entered.
 fn warnings_due(tab: BrowserTab, sheet: Sheet, rules: Rulebook) -> List<Text> {
-  steps = tab.texts(css(".chosen li")).join(" ")
+  lines = tab.texts(css(".chosen li"))
+  steps = lines.join(" ")
   var due = List<Text>()
   if sheet.crew().all(entry => entry.role != :captain) { due.push("The crew has no captain.") }
   for entry in sheet.people {
     flies = if entry.is_standby() {
-      steps.contains("Call {entry.name} to")
+      steps.contains("Call {entry.name} by")
     } else {
-      steps.contains("Depart at") and not steps.contains("replace {entry.name},")
+      steps.contains("Depart at") and not lines.any(line => {
+        line.contains("replace {entry.name} in") and line.contains("before leg 1,")
+      })
     }
 
     if not flies { continue }
@@ -217,4 +259,14 @@ test "a note warns of just those who fly on short or unknown rest, and of a miss
   for part in ["no captain", "isn't known", "short of", "Person 10"] {
     expect all_due.any(warning => warning.contains(part))
   }
+}
+
+test "a note warns of both people in a shared seat" with test_tabs {
+  set_time_limit(120s)
+  seed = each(handovers(10))
+  (sheet, rules) = (with_every_answer(seed, sort: :tour), random_flight(seed, sort: :tour).1)
+  tab = open_with(sheet, rules: rules)
+  given = note(tab).filter_map(line => line.strip_prefix("Warning: ").map(it => Text(it)))
+  expect given.filter(it => not it.starts_with("The day ends")).sorted()
+    == warnings_due(tab, sheet, rules)
 }

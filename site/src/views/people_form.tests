@@ -27,7 +27,7 @@ test "a new standby of the right role saves the last leg" {
   enter(tab, "Notice for standby 2", "50")
   tab.click("Interview")
   expect tab.texts(css(".chosen li"))[0]
-    == "Call Rui Sousa to replace Yaiza Medina, reporting at 00:10 tomorrow."
+    == "Call Rui Sousa by 23:20 to replace Yaiza Medina in LPA before leg 1, reporting at 00:10 tomorrow."
 }
 
 test "removing someone takes their limit away, and Undo brings back their answers" {

@@ -26,7 +26,7 @@ test "a rested captain is extended, and the costlier ways are listed" {
   // Holding for Henrik would take Tomás over his limit too, and his allowance isn't known.
   expect others(tab) == [
     "No. Over the limit: Inês Carvalho by 40 min.",
-    "Possible, but more disruptive. Call Henrik Dahl to replace Inês Carvalho, reporting at 14:55. Call Priya Nair to replace Tomás Reyes, reporting at 14:55. Hold until 15:25.",
+    "Possible, but more disruptive. Call Henrik Dahl by 13:40 to replace Inês Carvalho in OPO before leg 1, reporting at 14:55. Call Priya Nair by 14:10 to replace Tomás Reyes in OPO before leg 1, reporting at 14:55. Hold until 15:25.",
     "Possible, but more disruptive. Drop MAD → OPO.",
   ]
 }
@@ -46,7 +46,7 @@ test "an allowance that's used up, or unknown, rules out an extension" {
   tab.click("None")
   expect chosen(tab) == [
     "Call a standby",
-    "Call Henrik Dahl to replace Inês Carvalho, reporting at 14:55.",
+    "Call Henrik Dahl by 13:40 to replace Inês Carvalho in OPO before leg 1, reporting at 14:55.",
     "Extend Tomás Reyes by 10 min.",
     "Depart at 15:25, after holding for 20 min. Duty ends in OPO at 18:45.",
   ]
@@ -61,7 +61,8 @@ test "a minute short of a full rest rules out an extension" {
 
 test "the standby who's named is the one who can be there first" {
   tab = open_with(Example.no_allowance.sheet())
-  expect chosen(tab)[1] == "Call Noor Aziz to replace Sami Haddad, reporting at 16:45."
+  expect chosen(tab)[1]
+    == "Call Noor Aziz by 16:05 to replace Sami Haddad in EDI before leg 1, reporting at 16:45."
 }
 
 test "with no captain on standby, the last leg is dropped" {
@@ -98,7 +99,7 @@ test "the recommendation can be copied as a note" {
     Tern 88 is expected to leave EDI at 16:50.
     Latest departure: 16:25, set by Sami Haddad.
     Recommended: Call a standby.
-    Call Noor Aziz to replace Sami Haddad, reporting at 16:45.
+    Call Noor Aziz by 16:05 to replace Sami Haddad in EDI before leg 1, reporting at 16:45.
     Depart at 17:15, after holding for 25 min. Duty ends in OSL at 20:30.
     """
 }
@@ -210,8 +211,8 @@ test "a standby isn't brought in early, to run out of hours waiting for another"
   sheet.change_stop(1, leg => leg.flying = 11 * 60)
   expect chosen(open_with(sheet)) == [
     "Call 2 standbys",
-    "Call Henrik Dahl to replace Inês Carvalho, reporting at 15:00.",
-    "Call Priya Nair to replace Tomás Reyes, reporting at 15:00.",
+    "Call Henrik Dahl by 14:00 to replace Inês Carvalho in OPO before leg 1, reporting at 15:00.",
+    "Call Priya Nair by 14:40 to replace Tomás Reyes in OPO before leg 1, reporting at 15:00.",
     "Depart at 15:30, after holding for 30 min. Duty ends in MAD at 02:45 tomorrow.",
   ]
 }
@@ -277,6 +278,6 @@ test "a note tells two unnamed captains apart, when only one of them may be exte
   sheet.people.push(relief)
   expect note(open_with(sheet))[3..5] == [
     "Extend Captain (1) by 1 h.",
-    "Call Henrik Dahl to replace Captain (2), reporting at 14:55.",
+    "Call Henrik Dahl by 13:40 to replace Captain (2) in OPO before leg 1, reporting at 14:55.",
   ]
 }

@@ -164,7 +164,7 @@ view Remedies(rules: Rulebook) {
       />
     </p>
     <p class="muted">
-      "A standby reports just in time for the departure, and takes a seat of their own role for all the legs that are flown. They have a duty limit like anyone's, and are never extended."
+      "A standby takes over a seat of their own role before a leg that leaves their airport, reports just in time for it, and flies the rest. They have a duty limit like anyone's, and are never extended. A flight is held only before its first leg."
     </p>
   </section>
 }
@@ -205,6 +205,6 @@ view Disruption(rules: Rulebook) {
       <li>"then leaves soonest,"</li>
       <li>"and then extends duty by the fewest minutes."</li>
     </ol>
-    <p class="muted">"Legs are dropped from the end of the day."</p>
+    <p class="muted">"Legs are dropped from the end of the day. Of the standbys, whoever can take over soonest is called."</p>
   </section>
 }

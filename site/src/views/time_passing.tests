@@ -121,10 +121,12 @@ test "standbys get their notice from the time now, and a half-typed name is left
   other.click("Flight and crew")
   wait(36m)
   other.type("Name of standby 1", "Hen")
-  for (reporting, departure, finish) in [("15:01", "15:31", "18:46"), ("15:05", "15:35", "18:50")] {
+  for (now, reporting, departure, finish) in [
+    ("14:16", "15:01", "15:31", "18:46"), ("14:20", "15:05", "15:35", "18:50"),
+  ] {
     expect tab.texts(css(".chosen li")) == [
-      "Call Standby captain 3 to replace Captain, reporting at {reporting}.",
-      "Call Standby first officer 4 to replace First officer, reporting at {reporting}.",
+      "Call Standby captain 3 by {now} to replace Captain in ? before leg 1, reporting at {reporting}.",
+      "Call Standby first officer 4 by {now} to replace First officer in ? before leg 1, reporting at {reporting}.",
       "Depart at {departure}, after holding for 1 h 15 min. Duty ends in ? at {finish}.",
     ]
     wait(4m)

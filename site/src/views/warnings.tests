@@ -55,7 +55,7 @@ test "a standby's short rest is warned of, but not someone who's replaced or was
   correct_rest(tab, "Captain", "11:59")
   correct_rest(tab, "Standby captain 3", "4")
   expect note(tab)[3..] == [
-    "Call Standby captain 3 to replace Captain, reporting at 15:01.",
+    "Call Standby captain 3 by 14:16 to replace Captain in ? before leg 1, reporting at 15:01.",
     "Depart at 15:31, after holding for 1 h 15 min. Duty ends in ? at 18:46.",
     "Warning: Standby captain 3 rested 4 h, short of the full 12 h.",
   ]
