@@ -51,6 +51,15 @@ pub fn Day.can_join(self, standby: Person, leg: Count) -> Bool {
   if @base.is_blank() { leg == 0 } else { @base.matches(@legs[leg].from) }
 }
 
+// The first leg that leaves from where a standby is, or none if they aren't along the route.
+pub fn Day.first_leg_for(self, standby: Person) -> Count? {
+  for leg in 0..@legs.size {
+    if @can_join(standby, leg) { return leg }
+  }
+
+  none
+}
+
 // A standby reports just in time for their briefing, so as not to use up their hours waiting.
 pub fn Day.as_called(self, standby: Person, takeoff: Int) -> Person {
   Person { ..standby, reported: max(standby.reported, takeoff - @rules.briefing) }

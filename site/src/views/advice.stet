@@ -188,18 +188,10 @@ fn why_no_standby(day: Day, over: [Person]) -> Text {
   for person in needy {
     of_role = day.standbys.filter(it => it.role == person.role)
     if of_role.is_empty() { return "There's no {person.role.noun} on standby." }
-    if not of_role.any(standby => is_along_the_route(day, standby)) {
+    if of_role.all(standby => day.first_leg_for(standby) is none) {
       return "There's no {person.role.noun} on standby along the route."
     }
   }
 
   "The standbys can't make up a legal crew by {time_text(day.expected + day.rules.max_hold)}."
-}
-
-fn is_along_the_route(day: Day, standby: Person) -> Bool {
-  for leg in 0..day.legs.size {
-    if day.can_join(standby, leg) { return true }
-  }
-
-  false
 }

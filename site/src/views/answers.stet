@@ -2,9 +2,8 @@
 import fields
 import extra/data_table
 import widgets/dialog
-import ../desk
+import ../desk { Working }
 import ../rules/clock { length_text }
-import ../rules/duty { Limit, Person }
 import ../rules/history { Answer, Topic }
 import ../rules/sheet { Entry }
 import ./questions { HistoryQuestion, ReportQuestion }
@@ -58,7 +57,7 @@ fn drawn_column(field: Str, label: Str) -> data_table.Column {
 
 view Cell(entry: Entry, field: Str, on.open: Topic?) {
   working = desk.working(entry.id)
-  limit = working?.1
+  limit = working?.limit
 
   <div class="cell" data-field={field}>
     if Topic.from_name(field) is some(topic) {
@@ -86,11 +85,7 @@ view Cell(entry: Entry, field: Str, on.open: Topic?) {
           } else {
             <span class="muted">"–"</span>
           }
-          if working is some((person, known)) and known.leg_cut > 0 {
-            <small>
-              "{length_text(-known.leg_cut)} for {person.legs_flown + desk.sheet.stops.size} in all"
-            </small>
-          }
+          if working is some(known) { <Legs working={known}/> }
         }
         else => <strong>
           if limit is some(known) { {length_text(known.length())} } else { "–" }
@@ -100,10 +95,19 @@ view Cell(entry: Entry, field: Str, on.open: Topic?) {
   </div>
 }
 
-view Reported(entry: Entry, working: (Person, Limit)?, on.open) {
+view Legs(working: Working) {
+  Working { person, from, to, limit, is_called } = working
+
+  if is_called { <small>"To fly {words.legs(from, to)}"</small> }
+  if limit.leg_cut > 0 {
+    <small>"{length_text(-limit.leg_cut)} for {person.legs_flown + to - from} in all"</small>
+  }
+}
+
+view Reported(entry: Entry, working: Working?, on.open) {
   if entry.is_standby() {
     <span>
-      if working is some((person, _)) {
+      if working?.person is some(person) {
         "{clock.time_text(person.reported)} if called"
       } else {
         "–"
@@ -119,7 +123,7 @@ view Reported(entry: Entry, working: (Person, Limit)?, on.open) {
   } else {
     <Change entry={entry} topic={none} text="Not asked" on.open={on.open()}/>
   }
-  if working is some((_, limit)) { <small>"Allows {length_text(limit.base)}"</small> }
+  if working?.limit is some(limit) { <small>"Allows {length_text(limit.base)}"</small> }
 }
 
 view Change(entry: Entry, topic: Topic?, text: Str, subject: Str? = none, on.open) {

@@ -276,3 +276,67 @@ test "an old save has no places and keeps its plan, until one is typed" {
   tab.click("Undo")
   expect steps(tab) == as_before
 }
+
+fn lane(tab: BrowserTab, place: Int, parts: Str) -> List<Text> {
+  tab.texts(css(".lane:nth-child({place + 1}) :is({parts})"))
+}
+
+test "both people in a shared seat are warned of, and drawn with their own legs and limit" {
+  var sheet = shuttle()
+  sheet.answer(1, :rest, :known(11 * 60 + 30))
+  sheet.answer(3, :rest, :unknown)
+  tab = open_with(sheet)
+  expect (latest(tab), steps(tab)) == ("10:15", handover_in_porto)
+  expect warnings(tab) == [
+    "2 warnings: see the recommendation",
+    "Ana rested 11 h 30 min, short of the full 12 h.",
+    "It isn't known how long Cal rested.",
+  ]
+  tab.click("As recommended")
+  expect tab.texts(css(".who > *")) == ["Ana", "Captain", "Cal", "For Ana", "Ben", "First officer"]
+  expect lane(tab, 1, ".leg, .last > *, .span") == [
+    "MAD",
+    "OPO",
+    "14:35",
+    "25 min spare",
+    "From 06:00, with a limit of 17:30",
+    "Flies legs 1 and 2, and is off duty at 17:05",
+  ]
+  expect lane(tab, 2, ".leg, .last > *, .span") == [
+    "LIS",
+    "OPO",
+    "00:05 tomorrow",
+    "6 h 35 min spare",
+    "From 17:00, with a limit of 03:00 tomorrow",
+    "Flies legs 3 and 4, and is off duty at 20:25",
+  ]
+  expect lane(tab, 3, ".leg") == ["MAD", "OPO", "LIS", "OPO"]
+  expect tab.has_text(css(".schedule"), "OPO → LIS 17:30–18:30")
+}
+
+test "an extension to get to a handover is drawn for the person who has it" {
+  tab = later(:known(0))
+  tab.click("As recommended")
+  expect lane(tab, 1, ".last > *") == ["15:05", "Extended 1 min"]
+  expect tab.attribute(css(".track .extension"), "title") == "18:00–18:01"
+}
+
+fn working(tab: BrowserTab, name: Str) -> Text {
+  row = "tr:has([aria-label^='{name},'])"
+  tab.texts(css("{row} :is([data-field=report], [data-field=legs], [data-field=limit]) > *"))
+    .join(" | ")
+}
+
+// Dee isn't called, since Cal can take over sooner.
+test "the working gives a standby's own report and legs" {
+  var sheet = shuttle()
+  sheet.people[2] = Entry { ..sheet.people[2], airport: "MAD", post: :on_standby(0) }
+  sheet.people.push(Entry { ..entry(4, "Dee", :captain, :on_standby(0)), airport: "LIS" })
+  tab = open_with(sheet)
+  expect working(tab, "Cal")
+    == "15:20 if called | Allows 12 h | – | To fly legs 2 to 4 | −30 min for 3 in all | 11 h 30 min"
+  expect working(tab, "Dee") == "18:40 if called | Allows 12 h | – | 12 h"
+  expect working(tab, "Ana") == "06:00 | Allows 13 h | 2 | −2 h for 6 in all | 11 h"
+  expect working(open_with(shuttle()), "Cal")
+    == "17:00 if called | Allows 12 h | – | To fly legs 3 and 4 | 12 h"
+}

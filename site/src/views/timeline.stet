@@ -4,6 +4,7 @@ import ../rules/clock { digits, hour, length_text, time_text }
 import ../rules/day { Day }
 import ../rules/interview { person_at_best }
 import ../rules/plan { Plan, Stint }
+import ./words
 
 // The stretch of time that the drawing covers, in whole hours.
 data Axis { first: Int, last: Int }
@@ -96,6 +97,11 @@ view Lanes(day: Day, plan: Plan) {
           <Track day={day} plan={plan} stint={stint} axis={axis}/>
           <LastDeparture day={day} plan={plan} stint={stint}/>
           <small class="span">{span(day, stint)}</small>
+          if seats[seat].size > 1 {
+            <small class="span">
+              "Flies {words.legs(stint.from, stint.to)}, and is off duty at {time_text(stint.ends)}"
+            </small>
+          }
         </div>
       }
     }

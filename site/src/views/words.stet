@@ -7,6 +7,15 @@ pub fn round_answer(topic: Topic, minutes: Minutes) -> Text {
   if topic == :rest { "{length_text(minutes)} or more" } else { "{length_text(minutes)} or less" }
 }
 
+// Names the legs `from..to`, which are counted from 0.
+pub fn legs(from: Int, to: Int) -> Text {
+  match to - from {
+    1 => "leg {to}"
+    2 => "legs {from + 1} and {to}"
+    else => "legs {from + 1} to {to}"
+  }
+}
+
 // Gives "Ada", "Ada and Bo" or "Ada, Bo and Cy".
 pub fn list(items: [Text]) -> Text {
   if items.size <= 1 { return items.join("") }
@@ -15,3 +24,4 @@ pub fn list(items: [Text]) -> Text {
 
 expect list(["Ada"]) == "Ada"
 expect list(["Ada", "Bo", "Cy"]) == "Ada, Bo and Cy"
+expect [legs(2, 3), legs(0, 2), legs(1, 4)] == ["leg 3", "legs 1 and 2", "legs 2 to 4"]
