@@ -9,6 +9,7 @@ pub table Example | title: Str {
   fog             | "Fog at Porto"
   no_allowance    | "No extensions left"
   past_midnight   | "Past midnight in the islands"
+  handover        | "Handover at Porto"
 }
 
 pub fn Example.sheet(self) -> Sheet {
@@ -16,6 +17,7 @@ pub fn Example.sheet(self) -> Sheet {
     :fog => fog()
     :no_allowance => no_allowance()
     :past_midnight => past_midnight()
+    :handover => handover()
   }
 }
 
@@ -78,6 +80,27 @@ fn past_midnight() -> Sheet {
       member(2, "Oskar Weiss", :first_officer, at(17, 50), 2, history: past(15, 28, 1)),
       member(3, "Lucía Ferrer", :cabin_crew, at(21, 45), 0),
       standby(4, "Dani Rocha", :cabin_crew, 50),
+    ],
+  }
+}
+
+// The captain can't finish the day, but can bring the aircraft back to where a standby will be.
+fn handover() -> Sheet {
+  Sheet {
+    flight: "Tern 236",
+    now: at(13, 40),
+    scheduled: at(12, 40),
+    delay: 90,
+    base: "OPO",
+    origin: "OPO",
+    stops: [stop(1, "MAD", 65), stop(2, "OPO", 70), stop(3, "LIS", 50), stop(4, "OPO", 55)],
+    turnaround: 40,
+    people: [
+      member(1, "Ana Pires", :captain, at(6, 0), 2, history: past(13, 36, 2)),
+      member(2, "Ben Adler", :first_officer, at(11, 50), 0, history: past(15, 24, 0)),
+      member(3, "Rita Gomes", :cabin_crew, at(13, 0), 0),
+      Entry { ..standby(4, "Duarte Melo", :captain, 45), airport: "FAO" },
+      standby(5, "Carla Nunes", :captain, 150),
     ],
   }
 }

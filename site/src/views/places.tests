@@ -340,3 +340,18 @@ test "the working gives a standby's own report and legs" {
   expect working(open_with(shuttle()), "Cal")
     == "17:00 if called | Allows 12 h | – | To fly legs 3 and 4 | 12 h"
 }
+
+test "an example shows a handover, and fits a phone" {
+  tab = open_tab("/")
+  tab.resize(360, 800)
+  pages.open_example(tab, "Handover at Porto")
+  expect steps(tab) == [
+    "Call Carla Nunes by 14:45 to replace Ana Pires in OPO before leg 3, reporting at 17:15.",
+    "Ana Pires's duty ends in OPO at 17:20.",
+    "Depart at 14:10. Duty ends in OPO at 20:25.",
+  ]
+  for button in ["As recommended", "Flight and crew"] {
+    tab.click(button)
+    expect not tab.overflows_horizontally(css("html"))
+  }
+}
