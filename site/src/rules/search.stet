@@ -8,8 +8,7 @@ import ./plan {
 }
 import ./rulebook { Count }
 import ./staffing {
-  are_offered, calls_in_order, comes_before, is_drafted, is_first_chance, is_offered, is_relieved,
-  is_thrifty,
+  calls_in_order, comes_before, is_drafted, is_first_chance, is_offered, is_relieved, is_thrifty,
 }
 
 // The least disruptive plan, or none if not even one leg can be flown.
@@ -33,6 +32,11 @@ pub fn recommend(day: Day) -> Plan? {
 // The plan to offer to a controller who'd rather finish the day in this way.
 pub fn best_of_kind(day: Day, kind: Kind) -> Plan? {
   claim if result is some(found) { is_legal(day, found) and found.kind(day) == kind }
+  claim if result is some(found) {
+    calls_in_order(day, found.legs, found.departure, found.covers)
+  }
+
+  claim if result is some(found) { keeps_to_allowances(day, found) }
 
   // Calling a standby is offered only if it relieves someone who couldn't have left when expected.
   claim if result is some(found) and kind == :call_standby {
@@ -41,9 +45,26 @@ pub fn best_of_kind(day: Day, kind: Kind) -> Plan? {
     }
   }
 
-  plans(day).first_where(found => {
-    found.kind(day) == kind and (kind != :call_standby or relieves_someone(day, found))
-  })
+  offered = if kind == :call_standby { plans_that_relieve(day) } else { plans(day) }
+  offered.first_where(found => found.kind(day) == kind)
+}
+
+// The ways to fly every leg that replace someone who's out of hours, least disruptive first.
+fn plans_that_relieve(day: Day) -> List<Plan> {
+  claim every found in result { is_legal(day, found) and relieves_someone(day, found) }
+  claim every found in result {
+    calls_in_order(day, found.legs, found.departure, found.covers)
+  }
+
+  var candidates = List<Plan>()
+  for departure in departures(day, day.legs.size) {
+    for first_choice in FirstChoice.all {
+      found = attempt(day, day.legs.size, departure, first_choice) else continue
+      if relieves_someone(day, found) { candidates.push(found) }
+    }
+  }
+
+  candidates.sorted_by(found => found.disruption(day))
 }
 
 fn relieves_someone(day: Day, plan: Plan) -> Bool {
@@ -61,21 +82,14 @@ fn is_out_of_hours(day: Day, person: Person, legs: Count) -> Bool {
   day.expected > day.latest_for(person, legs)
 }
 
-// Every plan that the page may offer, with the least disruptive first.
+// The best plan for each number of legs that can be flown, with the least disruptive first.
 pub fn plans(day: Day) -> List<Plan> {
   claim every found in result { is_legal(day, found) }
   claim every found in result {
     calls_in_order(day, found.legs, found.departure, found.covers)
   }
 
-  // An extension is never offered to someone who has used up their allowance, or who may have.
-  claim every found in result {
-    every seat, cover in found.covers {
-      if cover.extension > 0 {
-        day.crew[seat].history.extensions is :known(used) and used < day.rules.allowance
-      }
-    }
-  }
+  claim every found in result { keeps_to_allowances(day, found) }
 
   // The first is as good as any that's legal, whether or not that one is listed.
   claim every rival: Plan {
@@ -84,22 +98,13 @@ pub fn plans(day: Day) -> List<Plan> {
     }
   }
 
-  times = departures(day)
   var candidates = List<Plan>()
   for legs in 1..=day.legs.size {
-    for tried, departure in times {
-      invariant every fewer in 1..legs { are_offered(day, fewer, times, candidates) }
-      invariant are_offered(day, legs, times[..tried], candidates)
+    invariant every fewer in 1..legs { is_offered(day, fewer, candidates) }
 
-      for choices, first_choice in FirstChoice.all {
-        invariant choices == 0 or is_offered(day, legs, departure, candidates)
-
-        if attempt(day, legs, departure, first_choice) is some(found) { candidates.push(found) }
-      }
-    }
+    if soonest_plan(day, legs) is some(found) { candidates.push(found) }
   }
 
-  // Every number of legs has been tried at every departure that's worth waiting for.
   prove every rival: Plan {
     if is_permitted(day, rival) {
       any found in candidates { is_no_worse(day, found, rival) }
@@ -111,18 +116,47 @@ pub fn plans(day: Day) -> List<Plan> {
   candidates.sorted_by(found => found.disruption(day))
 }
 
+// An extension is never offered to someone who has used up their allowance, or who may have.
+spec fn keeps_to_allowances(day: Day, plan: Plan) -> Bool {
+  plan.covers.size == day.crew.size and every seat, cover in plan.covers {
+    if cover.extension != 0 {
+      day.crew[seat].history.extensions is :known(used) and used < day.rules.allowance
+    }
+  }
+}
+
+// Leaving later never takes fewer standbys, so the first departure that will do is the best.
+fn soonest_plan(day: Day, legs: Count) -> Plan? {
+  require 1 <= legs <= day.legs.size
+  claim if result is some(found) {
+    is_legal(day, found)
+      and found.legs == legs
+      and is_thrifty(day, legs, found.departure, found.covers)
+      and calls_in_order(day, legs, found.departure, found.covers)
+  }
+
+  claim every time in day.expected..=day.expected + day.rules.max_hold {
+    if is_first_chance(day, legs, time) { result is some(found) and found.departure <= time }
+  }
+
+  for departure in departures(day, legs).sorted() {
+    if attempt(day, legs, departure, :extension) is some(found) { return found }
+  }
+
+  none
+}
+
 // Leaving later only ever tires a crew. So the only reason to wait is for a standby to be ready, or
 // to report in a band that gives them a longer day.
-fn departures(day: Day) -> List<Int> {
+fn departures(day: Day, legs: Count) -> List<Int> {
+  require 1 <= legs <= day.legs.size
   claim every time in result { day.expected <= time <= day.expected + day.rules.max_hold }
-  claim every legs in 1..=day.legs.size {
-    every time in day.expected..=day.expected + day.rules.max_hold {
-      if is_first_chance(day, legs, time) { result.has(time) }
-    }
+  claim every time in day.expected..=day.expected + day.rules.max_hold {
+    if is_first_chance(day, legs, time) { result.has(time) }
   }
 
   var times: List<Int> = [day.expected]
-  for leg in 0..day.legs.size { times += openings(day, leg) }
+  for leg in 0..legs { times += openings(day, leg) }
   times
 }
 
@@ -181,11 +215,13 @@ fn attempt(day: Day, legs: Count, departure: Int, first_choice: FirstChoice) -> 
     calls_in_order(day, found.legs, found.departure, found.covers)
   }
 
+  claim if result is some(found) { found.legs == legs and found.departure == departure }
+  claim if first_choice == :extension and result is some(found) {
+    is_thrifty(day, legs, departure, found.covers)
+  }
+
   claim if first_choice == :extension and is_first_chance(day, legs, departure) {
-    result is some(found)
-      and found.legs == legs
-      and found.departure == departure
-      and is_thrifty(day, legs, departure, found.covers)
+    result is not none
   }
 
   var covers = List<Cover>()

@@ -163,33 +163,29 @@ spec fn first_chance(day: Day, legs: Int, departure: Int) -> Int {
   }
 }
 
-// Whether the plans include the thrifty one that leaves then, if that's a first chance.
-pub spec fn is_offered(day: Day, legs: Int, departure: Int, plans: [Plan]) -> Bool {
-  if is_first_chance(day, legs, departure) {
-    any plan in plans {
-      plan.legs == legs
-        and plan.departure == departure
-        and is_thrifty(day, legs, departure, plan.covers)
+// Whether the plans include a thrifty one for these legs that leaves no later than any first chance.
+pub spec fn is_offered(day: Day, legs: Int, plans: [Plan]) -> Bool {
+  every time in day.expected..=day.expected + day.rules.max_hold {
+    if is_first_chance(day, legs, time) {
+      any plan in plans {
+        plan.legs == legs and plan.departure <= time and is_thrifty(day, legs, plan.departure, plan.covers)
+      }
     }
   }
 }
 
-pub spec fn are_offered(day: Day, legs: Int, departures: [Int], plans: [Plan]) -> Bool {
-  every departure in departures { is_offered(day, legs, departure, plans) }
-}
-
-// With the thrifty plan for each first chance, a list has one that's as good as any rival.
+// With such a plan for the rival's legs, a list has one that's as good as the rival.
 pub proof fn nothing_is_missed(day: Day, plans: [Plan], rival: Plan) {
   require is_permitted(day, rival) and every plan in plans { is_legal(day, plan) }
   require every plan in plans { calls_in_order(day, plan.legs, plan.departure, plan.covers) }
-  require every time in day.expected..=rival.departure { is_offered(day, rival.legs, time, plans) }
+  require is_offered(day, rival.legs, plans)
   claim any plan in plans { is_no_worse(day, plan, rival) }
 
   first = first_chance(day, rival.legs, rival.departure)
   prove every plan in plans {
     if plan.legs == rival.legs
-        and plan.departure == first
-        and is_thrifty(day, plan.legs, first, plan.covers) {
+        and plan.departure <= first
+        and is_thrifty(day, plan.legs, plan.departure, plan.covers) {
       is_no_worse(day, plan, rival)
     }
   } by {
