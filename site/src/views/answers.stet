@@ -108,7 +108,11 @@ view Reported(entry: Entry, working: Working?, on.open) {
   if entry.is_standby() {
     <span>
       if working?.person is some(person) {
-        "{clock.time_text(person.reported)} if called"
+        if desk.day?.first_leg_for(person) is none {
+          "Not along the route"
+        } else {
+          "{clock.time_text(person.reported)} if called"
+        }
       } else {
         "–"
       }

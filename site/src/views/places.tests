@@ -181,6 +181,7 @@ test "a standby is called only to their own airport, however it's typed" {
   expect steps(tab)
     == ["Drop OPO → LIS and LIS → OPO.", "Depart at 14:10. Duty ends in OPO at 15:25."]
   expect tab.texts(css(".others dd"))[2] == "No. There's no captain on standby along the route."
+  expect working(tab, "Cal").starts_with("Not along the route | ")
 }
 
 test "a standby who's along the route but too late isn't said to be missing" {
