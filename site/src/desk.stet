@@ -68,7 +68,8 @@ pub data Working { person: Person, from: Count, to: Count, limit: Limit, is_call
 pub fn working(id: Int) -> Working? {
   today = try @day
   plan = @recommended else Plan.as_rostered(today)
-  called = List.filled_by(today.crew.size, seat => plan.standby_stint(today, seat))
+  called = List
+    .filled_by(today.crew.size, seat => plan.standby_stint(today, seat))
     .filter_map(stint => stint)
     .first_where(stint => stint.person.id == id)
   (person, from, to): (Person, Count, Count) = if called is some(stint) {
@@ -80,7 +81,13 @@ pub fn working(id: Int) -> Working? {
     (try today.crew.first_where(it => it.id == id), 0, today.legs.size)
   }
 
-  Working { person, from, to, limit: person.limit(today.rules, to - from), is_called: called is not none }
+  Working {
+    person,
+    from,
+    to,
+    limit: person.limit(today.rules, to - from),
+    is_called: called is not none,
+  }
 }
 
 pub live can_undo = @earlier.can_undo()

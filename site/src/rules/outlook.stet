@@ -46,6 +46,9 @@ pub proof fn a_hold_is_as_good_as_a_delay(
   if sheet.day(rules) returns some(day)
       and Sheet { ..sheet, delay: longer }.day(rules) returns some(delayed) {
     prove day.crew == delayed.crew and day.standbys == delayed.standbys
+    prove day.base == delayed.base
+      and every leg in 0..day.legs.size { day.legs[leg] == delayed.legs[leg] }
+    prove day.legs == delayed.legs
     prove every legs in 1..=day.legs.size {
       day.legs[..legs].sum(leg => Int(leg.flying))
         == delayed.legs[..legs].sum(leg => Int(leg.flying))

@@ -1,5 +1,5 @@
 // A way to finish the day, what makes one legal, and which of two is the less disruptive.
-import ./day { Day, can_step_in, overrun }
+import ./day { Day, can_step_in, is_there, overrun }
 import ./duty { Person, may_be_extended }
 import ./rulebook { Count, Rulebook }
 
@@ -225,4 +225,38 @@ pub spec fn can_relieve(
   0 <= index < day.standbys.size
     and day.standbys[index].role == person.role
     and can_step_in(day, day.standbys[index], first, legs, departure)
+}
+
+// On every leg, each seat has exactly one person. They're where it leaves from, since they either
+// came with the aircraft or were at the airport where they joined it. A standby has had their
+// notice and their briefing, and everyone ends within their limit or an extension that they may
+// have.
+pub proof fn every_seat_is_filled(day: Day, plan: Plan, seat: Size, leg: Count) {
+  require is_legal(day, plan) and seat < day.crew.size and leg < plan.legs
+  claim if plan.stints(day, seat) returns stints {
+    stints.count(stint => stint.from <= leg < stint.to) == 1 and every stint in stints {
+      0 <= stint.from < stint.to <= plan.legs
+        and stint.person.role == day.crew[seat].role
+        and stint.ends
+          == day.takeoff(plan.departure, stint.to - 1)
+            + day.legs[stint.to - 1].flying
+            + day.rules.wrap_up
+        and stint.ends <= stint.must_finish(day.rules) + stint.extension
+        and is_allowed(day, stint.person, stint.extension)
+        and ((stint.from == 0 and stint.person == day.crew[seat])
+          or is_as_called(day, plan, seat, stint))
+    }
+  }
+}
+
+spec fn is_as_called(day: Day, plan: Plan, seat: Int, stint: Stint) -> Bool {
+  handover = plan.covers.get(seat)?.handover else return false
+  standby = day.standbys.get(handover.standby) else return false
+  stint.from < day.legs.size
+    and stint.person == Person { ..standby, reported: stint.person.reported }
+    and is_there(day, standby, stint.from)
+    and standby.reported <= stint.person.reported
+    and stint.person.reported + day.rules.briefing == day.takeoff(plan.departure, stint.from)
+    and stint.to == plan.legs
+    and stint.extension == 0
 }

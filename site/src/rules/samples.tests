@@ -173,7 +173,13 @@ pub fn random_flight(seed: Int, sort: Sort = :plain) -> (Sheet, Rulebook) {
 
   for standby in day.standbys {
     post = Post.on_standby(max(0, standby.reported - now))
-    people.push(Entry { id: standby.id, name: standby.name, role: standby.role, post, airport: typed(standby.airport) })
+    people.push(Entry {
+      id: standby.id,
+      name: standby.name,
+      role: standby.role,
+      post,
+      airport: typed(standby.airport),
+    })
   }
 
   dice.rng.shuffle(edit people)
@@ -192,7 +198,9 @@ pub fn random_flight(seed: Int, sort: Sort = :plain) -> (Sheet, Rulebook) {
   (sheet, day.rules)
 }
 
-fn typed(airport: Airport) -> Text { if airport.is_blank() { "" } else { airport.name } }
+fn typed(airport: Airport) -> Text {
+  if airport.is_blank() { "" } else { airport.name }
+}
 
 // Every time on one day is a multiple of `grain`. A coarse one makes ties common.
 pub data Dice { rng: random.Rng, grain: Int }

@@ -8,7 +8,8 @@ import ./plan {
 }
 import ./rulebook { Count }
 import ./staffing {
-  calls_in_order, comes_before, is_drafted, is_first_chance, is_offered, is_relieved, is_thrifty,
+  calls_in_order, comes_before, is_drafted, is_first_chance, is_offered, is_opening, is_relieved,
+  is_thrifty,
 }
 
 // The least disruptive plan, or none if not even one leg can be flown.
@@ -156,7 +157,25 @@ fn departures(day: Day, legs: Count) -> List<Int> {
   }
 
   var times: List<Int> = [day.expected]
-  for leg in 0..legs { times += openings(day, leg) }
+  for leg in 0..legs {
+    invariant times.has(day.expected)
+    invariant every earlier in 0..leg {
+      every time in day.expected + 1..=day.expected + day.rules.max_hold {
+        if is_opening(day, earlier, legs, time) { times.has(time) }
+      }
+    }
+
+    times += openings(day, leg)
+  }
+
+  prove every time in day.expected + 1..=day.expected + day.rules.max_hold {
+    if is_first_chance(day, legs, time) {
+      any leg in 0..legs { is_opening(day, leg, legs, time) }
+    }
+  } by {
+    staffing.a_wait_is_for_someone(day, legs, time)
+  }
+
   times
 }
 
@@ -164,11 +183,25 @@ fn departures(day: Day, legs: Count) -> List<Int> {
 fn openings(day: Day, leg: Count) -> List<Int> {
   require leg < day.legs.size
   claim every time in result { day.expected < time <= day.expected + day.rules.max_hold }
+  claim every legs in 1..=day.legs.size {
+    every time in day.expected + 1..=day.expected + day.rules.max_hold {
+      if is_opening(day, leg, legs, time) { result.has(time) }
+    }
+  }
 
   // How long after the flight's departure a standby would report, which is negative at first.
   lag = day.takeoff(0, leg) - day.rules.briefing
   var times = List<Int>(), is_manned = false
-  for standby in day.standbys {
+  for index, standby in day.standbys {
+    invariant every earlier in day.standbys[..index] {
+      if day.can_join(earlier, leg) {
+        is_manned
+          and if day.expected < earlier.reported - lag <= day.expected + day.rules.max_hold {
+            times.has(earlier.reported - lag)
+          }
+      }
+    }
+
     if not day.can_join(standby, leg) { continue }
     is_manned = true
     ready = standby.reported - lag
@@ -262,10 +295,14 @@ fn call_spare_standbys(day: Day, legs: Count, departure: Int, edit covers: List<
   claim calls_in_order(day, legs, departure, covers)
 
   for seat, person in day.crew {
+    invariant covers.size == day.crew.size and is_drafted(day, legs, departure, covers)
+    invariant calls_in_order(day, legs, departure, covers)
+
     if covers[seat].handover is none
         and covers[seat].extension > 0
         and is_out_of_hours(day, person, legs)
         and standby_for(day, person, legs, departure, covers) is some(relief) {
+      proof staffing.the_next_call_is_in_order(day, legs, departure, covers, seat, relief)
       covers[seat] = relief
     }
   }
@@ -290,7 +327,17 @@ fn standby_for(day: Day, person: Person, legs: Count, departure: Int, filled: [C
   }
 
   for leg in 0..legs {
+    invariant every sooner in 0..leg {
+      every index in 0..day.standbys.size {
+        is_called(filled, index) or not can_relieve(day, index, person, sooner, legs, departure)
+      }
+    }
+
     for index, standby in day.standbys {
+      invariant every higher in 0..index {
+        is_called(filled, higher) or not can_relieve(day, higher, person, leg, legs, departure)
+      }
+
       if standby.role != person.role or not day.can_join(standby, leg) { continue }
       if not is_called(filled, index) and can_fly(day, standby, leg, legs, departure) {
         return cover_for(day, person, legs, departure, Handover { standby: index, leg })

@@ -260,6 +260,19 @@ pub proof fn nobody_is_left_behind(sheet: Sheet, rules: Rulebook, plan: Plan) {
   }
 }
 
+// The last minute to call a standby is never in the past, and leaves them just their notice.
+pub proof fn a_call_leaves_the_notice(sheet: Sheet, rules: Rulebook, plan: Plan, seat: Size) {
+  claim if sheet.day(rules) returns some(judged)
+      and is_legal(judged, plan)
+      and plan.covers.get(seat)?.handover is some(handover)
+      and plan.standby_stint(judged, seat) returns some(stint)
+      and plan.last_call(judged, handover) returns last_call {
+    last_call >= sheet.now
+      and sheet.standbys().get(handover.standby)?.post is some(:on_standby(notice))
+      and last_call + notice == stint.person.reported
+  }
+}
+
 spec fn is_as_entered(person: Person, entry: Entry, sheet: Sheet) -> Bool {
   report = entry.report() else return false
   is_same_person(person, entry, sheet)
@@ -273,7 +286,6 @@ spec fn is_standby_as_entered(person: Person, entry: Entry, sheet: Sheet) -> Boo
   is_same_person(person, entry, sheet)
     and person.legs_flown == 0
     and person.reported == sheet.now + notice
-    and person.airport == Airport(entry.airport)
 }
 
 // What isn't known about someone's rest is still unknown when the rules see it.
@@ -282,6 +294,7 @@ spec fn is_same_person(person: Person, entry: Entry, sheet: Sheet) -> Bool {
     and person.name == sheet.title(entry)
     and person.role == entry.role
     and person.history == entry.history
+    and person.airport == Airport(entry.airport)
 }
 
 fn Sheet.person(self, entry: Entry, reported: Time, legs_flown: Count) -> Person {

@@ -2,7 +2,7 @@
 //
 // For any number of legs, there's a first minute at which the standbys can relieve everyone who has
 // to be. The best plan leaves then, and calls a standby for nobody else.
-import ./day { Day }
+import ./day { Day, can_step_in }
 import ./duty { Person }
 import ./plan {
   Cover, Plan, can_relieve, has_no_standby_twice, is_allowed, is_legal, is_no_worse, is_permitted,
@@ -15,7 +15,13 @@ pub spec fn needs_relief(day: Day, person: Person, legs: Int, departure: Int) ->
 }
 
 // Whether someone can fly as far as their handover, or to the end if they have none.
-pub spec fn can_get_there(day: Day, person: Person, legs: Int, departure: Int, cover: Cover) -> Bool {
+pub spec fn can_get_there(
+  day: Day,
+  person: Person,
+  legs: Int,
+  departure: Int,
+  cover: Cover,
+) -> Bool {
   not needs_relief(day, person, legs_kept(cover, legs), departure)
 }
 
@@ -27,7 +33,9 @@ pub spec fn is_relieved(day: Day, person: Person, legs: Int, departure: Int, cov
 
 // Whether a standby takes over some seat, before this leg or an earlier one.
 pub spec fn is_called_by(covers: [Cover], index: Int, leg: Int) -> Bool {
-  any seat in 0..covers.size { standby_in(covers[seat]) == index and legs_kept(covers[seat], 0) <= leg }
+  any seat in 0..covers.size {
+    standby_in(covers[seat]) == index and legs_kept(covers[seat], 0) <= leg
+  }
 }
 
 // Whether each standby joins at the earliest leg that they can, and nobody is called while another
@@ -46,7 +54,48 @@ pub spec fn calls_in_order(day: Day, legs: Int, departure: Int, covers: [Cover])
 }
 
 pub spec fn comes_before(index: Int, leg: Int, cover: Cover) -> Bool {
-  cover.handover is some(chosen) and (leg < chosen.leg or (leg == chosen.leg and index < chosen.standby))
+  cover.handover is some(chosen)
+    and (leg < chosen.leg or (leg == chosen.leg and index < chosen.standby))
+}
+
+// The calls stay in order when a seat with no handover gets the soonest standby who's left.
+pub proof fn the_next_call_is_in_order(
+  day: Day,
+  legs: Int,
+  departure: Int,
+  covers: [Cover],
+  seat: Int,
+  relief: Cover,
+) {
+  require is_drafted(day, legs, departure, covers) and calls_in_order(day, legs, departure, covers)
+  require 0 <= seat < covers.size and covers[seat].handover is none
+  require every index in 0..day.standbys.size {
+    every leg in 0..legs {
+      if comes_before(index, leg, relief)
+          and can_relieve(day, index, day.crew[seat], leg, legs, departure) {
+        any other in 0..covers.size { standby_in(covers[other]) == index }
+      }
+    }
+  }
+
+  claim calls_in_order(day, legs, departure, covers.with_item_at(seat, relief))
+
+  prove every index in 0..day.standbys.size {
+    every leg in 0..legs {
+      if comes_before(index, leg, relief)
+          and can_relieve(day, index, day.crew[seat], leg, legs, departure) {
+        is_called_by(covers, index, leg)
+      }
+    }
+  }
+
+  prove every index in 0..day.standbys.size {
+    every leg in 0..legs {
+      if is_called_by(covers, index, leg) {
+        is_called_by(covers.with_item_at(seat, relief), index, leg)
+      }
+    }
+  }
 }
 
 // Whether the seats that are filled so far are legal, except that people may not be able to get to
@@ -55,10 +104,18 @@ pub spec fn is_drafted(day: Day, legs: Int, departure: Int, covers: [Cover]) -> 
   1 <= legs <= day.legs.size
     and covers.size <= day.crew.size
     and has_no_standby_twice(covers)
-    and every seat in 0..covers.size { is_drafted_cover(day, day.crew[seat], legs, departure, covers[seat]) }
+    and every seat in 0..covers.size {
+      is_drafted_cover(day, day.crew[seat], legs, departure, covers[seat])
+    }
 }
 
-pub spec fn is_drafted_cover(day: Day, person: Person, legs: Int, departure: Int, cover: Cover) -> Bool {
+pub spec fn is_drafted_cover(
+  day: Day,
+  person: Person,
+  legs: Int,
+  departure: Int,
+  cover: Cover,
+) -> Bool {
   cover.extension == minutes_needed(day, person, legs_kept(cover, legs), departure)
     and if cover.handover is none {
       not needs_relief(day, person, legs, departure)
@@ -90,6 +147,19 @@ pub spec fn is_first_chance(day: Day, legs: Int, departure: Int) -> Bool {
     and (departure == day.expected or not can_be_staffed(day, legs, departure - 1))
 }
 
+// Whether some standby can take over before this leg, and couldn't have a minute sooner.
+pub spec fn is_opening(day: Day, leg: Int, legs: Int, departure: Int) -> Bool {
+  1 <= legs <= day.legs.size and any standby in day.standbys {
+    can_step_in(day, standby, leg, legs, departure)
+      and not can_step_in(day, standby, leg, legs, departure - 1)
+  }
+}
+
+pub proof fn a_wait_is_for_someone(day: Day, legs: Int, departure: Int) {
+  require departure > day.expected and is_first_chance(day, legs, departure)
+  claim any leg in 0..legs { is_opening(day, leg, legs, departure) }
+}
+
 // Whether the seats that are filled so far use a standby just where they have to.
 pub spec fn is_thrifty(day: Day, legs: Int, departure: Int, covers: [Cover]) -> Bool {
   covers.size <= day.crew.size and every seat in 0..covers.size {
@@ -117,7 +187,9 @@ pub proof fn shortage_is_real(
   reach: Int,
   other: [Cover],
 ) {
-  require is_drafted(day, legs, departure, filled) and 0 <= stuck < day.crew.size and 1 <= reach <= legs
+  require is_drafted(day, legs, departure, filled)
+    and 0 <= stuck < day.crew.size
+    and 1 <= reach <= legs
   require needs_relief(day, day.crew[stuck], reach, departure)
   require not competes(day, filled, stuck, day.crew[stuck], reach)
   require every seat in 0..filled.size {
@@ -141,8 +213,38 @@ pub proof fn shortage_is_real(
     relieved = range_list(0, filled.size).filter(seat => competes(day, filled, seat, person, reach))
     called = relieved.map(seat => called_for(filled, seat))
     needy = relieved + [stuck]
+    prove every seat in needy {
+      0 <= seat < day.crew.size
+        and day.crew[seat].role == person.role
+        and needs_relief(day, day.crew[seat], reach, departure)
+    }
+
+    prove every seat in needy {
+      is_relieved(day, person, legs, departure, other[seat])
+        and legs_kept(other[seat], legs) < reach
+    } by {
+      more_legs_take_longer(day, day.crew[seat], reach, legs, departure)
+      more_legs_take_longer(day, day.crew[seat], reach, legs_kept(other[seat], legs), departure)
+    }
+
+    prove every seat in 0..filled.size {
+      if competes(day, filled, seat, person, reach) {
+        relieved.has(seat) and called.has(called_for(filled, seat))
+      }
+    }
+
+    prove every seat in needy {
+      is_called_by(filled, standby_in(other[seat]), legs_kept(other[seat], legs))
+    }
+
     prove every seat in needy { called.has(called_for(other, seat)) }
     pigeonhole(needy, seat => called_for(other, seat), called)
+  }
+}
+
+proof fn more_legs_take_longer(day: Day, person: Person, fewer: Int, more: Int, departure: Int) {
+  claim if fewer <= more <= day.legs.size {
+    minutes_needed(day, person, fewer, departure) <= minutes_needed(day, person, more, departure)
   }
 }
 
@@ -163,12 +265,15 @@ spec fn first_chance(day: Day, legs: Int, departure: Int) -> Int {
   }
 }
 
-// Whether the plans include a thrifty one for these legs that leaves no later than any first chance.
+// Whether the plans include a thrifty one for these legs that leaves no later than any first
+// chance.
 pub spec fn is_offered(day: Day, legs: Int, plans: [Plan]) -> Bool {
   every time in day.expected..=day.expected + day.rules.max_hold {
     if is_first_chance(day, legs, time) {
       any plan in plans {
-        plan.legs == legs and plan.departure <= time and is_thrifty(day, legs, plan.departure, plan.covers)
+        plan.legs == legs
+          and plan.departure <= time
+          and is_thrifty(day, legs, plan.departure, plan.covers)
       }
     }
   }
@@ -199,4 +304,45 @@ proof fn thrifty_is_best(day: Day, plan: Plan, rival: Plan) {
   require calls_in_order(day, plan.legs, plan.departure, plan.covers)
   require is_permitted(day, rival) and rival.legs == plan.legs and rival.departure >= plan.departure
   claim is_no_worse(day, plan, rival)
+
+  (legs, ours, theirs) = (plan.legs, plan.covers, rival.covers)
+  prove every seat in 0..ours.size {
+    if ours[seat].handover is not none { theirs[seat].handover is not none }
+  }
+
+  called = ours.count(cover => cover.handover is not none)
+  prove called <= theirs.count(cover => cover.handover is not none)
+  if plan.departure == rival.departure
+      and called == theirs.count(cover => cover.handover is not none) {
+    prove every seat in 0..ours.size {
+      (ours[seat].handover is none) == (theirs[seat].handover is none)
+    }
+
+    prove every seat in 0..ours.size {
+      if ours[seat].handover is none { ours[seat].extension <= theirs[seat].extension }
+    }
+
+    // A seat that's the only one to change hands has the soonest standby of all.
+    if called <= 1 {
+      prove every seat in 0..ours.size {
+        every other in 0..ours.size {
+          seat == other or ours[seat].handover is none or ours[other].handover is none
+        }
+      }
+
+      prove every seat in 0..ours.size {
+        legs_kept(ours[seat], legs) <= legs_kept(theirs[seat], legs)
+      }
+
+      prove every seat in 0..ours.size { ours[seat].extension <= theirs[seat].extension } by {
+        more_legs_take_longer(
+          day,
+          day.crew[seat],
+          legs_kept(ours[seat], legs),
+          legs_kept(theirs[seat], legs),
+          plan.departure,
+        )
+      }
+    }
+  }
 }

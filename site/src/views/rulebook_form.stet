@@ -205,6 +205,8 @@ view Disruption(rules: Rulebook) {
       <li>"then leaves soonest,"</li>
       <li>"and then extends duty by the fewest minutes."</li>
     </ol>
-    <p class="muted">"Legs are dropped from the end of the day. Of the standbys, whoever can take over soonest is called."</p>
+    <p class="muted">
+      "Legs are dropped from the end of the day. Of the standbys, whoever can take over soonest is called."
+    </p>
   </section>
 }
