@@ -54,11 +54,6 @@ pub fn pair(day: Day, legs: Count, departure: Int, edit covers: List<Cover>) -> 
   }
 
   for leg in reverse 1..legs {
-    invariant covers.size == day.crew.size and is_drafted(day, legs, departure, covers)
-    invariant calls_in_order(day, legs, departure, covers)
-      and have_the_same_seats(covers, old covers)
-    invariant are_settled(day, legs, departure, covers, leg, day.crew.size)
-
     for seat in 0..day.crew.size {
       invariant covers.size == day.crew.size and is_drafted(day, legs, departure, covers)
       invariant calls_in_order(day, legs, departure, covers)

@@ -296,7 +296,6 @@ fn call_spare_standbys(day: Day, legs: Count, departure: Int, edit covers: List<
 
   for seat, person in day.crew {
     invariant covers.size == day.crew.size and is_drafted(day, legs, departure, covers)
-    invariant calls_in_order(day, legs, departure, covers)
 
     if covers[seat].handover is none
         and covers[seat].extension > 0

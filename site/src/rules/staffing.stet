@@ -88,14 +88,6 @@ pub proof fn the_next_call_is_in_order(
       }
     }
   }
-
-  prove every index in 0..day.standbys.size {
-    every leg in 0..legs {
-      if is_called_by(covers, index, leg) {
-        is_called_by(covers.with_item_at(seat, relief), index, leg)
-      }
-    }
-  }
 }
 
 // Whether the seats that are filled so far are legal, except that people may not be able to get to
@@ -311,7 +303,6 @@ proof fn thrifty_is_best(day: Day, plan: Plan, rival: Plan) {
   }
 
   called = ours.count(cover => cover.handover is not none)
-  prove called <= theirs.count(cover => cover.handover is not none)
   if plan.departure == rival.departure
       and called == theirs.count(cover => cover.handover is not none) {
     prove every seat in 0..ours.size {

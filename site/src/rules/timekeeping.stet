@@ -84,6 +84,14 @@ pub proof fn the_latest_departure_holds(
       and as_of(sheet, device) returns later
       and later.day(rules) returns some(day) {
     (midnight, legs) = (midnight_after(sheet, device - from), day.legs.size)
+
+    // The same people are on the crew, and none of their reports has moved.
+    prove later.crew() == sheet.crew() and every entry in sheet.crew() {
+      if entry.report() is some(report) {
+        midnight + later.report_time(report) == sheet.report_time(report)
+      }
+    }
+
     prove day.crew.size == before.crew.size and every seat, person in day.crew {
       midnight + person.reported == before.crew[seat].reported
     }
