@@ -1,6 +1,6 @@
 # Can This Crew Still Fly
 
-A duty hours interview for a delayed airline crew. It gives each person's last permitted departure, and the least disruptive way to finish the day: go ahead, extend duty, call a named standby or drop a leg. The rulebook is invented, so don't plan a real flight by it.
+A duty hours interview for a delayed airline crew. It gives each person's last permitted departure, and the least disruptive way to finish the day: go ahead, extend duty, call a named standby or drop a leg. A standby can take over on the way, and a day that's cut short ends at the base where that's worth it. The rulebook is invented, so don't plan a real flight by it.
 
 It's a web page with no server, written in Stet, whose pages are experimental. It has been tried only in Chromium.
 
@@ -9,14 +9,14 @@ It's a web page with no server, written in Stet, whose pages are experimental. I
     stet test           # runs the tests
 
 ## Using it
-The page opens on an example. For a flight of your own, choose **New flight**, enter its legs and people, and go on to the interview.
+The page opens on an example, and **Examples** has others, such as "Handover at Porto". For a flight of your own, choose **New flight**, enter its legs and people, and go on to the interview.
 
 - **The interview** asks everyone when they reported and how many legs they've flown. It asks about rest, the last 7 days and extensions only where the answer could change the latest departure or the recommendation. Until it has an answer, it assumes the worst.
 - **The slider** sets the delay, and its colors show what every other delay would call for.
 - **The note** can be copied once no answer could change the recommendation. If one could still move the latest departure, the note says "so far" and how late it could go, as the board does.
-- **Warnings** in the recommendation and the note name everyone who flies in the recommended plan, standbys included, whose rest is known to be short of the full rest or was answered "Don't know". There's also one if the crew has no captain. The board counts them beside the verdict, and they change no limit, verdict, plan or question.
+- **Warnings** in the recommendation and the note name everyone who flies in the recommended plan, standbys included, whose rest is known to be short of the full rest or was answered "Don't know". There's also one if the crew has no captain, and one if the day is cut short away from the base. The board counts them beside the verdict, and writes out that last one. They change no limit, verdict, plan or question.
 - **The other ways** are listed under the recommendation. Once there's a verdict, one gets a "No" only if no skipped question could change that.
-- **Any answer** can be changed in the table at the bottom, which also shows the working.
+- **Any answer** can be changed in the table at the bottom, which also shows the working. For the crew, that's the limit for flying every leg, which sets the latest departure. A standby who's called has their own report and legs, and any other is shown as if they joined where the route first leaves their airport.
 - **The rulebook's numbers** can all be edited, apart from the periods of 7 and 28 days.
 
 Everything is saved in the browser, and all its tabs show the same flight. **Undo** takes back up to 1,000 changes since the page was opened, unless another tab has made one since. **Earlier flights** has the last ten that were replaced by a new one or an example.
@@ -51,34 +51,36 @@ These hold for every day and every rulebook. The claims are in site/src/rules, i
 
 - **The latest departure is exact to the minute, and is set by the most restricted person.** Up to that minute the whole crew can fly every leg within their limits, and from the next someone can't. Open questions count at their worst. Once no answer could move it, it's said to be set by just those who'd reach their limit then even at best. (day, interview)
 - **Time passing moves only the time now.** While the clock runs, that keeps pace with the device, and the scheduled departure, the reports and the latest departure stay where they were. Once the latest departure has passed, "Go ahead" is never recommended. Starting or stopping the clock doesn't change the time. (timekeeping)
-- **No plan departs before everyone who flies in it has reported,** or before the time now. Each report is on the day that the 4-hour rule above gives it. (sheet)
+- **No plan departs before the whole crew has reported,** or before the time now, and no standby flies a leg before they have. The last minute to call a standby is never in the past, and leaves them just their notice. Each report is on the day that the 4-hour rule above gives it. (sheet)
 - **An extension is never offered to someone who has used up their allowance,** or whose allowance isn't known. It's also just as long as is needed, and within the rulebook's longest. It goes only to someone known to have had a full rest, unless the rulebook asks for no rest at all. (search)
 - **Unknown rest never counts as rest taken,** for the crew or for a standby. It counts as none. Whatever lies behind a "Don't know" or a skipped question, a plan that was offered takes nobody past their limit and extension, or their allowance. (duty, interview)
-- **Nobody flies on rest that's known to be short, or was answered "Don't know", without a warning that names them** and gives any figure. Nobody else gets one, such as someone who's replaced or was never asked. A missing captain is warned of just when the crew has none. (warnings)
-- **Every plan that's offered is legal.** Each seat is filled by someone who's within their limit or their extension. A standby has the right role, is ready in time and fills only one seat, and the flight isn't held too long. Nobody is called while a standby who's higher in the list could have come instead. Calling one is listed as another way only if it relieves someone who's out of hours. (search)
-- **The recommendation is the least disruptive legal plan, and one is found whenever there is one.** "Go ahead" is recommended whenever the crew can leave when expected, and only then. A plan that a longer delay would allow is never missed, if the flight can be held that long. (search, staffing, outlook)
+- **Nobody flies on rest that's known to be short, or was answered "Don't know", without a warning that names them** and gives any figure. That goes for both people in a shared seat. Nobody else gets one, such as someone who's replaced before the first leg or was never asked. A missing captain is warned of just when the crew has none, and ending away just when there's a base and a plan that drops legs ends elsewhere. (warnings)
+- **Every plan that's offered is legal.** On every leg, each seat has exactly one person, who came with the aircraft or joined it at their own airport, and who ends within their limit or a permitted extension. A standby has the right role, is ready in time, fills only one seat and is never extended, and the flight isn't held too long. Each standby joins at the earliest leg that they can. Nobody is called while another could have taken over sooner, or as soon and is higher in the list. Calling one is listed as another way only if it relieves someone who's out of hours. (search, plan)
+- **The recommendation is the least disruptive legal plan, and one is found whenever there is one.** Ending away from the base counts as the rulebook says. Where several seats change hands, the extensions that it takes to get to the handovers aren't counted. "Go ahead" is recommended whenever the crew can leave when expected, and only then. A plan that a longer delay would allow is never missed, if the flight can be held that long. (search, staffing, outlook)
 - **The interview skips nothing that matters, and asks nothing twice under the same rulebook.** Once no question is about the recommendation, no further answers could allow a less disruptive plan. Until the interview ends, answers can only move the latest departure within the range that's given for it, and after that they couldn't move it at all. (interview)
-- **What's recorded reaches these rules as it was recorded:** the crew, the standbys, the length of each leg and turnaround, and the rulebook. Nobody is left out or added, each standby gets all their notice, and the flight is expected after its delay, or now, or at the crew's last report, whichever is latest. An answer is recorded for the person and the question that it's given for, and a newcomer starts with none. (sheet)
+- **What's recorded reaches these rules as it was recorded:** the crew, the standbys, the base and the airports, the length of each leg and turnaround, and the rulebook. Nobody is left out or added, each standby gets all their notice, and the flight is expected after its delay, or now, or at the crew's last report, whichever is latest. An answer is recorded for the person and the question that it's given for, and a newcomer starts with none. (sheet)
 - **A round answer, such as "12 h or more" or "45 h or less", never lengthens anyone's day** or earns an extension that the exact figure wouldn't, however the rulebook is changed later. If the rulebook moves past it, it's asked for again wherever that matters. (duty, interview)
 - **A flight with anything entered in it is kept when another replaces it,** and no earlier flight is dropped until there are ten. (shelf)
 
 ### Where the proofs stop
 - They run from the recorded flight to the latest departure, the plans, the warnings and the questions. Nothing is proved about how typing is recorded, or how a result is shown, copied or saved.
-- "Legal" and "least disruptive" mean what `overrun` and `can_step_in` in day.stet, and `is_legal` and `is_no_worse` in plan.stet, say. A plan drops legs only from the end, never extends a standby, and never brings one in before their briefing.
+- "Legal" and "least disruptive" mean what `overrun`, `is_there` and `can_step_in` in day.stet, and `is_legal` and `is_no_worse` in plan.stet, say. A plan drops legs only from the end, never extends a standby, and never brings one in before their briefing.
+- They take two airports to be the same if `Airport.new` spells them alike. That it ignores case and outer spaces is only tested.
 - They say nothing of a call that panics. That none does is tested, on generated flights.
 
 ### Only tested
-- That a skipped question couldn't even change which of two equally good plans is recommended. Interviews on 1,000 generated days are compared with asking everyone everything, with none, some or all of the answers being "Don't know".
+- That a skipped question couldn't even change which of two equally good plans is recommended. Interviews on 2,000 generated days are compared with asking everyone everything, with none, some or all of the answers being "Don't know".
 - That nobody is questioned needlessly.
+- Who hands over to whom, where several pairings are legal.
 - That the page reads the device's clock and follows it, on 15 generated flights that are left in five ways for up to 400 days, and that neither this nor Undo disturbs what it shouldn't.
 - That a kind of plan is listed as possible whenever it would save the day, and the slider's periods.
 - That no skipped question could make a "No" or its reason false, once there's a verdict.
-- That the warnings reach the board, the recommendation and the note, which is read back on 60 generated flights, and that the right people are named as being waited for.
+- That the warnings reach the board, the recommendation and the note, which is read back on 70 generated flights, and that the right people are named as being waited for.
 - That people who'd share a name are told apart by a number.
 - Reading and writing times, the route's names, and adding, changing or removing a leg, or changing or removing a person.
-- All that the page shows and does: the board, the copied note, the wording, the timeline, the slider, the forms, saving and Undo. It's read back under the original rulebook and under another, and through whole interviews on 20 generated flights, and on 10 whose rulebook is changed partway.
+- All that the page shows and does: the board, the copied note, the wording, the timeline, the slider, the forms, saving and Undo. It's read back under the original rulebook and under another, and through whole interviews on 30 generated flights, 10 of them with a handover on the way, and on 10 whose rulebook is changed partway.
 
-The generated days fall at any hour and minute, on both sides of midnight, with all three roles and with every number in the rulebook varied. The search is also compared with trying every plan, on 2,000 of them.
+The generated days fall at any hour and minute, on both sides of midnight, with all three roles and with every number in the rulebook varied. Half of them have no places, and the others keep coming back to a few airports, with or without a base. The search is also compared with trying every plan, on 4,000 of them.
 
 ### Checked as it runs
 A saved flight is checked for numbers that are out of range as it's read. If it fails, the page says so and shows an example.
@@ -87,6 +89,10 @@ A saved flight is checked for numbers that are out of range as it's read. If it 
 - A standby and a dropped leg are both worse than any extension.
 - Legs are dropped from the end of the day. There can be up to 8 legs, and 12 hours of delay.
 - The flight may be held until a standby's notice is up, or until they'd report in a longer band.
+- Someone who's replaced before the first leg has no landing in the plan, so no time is given for the end of their duty.
+- A standby is along the route if a leg leaves their airport, so one who's only at the last stop isn't.
+- A day that's cut short at a blank stop ends away from the base, if there is one.
+- On the timeline, a standby's last departure is that of the first leg that they fly.
 - All times are on one clock, with no zones or changes for summer.
 - "12 h or more" counts as 12 h, and "45 h or less" as 45 h, until someone gives a better answer. If the full rest is raised past it, that isn't known to be short, so it gets no warning. After "Don't know, so count it as 12 h", it's warned of as 12 h.
 
