@@ -55,7 +55,7 @@ These hold for every day and every rulebook. The claims are in site/src/rules, i
 - **An extension is never offered to someone who has used up their allowance,** or whose allowance isn't known. It's also just as long as is needed, and within the rulebook's longest. It goes only to someone known to have had a full rest, unless the rulebook asks for no rest at all. (search)
 - **Unknown rest never counts as rest taken,** for the crew or for a standby. It counts as none. Whatever lies behind a "Don't know" or a skipped question, a plan that was offered takes nobody past their limit and extension, or their allowance. (duty, interview)
 - **Nobody flies on rest that's known to be short, or was answered "Don't know", without a warning that names them** and gives any figure. That goes for both people in a shared seat. Nobody else gets one, such as someone who's replaced before the first leg or was never asked. A missing captain is warned of just when the crew has none, and ending away just when there's a base and a plan that drops legs ends elsewhere. (warnings)
-- **Every plan that's offered is legal.** On every leg, each seat has exactly one person, who came with the aircraft or joined it at their own airport, and who ends within their limit or a permitted extension. A standby has the right role, is ready in time, fills only one seat and is never extended, and the flight isn't held too long. Each standby joins at the earliest leg that they can. Nobody is called while another could have taken over sooner, or as soon and is higher in the list. Calling one is listed as another way only if it relieves someone who's out of hours. (search, plan)
+- **Every plan that's offered is legal.** On every leg, each seat has exactly one person, who came with the aircraft or joined it at their own airport, and who ends within their limit or a permitted extension. A standby has the right role, is ready in time, fills only one seat and is never extended, and the flight isn't held too long. Each standby joins at the earliest leg that they can. Nobody is called in place of someone who could have taken over sooner, or as soon and is higher in the list. Calling one is listed as another way only if it relieves someone who's out of hours. (search, plan)
 - **The recommendation is the least disruptive legal plan, and one is found whenever there is one.** Ending away from the base counts as the rulebook says. Where several seats change hands, the extensions that it takes to get to the handovers aren't counted. "Go ahead" is recommended whenever the crew can leave when expected, and only then. A plan that a longer delay would allow is never missed, if the flight can be held that long. (search, staffing, outlook)
 - **The interview skips nothing that matters, and asks nothing twice under the same rulebook.** Once no question is about the recommendation, no further answers could allow a less disruptive plan. Until the interview ends, answers can only move the latest departure within the range that's given for it, and after that they couldn't move it at all. (interview)
 - **What's recorded reaches these rules as it was recorded:** the crew, the standbys, the base and the airports, the length of each leg and turnaround, and the rulebook. Nobody is left out or added, each standby gets all their notice, and the flight is expected after its delay, or now, or at the crew's last report, whichever is latest. An answer is recorded for the person and the question that it's given for, and a newcomer starts with none. (sheet)

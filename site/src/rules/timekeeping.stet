@@ -96,8 +96,10 @@ pub proof fn the_latest_departure_holds(
       midnight + person.reported == before.crew[seat].reported
     }
 
-    prove day.legs[..legs].sum(leg => Int(leg.flying))
-      == before.legs[..legs].sum(leg => Int(leg.flying))
+    // Nor has the route changed.
+    prove day.legs.size == before.legs.size
+      and every leg in 0..legs { day.legs[leg] == before.legs[leg] }
+    prove day.legs == before.legs
     prove every seat, person in day.crew {
       midnight + day.latest_for(person, legs) == before.latest_for(before.crew[seat], legs)
     }
