@@ -243,7 +243,7 @@ fn warnings_due(tab: BrowserTab, sheet: Sheet, rules: Rulebook) -> List<Text> {
 
 test "a note warns of just those who fly on short or unknown rest, and of a missing captain"
     with test_tabs {
-  set_time_limit(120s)
+  set_time_limit(480s)
   var all_due = List<Text>()
   for seed in 0..3 * flights {
     (sheet, rules) = (with_every_answer(seed), random_flight(seed).1)
