@@ -38,6 +38,13 @@ Everything is saved in the browser, and all its tabs show the same flight. **Und
 - **If several seats of one role change hands,** they take those standbys in the crew's order, soonest first. Then each handover, from the last leg back, is traded with an earlier one if that colleague can get there and its holder can't, or can with less extension. It goes to whoever needs the least. That finds a legal pairing whenever there is one, though not always the one with the fewest minutes of extension.
 - **A plan that drops legs and ends away from the base counts as dropping 2 more,** and loses a tie on that count. The 2 is in the rulebook, and may be 0. If such a plan is recommended, a warning says where the day ends, and names the base.
 
+## Marking a leg as flown
+- **A button by the route marks the first leg as flown.** The leg goes, and the flight leaves from where it landed. The scheduled departure moves later by the leg's length and one time on the ground. The delay, the time now and the clock stay as they are.
+- **Everyone on the crew has then flown one more leg, and no standby has.** That goes by the crew as listed, whatever was recommended, so nobody is called or replaced and no extension is used up. Every answer is kept, and every report stays on its day, even one that was still to come when it was entered.
+- **With no base, a standby who has no airport is given the one that the leg left from,** unless that's blank.
+- **It's the same flight,** so none is added to Earlier flights. Marking is saved like any other change, and is one step for Undo.
+- **The button can't be used on the last leg,** or until there's a crew who all have a report time. Nor can it once someone has flown 99 legs, which is the most that the page records. The board says why.
+
 ## The owner's decisions
 - **Short or unknown rest grounds nobody by itself,** since the brief asks about rest only where it matters. With the full rest set to 0, unknown rest may be extended.
 - **A scheduled departure is read as within 12 hours of the time now.**
