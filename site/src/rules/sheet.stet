@@ -85,6 +85,9 @@ pub fn Sheet.standbys(self) -> List<Entry> { @people.filter(entry => entry.is_st
 // What the time was when the clock had run this long.
 fn Sheet.time_at(self, elapsed: Elapsed) -> Time { @now - (@elapsed - elapsed) }
 
+// How long the clock had run, or will have, at this time. A time that's read then keeps its day.
+pub fn Sheet.elapsed_at(self, time: Time) -> Elapsed { @elapsed + (time - @now) }
+
 pub fn Sheet.scheduled_time(self) -> Time {
   clock.nearest_time(@scheduled, @time_at(@scheduled_read_at))
 }
