@@ -6,6 +6,7 @@ import extra/undo { History }
 import ./rules/clock { DeviceMinute, TimeOfDay }
 import ./rules/duty { Limit, Person }
 import ./rules/examples { Example }
+import ./rules/flown
 import ./rules/history { Answer, Topic }
 import ./rules/interview
 import ./rules/plan { Plan }
@@ -136,6 +137,8 @@ pub fn report(id: Int, given: Report) { change_entry(id, it => it.post = :on_dut
 pub fn answer(id: Int, topic: Topic, given: Answer) {
   change(it => it.sheet.answer(id, topic, given))
 }
+
+pub fn mark_flown(stop_id: Int) { change(it => it.sheet = flown.mark(it.sheet, stop_id)) }
 
 pub fn set_delay(delay: Delay) { change(it => it.sheet.delay = delay) }
 

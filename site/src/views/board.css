@@ -20,8 +20,12 @@ dt { font-size: 0.68rem; }
 dd { margin: 0; font-size: 1.1rem; font-variant-numeric: tabular-nums; }
 .expected { font-weight: 700; }
 .clock { display: flex; flex-wrap: wrap; gap: 0.25rem 0.75rem; align-items: center; color: var(--muted-foreground); }
-.clock button { background: #ffffff1f; }
+.clock button, .flown button { background: #ffffff1f; }
 .stopped span { color: var(--amber); font-weight: 600; }
+
+/* The reason has its own line, so that naming an airport can't make it wrap and move the page. */
+.flown { display: grid; gap: 0.25rem; justify-items: start; color: var(--muted-foreground); }
+.flown button { height: auto; padding-block: 0.2rem; white-space: normal; text-align: start; }
 
 .latest { width: 25rem; justify-items: center; text-align: center; }
 .latest > p:last-child, #margin { color: var(--muted-foreground); }

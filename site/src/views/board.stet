@@ -3,7 +3,9 @@ import icons { Icon }
 import ../desk
 import ../rules/clock { length_text, time_text }
 import ../rules/day { Day }
+import ../rules/flown { Obstacle }
 import ../rules/plan { Kind }
+import ../rules/rulebook { max_count }
 import ./advice
 
 pub view Board() {
@@ -34,6 +36,7 @@ view Flight() {
       if sheet.flight.is_blank() { "New flight" } else { {sheet.flight} }
     </h2>
     <p class="route">"{legs[0].from.name} → {legs.map(leg => leg.to.name).join(" → ")}"</p>
+    <MarkFlown/>
     <dl class="times">
       <div><dt>"Now"</dt><dd>{time_text(sheet.now)}</dd></div>
       <div><dt>"Scheduled"</dt><dd>{time_text(sheet.scheduled_time())}</dd></div>
@@ -42,6 +45,34 @@ view Flight() {
     if advice.waiting(sheet) is some(reason) { <p id="waiting">{reason}</p> }
     <ClockControl is_running={sheet.running_from is not none}/>
   </div>
+}
+
+// The button goes on to the next leg at once, so the second half of a double click is ignored.
+view MarkFlown() {
+  sheet = desk.sheet
+  leg = sheet.legs()[0]
+  obstacle = flown.obstacle(sheet)
+
+  <p class="flown">
+    <button
+      class="small"
+      disabled={obstacle is not none}
+      aria-describedby="cannot-mark"
+      on.click={if event.click_count <= 1 { desk.mark_flown(sheet.stops[0].id) }}
+    >
+      <Icon name={icons.plane_landing}/>"Mark {leg.from.name} → {leg.to.name} as flown"
+    </button>
+    if obstacle is some(reason) { <small id="cannot-mark">{why_not(reason)}</small> }
+  </p>
+}
+
+fn why_not(obstacle: Obstacle) -> Text {
+  match obstacle {
+    :last_leg => "The last leg can't be marked."
+    :no_crew => "It can be marked once there's a crew."
+    :not_reported => "It can be marked once everyone on the crew has a report time."
+    :too_many_legs => "Someone has flown {max_count} legs, and no more can be counted."
+  }
 }
 
 view ClockControl(is_running: Bool) {

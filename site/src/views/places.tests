@@ -15,7 +15,7 @@ const usual = History {
   extensions: :known(2),
 }
 
-fn entry(id: Int, name: Str, role: Role, post: Post) -> Entry {
+pub fn entry(id: Int, name: Str, role: Role, post: Post) -> Entry {
   Entry { id, name, role, post, history: usual }
 }
 
@@ -24,7 +24,7 @@ fn stops(airports: [Str]) -> List<Stop> {
 }
 
 // With no hold, the legs leave at 14:10, 15:50, 17:30 and 19:10. Ana can fly only the first two.
-fn shuttle() -> Sheet {
+pub fn shuttle() -> Sheet {
   Sheet {
     flight: "Tern 7",
     now: at(13, 40),
@@ -42,7 +42,7 @@ fn shuttle() -> Sheet {
   }
 }
 
-fn steps(tab: BrowserTab) -> List<Text> { tab.texts(css(".chosen li")) }
+pub fn steps(tab: BrowserTab) -> List<Text> { tab.texts(css(".chosen li")) }
 
 // What the board says beside the verdict, and then the recommendation's warnings.
 fn warnings(tab: BrowserTab) -> List<Text> { tab.texts(css("#away, #warned, .warnings li")) }
