@@ -42,7 +42,7 @@ fn add(post: Post) {
 view PersonRow(entry: Entry, who: Str) {
   id = entry.id
 
-  <li>
+  <li class.standby={entry.is_standby()}>
     <input
       id="name-{id}"
       class="grows"

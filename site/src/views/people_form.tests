@@ -56,3 +56,16 @@ test "the base and a standby's airport start blank, and are saved as they're typ
   fields = ["Base", "Airport of standby 1", "Airport of standby 2"]
   expect fields.map(field => tab.value(field)) == ["EDI", "", "bgo"]
 }
+
+// The space between the bottom of one field and the top of another.
+fn gap(tab: BrowserTab, above: Str, below: Str) -> F64 {
+  upper = tab.bounding_box(above)
+  tab.bounding_box(below).y - (upper.y + upper.height)
+}
+
+test "on a phone, standbys are set further apart than one standby's rows" {
+  tab = open_form(:no_allowance)
+  tab.resize(each(320, 390), 800)
+  within = gap(tab, "Name of standby 1", "Role of standby 1")
+  expect within > 0.0 and gap(tab, "Airport of standby 1", "Name of standby 2") > 3.0 * within
+}
