@@ -1,13 +1,16 @@
 // Marking a flight's first leg as flown, so that the day goes on from where it landed.
 import ./airport { Airport }
-import ./clock { Elapsed, Time }
-import ./rulebook { max_count }
+import ./clock { DeviceMinute }
+import ./rulebook { Rulebook, max_count }
 import ./sheet { Entry, Report, Sheet }
+import ./timekeeping { as_of, with_clock_of }
 
 // Why the first leg can't be marked. A count that's already `max_count` has no room for it.
 pub type Obstacle = last_leg | no_crew | not_reported | too_many_legs
 
 pub fn obstacle(sheet: Sheet) -> Obstacle? {
+  claim (result is none) == can_be_marked(sheet)
+
   if sheet.stops.size == 1 { return :last_leg }
   if sheet.crew().is_empty() { return :no_crew }
   if sheet.people.any(entry => entry.post == :on_duty(none)) { return :not_reported }
@@ -18,6 +21,36 @@ pub fn obstacle(sheet: Sheet) -> Obstacle? {
 // `id` is the stop that the leg lands at. Nothing is done if that leg isn't first any more, as when
 // another tab has just marked it.
 pub fn mark(sheet: Sheet, id: Int) -> Sheet {
+  spec is_marked = sheet.stops[0].id == id and can_be_marked(sheet)
+  claim is_marked or result == sheet
+  claim if is_marked {
+    result.stops == sheet.stops[1..]
+      and result.origin == sheet.stops[0].airport
+      and result.scheduled_time()
+        == sheet.scheduled_time() + sheet.stops[0].flying + sheet.turnaround
+  }
+
+  // The leg counts once for each member of the crew, and never for a standby.
+  claim if is_marked {
+    result.people.size == sheet.people.size and every place, entry in sheet.people {
+      if entry.is_standby() {
+        stays_on_standby(sheet, entry, result.people[place])
+      } else {
+        has_flown_one_more(sheet, entry, result.people[place])
+      }
+    }
+  }
+
+  // Nothing else changes, such as the delay, the time now or whether the clock runs.
+  claim result == Sheet {
+    ..sheet,
+    scheduled: result.scheduled,
+    scheduled_read_at: result.scheduled_read_at,
+    origin: result.origin,
+    stops: result.stops,
+    people: result.people,
+  }
+
   leg = sheet.stops[0]
   if leg.id != id or obstacle(sheet) is not none { return sheet }
   scheduled = sheet.scheduled_time() + leg.flying + sheet.turnaround
@@ -45,5 +78,59 @@ fn after_leg(sheet: Sheet, entry: Entry) -> Entry {
     Entry { ..entry, airport: sheet.origin }
   } else {
     entry
+  }
+}
+
+spec fn can_be_marked(sheet: Sheet) -> Bool {
+  sheet.stops.size >= 2
+    and (any entry in sheet.people { not entry.is_standby() })
+    and every entry in sheet.people {
+      entry.is_standby() or (entry.report() is some(report) and report.legs_flown < 99)
+    }
+}
+
+// They keep their answers, and reported just when they did before, on the same day.
+spec fn has_flown_one_more(sheet: Sheet, before: Entry, after: Entry) -> Bool {
+  (some(was), some(report)) = (before.report(), after.report()) else return false
+  after == Entry { ..before, post: after.post }
+    and report.legs_flown == was.legs_flown + 1
+    and sheet.report_time(report) == sheet.report_time(was)
+}
+
+spec fn stays_on_standby(sheet: Sheet, before: Entry, after: Entry) -> Bool {
+  is_given = Airport(sheet.base).spelling == ""
+    and Airport(before.airport).spelling == ""
+    and Airport(sheet.origin).spelling != ""
+  after == if is_given { Entry { ..before, airport: sheet.origin } } else { before }
+}
+
+// Marking a leg gives nobody on the crew a minute more for the day, and takes none away.
+pub proof fn no_limit_moves(sheet: Sheet, id: Int, rules: Rulebook) {
+  claim if sheet.day(rules) returns some(before)
+      and mark(sheet, id) returns marked
+      and marked.day(rules) returns later {
+    later is some(day) and day.crew.size == before.crew.size and every seat, person in day.crew {
+      person.must_finish(rules, day.legs.size)
+        == before.crew[seat].must_finish(rules, before.legs.size)
+    }
+  }
+
+  // The same people are in the same seats, and a leg has moved from their future to their past.
+  if mark(sheet, id) returns marked and sheet.stops[0].id == id and can_be_marked(sheet) {
+    prove marked.crew() == sheet.crew().map(entry => after_leg(sheet, entry))
+    prove every seat, entry in sheet.crew() {
+      has_flown_one_more(sheet, entry, marked.crew()[seat])
+    }
+  }
+}
+
+// Undo puts back the flight from before, on the marked one's clock. Whenever that's done, the
+// flight is just as it would be if the leg had never been marked.
+pub proof fn undo_gives_it_all_back(sheet: Sheet, id: Int, device: DeviceMinute) {
+  claim if mark(sheet, id) returns marked
+      and as_of(marked, device) returns later
+      and with_clock_of(sheet, later) returns undone
+      and as_of(sheet, device) returns unmarked {
+    undone == unmarked
   }
 }
