@@ -58,7 +58,7 @@ These hold for every day and every rulebook. The claims are in site/src/rules, i
 
 - **The latest departure is exact to the minute, and is set by the most restricted person.** Up to that minute the whole crew can fly every leg within their limits, and from the next someone can't. Open questions count at their worst. Once no answer could move it, it's said to be set by just those who'd reach their limit then even at best. (day, interview)
 - **Time passing moves only the time now.** While the clock runs, that keeps pace with the device, and the scheduled departure, the reports and the latest departure stay where they were. Once the latest departure has passed, "Go ahead" is never recommended. Starting or stopping the clock doesn't change the time. (timekeeping)
-- **No plan departs before the whole crew has reported,** or before the time now, and no standby flies a leg before they have. The last minute to call a standby is never in the past, and leaves them just their notice. Each report is on the day that the 4-hour rule above gives it. (sheet)
+- **No plan departs before the whole crew has reported,** or before the time now, and no standby flies a leg before they have. The last minute to call a standby is never in the past, and leaves them just their notice. Each report is on the day that the 4-hour rule above gave it when it was read. (sheet)
 - **An extension is never offered to someone who has used up their allowance,** or whose allowance isn't known. It's also just as long as is needed, and within the rulebook's longest. It goes only to someone known to have had a full rest, unless the rulebook asks for no rest at all. (search)
 - **Unknown rest never counts as rest taken,** for the crew or for a standby. It counts as none. Whatever lies behind a "Don't know" or a skipped question, a plan that was offered takes nobody past their limit and extension, or their allowance. (duty, interview)
 - **Nobody flies on rest that's known to be short, or was answered "Don't know", without a warning that names them** and gives any figure. That goes for both people in a shared seat. Nobody else gets one, such as someone who's replaced before the first leg or was never asked. A missing captain is warned of just when the crew has none, and ending away just when there's a base and a plan that drops legs ends elsewhere. (warnings)
@@ -66,6 +66,8 @@ These hold for every day and every rulebook. The claims are in site/src/rules, i
 - **The recommendation is the least disruptive legal plan, and one is found whenever there is one.** Ending away from the base counts as the rulebook says. Where several seats change hands, the extensions that it takes to get to the handovers aren't counted. "Go ahead" is recommended whenever the crew can leave when expected, and only then. A plan that a longer delay would allow is never missed, if the flight can be held that long. (search, staffing, outlook)
 - **The interview skips nothing that matters, and asks nothing twice under the same rulebook.** Once no question is about the recommendation, no further answers could allow a less disruptive plan. Until the interview ends, answers can only move the latest departure within the range that's given for it, and after that they couldn't move it at all. (interview)
 - **What's recorded reaches these rules as it was recorded:** the crew, the standbys, the base and the airports, the length of each leg and turnaround, and the rulebook. Nobody is left out or added, each standby gets all their notice, and the flight is expected after its delay, or now, or at the crew's last report, whichever is latest. An answer is recorded for the person and the question that it's given for, and a newcomer starts with none. (sheet)
+- **A leg that's marked as flown counts once for each member of the crew, and never for a standby.** Nobody on the crew gains or loses a minute of their limit for the whole day. The route, the scheduled departure and the standbys' airports change just as is said above, no report moves, and nothing else changes. A leg is refused only for the reasons that are given there. (flown)
+- **The flight that Undo puts back is just as it would be had the leg never been marked,** however long the clock has run since. That the page keeps that flight for Undo, as one step, is only tested. (flown)
 - **A round answer, such as "12 h or more" or "45 h or less", never lengthens anyone's day** or earns an extension that the exact figure wouldn't, however the rulebook is changed later. If the rulebook moves past it, it's asked for again wherever that matters. (duty, interview)
 - **A flight with anything entered in it is kept when another replaces it,** and no earlier flight is dropped until there are ten. (shelf)
 
@@ -83,6 +85,7 @@ These hold for every day and every rulebook. The claims are in site/src/rules, i
 - That a kind of plan is listed as possible whenever it would save the day, and the slider's periods.
 - That no skipped question could make a "No" or its reason false, once there's a verdict.
 - That the warnings reach the board, the recommendation and the note, which is read back on 70 generated flights, and that the right people are named as being waited for.
+- That the button marks the leg that it names, and gives the right reason when it can't.
 - That people who'd share a name are told apart by a number.
 - Reading and writing times, the route's names, and adding, changing or removing a leg, or changing or removing a person.
 - All that the page shows and does: the board, the copied note, the wording, the timeline, the slider, the forms, saving and Undo. It's read back under the original rulebook and under another, and through whole interviews on 30 generated flights, 10 of them with a handover on the way, and on 10 whose rulebook is changed partway.
@@ -99,6 +102,8 @@ A saved flight is checked for numbers that are out of range as it's read. If it 
 - Someone who's replaced before the first leg has no landing in the plan, so no time is given for the end of their duty.
 - A standby is along the route if a leg leaves their airport, so one who's only at the last stop isn't.
 - A day that's cut short at a blank stop ends away from the base, if there is one.
+- A leg can be marked as flown whatever the time now is. If that leaves someone with a leg flown and a report that's still to come, setting the time now or entering the report again reads it as in the past 24 hours.
+- A double click marks one leg.
 - On the timeline, a standby's last departure is that of the first leg that they fly.
 - All times are on one clock, with no zones or changes for summer.
 - "12 h or more" counts as 12 h, and "45 h or less" as 45 h, until someone gives a better answer. If the full rest is raised past it, that isn't known to be short, so it gets no warning. After "Don't know, so count it as 12 h", it's warned of as 12 h.
