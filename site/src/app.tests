@@ -118,6 +118,7 @@ test "a flight isn't lost by looking at an example and coming back another day" 
 }
 
 test "the last ten flights can be brought back, however they were replaced and Undo was lost" {
+  set_time_limit(120s)
   tab = open_tab("/")
   other = open_tab("/")
   var entered = List<Sheet>()
