@@ -54,28 +54,31 @@ Everything is saved in the browser, and all its tabs show the same flight. **Und
 
 ## The rules that it keeps
 ### Proved
-These hold for every day and every rulebook. The claims are in site/src/rules, in the files that are named here.
+These hold for every flight and every rulebook. Anything that hasn't been asked, or was answered "Don't know", counts at its worst. The claims are in site/src/rules, in the files that are named in brackets.
 
-- **The latest departure is exact to the minute, and is set by the most restricted person.** Up to that minute the whole crew can fly every leg within their limits, and from the next someone can't. Open questions count at their worst. Once no answer could move it, it's said to be set by just those who'd reach their limit then even at best. (day, interview)
-- **Time passing moves only the time now.** While the clock runs, that keeps pace with the device, and the scheduled departure, the reports and the latest departure stay where they were. Once the latest departure has passed, "Go ahead" is never recommended. Starting or stopping the clock doesn't change the time. (timekeeping)
-- **No plan departs before the whole crew has reported,** or before the time now, and no standby flies a leg before they have. The last minute to call a standby is never in the past, and leaves them just their notice. Each report is on the day that the 4-hour rule above gave it when it was read. (sheet)
-- **An extension is never offered to someone who has used up their allowance,** or whose allowance isn't known. It's also just as long as is needed, and within the rulebook's longest. It goes only to someone known to have had a full rest, unless the rulebook asks for no rest at all. (search)
+- **The latest departure is exact to the minute, and is set by the most restricted person.** Up to that minute the whole crew can fly every leg within their limits, and from the next someone can't. Once no open question could move it, nobody is named as setting it merely because a question was skipped. (day, interview)
+- **Time passing doesn't move the scheduled departure, a report or the latest departure.** While the clock runs, the time now keeps pace with the device, and "Go ahead" is never recommended after the latest departure. Starting or stopping the clock doesn't change the time. That the other entries stay as they are, such as the delay, isn't proved. (timekeeping)
+- **No plan departs before the whole crew has reported,** or before the time now, and no standby flies a leg before reporting. The last minute to call a standby is never in the past, and leaves them just their notice. Each report's day follows the 4-hour rule above. (sheet)
+- **An extension is never offered to someone who has used up their allowance,** or whose allowance isn't known. It's just as long as is needed, and within the rulebook's longest. It goes only to someone known to have had a full rest, unless the rulebook asks for no rest at all. (search)
 - **Unknown rest never counts as rest taken,** for the crew or for a standby. It counts as none. Whatever lies behind a "Don't know" or a skipped question, a plan that was offered takes nobody past their limit and extension, or their allowance. (duty, interview)
-- **Nobody flies on rest that's known to be short, or was answered "Don't know", without a warning that names them** and gives any figure. That goes for both people in a shared seat. Nobody else gets one, such as someone who's replaced before the first leg or was never asked. A missing captain is warned of just when the crew has none, and ending away just when there's a base and a plan that drops legs ends elsewhere. (warnings)
-- **Every plan that's offered is legal.** On every leg, each seat has exactly one person, who came with the aircraft or joined it at their own airport, and who ends within their limit or a permitted extension. A standby has the right role, is ready in time, fills only one seat and is never extended, and the flight isn't held too long. Each standby joins at the earliest leg that they can. Nobody is called in place of someone who could have taken over sooner, or as soon and is higher in the list. Calling one is listed as another way only if it relieves someone who's out of hours. (search, plan)
-- **The recommendation is the least disruptive legal plan, and one is found whenever there is one.** Ending away from the base counts as the rulebook says. Where several seats change hands, the extensions that it takes to get to the handovers aren't counted. "Go ahead" is recommended whenever the crew can leave when expected, and only then. A plan that a longer delay would allow is never missed, if the flight can be held that long. (search, staffing, outlook)
-- **The interview skips nothing that matters, and asks nothing twice under the same rulebook.** Once no question is about the recommendation, no further answers could allow a less disruptive plan. Until the interview ends, answers can only move the latest departure within the range that's given for it, and after that they couldn't move it at all. (interview)
-- **What's recorded reaches these rules as it was recorded:** the crew, the standbys, the base and the airports, the length of each leg and turnaround, and the rulebook. Nobody is left out or added, each standby gets all their notice, and the flight is expected after its delay, or now, or at the crew's last report, whichever is latest. An answer is recorded for the person and the question that it's given for, and a newcomer starts with none. (sheet)
-- **A leg that's marked as flown counts once for each member of the crew, and never for a standby.** Nobody on the crew gains or loses a minute of their limit for the whole day. The route, the scheduled departure and the standbys' airports change just as is said above, no report moves, and nothing else changes. A leg is refused only for the reasons that are given there. (flown)
-- **The flight that Undo puts back is just as it would be had the leg never been marked,** however long the clock has run since. That the page keeps that flight for Undo, as one step, is only tested. (flown)
-- **A round answer, such as "12 h or more" or "45 h or less", never lengthens anyone's day** or earns an extension that the exact figure wouldn't, however the rulebook is changed later. If the rulebook moves past it, it's asked for again wherever that matters. (duty, interview)
-- **A flight with anything entered in it is kept when another replaces it,** and no earlier flight is dropped until there are ten. (shelf)
+- **The recommended plan warns, by name, of everyone who flies in it on short or unknown rest,** and gives any figure. Unknown here means a "Don't know", so someone who was never asked gets no warning. Nor does someone who's replaced before the first leg. The plans under the other ways carry no warnings. (warnings)
+- **There's a warning just when the crew has no captain,** and another just when the recommended plan drops legs and ends away from a base that was given. Standing the crew down gets no warning about the base. (warnings)
+- **Every plan that's offered is legal.** On every leg, each seat has exactly one person, who came with the aircraft or joined it at their own airport. Everyone ends within their limit or a permitted extension, and the flight isn't held too long. A standby has the right role, is ready in time, fills only one seat and is never extended. (search, plan)
+- **The standby who can take over soonest is called,** at the earliest leg that they can, and a tie goes by the list. Calling one is listed as another way only if it relieves someone who's out of hours. (search)
+- **The recommendation is the least disruptive legal plan, and one is found whenever there is one.** The Rulebook tab gives the order in which plans are compared. Where several seats change hands, the extensions that it takes to get to the handovers aren't counted. "Go ahead" is recommended just when the crew can leave when expected. A plan that a longer delay would allow is never missed, if the flight can be held that long. (search, staffing, outlook)
+- **The interview skips nothing that matters, and asks nothing twice under the same rulebook.** Once there's a verdict, no answer to an open or skipped question could allow a less disruptive plan. Such answers can move the latest departure only within the range that's given for it, and not at all once the interview is over. Correcting an answer, or finding out a "Don't know", can still change both. (interview)
+- **A round answer, such as "12 h or more" or "45 h or less", never gives a longer day than the exact figure would,** or an extension that it wouldn't, however the rulebook is changed later. If the rulebook moves past it, it's asked for again wherever that matters. (duty, interview)
+- **The rules are given the flight just as it's recorded:** the crew, the standbys and their notice, the base and the airports, the length of each leg and turnaround, and the rulebook. Nobody is left out or added. The flight is expected after its delay, or now, or at the crew's last report, whichever is latest. Recording an answer changes no other, and a newcomer starts with none. (sheet)
+- **Marking a leg as flown counts it once for each member of the crew, and never for a standby.** Nobody on the crew gains or loses a minute of their limit for the whole day. The route, the scheduled departure and the standbys' airports change just as is said above, no report moves, and nothing else changes. A leg is refused only for the reasons that are given there. (flown)
+- **Undoing that gives back the flight as if the leg had never been marked,** however long the clock has run since. That the page keeps the earlier flight for Undo, as one step, is only tested. (flown)
+- **A flight that's replaced goes under Earlier flights, unless it's taken to be untouched,** and none leaves that list unless it's full or the flight is brought back. Telling an untouched example or new flight from one with entries is only tested. So is that the list holds ten, and drops its oldest. (shelf)
 
 ### Where the proofs stop
-- They run from the recorded flight to the latest departure, the plans, the warnings and the questions. Nothing is proved about how typing is recorded, or how a result is shown, copied or saved.
+- They run from the recorded flight to the latest departure, the plans, the warnings and the questions. Nothing is proved about how typing and clicks are recorded, or how a result is shown, copied or saved. REVIEWS.md lists the bugs that have been found there.
+- They take the recorded times as true. While the clock is stopped, "Go ahead" stays however late it really is. After a leg that left later than its delay says, the next may be expected too soon.
 - "Legal" and "least disruptive" mean what `overrun`, `is_there` and `can_step_in` in day.stet, and `is_legal` and `is_no_worse` in plan.stet, say. A plan drops legs only from the end, never extends a standby, and never brings one in before their briefing.
-- They take two airports to be the same if `Airport.new` spells them alike. That it ignores case and outer spaces is only tested.
-- They say nothing of a call that panics. That none does is tested, on generated flights.
+- That two airports match whatever their case or outer spaces is only tested.
+- They say nothing of a calculation that crashes. That none does is tested, on generated flights.
 
 ### Only tested
 - That a skipped question couldn't even change which of two equally good plans is recommended. Interviews on 2,000 generated days are compared with asking everyone everything, with none, some or all of the answers being "Don't know".
