@@ -38,3 +38,39 @@ These follow the tickets or README.md, but could hurt a user. The first two err 
 4. **Should standing the crew down away from the base be warned of?** With three of the shuttle's legs marked, the crew is stood down in LIS with no warning, though the base is OPO.
 5. **Should the other ways carry warnings?** On the shuttle, have Ana report at 07:30, give Cal 0 h of rest, and make a standby the last resort. Calling Cal is listed as "Possible", with nothing about that rest.
 6. **Should a flight that's over 12 hours late be read as tomorrow's?** At 14:05, one that's scheduled at 02:00 and delayed by 12 h is expected at "14:00 tomorrow", and a crew that reported at 13:00 is told to stand down.
+
+## 2027-01-09, a second review, at 80671eb
+This looked where the review above didn't. It found one bug that gives a wrong "Go ahead" and two minor ones, none of them in the proved rules. The words and the rulebook are as above. Everything was seen in Chromium, and the phone was its emulation of touch, not a real one.
+
+### What was tried
+- Whole interviews on 450 generated flights, with 1,451 questions, against a separate program that knows every answer and tries every plan. The latest departure, who sets it, and the plan's kind and departure agreed. So did the other ways, both ends of each of the slider's periods, and the crew's last departures and limits. Each recommendation read the same as with every question answered, including 23 with several handovers. Whether a question was needless wasn't checked.
+- 1,200 random actions by keyboard, with extreme numbers, in 20 runs. Nothing crashed, a new tab showed the same board, and Undo gave back each of the 461 changes exactly. No time passed in these.
+- A frozen tab, and one that's returned to with Back, after another tab marked a leg. Both caught up.
+- About 30 odd ways to type a length, a time or a count, and typing as a minute passes.
+- Double clicks and double taps on an answer whose dialog opens under the pointer. Nothing was answered by them.
+- Scrolling by touch, clicking straight from a field, printing, and the end of summer time. These gave the bugs and the first question.
+
+### Bugs, worst first
+**1. On a phone, scrolling can change the delay, and a crew that's out of hours gets "Go ahead".**
+- Input: at 13:40, a flight with one leg of 1 h was scheduled at 14:10 and is 4 h late. Both pilots reported at 06:00 with 2 legs flown, and are vouched for. On a touch screen of 390 by 800 px, swipe straight up to reach the recommendation, starting 100 px from the left and 700 px from the top. That's on the slider's track, which crosses the bottom of the first screen.
+- Right answer: the page scrolls, and the delay stays as it was entered. The flight is expected at 18:10, which is 55 min past the latest departure, so the crew is stood down.
+- What it did: the page scrolled, and the delay became 2 h 42 min as its figure went off the screen. The recommendation and the copied note said "Go ahead", departing at 16:52. Undo takes it back if it's noticed, but it's saved, so after a reload the 4 h is gone. Swipes from three other points on the track each set another delay.
+
+**2. A click that leaves the delay's field can be lost.** This is minor, since the delay is kept.
+- Input: on the shuttle, have Ben report at 14:30. With the page at its top, type `5:00` as the delay, and go straight to click the tab "Flight and crew".
+- Right answer: the tab opens.
+- What it did: it stayed on Interview. The line "It waits for Ben…" went as the mouse was pressed, and the tabs moved 28 px up. This was seen at 1280 and 1920 px wide.
+
+**3. Much of the board can't be read when it's printed with backgrounds.** This is minor.
+- Input: print the shuttle with background graphics on, which the timeline's bars need.
+- Right answer: the board can be read, as it can with them off.
+- What it did: the route, the time now, the scheduled and expected times, and the name after "Set by" are nearly white on nearly white.
+
+### For the owner to decide
+These follow the tickets or README.md, or could fairly have been wanted, but could hurt a user. The first five err on the unsafe side.
+1. **Should the page notice the end of summer time?** In Lisbon on 31 October 2027, begin a new flight at 01:50, just before the clocks go back. Both pilots reported at 15:15 with 1 leg flown, "12 h or more" and "45 h or less", so the latest departure is 02:00. After 40 minutes the page says 02:30, and the device 01:30. "Take the time now from this device" then gives "Yes", with 10 min to spare, to a crew that's 30 min too late.
+2. **Should a bare number be taken as minutes of notice?** It's taken as hours of rest. On the shuttle, type `3` as Cal's notice, and go straight to "On to the interview". It says to call Cal by 16:57, where 3 h needs a call by 14:00, and "3 min" is nowhere on that screen.
+3. **Should a leg be marked while a standby has no place at all?** Give the shuttle's people the route blank → MAD → LIS → FAO, with no base. The last leg is dropped. Mark the first, and Cal, who never left, is called "to replace Ana in MAD", which saves the whole day.
+4. **Should the note say when it was worked out, or that the clock is stopped?** With Ana alone on OPO → MAD, and the clock left stopped for 5 hours, it says "Go ahead" though the latest departure of 17:15 has passed. The board says that the clock is stopped, but whoever gets the note isn't told.
+5. **Should a crew with no first officer be warned of?** That same flight gets "Yes" with no warning, though a crew with no captain gets one.
+6. **Should trying the examples push a real flight out of Earlier flights?** From the shuttle, open "Fog at Porto" and answer one question, eleven times over. The list is then ten copies of that example, and the shuttle has gone from it without a word.
