@@ -42,6 +42,15 @@ pub fn shuttle() -> Sheet {
   }
 }
 
+// The shuttle's crew with no standby, on its first legs alone. They're due at 14:10, with no delay.
+pub fn short_day(legs: Size, ana: Report = Report { time: at(6), legs_flown: 2 }) -> Sheet {
+  var sheet = Sheet { ..shuttle(), scheduled: at(14, 10), delay: 0 }
+  sheet.stops.truncate(legs)
+  sheet.remove_person(3)
+  sheet.people[0].post = :on_duty(ana)
+  sheet
+}
+
 pub fn steps(tab: BrowserTab) -> List<Text> { tab.texts(css(".chosen li")) }
 
 // What the board says beside the verdict, and then the recommendation's warnings.
