@@ -1,8 +1,8 @@
 // What becomes of text that a field refuses.
-import test_tabs { BrowserTab, css }
+import test_tabs { BrowserTab, css, open_tab, wait }
 import ../rules/samples { at }
 import ../rules/sheet { Report }
-import ./pages { enter, latest, open_with, verdict }
+import ./pages { enter, latest, number_fields, open_example, open_with, saved, verdict }
 import ./places { short_day, shuttle }
 
 with test_tabs
@@ -57,4 +57,130 @@ test "the note can't be copied while the delay is refused, and the page says why
 
   expect tab.count(css("#cannot-copy")) == 0 and tab.count(complaint) == 0
   expect pages.note(tab)[0] == "Tern 7 is expected to leave OPO at {expected}."
+}
+
+test "no field of either form can be left behind with text that's refused, by any way out" {
+  set_time_limit(120s)
+  (section, fields) = each(("Flight and crew", 8), ("Rulebook", 18))
+  tab = open_with(shuttle())
+  before = saved(tab)
+  tab.click(section)
+  labels = number_fields(tab)
+  expect labels.size == fields
+  for label in labels {
+    shown = tab.value(label)
+    for way_out in [
+      "Interview",
+      "Flight and crew",
+      "Rulebook",
+      "On to the interview",
+      "left",
+      "right",
+    ] {
+      is_key = way_out == "left" or way_out == "right"
+      if way_out == section or not (is_key or tab.is_visible(way_out)) { continue }
+      tab.type(label, "1,5")
+      if is_key { tab.press_in(section, way_out) } else { tab.click(way_out) }
+      expect (label, way_out, open_section(tab)) == (label, way_out, Text(section))
+      expect tab.is_focused(label) and tab.value(label) == "1,5" and tab.count(complaint) == 1
+      tab.press("escape")
+      expect tab.value(label) == shown and tab.count(complaint) == 0
+    }
+  }
+
+  tab.click("Interview")
+  expect open_section(tab) == "Interview" and saved(tab) == before
+}
+
+test "trying to leave brings the field and its whole complaint onto the screen" {
+  set_time_limit(120s)
+  (width, height) = each((320, 568), (390, 800), (1280, 600))
+  (section, way_out) = each(("Flight and crew", "On to the interview"), ("Rulebook", "Interview"))
+  tab = open_with(shuttle())
+  tab.resize(width, height)
+  tab.click(section)
+  for label in number_fields(tab) {
+    tab.type(label, "1,5")
+    tab.click(way_out)
+    for box in [tab.bounding_box(label), tab.bounding_box(complaint)] {
+      is_across = box.x >= 0.0 and box.x + box.width <= F64(width) + 0.5
+      is_down = box.y >= -0.5 and box.y + box.height <= F64(height) + 0.5
+      expect (label, is_across, is_down) == (label, true, true)
+    }
+
+    tab.press("escape")
+  }
+}
+
+test "each of several refused entries has to be dealt with, however long it's left" {
+  tab = open_with(shuttle())
+  tab.click("Start the clock")
+  tab.click("Flight and crew")
+  labels = ["Time now", "Length of leg 3", "Notice for standby 1"]
+  for label in labels { tab.type(label, "1,5") }
+  for label in labels {
+    wait(1m)
+    tab.click("Interview")
+    expect open_section(tab) == "Flight and crew" and tab.is_focused(label)
+    tab.press("escape")
+  }
+
+  tab.click("Interview")
+  expect open_section(tab) == "Interview" and tab.count(css(".toast")) == 0
+}
+
+test "a refused delay holds no tab, and the note still waits for it" {
+  tab = open_with(shuttle())
+  tab.type("Delay", "4.00")
+  for section in ["Flight and crew", "Rulebook", "Interview"] {
+    tab.click(section)
+    expect open_section(tab) == section
+  }
+
+  expect tab.is_disabled("Copy as a note")
+}
+
+test "going straight from the delay to the note copies it only if the delay can be read" {
+  tab = open_with(short_day(1))
+  tab.resize(each(320, 1280), 900)
+  (button, panel) = (css("[aria-label=Recommendation] button"), css("[aria-label=Recommendation]"))
+  height = tab.bounding_box(panel).height
+  for typed in ["4.00", "4:00"] {
+    tab.type("Delay", typed)
+    tab.point_at(button, 20.0, 10.0)
+    tab.pointer_down()
+    tab.pointer_up()
+    if typed == "4.00" {
+      expect tab.copied() is none and tab.bounding_box(panel).height == height
+    }
+  }
+
+  expect (tab.copied() else "").starts_with("Tern 7 is expected to leave OPO at 18:10.")
+}
+
+test "if anything else takes refused text away, the page says so, and nothing is held any longer" {
+  (section, label, button) = each(
+    ("Flight and crew", "Length of leg 1", "Mark OPO → MAD as flown"),
+    ("Flight and crew", "Scheduled", "Mark OPO → MAD as flown"),
+    ("Flight and crew", "Length of leg 2", "Remove leg 2"),
+    ("Flight and crew", "Notice for standby 1", "Remove standby 1"),
+    ("Flight and crew", "Length of leg 2", "Examples"),
+    ("Rulebook", "Full rest", "Examples"),
+    ("Rulebook", "Full rest", "New flight"),
+    ("Interview", "Delay", "New flight"),
+  )
+  tab = open_with(shuttle())
+  clicking = if each(true, false) { tab } else { open_tab("/") }
+  for it in [clicking, tab] { it.click(section) }
+  enter(tab, label, "1,5")
+  if button == "Examples" {
+    open_example(clicking, "No extensions left")
+  } else {
+    clicking.click(button)
+  }
+
+  expect tab.count(css(".toast", showing: "{label}: “1,5” couldn't be read, and wasn't used.")) == 1
+  tab.click("Interview")
+  expect open_section(tab) == "Interview" and tab.count(complaint) == 0
+  expect tab.count(css("#cannot-copy")) == 0
 }

@@ -65,6 +65,19 @@ pub fn enter(tab: BrowserTab, field: Str, typed: Str) {
   tab.press_in(field, "enter")
 }
 
+// The label of every field for a number in the open tab, found by going through it with Tab.
+pub fn number_fields(tab: BrowserTab) -> List<Text> {
+  var labels = List<Text>()
+  focused = css(".panels .field input:focus")
+  tab.focus(css("[role=tab][aria-selected=true]"))
+  while labels.size < tab.count(css(".panels .field")) {
+    tab.press("tab")
+    if tab.count(focused) == 1 { labels.push(tab.name_of(focused)) }
+  }
+
+  labels
+}
+
 pub fn open_example(tab: BrowserTab, title: Str) {
   tab.click("Examples")
   tab.click(title)
