@@ -21,6 +21,12 @@ The page opens on an example, and **Examples** has others, such as "Handover at 
 
 Everything is saved in the browser, and all its tabs show the same flight. **Undo** takes back up to 1,000 changes since the page was opened, unless another tab has made one since. **Earlier flights** has the last ten that were replaced by a new one or an example.
 
+## Typing and sliding
+- **While a field under Flight and crew or Rulebook holds text that's refused, that tab stays open.** Trying to leave brings the field and its complaint into view.
+- **While the delay's field does, the note can't be copied,** and the page says why.
+- **Typing something readable ends this, and so does Escape in the field,** which puts back the saved value.
+- **If anything else takes refused text away, a notice says that it wasn't used.** That's opening another flight, removing its row, or changing the value by other means, such as Undo or marking a leg. A reload drops it with no notice.
+
 ## The time now
 - **On a new flight it runs,** also while the page is closed or the flight is under Earlier flights. Its minutes turn with the device's, and it follows if the device's clock is set forward or back.
 - **On an example it's stopped,** as it is on a flight that was saved before the page had a clock. The board says so, and has a button that starts it from the time shown, or stops it.

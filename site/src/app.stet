@@ -10,6 +10,7 @@ import ./rules/sheet { Sheet }
 import ./views/answers { Answers }
 import ./views/board { Board }
 import ./views/delay { DelaySlider }
+import ./views/field
 import ./views/flight_form { FlightForm }
 import ./views/interview_card { InterviewCard }
 import ./views/people_form { PeopleForm }
@@ -45,7 +46,7 @@ view Page() {
         aria-label="Sections"
         items={Section.all}
         selected={@open_section}
-        on.select={@open_section = value}
+        on.select={go_to(value)}
       >
         view label(item) { {item.label} }
       </tabs.Tabs>
@@ -62,6 +63,15 @@ view Page() {
     </footer>
     <toasts.ToastList/>
   </div>
+}
+
+fn go_to(section: Section) {
+  if section == @open_section { return }
+  if field.is_blocked(:leaving_the_tab) {
+    field.show_refusal(:leaving_the_tab)
+  } else {
+    @open_section = section
+  }
 }
 
 view Bar() {
@@ -120,8 +130,8 @@ view FlightAndCrew() {
     <button
       class="primary end"
       on.click={
-        @open_section = :interview
-        Window.focus("question")
+        go_to(:interview)
+        if @open_section == :interview { Window.focus("question") }
       }
     >
       "On to the interview"<Icon name={icons.arrow_right}/>

@@ -19,6 +19,7 @@ pub view DelaySlider() {
         label="Delay"
         saved={@delay}
         format={:length(:minutes, 0, max_delay)}
+        blocks={:copying_the_note}
         on.change={desk.set_delay(value)}
       />
     </label>

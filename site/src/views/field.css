@@ -8,14 +8,16 @@ small {
   position: absolute;
   z-index: 2;
   max-width: 14rem;
-  margin-top: 0.2rem;
+  margin: 0.2rem 0.5rem 0 0;
   padding: 0.3rem 0.5rem;
   border: 1px solid;
   border-radius: 0.4rem;
   background: var(--card);
   line-height: 1.3;
   pointer-events: none;
+  scroll-margin-block: 4rem 0.5rem;
 }
 
 /* The field that's in use shows over another's complaint. */
 input:focus { position: relative; z-index: 3; background: var(--card); }
+input:focus + small { z-index: 3; }

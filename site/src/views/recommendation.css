@@ -1,3 +1,7 @@
+/* The reason can appear in the middle of a click elsewhere, so it mustn't move anything. */
+.copy { position: relative; display: flex; margin-inline-start: auto; }
+.copy small { position: absolute; inset: 100% 0 auto auto; margin-top: -0.2rem; line-height: 1; white-space: nowrap; }
+
 .chosen {
   display: grid;
   gap: 0.4rem;

@@ -6,6 +6,7 @@ import ../rules/day { Day }
 import ../rules/plan { Kind, Plan }
 import ../rules/search
 import ./advice
+import ./field
 
 pub view Recommendation() {
   <section class="panel" aria-label="Recommendation">
@@ -14,9 +15,7 @@ pub view Recommendation() {
       if desk.day is not none and not desk.is_settled {
         <span class="badge warning">"Assumes the worst of open questions"</span>
       } else if desk.day is some(day) {
-        <button class="ghost small" on.click={copy_note(day)}>
-          <Icon name={icons.clipboard_copy}/>"Copy as a note"
-        </button>
+        <CopyNote day={day}/>
       }
     </header>
     if desk.day is some(day) {
@@ -29,6 +28,17 @@ pub view Recommendation() {
       </p>
     }
   </section>
+}
+
+view CopyNote(day: Day) {
+  is_blocked = field.is_blocked(:copying_the_note)
+
+  <div class="copy">
+    <button class="ghost small" disabled={is_blocked} aria-describedby="cannot-copy" on.click={copy_note(day)}>
+      <Icon name={icons.clipboard_copy}/>"Copy as a note"
+    </button>
+    if is_blocked { <small id="cannot-copy" class="danger">"No note until the delay can be read."</small> }
+  </div>
 }
 
 action copy_note(day: Day) {
