@@ -1,9 +1,12 @@
-import test_tabs { css, open_tab, role }
+import test_tabs { BrowserTab, css, open_tab, role }
 import ../rules/examples { Example }
 import ../rules/sheet { Sheet }
 import ./pages { open_with, verdict, vouch_for_pilots }
+import ./places { short_day }
 
 with test_tabs
+
+const slider = css("input[type=range]")
 
 // Yaiza may leave on three legs until 23:25, on two until 01:10 and on one until 02:35.
 test "the outlook says until when each kind of plan holds" {
@@ -32,7 +35,6 @@ test "sliding the delay changes the verdict, and reopens the interview where tha
 
 test "a whole drag is undone in one step" {
   tab = open_tab("/")
-  slider = css("input[type=range]")
   tab.point_at(slider, 100.0, 15.0)
   tab.pointer_down()
   for x in [200.0, 300.0, 400.0] { tab.point_at(slider, x, 15.0) }
@@ -77,4 +79,28 @@ test "a click that leaves an unreadable delay still lands, since the complaint m
   expect tab.attribute("As recommended", "aria-pressed") == "true" and tab.count(role(:alert)) == 1
   expect tab.bounding_box(css(".masthead")).height == before
   expect not tab.overflows_horizontally(css("html"))
+}
+
+// The flight is 4 h late, which is 55 min too many.
+fn open_on_phone() -> BrowserTab {
+  tab = test_tabs.open_blank_tab()
+  tab.add_touch_screen()
+  tab.resize(390, 800)
+  tab.visit("/")
+  pages.load(tab, Sheet { ..short_day(1), delay: 4 * 60 })
+  tab
+}
+
+test "a swipe up from the slider's track scrolls the page, and leaves the delay alone" {
+  tab = open_on_phone()
+  top = tab.bounding_box(slider).y
+  tab.finger_down(slider, 84.0, 15.0)
+  tab.finger_move(slider, 84.0, -200.0)
+  tab.finger_up()
+  expect tab.bounding_box(slider).y < top - 100.0 and tab.is_disabled("Undo")
+  for _ in 0..2 {
+    expect (tab.value("Delay"), tab.value(slider)) == ("4 h", "240")
+    expect (pages.times(tab)[2], verdict(tab)) == ("18:10", "No")
+    tab.reload()
+  }
 }

@@ -28,9 +28,13 @@ pub const other_rules = Rulebook {
 // Opens the page as if this sheet had been entered on an earlier visit.
 pub fn open_with(sheet: Sheet, rules: Rulebook = Rulebook {}) -> BrowserTab {
   tab = open_tab("/")
+  load(tab, sheet, rules: rules)
+  tab
+}
+
+pub fn load(tab: BrowserTab, sheet: Sheet, rules: Rulebook = Rulebook {}) {
   tab.store(:local, "desk", json.encode(Saved { sheet, rules }))
   tab.reload()
-  tab
 }
 
 pub fn saved(tab: BrowserTab) -> Saved {
