@@ -1,7 +1,8 @@
-import test_tabs { BrowserTab, css, open_tab, role }
+import random
+import test_tabs { BrowserTab, css, open_tab, role, wait }
 import ../rules/examples { Example }
 import ../rules/sheet { Sheet }
-import ./pages { open_with, verdict, vouch_for_pilots }
+import ./pages { open_with, saved, verdict, vouch_for_pilots }
 import ./places { short_day }
 
 with test_tabs
@@ -102,5 +103,99 @@ test "a swipe up from the slider's track scrolls the page, and leaves the delay 
     expect (tab.value("Delay"), tab.value(slider)) == ("4 h", "240")
     expect (pages.times(tab)[2], verdict(tab)) == ("18:10", "No")
     tab.reload()
+  }
+}
+
+// The figure, the thumb and the board may not leave 4 h even for a moment, and nothing is saved.
+fn expect_no_change(tab: BrowserTab, scroll: fn()) {
+  before = saved(tab)
+  always(() => tab.texts(css(".expected")) == ["18:10"], scroll)
+  expect saved(tab) == before and tab.is_disabled("Undo")
+  expect (tab.value("Delay"), tab.value(slider)) == ("4 h", "240")
+}
+
+test "no swipe up or down changes anything, from any point of the track and at any slant" {
+  set_time_limit(120s)
+  var rng = random.new(1)
+  tab = open_on_phone()
+  for place in 0..16 {
+    x = 1.0 + (tab.bounding_box(slider).width - 2.0) * F64(place) / 15.0
+    down = F64(rng.between(40, 120)) * if place % 4 == 3 { 1.0 } else { -1.0 }
+    across = if place % 2 == 0 { 0.0 } else { down * (1.6 * rng.float() - 0.8) }
+    top = tab.bounding_box(slider).y
+    expect_no_change(tab, () => {
+      tab.finger_down(slider, x, 15.0)
+      tab.finger_move(slider, x + across, 15.0 + down)
+      tab.finger_move(slider, F64(rng.below(350)), 15.0)
+      tab.finger_up()
+    })
+
+    expect tab.bounding_box(slider).y != top
+    wait(1s)
+    tab.scroll_by(css(".caption"), 0.0, tab.bounding_box(slider).y - 400.0)
+  }
+}
+
+test "nor does the wheel, or a swipe that starts on any other control" {
+  set_time_limit(120s)
+  tab = open_on_phone()
+  (section, controls): (Str, List<Str>) = each(
+    ("Interview", ["Delay", "Start the clock", "New flight", "Ana, legs flown: 2"]),
+    ("Flight and crew", ["Length of leg 1", "Role of crew member 1", "Remove crew member 2"]),
+    ("Rulebook", ["Legs with no cut", "Last resort"]),
+  )
+  tab.click(section)
+  tab.focus(slider)
+  expect_no_change(tab, () => {
+    tab.scroll_by(slider, 0.0, 100.0)
+    for control in controls {
+      tab.finger_down(control, 5.0, 5.0)
+      tab.finger_move(control, 5.0, if tab.bounding_box(control).y < 400.0 { 70.0 } else { -60.0 })
+      tab.finger_up()
+      tab.scroll_by(control, 0.0, -50.0)
+    }
+  })
+}
+
+test "a drag that the browser takes over after all is taken back" {
+  tab = open_on_phone()
+  pages.enter(tab, "Delay", "3 h")
+  tab.finger_down(slider, 84.0, 15.0)
+  tab.finger_move(slider, 300.0, 15.0)
+  expect tab.value("Delay") != "3 h"
+  tab.cancel_touch()
+  expect (tab.value("Delay"), tab.value(slider)) == ("3 h", "180")
+  tab.click("Undo")
+  expect tab.value("Delay") == "4 h" and tab.is_disabled("Undo")
+}
+
+test "a tap, a sideways drag, the mouse and the keys each set the delay as one step, after a swipe too" {
+  set_time_limit(120s)
+  tab = open_on_phone()
+  middle = tab.bounding_box(slider).width / 2.0
+  if each(false, true) {
+    tab.finger_down(slider, 84.0, 15.0)
+    tab.finger_move(slider, 84.0, -60.0)
+    tab.finger_up()
+    wait(1s)
+  }
+
+  way = each("tap", "drag", "drag from the thumb", "mouse", "keys")
+  for _ in 0..2 {
+    match way {
+      "tap" => tab.tap(slider)
+      "mouse" => tab.click(slider)
+      "keys" => tab.press_in(slider, "right")
+      else => {
+        tab.finger_down(slider, if way == "drag" { 340.0 } else { middle * 2.0 / 3.0 + 2.0 }, 15.0)
+        tab.finger_move(slider, 250.0, 20.0)
+        tab.finger_move(slider, middle, -40.0)
+        tab.finger_up()
+      }
+    }
+
+    expect tab.value("Delay") == if way == "keys" { "4 h 1 min" } else { "6 h" }
+    tab.click("Undo")
+    expect tab.value("Delay") == "4 h" and tab.is_disabled("Undo")
   }
 }
