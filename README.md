@@ -26,6 +26,7 @@ Everything is saved in the browser, and all its tabs show the same flight. **Und
 - **While the delay's field does, the note can't be copied,** and the page says why.
 - **Typing something readable ends this, and so does Escape in the field,** which puts back the saved value.
 - **If anything else takes refused text away, a notice says that it wasn't used.** That's opening another flight, removing its row, or changing the value by other means, such as Undo or marking a leg. A reload drops it with no notice.
+- **A swipe that scrolls leaves the delay as it was,** and is no step for Undo. A tap, a sideways drag, the mouse and the keys set it. A touch on the slider that doesn't move is a tap, even if it stops the page gliding, and a drag that's interrupted is taken back.
 
 ## The time now
 - **On a new flight it runs,** also while the page is closed or the flight is under Earlier flights. Its minutes turn with the device's, and it follows if the device's clock is set forward or back.

@@ -142,13 +142,19 @@ pub fn mark_flown(stop_id: Int) { change(it => it.sheet = flown.mark(it.sheet, s
 
 pub fn set_delay(delay: Delay) { change(it => it.sheet.delay = delay) }
 
-// Only the first move of a drag is a step, so that Undo takes back the whole drag.
+// Only the first move of a drag that changes the delay is a step, so that Undo takes back the whole
+// drag.
 pub fn slide_delay(delay: Delay) {
+  if delay == @store.value.sheet.delay { return }
   if @is_sliding { @store.change(it => it.sheet.delay = delay) } else { set_delay(delay) }
   @is_sliding = true
 }
 
 pub fn finish_sliding() { @is_sliding = false }
+
+pub fn cancel_sliding() {
+  if @is_sliding { undo() }
+}
 
 // A minute passing saves nothing, so it's no step for Undo, and no change to another tab. Timers
 // pause while a device sleeps, so this looks every second, and doesn't just wait out the minute.

@@ -2,7 +2,7 @@
 import ../desk
 import ../rules/clock { time_text }
 import ../rules/outlook { Period }
-import ../rules/sheet { Sheet, max_delay }
+import ../rules/sheet { Delay, Sheet, max_delay }
 import ./advice
 import ./field { Field }
 
@@ -33,16 +33,7 @@ pub view DelaySlider() {
           ></span>
         }
       </div>
-      <input
-        type="range"
-        aria-label="Slide the delay"
-        aria-valuetext={clock.length_text(@delay)}
-        min="0"
-        max={max_delay}
-        value={@delay}
-        on.input={desk.slide_delay(value)}
-        on.change={desk.finish_sliding()}
-      />
+      <Slider delay={@delay}/>
     </div>
     <ul class="outlook">
       for period in @periods {
@@ -57,6 +48,69 @@ pub view DelaySlider() {
   </section>
 }
 
+// How many pixels a finger may wander and still be tapping.
+const tap_radius = 10.0
+
+// It isn't yet known what a finger that has only `landed` will do. Once the page scrolls, there are
+// no more pointer events, so only a touch event tells when it's lifted.
+type Finger = lifted | landed(x: F64, y: F64) | setting | scrolling
+
+// A browser moves a slider as soon as a finger lands on it. That delay is held back until the touch
+// turns out to be a tap or a sideways drag, and is never used if it scrolls the page.
+view Slider(delay: Int) {
+  var finger = Finger.lifted
+  var held: Delay? = none
+
+  fn slide(to: Delay) {
+    match @finger {
+      :lifted | :setting => desk.slide_delay(to)
+      :landed(_, _) => @held = to
+      :scrolling => {}
+    }
+  }
+
+  fn start_setting() {
+    @finger = :setting
+    if @held is some(to) { desk.slide_delay(to) }
+  }
+
+  fn lift() {
+    @finger = :lifted
+    desk.finish_sliding()
+  }
+
+  <input
+    type="range"
+    aria-label="Slide the delay"
+    aria-valuetext={clock.length_text(delay)}
+    min="0"
+    max={max_delay}
+    value={delay}
+    on.input={slide(value)}
+    on.change={desk.finish_sliding()}
+    on.pointerdown={
+      @held = none
+      if event.touch or event.pen { @finger = :landed(event.client_x, event.client_y) }
+    }
+    on.pointermove={
+      :landed(x, y) = @finger else return
+      (across, down) = ((event.client_x - x).abs(), (event.client_y - y).abs())
+      if max(across, down) < tap_radius { return }
+      if across > down { start_setting() } else { @finger = :scrolling }
+    }
+    on.pointerup={
+      if @finger is :landed(_, _) { start_setting() }
+      lift()
+    }
+    on.pointercancel={
+      if @finger == :setting { desk.cancel_sliding() }
+      @finger = :scrolling
+    }
+    on.touchend={lift()}
+    on.touchcancel={lift()}
+  />
+}
+
 fn extent(period: Period) -> Text {
   if period.to < max_delay {
     "until {departure_after(period.to)}"
@@ -65,6 +119,4 @@ fn extent(period: Period) -> Text {
   }
 }
 
-fn departure_after(delay: sheet.Delay) -> Text {
-  time_text(Sheet { ..desk.sheet, delay }.expected())
-}
+fn departure_after(delay: Delay) -> Text { time_text(Sheet { ..desk.sheet, delay }.expected()) }
