@@ -1,8 +1,9 @@
 // Marking a leg as flown, on the flight that places.tests uses.
 import test_tabs { BrowserTab, css, open_tab, wait }
+import ../rules/samples { at }
 import ../rules/sheet { Entry, Report, Sheet }
 import ./pages { enter, latest, open_with, question, report, saved, times, verdict }
-import ./places { entry, shuttle, steps }
+import ./places { entry, short_day, shuttle, steps }
 
 with test_tabs
 
@@ -13,6 +14,8 @@ fn route(tab: BrowserTab) -> Text { tab.texts(css(".route")).join("") }
 fn legs_flown(tab: BrowserTab) -> List<Text> { tab.texts(css("[data-field=legs] > :first-child")) }
 
 fn why_not(tab: BrowserTab) -> List<Text> { tab.texts(css("#cannot-mark")) }
+
+fn delay_notice(tab: BrowserTab) -> Text { tab.texts(css("#delay-grew")).join("") }
 
 const handover_before_leg_2: List<Text> = [
   "Call Cal by 14:00 to replace Ana in OPO before leg 2, reporting at 17:00.",
@@ -168,4 +171,55 @@ test "the button fits a phone, however long the airports' names are" {
   enter(tab, "Leaving from", "Francisco Sá Carneiro")
   enter(tab, "Destination of leg 1", "Llanfairpwllgwyngyllgogerychwyrndrobwllllantysilio")
   expect not tab.overflows_horizontally(css("html, .flown, .flown button"))
+}
+
+// Once the first leg is marked, the second is scheduled at 15:50, and Ana can leave until 16:15.
+fn there_and_back() -> Sheet { short_day(2, ana: Report { time: at(5), legs_flown: 1 }) }
+
+test "after a leg that landed late, the next waits for its time on the ground" {
+  (now, delay, expected, answer) = each(
+    (at(15, 10), "0 min", "15:50", "Yes"),
+    (at(15, 35), "25 min", "16:15", "Yes"),
+    (at(15, 36), "26 min", "16:16", "No"),
+    (at(16), "50 min", "16:40", "No"),
+  )
+  tab = open_with(there_and_back())
+  tab.click("Start the clock")
+  wait(1m * (now - at(13, 40)))
+  tab.click(button)
+  expect (tab.value("Delay"), times(tab)[1], times(tab)[2]) == (delay, "15:50", expected)
+  expect (latest(tab), verdict(tab)) == ("16:15", answer)
+  expect delay_notice(tab)
+    == if delay == "0 min" {
+      ""
+    } else {
+      "The delay is now {delay}, to allow for time on the ground."
+    }
+
+  tab.click("Undo")
+  expect (route(tab), tab.value("Delay"), delay_notice(tab)) == ("OPO → MAD → OPO", "0 min", "")
+  expect tab.is_disabled("Undo")
+}
+
+test "a leg can't have left before the last of the crew reported" {
+  var sheet = there_and_back()
+  sheet.people[1].post = :on_duty(Report { time: at(15), legs_flown: 0 })
+  tab = open_with(sheet)
+  tab.click(button)
+  expect (tab.value("Delay"), times(tab)) == ("50 min", ["13:40", "15:50", "16:40"])
+  expect delay_notice(tab).starts_with("The delay is now 50 min,")
+  enter(tab, "Delay", "1 h")
+  expect delay_notice(tab) == ""
+}
+
+test "a leg can be marked until the delay would pass 12 h" {
+  tab = open_with(Sheet { ..shuttle(), now: at(23, 9) })
+  tab.click("Start the clock")
+  wait(1m)
+  tab.click(button)
+  expect tab.value("Delay") == "12 h"
+  tab.click("Undo")
+  wait(1m)
+  expect times(tab)[0] == "23:11" and tab.is_disabled(button)
+  expect why_not(tab) == ["It can't be marked, since the delay would pass 12 h."]
 }
