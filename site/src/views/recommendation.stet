@@ -34,10 +34,17 @@ view CopyNote(day: Day) {
   is_blocked = field.is_blocked(:copying_the_note)
 
   <div class="copy">
-    <button class="ghost small" disabled={is_blocked} aria-describedby="cannot-copy" on.click={copy_note(day)}>
+    <button
+      class="ghost small"
+      disabled={is_blocked}
+      aria-describedby="cannot-copy"
+      on.click={copy_note(day)}
+    >
       <Icon name={icons.clipboard_copy}/>"Copy as a note"
     </button>
-    if is_blocked { <small id="cannot-copy" class="danger">"No note until the delay can be read."</small> }
+    if is_blocked {
+      <small id="cannot-copy" class="danger">"No note until the delay can be read."</small>
+    }
   </div>
 }
 
