@@ -104,6 +104,19 @@ spec fn stays_on_standby(sheet: Sheet, before: Entry, after: Entry) -> Bool {
   after == if is_given { Entry { ..before, airport: sheet.origin } } else { before }
 }
 
+// The next leg is never expected before the aircraft could be ready for it. The marked one has only
+// just landed, and can't have left before it was due or before any of its crew reported.
+pub proof fn there_is_time_on_the_ground(sheet: Sheet, id: Int) {
+  spec leg_and_stop = sheet.stops[0].flying + sheet.turnaround
+  claim if mark(sheet, id) returns marked and marked != sheet and marked.expected() returns next {
+    next >= marked.now + sheet.turnaround
+      and next >= sheet.scheduled_time() + sheet.delay + leg_and_stop
+      and every entry in sheet.people {
+        if entry.report() is some(report) { next >= sheet.report_time(report) + leg_and_stop }
+      }
+  }
+}
+
 // Marking a leg gives nobody on the crew a minute more for the day, and takes none away.
 pub proof fn no_limit_moves(sheet: Sheet, id: Int, rules: Rulebook) {
   claim if sheet.day(rules) returns some(before)
