@@ -46,11 +46,13 @@ Everything is saved in the browser, and all its tabs show the same flight. **Und
 - **A plan that drops legs and ends away from the base counts as dropping 2 more,** and loses a tie on that count. The 2 is in the rulebook, and may be 0. If such a plan is recommended, a warning says where the day ends, and names the base.
 
 ## Marking a leg as flown
-- **A button by the route marks the first leg as flown.** The leg goes, and the flight leaves from where it landed. The scheduled departure moves later by the leg's length and one time on the ground. The delay, the time now and the clock stay as they are.
+- **A button by the route marks the first leg as flown.** The leg goes, and the flight leaves from where it landed. The scheduled departure moves later by the leg's length and one time on the ground. The time now and the clock stay as they are.
+- **The leg is taken to have landed at the latest of three times:** its scheduled departure plus the delay and its length, the crew's last report plus its length, and the time now. The delay grows just enough to put the next leg one time on the ground after that, and never shrinks. If it grows, the board gives the new figure.
+- **So a leg is best marked as it lands.** The page can't know when that was, and one that's marked later makes the delay too long. The delay can then be typed over.
 - **Everyone on the crew has then flown one more leg, and no standby has.** That goes by the crew as listed, whatever was recommended, so nobody is called or replaced and no extension is used up. Every answer is kept, and every report stays on its day, even one that was still to come when it was entered.
 - **With no base, a standby who has no airport is given the one that the leg left from,** unless that's blank.
 - **It's the same flight,** so none is added to Earlier flights. Marking is saved like any other change, and is one step for Undo.
-- **The button can't be used on the last leg,** or until there's a crew who all have a report time. Nor can it once someone has flown 99 legs, which is the most that the page records. The board says why.
+- **The button can't be used on the last leg,** or until there's a crew who all have a report time. Nor can it once someone has flown 99 legs, which is the most that the page records, or if the delay would pass 12 h. The board says why.
 
 ## The owner's decisions
 - **Short or unknown rest grounds nobody by itself,** since the brief asks about rest only where it matters. With the full rest set to 0, unknown rest may be extended.
@@ -76,13 +78,14 @@ These hold for every flight and every rulebook. Anything that hasn't been asked,
 - **The interview skips nothing that matters, and asks nothing twice under the same rulebook.** Once there's a verdict, no answer to an open or skipped question could allow a less disruptive plan. Such answers can move the latest departure only within the range that's given for it, and not at all once the interview is over. Correcting an answer, or finding out a "Don't know", can still change both. (interview)
 - **A round answer, such as "12 h or more" or "45 h or less", never gives a longer day than the exact figure would,** or an extension that it wouldn't, however the rulebook is changed later. If the rulebook moves past it, it's asked for again wherever that matters. (duty, interview)
 - **The rules are given the flight just as it's recorded:** the crew, the standbys and their notice, the base and the airports, the length of each leg and turnaround, and the rulebook. Nobody is left out or added. The flight is expected after its delay, or now, or at the crew's last report, whichever is latest. Recording an answer changes no other, and a newcomer starts with none. (sheet)
-- **Marking a leg as flown counts it once for each member of the crew, and never for a standby.** Nobody on the crew gains or loses a minute of their limit for the whole day. The route, the scheduled departure and the standbys' airports change just as is said above, no report moves, and nothing else changes. A leg is refused only for the reasons that are given there. (flown)
-- **Undoing that gives back the flight as if the leg had never been marked,** however long the clock has run since. That the page keeps the earlier flight for Undo, as one step, is only tested. (flown)
+- **Marking a leg as flown counts it once for each member of the crew, and never for a standby.** Nobody on the crew gains or loses a minute of their limit for the whole day. The route, the scheduled departure, the delay and the standbys' airports change just as is said above, no report moves, and nothing else changes. A leg is refused only for the reasons that are given there. (flown)
+- **Just after a leg is marked, the next is expected at least one time on the ground after the time now.** That the page marks it by the current minute, and says when the delay grew, is only tested. (flown)
+- **Undoing a marked leg gives back the flight as if the leg had never been marked,** however long the clock has run since. That the page keeps the earlier flight for Undo, as one step, is only tested. (flown)
 - **A flight that's replaced goes under Earlier flights, unless it's taken to be untouched,** and none leaves that list unless it's full or the flight is brought back. Telling an untouched example or new flight from one with entries is only tested. So is that the list holds ten, and drops its oldest. (shelf)
 
 ### Where the proofs stop
 - They run from the recorded flight to the latest departure, the plans, the warnings and the questions. Nothing is proved about how typing and clicks are recorded, or how a result is shown, copied or saved. REVIEWS.md lists the bugs that have been found there.
-- They take the recorded times as true. While the clock is stopped, "Go ahead" stays however late it really is. After a leg that left later than its delay says, the next may be expected too soon.
+- They take the recorded times as true. While the clock is stopped, "Go ahead" stays however late it really is.
 - "Legal" and "least disruptive" mean what `overrun`, `is_there` and `can_step_in` in day.stet, and `is_legal` and `is_no_worse` in plan.stet, say. A plan drops legs only from the end, never extends a standby, and never brings one in before their briefing.
 - That two airports match whatever their case or outer spaces is only tested.
 - They say nothing of a calculation that crashes. That none does is tested, on generated flights.
@@ -112,7 +115,7 @@ A saved flight is checked for numbers that are out of range as it's read. If it 
 - Someone who's replaced before the first leg has no landing in the plan, so no time is given for the end of their duty.
 - A standby is along the route if a leg leaves their airport, so one who's only at the last stop isn't.
 - A day that's cut short at a blank stop ends away from the base, if there is one.
-- A leg can be marked as flown whatever the time now is. If that leaves someone with a leg flown and a report that's still to come, setting the time now or entering the report again reads it as in the past 24 hours.
+- A leg can be marked as flown before it could have landed. If that leaves someone with a leg flown and a report that's still to come, setting the time now or entering the report again reads it as in the past 24 hours.
 - A double click marks one leg.
 - On the timeline, a standby's last departure is that of the first leg that they fly.
 - All times are on one clock, with no zones or changes for summer.

@@ -138,8 +138,6 @@ pub fn answer(id: Int, topic: Topic, given: Answer) {
   change(it => it.sheet.answer(id, topic, given))
 }
 
-pub fn mark_flown(stop_id: Int) { change(it => it.sheet = flown.mark(it.sheet, stop_id)) }
-
 pub fn set_delay(delay: Delay) { change(it => it.sheet.delay = delay) }
 
 // Only the first move of a drag that changes the delay is a step, so that Undo takes back the whole
@@ -190,6 +188,12 @@ fn change_at(minute: DeviceMinute, make_change: pure fn(edit Sheet)) {
     it.sheet = timekeeping.as_of(it.sheet, minute)
     make_change(edit it.sheet)
   })
+}
+
+// The minute may have turned since the button was drawn, and made it too late.
+pub fn mark_flown(stop_id: Int) {
+  minute = read_device()
+  if flown.obstacle(@sheet) is none { change_at(minute, it => it = flown.mark(it, stop_id)) }
 }
 
 pub fn schedule(time: TimeOfDay) { change_at(read_device(), it => it.schedule(time)) }

@@ -2,11 +2,11 @@
 import ./airport { Airport }
 import ./clock { DeviceMinute }
 import ./rulebook { Rulebook, max_count }
-import ./sheet { Entry, Report, Sheet }
+import ./sheet { Entry, Report, Sheet, max_delay }
 import ./timekeeping { as_of, with_clock_of }
 
 // Why the first leg can't be marked. A count that's already `max_count` has no room for it.
-pub type Obstacle = last_leg | no_crew | not_reported | too_many_legs
+pub type Obstacle = last_leg | no_crew | not_reported | too_many_legs | too_late
 
 pub fn obstacle(sheet: Sheet) -> Obstacle? {
   claim (result is none) == can_be_marked(sheet)
@@ -15,6 +15,7 @@ pub fn obstacle(sheet: Sheet) -> Obstacle? {
   if sheet.crew().is_empty() { return :no_crew }
   if sheet.people.any(entry => entry.post == :on_duty(none)) { return :not_reported }
   if sheet.people.any(entry => entry.report()?.legs_flown == max_count) { return :too_many_legs }
+  if delay_after_leg(sheet) > max_delay { return :too_late }
   none
 }
 
@@ -30,6 +31,15 @@ pub fn mark(sheet: Sheet, id: Int) -> Sheet {
         == sheet.scheduled_time() + sheet.stops[0].flying + sheet.turnaround
   }
 
+  // The next leg is expected one time on the ground after this one landed.
+  spec landed = result.scheduled_time() + result.delay - sheet.turnaround
+  claim if is_marked {
+    has_landed_by(sheet, landed)
+      and not has_landed_by(sheet, landed - 1)
+      and result.expected() == landed + sheet.turnaround
+      and result.delay >= sheet.delay
+  }
+
   // The leg counts once for each member of the crew, and never for a standby.
   claim if is_marked {
     result.people.size == sheet.people.size and every place, entry in sheet.people {
@@ -41,11 +51,12 @@ pub fn mark(sheet: Sheet, id: Int) -> Sheet {
     }
   }
 
-  // Nothing else changes, such as the delay, the time now or whether the clock runs.
+  // Nothing else changes, such as the time now or whether the clock runs.
   claim result == Sheet {
     ..sheet,
     scheduled: result.scheduled,
     scheduled_read_at: result.scheduled_read_at,
+    delay: result.delay,
     origin: result.origin,
     stops: result.stops,
     people: result.people,
@@ -58,10 +69,25 @@ pub fn mark(sheet: Sheet, id: Int) -> Sheet {
     ..sheet,
     scheduled: clock.time_of_day(scheduled),
     scheduled_read_at: sheet.elapsed_at(scheduled),
+    delay: delay_after_leg(sheet),
     origin: leg.airport,
     stops: sheet.stops[1..],
     people: sheet.people.map(entry => after_leg(sheet, entry)),
   }
+}
+
+// The page can't know when the first leg left, so it takes the latest time that's called for by the
+// delay, by a report, or by its landing just now. The next leg is then just as late.
+fn delay_after_leg(sheet: Sheet) -> Int {
+  spec landed = sheet.scheduled_time() + result + sheet.stops[0].flying
+  claim has_landed_by(sheet, landed) and not has_landed_by(sheet, landed - 1)
+
+  var left = max(sheet.scheduled_time() + sheet.delay, sheet.now - sheet.stops[0].flying)
+  for entry in sheet.people {
+    if entry.report() is some(report) { left = max(left, sheet.report_time(report)) }
+  }
+
+  left - sheet.scheduled_time()
 }
 
 fn after_leg(sheet: Sheet, entry: Entry) -> Entry {
@@ -83,9 +109,20 @@ fn after_leg(sheet: Sheet, entry: Entry) -> Entry {
 
 spec fn can_be_marked(sheet: Sheet) -> Bool {
   sheet.stops.size >= 2
+    and has_landed_by(sheet, sheet.scheduled_time() + 12 * 60 + sheet.stops[0].flying)
     and (any entry in sheet.people { not entry.is_standby() })
     and every entry in sheet.people {
       entry.is_standby() or (entry.report() is some(report) and report.legs_flown < 99)
+    }
+}
+
+// The first leg counts as landing at the first time of which this is true.
+spec fn has_landed_by(sheet: Sheet, time: Int) -> Bool {
+  flying = sheet.stops[0].flying
+  time >= sheet.scheduled_time() + sheet.delay + flying
+    and time >= sheet.now
+    and every entry in sheet.people {
+      if entry.report() is some(report) { time >= sheet.report_time(report) + flying }
     }
 }
 
@@ -130,6 +167,7 @@ pub proof fn no_limit_moves(sheet: Sheet, id: Int, rules: Rulebook) {
 
   // The same people are in the same seats, and a leg has moved from their future to their past.
   if mark(sheet, id) returns marked and sheet.stops[0].id == id and can_be_marked(sheet) {
+    prove marked.people == sheet.people.map(entry => after_leg(sheet, entry))
     prove marked.crew() == sheet.crew().map(entry => after_leg(sheet, entry))
     prove every seat, entry in sheet.crew() {
       has_flown_one_more(sheet, entry, marked.crew()[seat])

@@ -60,6 +60,7 @@ test "a leg that can't be marked is left as it is" {
     :no_crew => sheet.people = porto.standbys()
     :not_reported => sheet.people[2].post = :on_duty(none)
     :too_many_legs => sheet.people[2].post = :on_duty(Report { time: at(6), legs_flown: 99 })
+    :too_late => sheet = timekeeping.as_of(Sheet { ..porto, running_from: 0 }, at(12, 6))
   }
 
   expect obstacle(sheet) == expected and mark_first(sheet) == sheet

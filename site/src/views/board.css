@@ -55,7 +55,7 @@ strong { color: var(--foreground); }
 
 .verdict { text-align: end; }
 .answer { color: var(--kind, var(--foreground)); }
-#away, #warned { color: var(--amber); font-weight: 600; }
+#away, #warned, #delay-grew { color: var(--amber); font-weight: 600; }
 #warned :global(svg) { margin-inline-end: 0.4rem; }
 
 @media (prefers-reduced-motion: no-preference) {

@@ -6,6 +6,7 @@ import ../rules/day { Day }
 import ../rules/flown { Obstacle }
 import ../rules/plan { Kind }
 import ../rules/rulebook { max_count }
+import ../rules/sheet { Delay, max_delay }
 import ./advice
 
 pub view Board() {
@@ -49,19 +50,34 @@ view Flight() {
 
 // The button goes on to the next leg at once, so the second half of a double click is ignored.
 view MarkFlown() {
+  // That the delay grew is said for as long as the flight, its first leg and its delay are the same.
+  live standing = (desk.flights_begun, desk.sheet.stops[0].id, desk.sheet.delay)
+  var grown_to: (Int, Int, Delay)? = none
+
+  fn mark(stop_id: Int) {
+    delay = copy desk.sheet.delay
+    desk.mark_flown(stop_id)
+    @grown_to = if desk.sheet.delay > delay { @standing } else { none }
+  }
+
   sheet = desk.sheet
   leg = sheet.legs()[0]
   obstacle = flown.obstacle(sheet)
 
-  <p class="flown">
+  <p class="flown" aria-live="polite">
     <button
       class="small"
       disabled={obstacle is not none}
       aria-describedby="cannot-mark"
-      on.click={if event.click_count <= 1 { desk.mark_flown(sheet.stops[0].id) }}
+      on.click={if event.click_count <= 1 { mark(sheet.stops[0].id) }}
     >
       <Icon name={icons.plane_landing}/>"Mark {leg.from.name} → {leg.to.name} as flown"
     </button>
+    if @grown_to == @standing {
+      <span id="delay-grew">
+        "The delay is now {length_text(sheet.delay)}, to allow for time on the ground."
+      </span>
+    }
     if obstacle is some(reason) { <small id="cannot-mark">{why_not(reason)}</small> }
   </p>
 }
@@ -72,6 +88,7 @@ fn why_not(obstacle: Obstacle) -> Text {
     :no_crew => "It can be marked once there's a crew."
     :not_reported => "It can be marked once everyone on the crew has a report time."
     :too_many_legs => "Someone has flown {max_count} legs, and no more can be counted."
+    :too_late => "It can't be marked, since the delay would pass {length_text(max_delay)}."
   }
 }
 

@@ -30,6 +30,7 @@ test "one press moves the flight on, and one Undo brings it all back" {
   tab.click("Mark OPO → MAD as flown")
   expect (route(tab), times(tab)) == ("MAD → OPO → LIS → OPO", ["13:40", "11:50", "15:50"])
   expect (legs_flown(tab), latest(tab)) == (["3", "1", "–"], "12:25")
+  expect (tab.value("Delay"), delay_notice(tab)) == ("4 h", "")
   expect (steps(tab), question(tab)) == (handover_before_leg_2, "Nothing more to ask")
   expect saved(tab).sheet.standbys() == shuttle().standbys() and saved(tab).shelf == []
   tab.click("Undo")
@@ -69,14 +70,14 @@ test "a running clock runs on, through marking and Undo" {
   tab.click("Start the clock")
   wait(100m)
   tab.click(button)
-  expect times(tab) == ["15:20", "11:50", "15:50"]
+  expect (times(tab), tab.value("Delay")) == (["15:20", "11:50", "16:00"], "4 h 10 min")
   expect steps(tab)
-    == ["Drop OPO → LIS and LIS → OPO.", "Depart at 15:50. Duty ends in OPO at 17:05."]
-  wait(31m)
-  expect (times(tab), latest(tab)) == (["15:51", "11:50", "15:51"], "12:25")
+    == ["Drop OPO → LIS and LIS → OPO.", "Depart at 16:00. Duty ends in OPO at 17:15."]
+  wait(41m)
+  expect (times(tab), latest(tab)) == (["16:01", "11:50", "16:01"], "12:25")
   tab.click("Undo")
   wait(1m)
-  expect (times(tab), latest(tab)) == (["15:52", "10:10", "15:52"], "10:45")
+  expect (times(tab), latest(tab)) == (["16:02", "10:10", "16:02"], "10:45")
 }
 
 test "with no base, a standby with no airport stays where the leg left from" {
@@ -213,7 +214,7 @@ test "a leg can't have left before the last of the crew reported" {
 }
 
 test "a leg can be marked until the delay would pass 12 h" {
-  tab = open_with(Sheet { ..shuttle(), now: at(23, 9) })
+  tab = open_with(Sheet { ..shuttle(), now: at(23, 9), elapsed: at(23, 9) - at(13, 40) })
   tab.click("Start the clock")
   wait(1m)
   tab.click(button)
