@@ -50,7 +50,8 @@ view Flight() {
 
 // The button goes on to the next leg at once, so the second half of a double click is ignored.
 view MarkFlown() {
-  // That the delay grew is said for as long as the flight, its first leg and its delay are the same.
+  // That the delay grew is said for as long as the flight, its first leg and its delay are the
+  // same.
   live standing = (desk.flights_begun, desk.sheet.stops[0].id, desk.sheet.delay)
   var grown_to: (Int, Int, Delay)? = none
 

@@ -3,7 +3,7 @@ import test_tabs { BrowserTab, css, open_tab, wait }
 import ../rules/samples { at }
 import ../rules/sheet { Report }
 import ./pages { enter, latest, number_fields, open_example, open_with, saved, verdict }
-import ./places { short_day, shuttle }
+import ./places { short_day, shuttle, steps }
 
 with test_tabs
 
@@ -183,4 +183,39 @@ test "if anything else takes refused text away, the page says so, and nothing is
   tab.click("Interview")
   expect open_section(tab) == "Interview" and tab.count(complaint) == 0
   expect tab.count(css("#cannot-copy")) == 0
+}
+
+fn asks_for_a_unit(tab: BrowserTab) -> Bool {
+  tab.texts(complaint).join("").starts_with("Give a unit, “h” or “min”, as in 1 h 30 min.")
+}
+
+test "a delay with no unit is refused if it could be meant as anything but minutes" {
+  tab = open_with(short_day(1))
+  for typed in ["4", "12", "100", "130", "0230"] {
+    enter(tab, "Delay", typed)
+    expect (typed, saved(tab).sheet.delay) == (typed, 0)
+    expect asks_for_a_unit(tab) and tab.is_disabled("Copy as a note")
+  }
+
+  for (typed, minutes) in [
+    ("13", 13), ("0", 0), ("99", 99), ("4 min", 4), ("130 min", 130), ("4h", 240),
+  ] {
+    enter(tab, "Delay", typed)
+    expect (typed, Int(saved(tab).sheet.delay), tab.count(complaint)) == (typed, minutes, 0)
+  }
+
+  expect (pages.times(tab)[2], verdict(tab)) == ("18:10", "No")
+}
+
+test "so is a standby's notice, but rest is still in hours" {
+  tab = open_with(shuttle())
+  tab.click("Flight and crew")
+  enter(tab, "Notice for standby 1", "3")
+  expect asks_for_a_unit(tab) and saved(tab).sheet == shuttle()
+  enter(tab, "Notice for standby 1", "3 h")
+  tab.click("Interview")
+  expect steps(tab)[0].starts_with("Call Cal by 14:00 ")
+  tab.click("Ben, rest: 12 h or more")
+  pages.answer_exactly(tab, "9")
+  expect tab.is_visible("Ben, rest: 9 h")
 }
