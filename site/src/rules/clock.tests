@@ -27,6 +27,23 @@ test "a length that could mean two things is refused" {
   expect read_length(each("", "h", "1 30", "130", "10.5", "-3", "1h75", "169 h"), :hours) is none
 }
 
+// Someone may mean as many hours as a flight can be delayed, or leave the colon out of a length.
+test "a number with no unit is read as minutes just when it can't be meant another way" {
+  for width in 1..=5 {
+    for number in 0..10.pow(width) {
+      typed = number.zero_pad(width)
+      may_be_hours = 1 <= number <= 12
+      may_lack_a_colon = width >= 3
+      read = read_length(typed, :minutes).map(minutes => Int(minutes))
+      expect (typed, read) == (typed, if may_be_hours or may_lack_a_colon { none } else { number })
+    }
+  }
+}
+
+test "a length with a unit is read, however few minutes it is" (length: Minutes, unit: Unit) {
+  expect read_length("{length}{each("m", " min")}", unit) == length
+}
+
 test "whatever is written reads back" (time: TimeOfDay, length: Minutes, unit: Unit) {
   expect read_time(digits(time)) == time
   expect read_length(length_text(length), unit) == length

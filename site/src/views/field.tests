@@ -219,3 +219,21 @@ test "so is a standby's notice, but rest is still in hours" {
   pages.answer_exactly(tab, "9")
   expect tab.is_visible("Ben, rest: 9 h")
 }
+
+test "no field for a length takes a plain 4 as anything but hours, or a plain 130 at all" {
+  set_time_limit(120s)
+  (section, lengths) = each(("Flight and crew", 6), ("Rulebook", 12))
+  tab = open_with(shuttle())
+  tab.click(section)
+  labels = number_fields(tab).filter(it => tab.value(it).has('h') or tab.value(it).has('m'))
+  expect labels.size == lengths
+  for label in labels {
+    enter(tab, label, "4")
+    expect (label, tab.value(label))
+      == (label, Text(if asks_for_a_unit(tab) { "4" } else { "4 h" }))
+    enter(tab, label, "130")
+    expect tab.count(complaint) == 1
+    enter(tab, label, "4 h")
+    expect tab.count(complaint) == 0
+  }
+}
