@@ -22,6 +22,7 @@ The page opens on an example, and **Examples** has others, such as "Handover at 
 Everything is saved in the browser, and all its tabs show the same flight. **Undo** takes back up to 1,000 changes since the page was opened, unless another tab has made one since. **Earlier flights** has the last ten that were replaced by a new one or an example.
 
 ## Typing and sliding
+- **A length with no unit is read as minutes only if it's 0, or from 13 to 99,** in two digits at most. For any other, the page asks for "h" or "min". Rest, the week's duty, their largest cuts and the duty limits read a plain number as hours.
 - **While a field under Flight and crew or Rulebook holds text that's refused, that tab stays open.** Trying to leave brings the field and its complaint into view.
 - **While the delay's field does, the note can't be copied,** and the page says why.
 - **Typing something readable ends this, and so does Escape in the field,** which puts back the saved value.

@@ -85,8 +85,20 @@ pub fn read_time(typed: Str) -> TimeOfDay? {
 // What a number means when it's typed with no unit.
 pub type Unit = hours | minutes
 
+// Whether this is a plain number that mightn't be meant as minutes. "4" may well be four hours, and
+// "130" may be 1:30.
+pub fn needs_unit(typed: Str, bare_unit: Unit) -> Bool {
+  text = typed.trim()
+  if bare_unit != :minutes or text.is_empty() or not text.bytes.all(it => it.is_digit()) {
+    return false
+  }
+
+  text.size > 2 or read_number(text) is some(1..=12)
+}
+
 // Reads "10:30", "10h30", "10 h 30 min", "10 h", "45 min", or a number of `bare_unit`.
 pub fn read_length(typed: Str, bare_unit: Unit) -> Minutes? {
+  if needs_unit(typed, bare_unit) { return none }
   text = typed.trim().lower_ascii()
   if text.has(':') { return Minutes.of(try read_with_colon(text)) }
   if text.cut('h') is (hours, some(rest)) {

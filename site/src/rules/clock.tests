@@ -21,7 +21,8 @@ test "a length can be typed in the usual ways" {
 }
 
 expect read_length("9", :hours) == 540
-expect read_length("9", :minutes) == 9
+expect read_length(" 45 ", :minutes) == 45
+expect read_length(" 9 ", :minutes) is none
 
 test "a length that could mean two things is refused" {
   expect read_length(each("", "h", "1 30", "130", "10.5", "-3", "1h75", "169 h"), :hours) is none

@@ -50,8 +50,7 @@ view Flight() {
 
 // The button goes on to the next leg at once, so the second half of a double click is ignored.
 view MarkFlown() {
-  // That the delay grew is said for as long as the flight, its first leg and its delay are the
-  // same.
+  // The delay's growth is mentioned until the flight, its first leg or its delay changes.
   live standing = (desk.flights_begun, desk.sheet.stops[0].id, desk.sheet.delay)
   var grown_to: (Int, Int, Delay)? = none
 

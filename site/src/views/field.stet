@@ -110,9 +110,9 @@ pub view Field(
       }
       on.blur={finish()}
     />
-    if @refused is not none {
+    if @refused is some(typed) {
       <small id="complaint-{@id}" class="danger" role="alert">
-        "{format.help()} It's still {format.show(saved)}."
+        "{format.help(typed)} It's still {format.show(saved)}."
       </small>
     }
   </span>

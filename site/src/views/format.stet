@@ -26,10 +26,12 @@ pub fn Format.read(self, typed: Str) -> Int? {
 }
 
 // What to say when the text can't be read.
-pub fn Format.help(self) -> Text {
+pub fn Format.help(self, typed: Str) -> Text {
   match self {
     :time => "Enter a 24-hour time, such as 06:45."
     :count => "Enter a whole number from 0 to {max_count}."
+    :length(unit, _, _) if clock.needs_unit(typed, unit) =>
+      "Give a unit, “h” or “min”, as in 1 h 30 min."
     :length(unit, least, most) => {
       example = if unit == :hours { "10:30" } else { "1:15" }
       "Enter a length such as {example}, from {length_text(least)} to {length_text(most)}."

@@ -15,7 +15,7 @@ pub view ReportQuestion(entry: Entry, id: HtmlName, on.answer: Report) {
 
   fn submit() {
     reported = Format.time.read(@time) else {
-      @problem = Format.time.help()
+      @problem = Format.time.help(@time)
       return
     }
 
@@ -82,7 +82,7 @@ pub view HistoryQuestion(entry: Entry, topic: Topic, id: HtmlName, on.start, on.
       </label>
       <button>"Answer"</button>
     </div>
-    if @is_wrong { <p class="danger" role="alert">{@format.help()}</p> }
+    if @is_wrong { <p class="danger" role="alert">{@format.help(@typed)}</p> }
   </form>
 }
 

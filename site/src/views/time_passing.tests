@@ -73,7 +73,7 @@ test "however a flight is left, and at whatever hour, only the time now moves" {
     else => 11 * hour
   }
 
-  leg = "{reported + limit - 15 - last}"
+  leg = "{reported + limit - 15 - last} min"
   var tab = new_flight(leg, now: digits(start), scheduled: digits(scheduled)), now = start
   for _ in 0..2 { report(tab, digits(reported), 1) }
   vouch_for(tab, ["Captain", "First officer"])
