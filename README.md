@@ -29,10 +29,15 @@ Everything is saved in the browser, and all its tabs show the same flight. **Und
 - **If anything else takes refused text away, a notice says that it wasn't used.** That's opening another flight, removing its row, or changing the value by other means, such as Undo or marking a leg. A reload drops it with no notice.
 - **A swipe that scrolls leaves the delay as it was,** and is no step for Undo. A tap, a sideways drag, the mouse and the keys set it. A touch on the slider that doesn't move is a tap, even if it stops the page gliding, and a drag that's interrupted is taken back.
 
+## Correcting a report
+- **A correction saves only what was changed in it.** A field that's left alone follows the flight, as when another tab marks a leg. "Same as" sets both the time and the legs.
+- **A time that's typed is read afresh by the time now,** even if it's the same.
+- **A new count of legs leaves the report on its day,** except where the 4-hour rule below turns on it. A report that's still to come goes to the past 24 hours once it's given a leg, and one that's corrected to no legs is read as if it had been entered with none, unless a leg has been marked since.
+
 ## The time now
 - **On a new flight it runs,** also while the page is closed or the flight is under Earlier flights. Its minutes turn with the device's, and it follows if the device's clock is set forward or back.
 - **On an example it's stopped,** as it is on a flight that was saved before the page had a clock. The board says so, and has a button that starts it from the time shown, or stops it.
-- **A time stays on the day that it was read as,** however long the flight is left. It's read by the time now as it's entered or corrected, and "Same as" copies the day too. Typing the time now, or taking it from the device, reads every time afresh, and doesn't start or stop the clock.
+- **A time stays on the day that it was read as,** however long the flight is left. It's read by the time now as it's typed, and "Same as" copies the day too. Typing the time now, or taking it from the device, reads every time afresh, and doesn't start or stop the clock.
 - **A report may lie ahead.** For someone with no legs flown, one up to and including 4 hours after the time now is still to come. Any other is in the past 24 hours. The flight isn't expected before the whole crew has reported, and where that's what holds it, the board and the note name the last to report.
 - **Undo** takes back a time now that was typed or taken. It takes back no minute that has passed, and never starts or stops a clock.
 - **A minute passing disturbs nothing that's in use.** A question that someone has gone to answer stays until it's answered or something else is changed, and says so if it's no longer needed.
@@ -82,6 +87,7 @@ These hold for every flight and every rulebook. Anything that hasn't been asked,
 - **Marking a leg as flown counts it once for each member of the crew, and never for a standby.** Nobody on the crew gains or loses a minute of their limit for the whole day. The route, the scheduled departure, the delay and the standbys' airports change just as is said above, no report moves, and nothing else changes. A leg is refused only for the reasons that are given there. (flown)
 - **Just after a leg is marked, the next is expected at least one time on the ground after the time now.** That the page marks it by the current minute, and says when the delay grew, is only tested. (flown)
 - **Undoing a marked leg gives back the flight as if the leg had never been marked,** however long the clock has run since. That the page keeps the earlier flight for Undo, as one step, is only tested. (flown)
+- **A correction changes only the parts of a report that it's given,** and nobody else's. A time that's left alone stays on its day, except where a count goes to none, or a report that's still to come is given a leg. Telling which fields were changed is only tested. (sheet)
 - **A flight that's replaced goes under Earlier flights, unless it's taken to be untouched,** and none leaves that list unless it's full or the flight is brought back. Telling an untouched example or new flight from one with entries is only tested. So is that the list holds ten, and drops its oldest. (shelf)
 
 ### Where the proofs stop
@@ -116,7 +122,7 @@ A saved flight is checked for numbers that are out of range as it's read. If it 
 - Someone who's replaced before the first leg has no landing in the plan, so no time is given for the end of their duty.
 - A standby is along the route if a leg leaves their airport, so one who's only at the last stop isn't.
 - A day that's cut short at a blank stop ends away from the base, if there is one.
-- A leg can be marked as flown before it could have landed. If that leaves someone with a leg flown and a report that's still to come, setting the time now or entering the report again reads it as in the past 24 hours.
+- A leg can be marked as flown before it could have landed. If that leaves someone with a leg flown and a report that's still to come, setting the time now or typing the report's time again reads it as in the past 24 hours.
 - A double click marks one leg.
 - On the timeline, a standby's last departure is that of the first leg that they fly.
 - All times are on one clock, with no zones or changes for summer.

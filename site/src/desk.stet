@@ -12,7 +12,7 @@ import ./rules/interview
 import ./rules/plan { Plan }
 import ./rules/rulebook { Count, Rulebook }
 import ./rules/search
-import ./rules/sheet { Delay, Entry, Report, Sheet }
+import ./rules/sheet { Correction, Delay, Entry, Report, Sheet }
 import ./rules/shelf { put_aside, with_latest_clock }
 import ./rules/timekeeping
 import ./rules/warnings
@@ -133,6 +133,8 @@ pub fn change_entry(id: Int, make_change: pure fn(edit Entry)) {
 }
 
 pub fn report(id: Int, given: Report) { change_entry(id, it => it.post = :on_duty(given)) }
+
+pub fn correct(id: Int, correction: Correction) { change(it => it.sheet.correct(id, correction)) }
 
 pub fn answer(id: Int, topic: Topic, given: Answer) {
   change(it => it.sheet.answer(id, topic, given))

@@ -17,6 +17,9 @@ pub type Delay = Int where 0 <= it <= max_delay
 
 pub data Report { time: TimeOfDay, legs_flown: Count, read_at: Elapsed = 0 }
 
+// What was changed in a report. The rest is none, so that it can't overwrite anything newer.
+pub data Correction { time: TimeOfDay?, legs_flown: Count?, made_at: Elapsed }
+
 // A member of the crew is `on_duty(none)` until they've been asked when they reported.
 pub type Post = on_duty(Report?) | on_standby(notice: Minutes)
 
@@ -324,6 +327,52 @@ pub fn Sheet.answer(edit self, id: Int, topic: Topic, answer: Answer) {
   }
 
   @change_entry(id, entry => entry.history = entry.history.answered(topic, answer))
+}
+
+pub fn Sheet.correct(edit self, id: Int, correction: Correction) {
+  claim self == Sheet { ..old self, people: @people }
+  claim @people.size == old @people.size and every place, entry in old @people {
+    if entry.id == id and entry.report() is some(before) {
+      @people[place] == Entry { ..entry, post: @people[place].post }
+        and @people[place].report() is some(after)
+        and changes_no_more(old self, correction, before, after)
+    } else {
+      @people[place] == entry
+    }
+  }
+
+  @people = @people.map(entry => {
+    if entry.id == id and entry.report() is some(report) {
+      Entry { ..entry, post: :on_duty(@corrected(report, correction)) }
+    } else {
+      entry
+    }
+  })
+}
+
+fn Sheet.corrected(self, report: Report, correction: Correction) -> Report {
+  claim changes_no_more(self, correction, report, result)
+
+  legs_flown = correction.legs_flown else report.legs_flown
+  if correction.time is some(time) { return Report { time, legs_flown, read_at: correction.made_at } }
+  if legs_flown == report.legs_flown { return report }
+
+  // A report that was entered ahead of time, and has since come, mustn't become yesterday's.
+  come_at = min(@elapsed_at(@report_time(report)), correction.made_at)
+  Report { time: report.time, legs_flown, read_at: max(report.read_at, come_at) }
+}
+
+// A time that's left alone keeps its day too, unless the new count changes whether it may lie ahead.
+spec fn changes_no_more(sheet: Sheet, correction: Correction, before: Report, after: Report) -> Bool {
+  has_come = sheet.report_time(before) <= sheet.now + (correction.made_at - sheet.elapsed)
+  keeps_its_day = if after.legs_flown == 0 { before.legs_flown == 0 } else { before.legs_flown > 0 or has_come }
+  after.legs_flown == (correction.legs_flown else before.legs_flown)
+    and after.time == (correction.time else before.time)
+    and if correction.time is not none {
+      after.read_at == correction.made_at
+    } else {
+      not keeps_its_day or sheet.report_time(after) == sheet.report_time(before)
+    }
 }
 
 pub fn Sheet.add_person(edit self, post: Post) {

@@ -175,6 +175,10 @@ view Revision(entry: Entry, topic: Topic?, on.close) {
           desk.report(entry.id, value)
           on.close()
         }
+        on.correct={
+          desk.correct(entry.id, value)
+          on.close()
+        }
       />
     }
     <footer><button class="ghost" on.click={on.close()}>"Cancel"</button></footer>

@@ -3,28 +3,64 @@ import ../desk
 import ../rules/clock { length_text }
 import ../rules/history { Answer, Topic }
 import ../rules/rulebook { Rulebook }
-import ../rules/sheet { Entry, Report, max_report_ahead }
+import ../rules/sheet { Correction, Entry, Report, max_report_ahead }
 import ./format { Format, in_hours }
 import ./words
 
-// Asks when someone reported, and how many legs they've flown.
-pub view ReportQuestion(entry: Entry, id: HtmlName, on.answer: Report) {
-  var time = if entry.report() is some(report) { clock.digits(report.time) } else { "" }
-  var legs = if entry.report() is some(report) { "{report.legs_flown}" } else { "" }
+// The text in one of a report's fields, which follows the flight until it's changed.
+data Draft { format: Format, filled_with: Int?, text: Text, is_typed: Bool = false }
+
+fn Draft.new(format: Format, saved: Int?) -> Draft {
+  Draft { format, filled_with: saved, text: saved.map(it => format.show(it)) else "" }
+}
+
+fn Draft.number(self) -> Int? { @format.read(@text) }
+
+fn Draft.is_changed(self) -> Bool { @is_typed and (@number() is none or @number() != @filled_with) }
+
+fn Draft.follow(edit self, saved: Int?) {
+  if saved != @filled_with and not @is_changed() { self = Draft(@format, saved) }
+}
+
+// Asks when someone reported, and how many legs they've flown. What's typed over an earlier answer
+// goes to `on.correct`.
+pub view ReportQuestion(entry: Entry, id: HtmlName, on.answer: Report, on.correct: Correction) {
+  live saved_time = entry.report().map(it => Int(it.time))
+  live saved_legs = entry.report().map(it => Int(it.legs_flown))
+  var time = Draft(:time, @saved_time)
+  var legs = Draft(:count, @saved_legs)
   var problem: Text? = none
 
+  task follow_flight {
+    restart on @saved_time, @saved_legs
+
+    @time.follow(@saved_time)
+    @legs.follow(@saved_legs)
+  }
+
   fn submit() {
-    reported = Format.time.read(@time) else {
-      @problem = Format.time.help(@time)
+    reported = @time.number() else {
+      @problem = Format.time.help(@time.text)
       return
     }
 
-    legs_flown = Format.count.read(@legs) else {
+    legs_flown = @legs.number() else {
       @problem = "Say how many legs have been flown, which may be 0."
       return
     }
 
-    on.answer(Report { time: reported, legs_flown, read_at: desk.sheet.elapsed })
+    if entry.report() is none {
+      on.answer(Report { time: reported, legs_flown, read_at: desk.sheet.elapsed })
+      return
+    }
+
+    // Typing the same time again is how it's read afresh.
+    is_retyped = @time.is_typed and reported == @saved_time
+    on.correct(Correction {
+      time: if @time.is_changed() or is_retyped { reported } else { none },
+      legs_flown: if @legs.is_changed() { legs_flown } else { none },
+      made_at: desk.sheet.elapsed,
+    })
   }
 
   <form class="question" on.submit={submit()}>
@@ -34,10 +70,10 @@ pub view ReportQuestion(entry: Entry, id: HtmlName, on.answer: Report) {
     </p>
     <div class="answers">
       <label>
-        "Reported at" <input placeholder="06:45" autocomplete="off" value={edit @time}/>
+        "Reported at" <input placeholder="06:45" autocomplete="off" value={edit @time.text} on.input={@time.is_typed = true}/>
       </label>
       <label>
-        "Legs flown since" <input inputmode="numeric" autocomplete="off" value={edit @legs}/>
+        "Legs flown since" <input inputmode="numeric" autocomplete="off" value={edit @legs.text} on.input={@legs.is_typed = true}/>
       </label>
       <button class="primary">"Answer"</button>
     </div>

@@ -23,16 +23,23 @@ pub view RulebookForm() {
 view DutyLimit(rules: Rulebook) {
   <section class="panel">
     <h2>"The duty limit"</h2>
-    <BandRule name="day" band={rules.day} on.change={desk.change(it => it.rules.day = value)}/>
+    <BandRule
+      name="day"
+      band={rules.day}
+      on.start={desk.change(it => it.rules.day.starts = value)}
+      on.limit={desk.change(it => it.rules.day.limit = value)}
+    />
     <BandRule
       name="evening"
       band={rules.evening}
-      on.change={desk.change(it => it.rules.evening = value)}
+      on.start={desk.change(it => it.rules.evening.starts = value)}
+      on.limit={desk.change(it => it.rules.evening.limit = value)}
     />
     <BandRule
       name="night"
       band={rules.night}
-      on.change={desk.change(it => it.rules.night = value)}
+      on.start={desk.change(it => it.rules.night.starts = value)}
+      on.limit={desk.change(it => it.rules.night.limit = value)}
     />
     <p class="rule">
       "Duty runs from reporting until "
@@ -47,21 +54,21 @@ view DutyLimit(rules: Rulebook) {
   </section>
 }
 
-view BandRule(name: Str, band: Band, on.change: Band) {
+view BandRule(name: Str, band: Band, on.start: Int, on.limit: Int) {
   <p class="rule">
     "Reporting in the {name}, from "
     <Field
       label="Start of the {name}"
       saved={band.starts}
       format={:time}
-      on.change={on.change(Band { ..band, starts: value })}
+      on.change={on.start(value)}
     />
     ", allows "
     <Field
       label="Limit for the {name}"
       saved={band.limit}
       format={:length(:hours, hour, full_day)}
-      on.change={on.change(Band { ..band, limit: value })}
+      on.change={on.limit(value)}
     />
   </p>
 }
