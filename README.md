@@ -2,7 +2,7 @@
 
 A duty hours interview for a delayed airline crew. It gives each person's last permitted departure, and the least disruptive way to finish the day: go ahead, extend duty, call a named standby or drop a leg. A standby can take over on the way, and a day that's cut short ends at the base where that's worth it. The rulebook is invented, so don't plan a real flight by it.
 
-It's a web page with no server, written in Stet, whose pages are experimental. It has been tried only in Chromium.
+It's a web page with no server, written in Stet, whose pages are experimental. It has been tried only in Chromium, and touch only as that emulates it.
 
     stet run --watch    # serves it at http://127.0.0.1:8080, and needs Node 22.15 or later
     stet prove          # proves the claims
@@ -39,7 +39,7 @@ Everything is saved in the browser, and all its tabs show the same flight. **Und
 - **On an example it's stopped,** as it is on a flight that was saved before the page had a clock. The board says so, and has a button that starts it from the time shown, or stops it.
 - **A time stays on the day that it was read as,** however long the flight is left. It's read by the time now as it's typed, and "Same as" copies the day too. Typing the time now, or taking it from the device, reads every time afresh, and doesn't start or stop the clock.
 - **A report may lie ahead.** For someone with no legs flown, one up to and including 4 hours after the time now is still to come. Any other is in the past 24 hours. The flight isn't expected before the whole crew has reported, and where that's what holds it, the board and the note name the last to report.
-- **Undo** takes back a time now that was typed or taken. It takes back no minute that has passed, and never starts or stops a clock.
+- **Undo** takes back a time now that was typed or taken. It takes back no minute that has passed, and never starts or stops a clock, but for the fault under Limits.
 - **A minute passing disturbs nothing that's in use.** A question that someone has gone to answer stays until it's answered or something else is changed, and says so if it's no longer needed.
 
 ## Places, handing over and getting home
@@ -54,7 +54,6 @@ Everything is saved in the browser, and all its tabs show the same flight. **Und
 ## Marking a leg as flown
 - **A button by the route marks the first leg as flown.** The leg goes, and the flight leaves from where it landed. The scheduled departure moves later by the leg's length and one time on the ground. The time now and the clock stay as they are.
 - **The leg is taken to have landed at the latest of three times:** its scheduled departure plus the delay and its length, the crew's last report plus its length, and the time now. The delay grows just enough to put the next leg one time on the ground after that, and never shrinks. If it grows, the board gives the new figure.
-- **So a leg is best marked as it lands.** The page can't know when that was, and one that's marked later makes the delay too long. The delay can then be typed over.
 - **Everyone on the crew has then flown one more leg, and no standby has.** That goes by the crew as listed, whatever was recommended, so nobody is called or replaced and no extension is used up. Every answer is kept, and every report stays on its day, even one that was still to come when it was entered.
 - **With no base, a standby who has no airport is given the one that the leg left from,** unless that's blank.
 - **It's the same flight,** so none is added to Earlier flights. Marking is saved like any other change, and is one step for Undo.
@@ -66,6 +65,27 @@ Everything is saved in the browser, and all its tabs show the same flight. **Und
 - **A standby isn't brought in early to get a longer band.**
 - **Typing over a name corrects it, and keeps the answers.** A different person has to be added as a new one.
 - **A dropped leg is worse than a standby, unless the rulebook says otherwise.**
+
+## Limits
+The owner has settled these as they are.
+
+- **A leg is best marked as it lands.** The page can't know when that was, so marking it later makes the delay too long, and marking it earlier may leave it too short. The delay can be typed over.
+- **Calling a standby isn't recorded.** A marked leg counts for the crew as listed, so a standby who flew it has to be entered again as crew.
+- **A report that's still to come can lose its day once a leg is marked.** Setting the time now, or typing that report's time again, reads it as in the past 24 hours.
+- **A standby with no place at all travels with the aircraft** when a leg is marked that left from a blank airport, on a flight with no base. Give them an airport first.
+- **Standing the crew down away from the base gets no warning.**
+- **The other ways carry no warnings,** so a standby on short rest may be listed as "Possible" with nothing said.
+- **A crew with no first officer gets no warning.**
+- **A flight that's over 12 hours late is read as the next day's,** if its scheduled time or the time now is entered then.
+- **The end of summer time isn't noticed.** Taking the time from the device after its clock has gone back gives the crew an hour that they don't have.
+- **The note doesn't say when it was worked out, or that the clock is stopped.**
+- **Trying the examples can push a real flight out of Earlier flights,** with no notice, since each one that's been changed counts among the ten.
+
+Three minor faults are left.
+
+- **Undo between two copies of one example** can give one the other's clock, and so start it or turn it back.
+- **A click straight from the delay's field can be lost,** if the new delay changes the board's height. The delay is kept.
+- **Printed with backgrounds on, much of the board can't be read.** Print it with them off.
 
 ## The rules that it keeps
 ### Proved
@@ -107,6 +127,9 @@ These hold for every flight and every rulebook. Anything that hasn't been asked,
 - That the warnings reach the board, the recommendation and the note, which is read back on 70 generated flights, and that the right people are named as being waited for.
 - That the button marks the leg that it names, and gives the right reason when it can't.
 - That people who'd share a name are told apart by a number.
+- That a refused entry never passes unnoticed, in every field of both forms and in the delay's, and that scrolling changes nothing.
+- That an edit saves only itself while another tab changes the flight, for nine kinds of edit.
+- Which numbers need a unit, for all of up to five digits.
 - Reading and writing times, the route's names, and adding, changing or removing a leg, or changing or removing a person.
 - All that the page shows and does: the board, the copied note, the wording, the timeline, the slider, the forms, saving and Undo. It's read back under the original rulebook and under another, and through whole interviews on 30 generated flights, 10 of them with a handover on the way, and on 10 whose rulebook is changed partway.
 
@@ -122,7 +145,8 @@ A saved flight is checked for numbers that are out of range as it's read. If it 
 - Someone who's replaced before the first leg has no landing in the plan, so no time is given for the end of their duty.
 - A standby is along the route if a leg leaves their airport, so one who's only at the last stop isn't.
 - A day that's cut short at a blank stop ends away from the base, if there is one.
-- A leg can be marked as flown before it could have landed. If that leaves someone with a leg flown and a report that's still to come, setting the time now or typing the report's time again reads it as in the past 24 hours.
+- A leg can be marked as flown before it could have landed.
+- With no time on the ground, marking a leg still makes the delay grow to its landing.
 - A double click marks one leg.
 - On the timeline, a standby's last departure is that of the first leg that they fly.
 - All times are on one clock, with no zones or changes for summer.
