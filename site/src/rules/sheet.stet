@@ -354,7 +354,10 @@ fn Sheet.corrected(self, report: Report, correction: Correction) -> Report {
   claim changes_no_more(self, correction, report, result)
 
   legs_flown = correction.legs_flown else report.legs_flown
-  if correction.time is some(time) { return Report { time, legs_flown, read_at: correction.made_at } }
+  if correction.time is some(time) {
+    return Report { time, legs_flown, read_at: correction.made_at }
+  }
+
   if legs_flown == report.legs_flown { return report }
 
   // A report that was entered ahead of time, and has since come, mustn't become yesterday's.
@@ -362,10 +365,20 @@ fn Sheet.corrected(self, report: Report, correction: Correction) -> Report {
   Report { time: report.time, legs_flown, read_at: max(report.read_at, come_at) }
 }
 
-// A time that's left alone keeps its day too, unless the new count changes whether it may lie ahead.
-spec fn changes_no_more(sheet: Sheet, correction: Correction, before: Report, after: Report) -> Bool {
+// A time that's left alone keeps its day too, unless that turns on the new count.
+spec fn changes_no_more(
+  sheet: Sheet,
+  correction: Correction,
+  before: Report,
+  after: Report,
+) -> Bool {
   has_come = sheet.report_time(before) <= sheet.now + (correction.made_at - sheet.elapsed)
-  keeps_its_day = if after.legs_flown == 0 { before.legs_flown == 0 } else { before.legs_flown > 0 or has_come }
+  keeps_its_day = if after.legs_flown == 0 {
+    before.legs_flown == 0
+  } else {
+    before.legs_flown > 0 or has_come
+  }
+
   after.legs_flown == (correction.legs_flown else before.legs_flown)
     and after.time == (correction.time else before.time)
     and if correction.time is not none {

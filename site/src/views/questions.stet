@@ -16,7 +16,9 @@ fn Draft.new(format: Format, saved: Int?) -> Draft {
 
 fn Draft.number(self) -> Int? { @format.read(@text) }
 
-fn Draft.is_changed(self) -> Bool { @is_typed and (@number() is none or @number() != @filled_with) }
+fn Draft.is_changed(self) -> Bool {
+  @is_typed and (@number() is none or @number() != @filled_with)
+}
 
 fn Draft.follow(edit self, saved: Int?) {
   if saved != @filled_with and not @is_changed() { self = Draft(@format, saved) }
@@ -70,10 +72,22 @@ pub view ReportQuestion(entry: Entry, id: HtmlName, on.answer: Report, on.correc
     </p>
     <div class="answers">
       <label>
-        "Reported at" <input placeholder="06:45" autocomplete="off" value={edit @time.text} on.input={@time.is_typed = true}/>
+        "Reported at"
+        <input
+          placeholder="06:45"
+          autocomplete="off"
+          value={edit @time.text}
+          on.input={@time.is_typed = true}
+        />
       </label>
       <label>
-        "Legs flown since" <input inputmode="numeric" autocomplete="off" value={edit @legs.text} on.input={@legs.is_typed = true}/>
+        "Legs flown since"
+        <input
+          inputmode="numeric"
+          autocomplete="off"
+          value={edit @legs.text}
+          on.input={@legs.is_typed = true}
+        />
       </label>
       <button class="primary">"Answer"</button>
     </div>
