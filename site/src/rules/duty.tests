@@ -1,14 +1,9 @@
 import ./clock { hour }
 import ./history { Answer }
 import ./rulebook { Band }
+import ./samples { fresh, person }
 
-const fresh = History { rest: :known(14 * hour), week: :known(20 * hour), extensions: :known(0) }
-
-fn person(history: History = fresh, reported: Time = 6 * hour, legs_flown: Count = 0) -> Person {
-  Person { id: 1, name: "Ada", role: :captain, reported, legs_flown, history }
-}
-
-fn limit_of(person: Person, legs: Count = 1) -> Int { person.limit(Rulebook {}, legs).length() }
+fn limit_of(someone: Person, legs: Count = 1) -> Int { someone.limit(Rulebook {}, legs).length() }
 
 test "the limit goes by the time of reporting, to the minute" {
   times = [
@@ -21,7 +16,7 @@ test "the limit goes by the time of reporting, to the minute" {
     0,
     -5 * hour,
   ]
-  expect times.map(time => limit_of(person(reported: time)) / hour)
+  expect times.map(time => limit_of(person(1, reported: time)) / hour)
     == [11, 13, 13, 12, 12, 11, 11, 12]
 }
 
@@ -31,25 +26,25 @@ test "of two bands that start together, the stricter counts" {
 }
 
 test "legs flown and legs to come both shorten the limit" {
-  expect limit_of(person(legs_flown: 1), legs: 1) == 13 * hour
-  expect limit_of(person(legs_flown: 2), legs: 1) == 12 * hour + 30
-  expect limit_of(person(legs_flown: 2), legs: 3) == 11 * hour + 30
+  expect limit_of(person(1, legs_flown: 1), legs: 1) == 13 * hour
+  expect limit_of(person(1, legs_flown: 2), legs: 1) == 12 * hour + 30
+  expect limit_of(person(1, legs_flown: 2), legs: 3) == 11 * hour + 30
 }
 
 test "short rest costs a minute for a minute, up to two hours" {
   rests: [Answer] = [:known(720), :known(719), :known(600), :known(0), :unknown, :not_asked]
-  expect rests.map(rest => 13 * hour - limit_of(person(history: History { ..fresh, rest })))
+  expect rests.map(rest => 13 * hour - limit_of(person(1, history: History { ..fresh, rest })))
     == [0, 1, 120, 120, 120, 120]
 }
 
 test "a heavy week costs a minute for a minute, up to an hour" {
   weeks: [Answer] = [:known(2700), :known(2701), :known(3600), :unknown, :not_asked]
-  expect weeks.map(week => 13 * hour - limit_of(person(history: History { ..fresh, week })))
+  expect weeks.map(week => 13 * hour - limit_of(person(1, history: History { ..fresh, week })))
     == [0, 1, 60, 60, 60]
 }
 
 fn obstacle(history: History) -> Obstacle? {
-  person(history: history).obstacle_to_extension(Rulebook {})
+  person(1, history: history).obstacle_to_extension(Rulebook {})
 }
 
 expect obstacle(History { ..fresh, extensions: :known(1) }) is none

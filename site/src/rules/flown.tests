@@ -1,7 +1,7 @@
 import ./clock { full_day, full_week }
 import ./examples { Example }
 import ./rulebook { Rulebook }
-import ./samples { Sort, at, random_flight }
+import ./samples { Sort, at, day_of, random_flight }
 import ./timekeeping
 
 // It's 13:40. The flight is due at 12:40, and has 65 min to MAD and then 40 min on the ground.
@@ -85,6 +85,6 @@ test "however many legs are marked, the crew has to be off duty just when it had
 }
 
 fn must_finish(sheet: Sheet, rules: Rulebook) -> List<Int> {
-  day = sheet.day(rules) else panic("the crew has reported")
+  day = day_of(sheet, rules: rules)
   day.crew.map(person => person.must_finish(rules, day.legs.size))
 }

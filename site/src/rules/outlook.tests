@@ -1,4 +1,4 @@
-import ./samples { Sort, random_flight }
+import ./samples { Sort, day_of, random_flight }
 
 test "every delay is in just one period, whose kind is what that delay is recommended" {
   sort = each(Sort.all)
@@ -7,7 +7,7 @@ test "every delay is in just one period, whose kind is what that delay is recomm
     (sheet, rules) = random_flight(seed, sort: sort)
     periods = outlook(sheet, rules)
     for delay in 0..=12 * 60 {
-      day = Sheet { ..sheet, delay }.day(rules) else panic("the crew has reported")
+      day = day_of(Sheet { ..sheet, delay }, rules: rules)
       kinds = periods.filter(period => period.from <= delay <= period.to).map(it => it.kind)
       expect (seed, delay, kinds) == (seed, delay, [search.recommend(day)?.kind(day)])
     }

@@ -26,6 +26,10 @@ pub fn person(
   Person { id, name: "Person {id}", role, reported, legs_flown, history }
 }
 
+pub fn day_of(sheet: Sheet, rules: Rulebook = Rulebook {}) -> Day {
+  sheet.day(rules) else panic("the crew has reported")
+}
+
 // There and back takes 3 h 15 min with the turnaround and the wrap-up, and one way takes 1 h 15
 // min. So someone fresh who reported at 06:00 may leave until 15:45, or until 17:45 to go one way.
 pub fn round_trip(expected: Time, crew: List<Person>, standbys: List<Person> = []) -> Day {

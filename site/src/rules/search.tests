@@ -110,7 +110,7 @@ test "a standby is offered even if the wait for them takes up another" {
 
 // Four legs of an hour to and from MAD, which leave at 14:00, 15:40, 17:20 and 19:00. So a duty can
 // end at 15:15, 16:55, 18:35 or 20:15, and the third and fourth legs each cut the limit by 30 min.
-fn shuttle(crew: List<Person>, standbys: List<Person>) -> Day {
+fn two_round_trips(crew: List<Person>, standbys: List<Person>) -> Day {
   var day = Day { ..round_trip(at(14), crew, standbys: standbys), base: Airport("OPO") }
   day.legs[1].flying = 60
   day.legs += copy day.legs
@@ -122,7 +122,7 @@ fn waiting_at(airport: Str, id: Int, ready: Int) -> Person {
 }
 
 test "whoever can take over soonest is called, at their earliest leg, and then by the list" {
-  day = shuttle(
+  day = two_round_trips(
     [person(1, history: spent)],
     [
       waiting_at("", 7, at(14)),
@@ -136,7 +136,7 @@ test "whoever can take over soonest is called, at their earliest leg, and then b
 // Person 2 is out of hours at 16:00, and so can fly only the first leg.
 test "the later standby goes to whoever can wait for them" {
   crew: List<Person> = [person(1, history: spent), person(2, reported: at(5), history: spent)]
-  var day = shuttle(crew, [waiting_at("MAD", 8, at(13)), waiting_at("OPO", 9, at(16))])
+  var day = two_round_trips(crew, [waiting_at("MAD", 8, at(13)), waiting_at("OPO", 9, at(16))])
   day.crew[1].history.rest = :unknown
   expect recommend(day) == plan(4, at(14), [replaced(1, leg: 2), replaced(0, leg: 1)])
   day.crew[0] = Person { ..day.crew[1], id: 1 }
@@ -146,7 +146,7 @@ test "the later standby goes to whoever can wait for them" {
 // To fly three legs, someone who reported at 06:00 needs 5 more minutes, and at 05:45 needs 20.
 test "the later standby goes to whoever needs the least extension to get there" {
   standbys: List<Person> = [waiting_at("OPO", 8, at(16)), waiting_at("MAD", 9, at(18))]
-  var day = shuttle([person(1), person(2, reported: at(5, 45))], standbys)
+  var day = two_round_trips([person(1), person(2, reported: at(5, 45))], standbys)
   expect recommend(day) == plan(4, at(14), [replaced(1, leg: 3, extension: 5), replaced(0, leg: 2)])
   day.crew.reverse()
   expect recommend(day) == plan(4, at(14), [replaced(0, leg: 2), replaced(1, leg: 3, extension: 5)])
@@ -154,14 +154,14 @@ test "the later standby goes to whoever needs the least extension to get there" 
 
 // The last two legs take 3 h 25 min with the briefing and the wrap-up.
 test "a flight is held for a standby to report in a longer band before a later leg" {
-  var day = shuttle([person(1, history: spent)], [waiting_at("OPO", 9, at(15))])
+  var day = two_round_trips([person(1, history: spent)], [waiting_at("OPO", 9, at(15))])
   day.rules.evening.limit = 3 * 60
   day.rules.night.starts = at(17)
   expect recommend(day) == plan(4, at(14, 10), [replaced(0, leg: 2)])
 }
 
 test "a standby whose own airport is known can't join at a blank stop, even the first" {
-  var day = shuttle([person(1, history: spent)], [waiting_at("", 9, at(13))])
+  var day = two_round_trips([person(1, history: spent)], [waiting_at("", 9, at(13))])
   day.legs[0].from = Airport("")
   expect recommend(day) == plan(4, at(14), [replaced(0, leg: 2)])
   day.base = Airport("")

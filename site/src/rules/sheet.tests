@@ -1,9 +1,7 @@
 import ./examples { Example }
 import ./interview
-import ./samples { at }
+import ./samples { at, day_of }
 import ./search
-
-fn day_of(sheet: Sheet) -> Day { sheet.day(Rulebook {}) else panic("the crew has reported") }
 
 test "there's no day until there's a crew, and all of them have reported" {
   var sheet = examples.blank(at(12))

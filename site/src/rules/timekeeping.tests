@@ -1,5 +1,5 @@
 import ./examples { Example }
-import ./samples { at }
+import ./samples { at, day_of }
 
 // It was 13:40 at the device's minute 1000. The flight is due at 14:10, and Inês reported at 05:45.
 fn fog_after(minutes: Int) -> Sheet {
@@ -7,8 +7,7 @@ fn fog_after(minutes: Int) -> Sheet {
 }
 
 fn times(sheet: Sheet) -> List<Text> {
-  day = sheet.day(Rulebook {}) else panic("the crew has reported")
-  [Int(sheet.now), sheet.scheduled_time(), day.crew[0].reported].map(clock.time_text)
+  [Int(sheet.now), sheet.scheduled_time(), day_of(sheet).crew[0].reported].map(clock.time_text)
 }
 
 expect times(fog_after(at(10, 20))) == ["00:00", "14:10 yesterday", "05:45 yesterday"]

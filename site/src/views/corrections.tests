@@ -2,12 +2,12 @@
 import json
 import test_tabs { BrowserTab, css, open_tab }
 import ../desk { Saved }
+import ../rules/clock
 import ../rules/flown
 import ../rules/samples { at }
 import ../rules/sheet { Report, Sheet }
+import ../rules/shuttle { shuttle }
 import ./pages { enter, latest, open_with, saved }
-import ./places { shuttle }
-import ../rules/clock
 
 with test_tabs
 

@@ -2,8 +2,8 @@ import random
 import test_tabs { BrowserTab, css, open_tab, role, wait }
 import ../rules/examples { Example }
 import ../rules/sheet { Sheet }
+import ../rules/shuttle { short_day }
 import ./pages { open_with, saved, verdict, vouch_for_pilots }
-import ./places { short_day }
 
 with test_tabs
 

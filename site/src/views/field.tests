@@ -2,8 +2,9 @@
 import test_tabs { BrowserTab, css, open_tab, wait }
 import ../rules/samples { at }
 import ../rules/sheet { Report }
+import ../rules/shuttle { short_day, shuttle }
 import ./pages { enter, latest, number_fields, open_example, open_with, saved, verdict }
-import ./places { short_day, shuttle, steps }
+import ./places { steps }
 
 with test_tabs
 

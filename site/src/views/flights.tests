@@ -7,16 +7,12 @@ import ../rules/history { Answer, Topic }
 import ../rules/interview
 import ../rules/plan { Kind, Plan }
 import ../rules/rulebook { Rulebook }
-import ../rules/samples { Dice, Sort, random_flight, random_truth }
+import ../rules/samples { Dice, Sort, day_of, random_flight, random_truth }
 import ../rules/search
 import ../rules/sheet { Sheet }
 import ./pages { answer_exactly, enter, latest, note, open_with, question, saved, verdict }
 
 const flights = 20
-
-fn day_of(sheet: Sheet, rules: Rulebook) -> Day {
-  sheet.day(rules) else panic("the crew has reported")
-}
 
 fn give(tab: BrowserTab, topic: Topic, answer: Answer) {
   match (topic, answer) {
@@ -117,7 +113,8 @@ fn with_every_answer(seed: Int, sort: Sort = :plain) -> Sheet {
 }
 
 test "the flights reach every outcome, or the test below shows little" {
-  days = List.filled_by(flights, seed => day_of(with_every_answer(seed), random_flight(seed).1))
+  days =
+    List.filled_by(flights, seed => day_of(with_every_answer(seed), rules: random_flight(seed).1))
   kinds = days.map(day => search.recommend(day)?.kind(day))
   expect Kind.all.all(kind => kinds.has(kind)) and kinds.has(none)
   expect days.any(day => day.expected >= 24 * 60) and days.any(day => day.latest() < 0)
@@ -127,7 +124,7 @@ test "the flights reach every outcome, or the test below shows little" {
 fn handovers(count: Int) -> List<Int> {
   var seeds = List<Int>(), seed = 0
   while seeds.size < count {
-    day = day_of(with_every_answer(seed, sort: :tour), random_flight(seed, sort: :tour).1)
+    day = day_of(with_every_answer(seed, sort: :tour), rules: random_flight(seed, sort: :tour).1)
     covers = search.recommend(day)?.covers else []
     if covers.any(cover => cover.handover is some(handover) and handover.leg > 0) {
       seeds.push(seed)
@@ -153,11 +150,11 @@ test "so does one about a flight with a handover" with test_tabs {
 fn expect_whole_interview(seed: Int, sort: Sort) {
   (blank, rules) = random_flight(seed, sort: sort)
   everything = with_every_answer(seed, sort: sort)
-  told = day_of(everything, rules)
+  told = day_of(everything, rules: rules)
   var sheet = copy blank
   tab = open_with(sheet, rules: rules)
-  while interview.questions(day_of(sheet, rules)).first() is some(next) {
-    expect_no_false_certainty(tab, day_of(sheet, rules), told)
+  while interview.questions(day_of(sheet, rules: rules)).first() is some(next) {
+    expect_no_false_certainty(tab, day_of(sheet, rules: rules), told)
     expect question(tab).contains("{next.person.name} ")
       and question(tab).contains(subject(next.topic))
     answer =
@@ -168,7 +165,7 @@ fn expect_whole_interview(seed: Int, sort: Sort) {
 
   expect question(tab) == "Nothing more to ask"
   expect tab.texts(css(".latest h2")) == ["Latest departure"] and verdict(tab) != "Too soon to say"
-  expect_no_false_certainty(tab, day_of(sheet, rules), told)
+  expect_no_false_certainty(tab, day_of(sheet, rules: rules), told)
 }
 
 // Answers truthfully until the interview ends, with a round answer wherever one is true.
@@ -176,7 +173,7 @@ fn answer_roundly(tab: BrowserTab, everything: Sheet) {
   loop {
     entered = saved(tab)
     rules = entered.rules
-    next = interview.questions(day_of(entered.sheet, rules)).first() else return
+    next = interview.questions(day_of(entered.sheet, rules: rules)).first() else return
     answer =
       everything.entry(next.person.id)?.history.answer(next.topic) else panic("nobody has that id")
     match (next.topic, answer) {
@@ -208,7 +205,7 @@ test "an interview that began under an easier rulebook ends as if it had begun u
   enter(tab, "Heavy week", length_text(rules.heavy_week))
   tab.click("Interview")
   answer_roundly(tab, everything)
-  told = day_of(everything, rules)
+  told = day_of(everything, rules: rules)
   expect (question(tab), latest(tab)) == ("Nothing more to ask", time_text(told.latest()))
   expect_plan(tab, told, search.recommend(told))
 }

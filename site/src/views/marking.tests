@@ -1,9 +1,10 @@
-// Marking a leg as flown, on the flight that places.tests uses.
+// Marking a leg as flown, on the shuttle.
 import test_tabs { BrowserTab, css, open_tab, wait }
 import ../rules/samples { at }
 import ../rules/sheet { Entry, Report, Sheet }
+import ../rules/shuttle { entry, short_day, shuttle }
 import ./pages { enter, latest, open_with, question, report, saved, times, verdict }
-import ./places { entry, short_day, shuttle, steps }
+import ./places { steps }
 
 with test_tabs
 
