@@ -1,6 +1,6 @@
 import test_tabs { BrowserTab, css, open_tab, role }
 import ./rules/sheet { Report }
-import ./views/pages { enter, latest, open_example, question, verdict }
+import ./views/pages { enter, latest, open_example, question, steps, verdict }
 
 with test_tabs
 
@@ -24,7 +24,7 @@ test "a new flight goes from an empty form to a recommendation" {
 
   // That's 06:00 and 12 h 30 min, less 1 h 15 min of work. She needs the whole extension.
   expect (latest(tab), question(tab)) == ("17:15", "Nothing more to ask")
-  expect tab.texts(css(".chosen li"))[0] == "Extend Ada by 1 h."
+  expect steps(tab)[0] == "Extend Ada by 1 h."
 }
 
 test "an example keeps the rulebook, and Undo brings back the flight that it replaced" {

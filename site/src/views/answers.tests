@@ -1,6 +1,6 @@
 import test_tabs { BrowserTab, css, open_tab }
 import ../rules/examples { Example }
-import ./pages { latest, open_with, other_rules }
+import ./pages { latest, open_with, other_rules, steps }
 
 with test_tabs
 
@@ -70,7 +70,7 @@ test "the working follows the rulebook" {
 
 test "a standby's working is for the departure that's recommended" {
   tab = open_tab("/")
-  expect tab.texts(css(".chosen li"))[1].ends_with("reporting at 14:55.")
+  expect steps(tab)[1].ends_with("reporting at 14:55.")
   expect tab.count(css(".cell span", text: "14:55 if called")) == 2
 }
 

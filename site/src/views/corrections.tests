@@ -7,11 +7,9 @@ import ../rules/flown
 import ../rules/samples { at }
 import ../rules/sheet { Report, Sheet }
 import ../rules/shuttle { shuttle }
-import ./pages { enter, latest, open_with, saved }
+import ./pages { enter, latest, open_report, open_with, saved }
 
 with test_tabs
-
-fn open_report(tab: BrowserTab) { tab.click(css("[aria-label^='Ana, reported:']")) }
 
 // When Ana reported and how many legs she has flown, as the table gives them.
 fn answers(tab: BrowserTab) -> List<Text> {
@@ -22,7 +20,7 @@ test "correcting a time keeps a leg that another tab has marked, unless the coun
   (typed, legs, last) = each(("", "3", "12:20"), ("4", "4", "11:50"))
   tab = open_with(shuttle())
   other = open_tab("/")
-  open_report(tab)
+  open_report(tab, "Ana")
   other.click("Mark OPO → MAD as flown")
   tab.type("Reported at", "05:55")
   if typed != "" { tab.type("Legs flown since", typed) }
@@ -33,7 +31,7 @@ test "correcting a time keeps a leg that another tab has marked, unless the coun
 test "correcting a count keeps a time that another tab has corrected" {
   tab = open_with(shuttle())
   other = open_tab("/")
-  for it in [tab, other] { open_report(it) }
+  for it in [tab, other] { open_report(it, "Ana") }
   other.type("Reported at", "05:55")
   other.click("Answer")
   tab.type("Legs flown since", "3")
@@ -91,7 +89,7 @@ test "any edit saves only itself, whatever another tab did meanwhile, even unhea
 test "a field follows the flight unless it's been changed, and one that's changed back saves nothing" {
   tab = open_with(shuttle())
   other = open_tab("/")
-  open_report(tab)
+  open_report(tab, "Ana")
   other.click("Mark OPO → MAD as flown")
   expect tab.value("Legs flown since") == "3"
   tab.type("Legs flown since", "7")
@@ -104,7 +102,7 @@ test "a field follows the flight unless it's been changed, and one that's change
 
 test "a count can still be put back on purpose" {
   tab = open_with(shuttle())
-  open_report(tab)
+  open_report(tab, "Ana")
   open_tab("/").click("Mark OPO → MAD as flown")
   enter(tab, "Legs flown since", "2")
   expect answers(tab) == ["06:00", "2"]
@@ -115,7 +113,7 @@ fn open_later(report: Report, minutes: Int) -> BrowserTab {
   var sheet = Sheet { ..shuttle(), now: clock.time_of_day(at(13, 40) + minutes), elapsed: minutes }
   sheet.people[0].post = :on_duty(report)
   tab = open_with(sheet)
-  open_report(tab)
+  open_report(tab, "Ana")
   tab
 }
 
@@ -137,7 +135,7 @@ test "answering with nothing changed saves nothing, but a time that's typed agai
   tab = open_later(Report { time: at(6), legs_flown: 2 }, at(24))
   tab.click("Answer")
   expect answers(tab) == ["06:00 yesterday", "2"] and tab.is_disabled("Undo")
-  open_report(tab)
+  open_report(tab, "Ana")
   enter(tab, "Reported at", "06:00")
   expect answers(tab) == ["06:00", "2"]
 }

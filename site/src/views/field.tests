@@ -3,8 +3,9 @@ import test_tabs { BrowserTab, css, open_tab, wait }
 import ../rules/samples { at }
 import ../rules/sheet { Report }
 import ../rules/shuttle { short_day, shuttle }
-import ./pages { enter, latest, number_fields, open_example, open_with, saved, verdict }
-import ./places { steps }
+import ./pages {
+  enter, latest, number_fields, open_example, open_form, open_with, saved, steps, verdict,
+}
 
 with test_tabs
 
@@ -29,8 +30,7 @@ test "a mistyped length keeps the form open until it's corrected" {
 }
 
 test "a mistyped rule keeps the rulebook open until Escape puts the old one back" {
-  tab = open_with(shuttle())
-  tab.click("Rulebook")
+  tab = open_form("Rulebook", shuttle())
   tab.type("Limit for the day", "11.5")
   tab.click("Interview")
   expect open_section(tab) == "Rulebook" and tab.count(complaint) == 1
@@ -209,8 +209,7 @@ test "a delay with no unit is refused if it could be meant as anything but minut
 }
 
 test "so is a standby's notice, but rest is still in hours" {
-  tab = open_with(shuttle())
-  tab.click("Flight and crew")
+  tab = open_form("Flight and crew", shuttle())
   enter(tab, "Notice for standby 1", "3")
   expect asks_for_a_unit(tab) and saved(tab).sheet == shuttle()
   enter(tab, "Notice for standby 1", "3 h")
@@ -224,8 +223,7 @@ test "so is a standby's notice, but rest is still in hours" {
 test "no field for a length takes a plain 4 as anything but hours, or a plain 130 at all" {
   set_time_limit(120s)
   (section, lengths) = each(("Flight and crew", 6), ("Rulebook", 12))
-  tab = open_with(shuttle())
-  tab.click(section)
+  tab = open_form(section, shuttle())
   labels = number_fields(tab).filter(it => tab.value(it).has('h') or tab.value(it).has('m'))
   expect labels.size == lengths
   for label in labels {

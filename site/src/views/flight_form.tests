@@ -1,18 +1,14 @@
-import test_tabs { BrowserTab, css }
+import test_tabs { css }
 import ../rules/examples { Example }
-import ./pages { enter, latest, open_with }
+import ./pages { enter, latest, open_form }
 
 with test_tabs
 
 // Sami sets the latest departure here, which starts at 16:25.
-fn open_form() -> BrowserTab {
-  tab = open_with(Example.no_allowance.sheet())
-  tab.click("Flight and crew")
-  tab
-}
+const flight = Example.no_allowance.sheet()
 
 test "a longer leg or turnaround brings the latest departure forward" {
-  tab = open_form()
+  tab = open_form("Flight and crew", flight)
   enter(tab, "Length of leg 2", "57")
   expect latest(tab) == "16:18"
   enter(tab, "Time on the ground between legs", "1h")
@@ -20,7 +16,7 @@ test "a longer leg or turnaround brings the latest departure forward" {
 }
 
 test "a new leg costs its own time, a turnaround and half an hour of the limit" {
-  tab = open_form()
+  tab = open_form("Flight and crew", flight)
   tab.click("Add a leg")
   enter(tab, "Destination of leg 3", "TRD")
   expect latest(tab) == "14:20"
@@ -30,7 +26,7 @@ test "a new leg costs its own time, a turnaround and half an hour of the limit" 
 }
 
 test "there's always one leg, and never more than eight" {
-  tab = open_form()
+  tab = open_form("Flight and crew", flight)
   tab.click("Remove leg 2")
   expect tab.is_disabled("Remove leg 1")
   for _ in 0..7 { tab.click("Add a leg") }
@@ -38,7 +34,7 @@ test "there's always one leg, and never more than eight" {
 }
 
 test "the flight's name and times reach the board" {
-  tab = open_form()
+  tab = open_form("Flight and crew", flight)
   enter(tab, "Flight name", "Tern 90")
   enter(tab, "Scheduled", "1545")
   enter(tab, "Time now", "16.10")
@@ -55,7 +51,7 @@ test "the time now can be taken from the device, in its own zone" {
 }
 
 test "an edit changes only its own leg, even after one has been removed and another added" {
-  tab = open_form()
+  tab = open_form("Flight and crew", flight)
   tab.click("Remove leg 1")
   tab.click("Add a leg")
   enter(tab, "Length of leg 1", "20")

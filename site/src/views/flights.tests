@@ -10,7 +10,7 @@ import ../rules/rulebook { Rulebook }
 import ../rules/samples { Dice, Sort, day_of, random_flight, random_truth }
 import ../rules/search
 import ../rules/sheet { Sheet }
-import ./pages { answer_exactly, enter, latest, note, open_with, question, saved, verdict }
+import ./pages { answer_exactly, enter, latest, note, open_with, question, saved, steps, verdict }
 
 const flights = 20
 
@@ -62,11 +62,11 @@ fn expect_plan(tab: BrowserTab, day: Day, plan: Plan?) {
   }
 
   places = [day.legs[0].from.name] + day.legs.map(leg => leg.to.name)
-  var steps = List<Text>(), answer = "Yes"
+  var due = List<Text>(), answer = "Yes"
   for seat, cover in chosen.covers {
     name = day.crew[seat].name
     if cover.extension > 0 {
-      steps.push("Extend {name} by {length_text(cover.extension)}.")
+      due.push("Extend {name} by {length_text(cover.extension)}.")
       if answer == "Yes" { answer = "Yes, with an extension" }
     }
 
@@ -75,17 +75,17 @@ fn expect_plan(tab: BrowserTab, day: Day, plan: Plan?) {
     some(:on_standby(notice)) =
       saved(tab).sheet.entry(standby.id)?.post else panic("they're on standby")
     reporting = leaves[leg] - day.rules.briefing
-    steps.push(
+    due.push(
       "Call {standby.name} by {time_text(reporting - notice)} to replace {name} in {places[leg]} before leg {leg + 1}, reporting at {time_text(reporting)}."
     )
     if leg > 0 {
-      steps.push("{name}'s duty ends in {places[leg]} at {time_text(off_duty[leg])}.")
+      due.push("{name}'s duty ends in {places[leg]} at {time_text(off_duty[leg])}.")
     }
 
     answer = "Only with a standby"
   }
 
-  var shown = tab.texts(css(".chosen li"))
+  var shown = steps(tab)
   if chosen.legs < day.legs.size {
     expect shown.remove(0).starts_with("Drop {places[chosen.legs]} → {places[chosen.legs + 1]}")
     answer = "Only part of the day"
@@ -94,7 +94,7 @@ fn expect_plan(tab: BrowserTab, day: Day, plan: Plan?) {
   last = shown.pop() else ""
   expect last.starts_with("Depart at {time_text(chosen.departure)}")
   expect last.ends_with("in {places[chosen.legs]} at {time_text(off_duty[chosen.legs])}.")
-  expect (verdict(tab), shown) == (answer, steps)
+  expect (verdict(tab), shown) == (answer, due)
 }
 
 // The flight's sheet as it would be if everyone were asked everything.
@@ -212,15 +212,15 @@ test "an interview that began under an easier rulebook ends as if it had begun u
 
 // Who flies is read from the page's own steps, and their rest from what was entered.
 fn warnings_due(tab: BrowserTab, sheet: Sheet, rules: Rulebook) -> List<Text> {
-  lines = tab.texts(css(".chosen li"))
-  steps = lines.join(" ")
+  lines = steps(tab)
+  said = lines.join(" ")
   var due = List<Text>()
   if sheet.crew().all(entry => entry.role != :captain) { due.push("The crew has no captain.") }
   for entry in sheet.people {
     flies = if entry.is_standby() {
-      steps.contains("Call {entry.name} by")
+      said.contains("Call {entry.name} by")
     } else {
-      steps.contains("Depart at") and not lines.any(line => {
+      said.contains("Depart at") and not lines.any(line => {
         line.contains("replace {entry.name} in") and line.contains("before leg 1,")
       })
     }

@@ -3,8 +3,7 @@ import test_tabs { BrowserTab, css, open_tab, wait }
 import ../rules/samples { at }
 import ../rules/sheet { Entry, Report, Sheet }
 import ../rules/shuttle { entry, short_day, shuttle }
-import ./pages { enter, latest, open_with, question, report, saved, times, verdict }
-import ./places { steps }
+import ./pages { enter, latest, open_with, question, report, saved, steps, times, verdict }
 
 with test_tabs
 

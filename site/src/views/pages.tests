@@ -32,6 +32,12 @@ pub fn open_with(sheet: Sheet, rules: Rulebook = Rulebook {}) -> BrowserTab {
   tab
 }
 
+pub fn open_form(section: Str, sheet: Sheet) -> BrowserTab {
+  tab = open_with(sheet)
+  tab.click(section)
+  tab
+}
+
 pub fn load(tab: BrowserTab, sheet: Sheet, rules: Rulebook = Rulebook {}) {
   tab.store(:local, "desk", json.encode(Saved { sheet, rules }))
   tab.reload()
@@ -46,6 +52,21 @@ pub fn latest(tab: BrowserTab) -> Text { tab.texts(css("#latest")).join("") }
 pub fn verdict(tab: BrowserTab) -> Text { tab.texts(css(".verdict .answer")).join("") }
 
 pub fn question(tab: BrowserTab) -> Text { tab.texts(css("#question")).join("") }
+
+// What the recommendation says to do, in order.
+pub fn steps(tab: BrowserTab) -> List<Text> { tab.texts(css(".chosen li")) }
+
+// What the board says beside the verdict, and then the recommendation's warnings.
+pub fn warnings(tab: BrowserTab) -> List<Text> {
+  tab.texts(css(".verdict :is(#away, #warned), .warnings li"))
+}
+
+// Someone's report, legs and limit in the table of answers.
+pub fn working(tab: BrowserTab, name: Str) -> Text {
+  row = "tr:has([aria-label^='{name},'])"
+  tab.texts(css("{row} :is([data-field=report], [data-field=legs], [data-field=limit]) > *"))
+    .join(" | ")
+}
 
 // Copies the note, and gives its lines.
 pub fn note(tab: BrowserTab) -> List<Text> {
@@ -99,6 +120,10 @@ pub fn new_flight(leg: Str, now: Str = "13:40", scheduled: Str = "14:10") -> Bro
   enter(tab, "Length of leg 1", leg)
   tab.click("On to the interview")
   tab
+}
+
+pub fn open_report(tab: BrowserTab, name: Str) {
+  tab.click(css("[aria-label^='{name}, reported:']"))
 }
 
 pub fn report(tab: BrowserTab, time: Str, legs_flown: Int) {

@@ -1,17 +1,11 @@
 import test_tabs { BrowserTab, css }
 import ../rules/examples { Example }
-import ./pages { enter, latest, open_with, question }
+import ./pages { enter, latest, open_form, question, steps }
 
 with test_tabs
 
-fn open_form(example: Example) -> BrowserTab {
-  tab = open_with(example.sheet())
-  tab.click("Flight and crew")
-  tab
-}
-
 test "a new crew member blanks the board until they've reported" {
-  tab = open_form(:no_allowance)
+  tab = open_form("Flight and crew", Example.no_allowance.sheet())
   tab.click("Add a crew member")
   expect tab.is_focused("Name of crew member 4") and latest(tab) == "––:––"
   tab.type("Name of crew member 4", "Bo Ek")
@@ -20,18 +14,18 @@ test "a new crew member blanks the board until they've reported" {
 }
 
 test "a new standby of the right role saves the last leg" {
-  tab = open_form(:past_midnight)
+  tab = open_form("Flight and crew", Example.past_midnight.sheet())
   tab.click("Add a standby")
   enter(tab, "Name of standby 2", "Rui Sousa")
   tab.type("Role of standby 2", "Captain")
   enter(tab, "Notice for standby 2", "50")
   tab.click("Interview")
-  expect tab.texts(css(".chosen li"))[0]
+  expect steps(tab)[0]
     == "Call Rui Sousa by 23:20 to replace Yaiza Medina in LPA before leg 1, reporting at 00:10 tomorrow."
 }
 
 test "removing someone takes their limit away, and Undo brings back their answers" {
-  tab = open_form(:no_allowance)
+  tab = open_form("Flight and crew", Example.no_allowance.sheet())
   tab.click("Remove crew member 2")
   expect not tab.has_text(css("#restriction"), "Sami Haddad")
   tab.click("Undo")
@@ -39,7 +33,7 @@ test "removing someone takes their limit away, and Undo brings back their answer
 }
 
 test "with no crew there's nothing to ask" {
-  tab = open_form(:no_allowance)
+  tab = open_form("Flight and crew", Example.no_allowance.sheet())
   for number in reverse 1..=3 { tab.click("Remove crew member {number}") }
   expect tab.is_visible("There's nobody on the crew yet.")
   tab.click("Interview")
@@ -47,7 +41,7 @@ test "with no crew there's nothing to ask" {
 }
 
 test "the base and a standby's airport start blank, and are saved as they're typed" {
-  tab = open_form(:no_allowance)
+  tab = open_form("Flight and crew", Example.no_allowance.sheet())
   expect (tab.value("Base"), tab.value("Airport of standby 2")) == ("", "")
   enter(tab, "Base", "EDI")
   enter(tab, "Airport of standby 2", "bgo")
@@ -64,7 +58,7 @@ fn gap(tab: BrowserTab, above: Str, below: Str) -> F64 {
 }
 
 test "on a phone, standbys are set further apart than one standby's rows" {
-  tab = open_form(:no_allowance)
+  tab = open_form("Flight and crew", Example.no_allowance.sheet())
   tab.resize(each(320, 390), 800)
   within = gap(tab, "Name of standby 1", "Role of standby 1")
   expect within > 0.0 and gap(tab, "Airport of standby 1", "Name of standby 2") > 3.0 * within

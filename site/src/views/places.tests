@@ -5,14 +5,9 @@ import ../rules/rulebook { Rulebook }
 import ../rules/samples { at }
 import ../rules/sheet { Entry, Report, Sheet }
 import ../rules/shuttle { entry, shuttle, stops, usual }
-import ./pages { enter, latest, note, open_with, verdict }
+import ./pages { enter, latest, note, open_with, steps, verdict, warnings, working }
 
 with test_tabs
-
-pub fn steps(tab: BrowserTab) -> List<Text> { tab.texts(css(".chosen li")) }
-
-// What the board says beside the verdict, and then the recommendation's warnings.
-fn warnings(tab: BrowserTab) -> List<Text> { tab.texts(css("#away, #warned, .warnings li")) }
 
 fn expect_away(tab: BrowserTab, ends_in: Str) {
   warning = "The day ends in {ends_in}, away from the base at OPO."
@@ -287,12 +282,6 @@ test "an extension to get to a handover is drawn for the person who has it" {
   tab.click("As recommended")
   expect lane(tab, 1, ".last > *") == ["15:05", "Extended 1 min"]
   expect tab.attribute(css(".track .extension"), "title") == "18:00–18:01"
-}
-
-fn working(tab: BrowserTab, name: Str) -> Text {
-  row = "tr:has([aria-label^='{name},'])"
-  tab.texts(css("{row} :is([data-field=report], [data-field=legs], [data-field=limit]) > *"))
-    .join(" | ")
 }
 
 // Dee isn't called, since Cal can take over sooner.

@@ -4,11 +4,11 @@ import ../rules/history { Answer, History }
 import ../rules/rulebook { Rulebook }
 import ../rules/samples
 import ../rules/sheet { Entry, Report, Sheet }
-import ./pages { answer_exactly, note, open_with, other_rules, vouch_for_pilots }
+import ./pages { answer_exactly, note, open_with, other_rules, steps, vouch_for_pilots }
 
 with test_tabs
 
-fn chosen(tab: BrowserTab) -> List<Text> { tab.texts(css(".chosen h3, .chosen li")) }
+fn chosen(tab: BrowserTab) -> List<Text> { tab.texts(css(".chosen h3")) + steps(tab) }
 
 fn others(tab: BrowserTab) -> List<Text> { tab.texts(css(".others dd")) }
 

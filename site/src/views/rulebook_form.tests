@@ -1,14 +1,8 @@
-import test_tabs { BrowserTab, css, open_tab }
+import test_tabs { css, open_tab }
 import ../rules/examples { Example }
-import ./pages { enter, latest, open_with, verdict }
+import ./pages { enter, latest, open_form, open_with, verdict }
 
 with test_tabs
-
-fn open_rules(example: Example) -> BrowserTab {
-  tab = open_with(example.sheet())
-  tab.click("Rulebook")
-  tab
-}
 
 // Yaiza reported at 17:50, has five legs, a week of 40 h and unknown rest. That gives 23:25.
 test "each number in the rulebook moves the latest departure as its sentence says" {
@@ -24,7 +18,7 @@ test "each number in the rulebook moves the latest departure as its sentence say
     ("Largest cut for short rest", "3", "22:25"),
     ("Heavy week", "39:40", "23:05"),
   ]
-  tab = open_rules(:past_midnight)
+  tab = open_form("Rulebook", Example.past_midnight.sheet())
   for (field, typed, expected) in changes {
     enter(tab, field, typed)
     expect (field, latest(tab)) == (field, Text(expected))
@@ -33,7 +27,7 @@ test "each number in the rulebook moves the latest departure as its sentence say
 }
 
 test "the day's limit and the cut for an unknown week can be changed" {
-  tab = open_rules(:fog)
+  tab = open_form("Rulebook", Example.fog.sheet())
   enter(tab, "Limit for the day", "14")
   enter(tab, "Largest cut for a heavy week", "10 min")
   expect latest(tab) == "13:15"
@@ -41,7 +35,7 @@ test "the day's limit and the cut for an unknown week can be changed" {
 
 // Sami is 25 minutes over, and has used two extensions. Noor can leave at 17:15.
 test "the rules on extensions and standbys change the verdict" {
-  tab = open_rules(:no_allowance)
+  tab = open_form("Rulebook", Example.no_allowance.sheet())
   enter(tab, "Allowance of extensions", "3")
   expect verdict(tab) == "Yes, with an extension"
   enter(tab, "Longest extension", "24")
@@ -64,7 +58,7 @@ test "a longer full rest doesn't take “12 h or more” for more than 12 h" {
 }
 
 test "the rules outlast a reload, and can be restored" {
-  tab = open_rules(:past_midnight)
+  tab = open_form("Rulebook", Example.past_midnight.sheet())
   expect tab.is_disabled("Restore the original rules")
   enter(tab, "Duty after landing", "20")
   tab.reload()
@@ -76,7 +70,7 @@ test "the rules outlast a reload, and can be restored" {
 
 // Lucía reported at 21:45. She has 3 h 30 min taken off, and 2 h 55 min of work to do.
 test "the night's limit applies to whoever reported at night" {
-  tab = open_rules(:past_midnight)
+  tab = open_form("Rulebook", Example.past_midnight.sheet())
   enter(tab, "Limit for the night", "8")
   expect latest(tab) == "23:20" and tab.has_text(css("#restriction"), "Set by Lucía Ferrer.")
 }

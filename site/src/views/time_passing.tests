@@ -3,7 +3,7 @@ import random
 import test_tabs { BrowserTab, css, open_tab, wait }
 import ../rules/clock { digits, full_day, hour, time_text }
 import ./pages {
-  enter, latest, new_flight, note, open_example, question, report, times, verdict, vouch_for,
+  enter, latest, new_flight, note, open_example, question, report, steps, times, verdict, vouch_for,
 }
 
 with test_tabs
@@ -124,7 +124,7 @@ test "standbys get their notice from the time now, and a half-typed name is left
   for (now, reporting, departure, finish) in [
     ("14:16", "15:01", "15:31", "18:46"), ("14:20", "15:05", "15:35", "18:50"),
   ] {
-    expect tab.texts(css(".chosen li")) == [
+    expect steps(tab) == [
       "Call Standby captain 3 by {now} to replace Captain in ? before leg 1, reporting at {reporting}.",
       "Call Standby first officer 4 by {now} to replace First officer in ? before leg 1, reporting at {reporting}.",
       "Depart at {departure}, after holding for 1 h 15 min. Duty ends in ? at {finish}.",

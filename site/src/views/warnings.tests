@@ -3,7 +3,7 @@ import test_tabs { BrowserTab, css }
 import ../rules/examples { Example }
 import ../rules/history { Answer }
 import ../rules/rulebook { Rulebook }
-import ./pages { latest, new_flight, note, report, verdict, vouch_for }
+import ./pages { latest, new_flight, note, report, verdict, vouch_for, warnings }
 
 with test_tabs
 
@@ -15,9 +15,6 @@ fn correct_rest(tab: BrowserTab, name: Str, answer: Str) {
     pages.enter(tab, css("dialog input"), answer)
   }
 }
-
-// What the board says beside the verdict, and then the recommendation's warnings.
-fn shown(tab: BrowserTab) -> List<Text> { tab.texts(css(".verdict #warned, .warnings li")) }
 
 // Both have 13 h from 13:00, less 2 h for their rest and 1 h 15 min of work.
 test "a Yes comes with a warning for a captain with no rest, and for rest that nobody knows" {
@@ -31,19 +28,19 @@ test "a Yes comes with a warning for a captain with no rest, and for rest that n
     "Warning: Captain rested 0 min, short of the full 12 h.",
     "Warning: It isn't known how long First officer rested.",
   ]
-  expect shown(tab) == [
+  expect warnings(tab) == [
     "2 warnings: see the recommendation",
     "Captain rested 0 min, short of the full 12 h.",
     "It isn't known how long First officer rested.",
   ]
   for name in ["Captain", "First officer"] { correct_rest(tab, name, "12") }
-  expect note(tab).size == 4 and shown(tab) == []
+  expect note(tab).size == 4 and warnings(tab) == []
   tab.click("Flight and crew")
   for place in 1..=2 { tab.type("Role of crew member {place}", "Cabin crew") }
   tab.click("Interview")
   expect (latest(tab), verdict(tab)) == ("00:45 tomorrow", "Yes")
   expect note(tab)[4..] == ["Warning: The crew has no captain."]
-  expect shown(tab) == ["1 warning: see the recommendation", "The crew has no captain."]
+  expect warnings(tab) == ["1 warning: see the recommendation", "The crew has no captain."]
 }
 
 test "a standby's short rest is warned of, but not someone who's replaced or was never asked" {
@@ -59,7 +56,7 @@ test "a standby's short rest is warned of, but not someone who's replaced or was
     "Depart at 15:31, after holding for 1 h 15 min. Duty ends in ? at 18:46.",
     "Warning: Standby captain 3 rested 4 h, short of the full 12 h.",
   ]
-  expect shown(tab)[1..] == ["Standby captain 3 rested 4 h, short of the full 12 h."]
+  expect warnings(tab)[1..] == ["Standby captain 3 rested 4 h, short of the full 12 h."]
 }
 
 test "“Don't know” is warned of under any rulebook, and a round answer under none" {
