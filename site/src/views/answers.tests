@@ -1,6 +1,9 @@
 import test_tabs { BrowserTab, css, open_tab }
 import ../rules/examples { Example }
-import ./pages { latest, open_with, other_rules, steps }
+import ../rules/samples { at }
+import ../rules/sheet { Entry, Report, Sheet }
+import ../rules/shuttle { shuttle }
+import ./pages { latest, open_with, other_rules, steps, working }
 
 with test_tabs
 
@@ -81,4 +84,43 @@ test "an exact answer isn't shown as a round one, nor a round one as exact" {
   tab = open_with(sheet)
   expect tab.is_visible("Moira Buchan, rest: 12 h")
   expect tab.is_visible("Sami Haddad, rest: 11 h or more")
+}
+
+test "if legs are dropped, a standby's working is for the plan, and the crew's is for every leg" {
+  var sheet = shuttle()
+  sheet.people[0].post = :on_duty(Report { time: at(5), legs_flown: 2 })
+  sheet.people[1].post = :on_duty(Report { time: at(7, 30), legs_flown: 2 })
+  sheet.people[2] = Entry { ..sheet.people[2], airport: "MAD", post: :on_standby(0) }
+  tab = open_with(sheet)
+  expect latest(tab) == "09:45"
+  expect steps(tab)[..2] == [
+    "Drop OPO → LIS and LIS → OPO.",
+    "Call Cal by 15:20 to replace Ana in MAD before leg 2, reporting at 15:20.",
+  ]
+  expect working(tab, "Cal") == "15:20 if called | Allows 12 h | – | To fly leg 2 | 12 h"
+  expect working(tab, "Ana") == "05:00 | Allows 13 h | 2 | −2 h for 6 in all | 11 h"
+  expect working(tab, "Ben") == "07:30 | Allows 13 h | 2 | −2 h for 6 in all | 11 h"
+}
+
+test "if the crew is stood down, a standby's working is for the expected departure" {
+  var sheet = Sheet { ..shuttle(), delay: at(8) }
+  sheet.people[2].role = :first_officer
+  tab = open_with(sheet)
+  expect pages.verdict(tab) == "No"
+  expect working(tab, "Cal") == "17:40 if called | Allows 12 h | – | −1 h for 4 in all | 11 h"
+}
+
+test "only what hasn't been asked is dimmed, and there's no working until the crew has reported" {
+  var sheet = shuttle()
+  sheet.people[1].post = :on_duty(none)
+  sheet.answer(1, :rest, :unknown)
+  sheet.answer(3, :week, :not_asked)
+  tab = open_with(sheet)
+  expect tab.count(css(".unasked")) == 2
+  for label in ["Ben, reported: Not asked", "Cal, week: Not asked"] {
+    expect tab.count(css(".unasked[aria-label='{label}']")) == 1
+  }
+
+  expect ["Ana", "Ben", "Cal"].map(name => working(tab, name))
+    == ["06:00 | 2 | –", "Not asked | – | –", "– | – | –"]
 }

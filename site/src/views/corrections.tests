@@ -7,7 +7,7 @@ import ../rules/flown
 import ../rules/samples { at }
 import ../rules/sheet { Report, Sheet }
 import ../rules/shuttle { shuttle }
-import ./pages { enter, latest, open_report, open_with, saved }
+import ./pages { enter, latest, open_report, open_with, saved, steps }
 
 with test_tabs
 
@@ -138,4 +138,52 @@ test "answering with nothing changed saves nothing, but a time that's typed agai
   open_report(tab, "Ana")
   enter(tab, "Reported at", "06:00")
   expect answers(tab) == ["06:00", "2"]
+}
+
+test "a report keeps its day through a marked leg and a new count, until its time is typed again" {
+  tab = open_with(shuttle())
+  open_report(tab, "Ben")
+  pages.report(tab, "13:55", 1)
+  expect tab.is_visible("Ben, reported: 13:55 yesterday") and latest(tab) == "19:10 yesterday"
+  tab.click("Mark OPO → MAD as flown")
+  expect latest(tab) == "20:50 yesterday"
+  open_report(tab, "Ben")
+  enter(tab, "Legs flown since", "0")
+  expect tab.is_visible("Ben, reported: 13:55 yesterday") and latest(tab) == "21:50 yesterday"
+  open_report(tab, "Ben")
+  enter(tab, "Reported at", "13:55")
+  expect tab.is_visible("Ben, reported: 13:55") and latest(tab) == "12:25"
+}
+
+test "“Same as” copies a count that includes a marked leg, and is undone by itself" {
+  tab = open_with(shuttle())
+  tab.click("Mark OPO → MAD as flown")
+  open_report(tab, "Ben")
+  tab.click("Same as Ana: 06:00, 3 legs")
+  expect (latest(tab), tab.texts(css("#restriction"))) == ("12:25", ["Set by Ana and Ben."])
+  expect steps(tab)
+    == ["Drop OPO → LIS and LIS → OPO.", "Depart at 15:50. Duty ends in OPO at 17:05."]
+  tab.click("Undo")
+  expect tab.is_visible("Ben, reported: 13:00") and tab.is_visible("Ben, legs flown: 1")
+  expect tab.texts(css(".route")) == ["MAD → OPO → LIS → OPO"]
+}
+
+test "a time that's changed back doesn't undo another tab's correction" {
+  tab = open_with(shuttle())
+  other = open_tab("/")
+  for it in [tab, other] { open_report(it, "Ana") }
+  tab.type("Reported at", "07:00")
+  enter(other, "Reported at", "05:55")
+  enter(tab, "Reported at", "06:00")
+  expect answers(tab) == ["05:55", "2"] and tab.is_disabled("Undo")
+}
+
+test "a count that's typed again doesn't take back a leg that was marked unheard" {
+  tab = open_with(shuttle())
+  open_report(tab, "Ana")
+  tab.type("Legs flown since", "2")
+  marked = Saved { sheet: flown.mark(shuttle(), shuttle().stops[0].id) }
+  tab.store(:local, "desk", json.encode(marked), is_heard: false)
+  tab.press("enter")
+  expect saved(tab) == marked
 }

@@ -2,7 +2,7 @@ import random
 import test_tabs { BrowserTab, css, open_tab, role, wait }
 import ../rules/examples { Example }
 import ../rules/sheet { Sheet }
-import ../rules/shuttle { short_day }
+import ../rules/shuttle { short_day, shuttle }
 import ./pages { open_with, saved, verdict, vouch_for_pilots }
 
 with test_tabs
@@ -43,6 +43,30 @@ test "a whole drag is undone in one step" {
   expect tab.value("Delay") != "55 min"
   tab.click("Undo")
   expect tab.value("Delay") == "55 min" and tab.is_disabled("Undo")
+}
+
+test "each press of an arrow key is a step of its own" {
+  tab = open_with(shuttle())
+  for _ in 0..2 { tab.press_in(slider, "right") }
+  for delay in ["4 h 2 min", "4 h 1 min"] {
+    expect tab.value("Delay") == delay
+    tab.click("Undo")
+  }
+
+  expect tab.value("Delay") == "4 h" and tab.is_disabled("Undo")
+}
+
+test "a drag that goes on after another change, or after Undo, is a new step" {
+  tab = open_with(shuttle())
+  tab.point_at(slider, 100.0, 15.0)
+  tab.pointer_down()
+  tab.press_in(each("Undo", "Mark OPO → MAD as flown"), "enter")
+  midway = saved(tab)
+  for x in [200.0, 300.0] { tab.point_at(slider, x, 15.0) }
+  tab.pointer_up()
+  expect saved(tab) != midway
+  tab.click("Undo")
+  expect saved(tab) == midway
 }
 
 test "a typed delay is tidied, and one that can't be read changes nothing" {

@@ -186,6 +186,66 @@ test "if anything else takes refused text away, the page says so, and nothing is
   expect tab.count(css("#cannot-copy")) == 0
 }
 
+test "restoring the rules takes refused text only from a field whose value it changes" {
+  tab = open_form("Rulebook", shuttle())
+  for typed in ["1 h", "x"] { enter(tab, "Longest hold", typed) }
+  enter(tab, "Full rest", "")
+  tab.click("Restore the original rules")
+  expect (tab.value("Longest hold"), tab.value("Full rest")) == ("1 h 30 min", "")
+  expect tab.count(css(".toast")) == 1
+  expect tab.has_text(css(".toast"), "Longest hold: “x” couldn't be read, and wasn't used.")
+  tab.click("Interview")
+  expect open_section(tab) == "Rulebook" and tab.is_focused("Full rest")
+  tab.press("escape")
+  expect tab.value("Full rest") == "12 h"
+  tab.click("Interview")
+  expect open_section(tab) == "Interview" and tab.count(css(".toast")) == 1
+}
+
+test "a refused correction holds nothing up, and goes with no notice" {
+  tab = open_with(shuttle())
+  pages.open_report(tab, "Ana")
+  enter(tab, "Reported at", "25:00")
+  expect tab.texts(css("dialog [role=alert]")) == ["Enter a 24-hour time, such as 06:45."]
+  tab.click("Cancel")
+  expect tab.count(css(".toast")) == 0 and tab.is_disabled("Undo")
+  expect pages.note(tab)[1] == "Latest departure: 10:45, set by Ana."
+  tab.click("Rulebook")
+  expect open_section(tab) == "Rulebook"
+}
+
+test "so does a refused answer, and its question is put again" {
+  tab = open_tab("/")
+  pages.answer_exactly(tab, "ten")
+  expect tab.count(css(".question [role=alert]")) == 1
+  tab.click("Rulebook")
+  expect open_section(tab) == "Rulebook" and tab.count(css(".toast")) == 0
+  tab.click("Interview")
+  expect pages.question(tab) == "How long did Inês Carvalho rest before this duty?"
+  expect tab.value("Or exactly") == "" and tab.count(css(".question [role=alert]")) == 0
+}
+
+test "the field that's brought into view is the one that has waited longest since it refused" {
+  tab = open_form("Rulebook", shuttle())
+  for label in ["Longest hold", "Full rest", "Longest hold"] { enter(tab, label, "x") }
+  for _ in 0..2 {
+    tab.click("Interview")
+    expect tab.is_focused("Full rest")
+  }
+}
+
+test "the notice names the text that was refused, and text that was only being typed gets none" {
+  tab = open_form("Flight and crew", shuttle())
+  other = open_tab("/")
+  enter(tab, "Scheduled", "x")
+  tab.type("Scheduled", "xy")
+  other.click("Mark OPO → MAD as flown")
+  expect tab.value("Scheduled") == "11:50" and tab.has_text(css(".toast"), "Scheduled: “x” ")
+  tab.type("Scheduled", "z")
+  other.click("Mark MAD → OPO as flown")
+  expect tab.value("Scheduled") == "13:30" and tab.count(css(".toast")) == 1
+}
+
 fn asks_for_a_unit(tab: BrowserTab) -> Bool {
   tab.texts(complaint).join("").starts_with("Give a unit, “h” or “min”, as in 1 h 30 min.")
 }

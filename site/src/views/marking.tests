@@ -224,3 +224,25 @@ test "a leg can be marked until the delay would pass 12 h" {
   expect times(tab)[0] == "23:11" and tab.is_disabled(button)
   expect why_not(tab) == ["It can't be marked, since the delay would pass 12 h."]
 }
+
+test "a leg that's marked after midnight leaves the reports on yesterday, and so does Undo" {
+  var sheet = Sheet {
+    ..short_day(2, ana: Report { time: at(17), legs_flown: 2 }),
+    now: at(23, 20),
+    scheduled: at(23, 30),
+  }
+
+  sheet.people[1].post = :on_duty(Report { time: at(22), legs_flown: 0 })
+  tab = open_with(sheet)
+  expect latest(tab) == "01:05 tomorrow"
+  tab.click("Start the clock")
+  wait(85m)
+  tab.click(button)
+  expect (times(tab), tab.value("Delay")) == (["00:45", "01:10", "01:25"], "15 min")
+  expect latest(tab) == "02:45"
+  reports = ["Ana, reported: 17:00 yesterday", "Ben, reported: 22:00 yesterday"]
+  expect reports.all(it => tab.is_visible(it))
+  tab.click("Undo")
+  expect (times(tab), tab.value("Delay")) == (["00:45", "23:30 yesterday", "00:45"], "0 min")
+  expect latest(tab) == "01:05" and reports.all(it => tab.is_visible(it))
+}

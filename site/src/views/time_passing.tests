@@ -287,6 +287,17 @@ test "the field for the time now keeps still while it's in use, and keeps what i
   expect tab.value("Time now") == "9:1" and tab.has_text(css(".field small"), "It's still 13:42.")
 }
 
+test "the time now that's typed is taken, though a minute has passed since it was shown" {
+  tab = new_flight("1 h")
+  tab.click("Flight and crew")
+  tab.type("Time now", "13:40")
+  wait(1m)
+  tab.press("enter")
+  expect times(tab)[0] == "13:40"
+  wait(1m)
+  expect tab.value("Time now") == "13:41"
+}
+
 test "typing the time that's already shown reads it afresh" {
   tab = leave(new_flight("1 h"), :closed, 24h)
   tab.click("Flight and crew")
