@@ -2,7 +2,7 @@
 import ./airport { Airport }
 import ./clock { DeviceMinute }
 import ./rulebook { Rulebook, max_count }
-import ./sheet { Entry, Report, Sheet, max_delay }
+import ./sheet { Entry, Sheet, max_delay }
 import ./timekeeping { as_of, with_clock_of }
 
 // Why the first leg can't be marked. A count that's already `max_count` has no room for it.
@@ -64,16 +64,16 @@ pub fn mark(sheet: Sheet, id: Int) -> Sheet {
 
   leg = sheet.stops[0]
   if leg.id != id or obstacle(sheet) is not none { return sheet }
-  scheduled = sheet.scheduled_time() + leg.flying + sheet.turnaround
-  Sheet {
+  var marked = Sheet {
     ..sheet,
-    scheduled: clock.time_of_day(scheduled),
-    scheduled_read_at: sheet.elapsed_at(scheduled),
     delay: delay_after_leg(sheet),
     origin: leg.airport,
     stops: sheet.stops[1..],
     people: sheet.people.map(entry => after_leg(sheet, entry)),
   }
+
+  marked.reschedule(sheet.scheduled_time() + leg.flying + sheet.turnaround)
+  marked
 }
 
 // The page can't know when the first leg left, so it takes the latest time that's called for by the
@@ -92,10 +92,7 @@ fn delay_after_leg(sheet: Sheet) -> Int {
 
 fn after_leg(sheet: Sheet, entry: Entry) -> Entry {
   if entry.report() is some(report) {
-    // With a leg flown, a report that was still to come would otherwise be read as yesterday's.
-    read_at = sheet.elapsed_at(sheet.report_time(report))
-    counted = Report { ..report, legs_flown: report.legs_flown + 1, read_at }
-    return Entry { ..entry, post: :on_duty(counted) }
+    return Entry { ..entry, post: :on_duty(sheet.recounted(report, report.legs_flown + 1)) }
   }
 
   // With no place, a standby can join the first leg, and so would travel along with the aircraft.

@@ -2,6 +2,7 @@ import ./clock { full_day, full_week }
 import ./examples { Example }
 import ./rulebook { Rulebook }
 import ./samples { Sort, at, day_of, random_flight }
+import ./sheet { Report }
 import ./timekeeping
 
 // It's 13:40. The flight is due at 12:40, and has 65 min to MAD and then 40 min on the ground.

@@ -13,6 +13,7 @@ pub const max_delay = 12 * hour
 
 pub type Delay = Int where 0 <= it <= max_delay
 
+// `read_at` decides which day the time is on, as sheet/dates.stet explains.
 pub data Report { time: TimeOfDay, legs_flown: Count, read_at: Elapsed = 0 }
 
 // A member of the crew is `on_duty(none)` until they've been asked when they reported.
@@ -32,8 +33,6 @@ pub data Entry {
 // Each leg starts where the one before it ended, so it's enough to list where they land.
 pub data Stop { key id: Int, airport: Text, flying: Minutes }
 
-// A time is entered with no date, and its day is read by the time now. So that it stays on that
-// day, it keeps what `elapsed` was when it was read.
 pub data Sheet {
   flight: Text,
   now: TimeOfDay,
@@ -41,6 +40,8 @@ pub data Sheet {
   // What the device's clock said when it was `now`, or none if the flight's clock is stopped.
   running_from: DeviceMinute? = none,
   elapsed: Elapsed = 0,
+
+  // This has a `read_at` as a report does.
   scheduled: TimeOfDay,
   scheduled_read_at: Elapsed = 0,
   delay: Delay,

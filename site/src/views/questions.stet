@@ -52,17 +52,18 @@ pub view ReportQuestion(entry: Entry, id: HtmlName, on.answer: Report, on.correc
     }
 
     if entry.report() is none {
-      on.answer(Report { time: reported, legs_flown, read_at: desk.sheet.elapsed })
+      on.answer(desk.sheet.read_report(reported, legs_flown))
       return
     }
 
     // Typing the same time again is how it's read afresh.
     is_retyped = @time.is_typed and reported == @saved_time
-    on.correct(Correction {
-      time: if @time.is_changed() or is_retyped { reported } else { none },
-      legs_flown: if @legs.is_changed() { legs_flown } else { none },
-      made_at: desk.sheet.elapsed,
-    })
+    on.correct(
+      desk.sheet.read_correction(
+        if @time.is_changed() or is_retyped { reported } else { none },
+        if @legs.is_changed() { legs_flown } else { none },
+      )
+    )
   }
 
   <form class="question" on.submit={submit()}>

@@ -1,17 +1,29 @@
 // Which day each time is on.
+//
+// A report or a scheduled departure is saved with no date. Beside it is a `read_at`, which is a
+// point on the flight's clock, counted as `elapsed` is. The time's day is always worked out as if
+// it were still that point, so it stays put however long the clock runs.
+//
+// Only this file chooses a `read_at`, and it does so in three ways.
+// - A time that's typed is read at the present. So is every time, when the time now is set.
+// - A time whose day is already known is pinned to it, by being read at that very time, which may
+//   be in the future. Marking a leg does this for the new schedule and for each report.
+// - A report whose count of legs is corrected gets one of those or keeps its own, as `corrected`
+//   says.
 part of sheet
 
 // How long after the time now someone who has flown no legs may be due to report.
 pub const max_report_ahead = 4 * hour
 
 // What was changed in a report. The rest is none, so that it can't overwrite anything newer.
-pub data Correction { time: TimeOfDay?, legs_flown: Count?, made_at: Elapsed }
+pub type Correction { time: TimeOfDay?, legs_flown: Count?, made_at: Elapsed }
 
 // What the time was when the clock had run this long.
 fn Sheet.time_at(self, elapsed: Elapsed) -> Time { @now - (@elapsed - elapsed) }
 
-// How long the clock had run, or will have, at this time. A time that's read then keeps its day.
-pub fn Sheet.elapsed_at(self, time: Time) -> Elapsed { @elapsed + (time - @now) }
+// The `read_at` that pins a time to its day, which is how long the clock had run then, or will
+// have.
+fn Sheet.elapsed_at(self, time: Time) -> Elapsed { @elapsed + (time - @now) }
 
 pub fn Sheet.scheduled_time(self) -> Time {
   clock.nearest_time(@scheduled, @time_at(@scheduled_read_at))
@@ -31,6 +43,17 @@ pub fn Sheet.report_time(self, report: Report) -> Time {
   clock.last_time(report.time, @time_at(report.read_at) + furthest)
 }
 
+// A report that has just been typed.
+pub fn Sheet.read_report(self, time: TimeOfDay, legs_flown: Count) -> Report {
+  Report { time, legs_flown, read_at: @elapsed }
+}
+
+// A correction that has just been typed.
+pub fn Sheet.read_correction(self, time: TimeOfDay?, legs_flown: Count?) -> Correction {
+  Correction { time, legs_flown, made_at: @elapsed }
+}
+
+// A scheduled departure that has just been typed.
 pub fn Sheet.schedule(edit self, time: TimeOfDay) {
   claim @scheduled_time() == clock.nearest_time(time, @now)
 
@@ -57,6 +80,22 @@ pub fn Sheet.set_now(edit self, now: TimeOfDay) {
       entry.post = :on_duty(Report { ..report, read_at: @elapsed })
     }
   }
+}
+
+// Pins the scheduled departure to this very time, however far that is from now.
+pub fn Sheet.reschedule(edit self, time: Time) {
+  claim @scheduled_time() == time
+
+  @scheduled = clock.time_of_day(time)
+  @scheduled_read_at = @elapsed_at(time)
+}
+
+// The same report with a new count. It's pinned, since one that was entered ahead of time would
+// otherwise become yesterday's once it had a leg.
+pub fn Sheet.recounted(self, report: Report, legs_flown: Count) -> Report {
+  claim result.legs_flown == legs_flown and @report_time(result) == @report_time(report)
+
+  Report { time: report.time, legs_flown, read_at: @elapsed_at(@report_time(report)) }
 }
 
 pub fn Sheet.correct(edit self, id: Int, correction: Correction) {
@@ -90,9 +129,11 @@ fn Sheet.corrected(self, report: Report, correction: Correction) -> Report {
 
   if legs_flown == report.legs_flown { return report }
 
-  // A report that was entered ahead of time, and has since come, mustn't become yesterday's.
-  come_at = min(@elapsed_at(@report_time(report)), correction.made_at)
-  Report { time: report.time, legs_flown, read_at: max(report.read_at, come_at) }
+  // A report that was entered ahead of time is pinned if it has since come, so that it doesn't
+  // become yesterday's. If it hasn't, it's read at the present, where a leg puts it in the past.
+  // Any other keeps its `read_at`, since that never moves back.
+  pinned_if_come = min(@elapsed_at(@report_time(report)), correction.made_at)
+  Report { time: report.time, legs_flown, read_at: max(report.read_at, pinned_if_come) }
 }
 
 // A time that's left alone keeps its day too, unless that turns on the new count.
