@@ -4,66 +4,29 @@ import ../rules/clock { length_text }
 import ../rules/history { Answer, Topic }
 import ../rules/rulebook { Rulebook }
 import ../rules/sheet { Correction, Entry, Report, max_report_ahead }
+import ./draft { Draft }
 import ./format { Format, in_hours }
+import ./report_draft { ReportDraft }
 import ./words
-
-// The text in one of a report's fields, which follows the flight until it's changed.
-data Draft { format: Format, filled_with: Int?, text: Text, is_typed: Bool = false }
-
-fn Draft.new(format: Format, saved: Int?) -> Draft {
-  Draft { format, filled_with: saved, text: saved.map(it => format.show(it)) else "" }
-}
-
-fn Draft.number(self) -> Int? { @format.read(@text) }
-
-fn Draft.is_changed(self) -> Bool {
-  @is_typed and (@number() is none or @number() != @filled_with)
-}
-
-fn Draft.follow(edit self, saved: Int?) {
-  if saved != @filled_with and not @is_changed() { self = Draft(@format, saved) }
-}
 
 // Asks when someone reported, and how many legs they've flown. What's typed over an earlier answer
 // goes to `on.correct`.
 pub view ReportQuestion(entry: Entry, id: HtmlName, on.answer: Report, on.correct: Correction) {
-  live saved_time = entry.report().map(it => Int(it.time))
-  live saved_legs = entry.report().map(it => Int(it.legs_flown))
-  var time = Draft(:time, @saved_time)
-  var legs = Draft(:count, @saved_legs)
+  var draft = ReportDraft(entry.report())
   var problem: Text? = none
 
   task follow_flight {
-    restart on @saved_time, @saved_legs
+    restart on entry.report()?.time, entry.report()?.legs_flown
 
-    @time.follow(@saved_time)
-    @legs.follow(@saved_legs)
+    @draft.follow(entry.report())
   }
 
   fn submit() {
-    reported = @time.number() else {
-      @problem = Format.time.help(@time.text)
-      return
+    match @draft.submission(desk.sheet, entry.report()) {
+      :problem(message) => @problem = message
+      :first_report(report) => on.answer(report)
+      :correction(correction) => on.correct(correction)
     }
-
-    legs_flown = @legs.number() else {
-      @problem = "Say how many legs have been flown, which may be 0."
-      return
-    }
-
-    if entry.report() is none {
-      on.answer(desk.sheet.read_report(reported, legs_flown))
-      return
-    }
-
-    // Typing the same time again is how it's read afresh.
-    is_retyped = @time.is_typed and reported == @saved_time
-    on.correct(
-      desk.sheet.read_correction(
-        if @time.is_changed() or is_retyped { reported } else { none },
-        if @legs.is_changed() { legs_flown } else { none },
-      )
-    )
   }
 
   <form class="question" on.submit={submit()}>
@@ -74,21 +37,11 @@ pub view ReportQuestion(entry: Entry, id: HtmlName, on.answer: Report, on.correc
     <div class="answers">
       <label>
         "Reported at"
-        <input
-          placeholder="06:45"
-          autocomplete="off"
-          value={edit @time.text}
-          on.input={@time.is_typed = true}
-        />
+        <DraftInput placeholder="06:45" draft={edit @draft.time}/>
       </label>
       <label>
         "Legs flown since"
-        <input
-          inputmode="numeric"
-          autocomplete="off"
-          value={edit @legs.text}
-          on.input={@legs.is_typed = true}
-        />
+        <DraftInput inputmode="numeric" draft={edit @draft.legs}/>
       </label>
       <button class="primary">"Answer"</button>
     </div>
@@ -107,12 +60,10 @@ pub view ReportQuestion(entry: Entry, id: HtmlName, on.answer: Report, on.correc
 
 // Asks about rest, the week's duty or extensions. `on.start` runs when someone goes to answer.
 pub view HistoryQuestion(entry: Entry, topic: Topic, id: HtmlName, on.start, on.answer: Answer) {
-  live format = if topic == :extensions { Format.count } else { in_hours }
-  var typed = ""
-  var is_wrong = false
+  var draft = Draft(if topic == :extensions { Format.count } else { in_hours }, none)
 
   fn submit() {
-    if @format.read(@typed) is some(amount) { on.answer(:known(amount)) } else { @is_wrong = true }
+    if @draft.entered() is some(amount) { on.answer(:known(amount)) } else { @draft.refuse() }
   }
 
   choices =
@@ -129,12 +80,16 @@ pub view HistoryQuestion(entry: Entry, topic: Topic, id: HtmlName, on.start, on.
     <div class="answers" on.focusin={on.start()}>
       <label>
         "Or exactly"
-        <input placeholder={example(topic)} autocomplete="off" value={edit @typed}/>
+        <DraftInput placeholder={example(topic)} draft={edit @draft}/>
       </label>
       <button>"Answer"</button>
     </div>
-    if @is_wrong { <p class="danger" role="alert">{@format.help(@typed)}</p> }
+    if @draft.complaint() is some(message) { <p class="danger" role="alert">{message}</p> }
   </form>
+}
+
+view DraftInput(edit draft: Draft, ...input) {
+  <input autocomplete="off" value={@draft.text} on.input={@draft.type(value)} .../>
 }
 
 fn wording(topic: Topic, name: Str) -> Text {
