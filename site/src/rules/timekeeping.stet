@@ -1,5 +1,5 @@
 // How a flight's time now follows the device's clock, and what that leaves alone.
-import ./clock { DeviceMinute, full_day }
+import ./clock { DeviceMinute, TimeOfDay, full_day }
 import ./rulebook { Rulebook }
 import ./search
 import ./sheet { Report, Sheet }
@@ -22,6 +22,9 @@ pub fn set_running(edit sheet: Sheet, is_running: Bool, device: DeviceMinute) {
   sheet = as_of(sheet, device)
   sheet.running_from = if is_running { device } else { none }
 }
+
+// What the clock would show if it had never run, which changes only when the time now is set.
+pub fn setting(sheet: Sheet) -> TimeOfDay { clock.time_of_day(sheet.now - sheet.elapsed) }
 
 // The same entries, at the point that another version's clock has reached, and running if that is.
 pub fn with_clock_of(sheet: Sheet, other: Sheet) -> Sheet {

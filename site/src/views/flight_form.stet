@@ -4,7 +4,8 @@ import ../desk
 import ../rules/clock { full_day }
 import ../rules/day { max_legs }
 import ../rules/sheet { Stop }
-import ./field { Field }
+import ../rules/timekeeping
+import ./field { ClockField, Field }
 import ./format { in_minutes }
 
 pub view FlightForm() {
@@ -36,11 +37,10 @@ pub view FlightForm() {
       </label>
       <label>
         "Time now"
-        <Field
+        <ClockField
           label="Time now"
-          saved={sheet.now}
-          elapsed={sheet.elapsed}
-          format={:time}
+          now={sheet.now}
+          setting={timekeeping.setting(sheet)}
           on.change={desk.set_now(value)}
         />
       </label>
