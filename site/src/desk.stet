@@ -4,13 +4,11 @@ import locale
 import storage
 import extra/undo { History }
 import ./rules/clock { DeviceMinute, TimeOfDay }
-import ./rules/duty { Limit, Person }
 import ./rules/examples { Example }
 import ./rules/flown
 import ./rules/history { Answer, Topic }
 import ./rules/interview
-import ./rules/plan { Plan }
-import ./rules/rulebook { Count, Rulebook }
+import ./rules/rulebook { Rulebook }
 import ./rules/search
 import ./rules/sheet { Correction, Delay, Entry, Report, Sheet }
 import ./rules/shelf { put_aside, with_latest_clock }
@@ -60,36 +58,6 @@ pub live questions = if @day is some(today) { interview.questions(today) } else 
 
 // Whether no open question could change the recommendation.
 pub live is_settled = @day is not none and interview.is_settled(@questions)
-
-// Someone as the rules see them, and their limit if they fly the legs `from..to`.
-pub data Working { person: Person, from: Count, to: Count, limit: Limit, is_called: Bool }
-
-// A standby who's called has their part in the recommended plan. Any other is taken to join where
-// the route first leaves their airport. They and the crew are taken to fly to the last leg.
-pub fn working(id: Int) -> Working? {
-  today = try @day
-  plan = @recommended else Plan.as_rostered(today)
-  called = List
-    .filled_by(today.crew.size, seat => plan.standby_stint(today, seat))
-    .filter_map(stint => stint)
-    .first_where(stint => stint.person.id == id)
-  (person, from, to): (Person, Count, Count) = if called is some(stint) {
-    (stint.person, stint.from, stint.to)
-  } else if today.standbys.first_where(it => it.id == id) is some(standby) {
-    first = today.first_leg_for(standby) else 0
-    (today.as_called(standby, today.takeoff(plan.departure, first)), first, today.legs.size)
-  } else {
-    (try today.crew.first_where(it => it.id == id), 0, today.legs.size)
-  }
-
-  Working {
-    person,
-    from,
-    to,
-    limit: person.limit(today.rules, to - from),
-    is_called: called is not none,
-  }
-}
 
 pub live can_undo = @earlier.can_undo()
 

@@ -2,10 +2,11 @@
 import fields
 import extra/data_table
 import widgets/dialog
-import ../desk { Working }
+import ../desk
 import ../rules/clock { length_text }
 import ../rules/history { Answer, Topic }
 import ../rules/sheet { Entry }
+import ../rules/working { Working, for_person }
 import ./questions { HistoryQuestion, ReportQuestion }
 import ./words
 
@@ -56,7 +57,7 @@ fn drawn_column(field: Str, label: Str) -> data_table.Column {
 }
 
 view Cell(entry: Entry, field: Str, on.open: Topic?) {
-  working = desk.working(entry.id)
+  working = if desk.day is some(day) { for_person(day, desk.recommended, entry.id) } else { none }
   limit = working?.limit
 
   <div class="cell" data-field={field}>
@@ -96,18 +97,20 @@ view Cell(entry: Entry, field: Str, on.open: Topic?) {
 }
 
 view Legs(working: Working) {
-  Working { person, from, to, limit, is_called } = working
+  Working { stint, limit, is_called } = working
 
-  if is_called { <small>"To fly {words.legs(from, to)}"</small> }
+  if is_called { <small>"To fly {words.legs(stint.from, stint.to)}"</small> }
   if limit.leg_cut > 0 {
-    <small>"{length_text(-limit.leg_cut)} for {person.legs_flown + to - from} in all"</small>
+    <small>
+      "{length_text(-limit.leg_cut)} for {stint.person.legs_flown + stint.legs()} in all"
+    </small>
   }
 }
 
 view Reported(entry: Entry, working: Working?, on.open) {
   if entry.is_standby() {
     <span>
-      if working?.person is some(person) {
+      if working?.stint.person is some(person) {
         if desk.day?.first_leg_for(person) is none {
           "Not along the route"
         } else {
