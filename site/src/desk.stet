@@ -24,8 +24,11 @@ pub data Saved {
 
 Saved is Json
 
+// Each change and each Undo has a number, so that a caller can tell if theirs is still the last.
+pub type Step = Int
+
+pub var last_step: Step = 0
 var earlier = History<Saved>.new()
-var is_sliding = false
 var device_minute = minute_of(Clock.now())
 
 // Undoing after another tab's change would erase that change, so the steps are forgotten.
@@ -63,16 +66,19 @@ pub live can_undo = @earlier.can_undo()
 
 // Makes a change and saves it, as one step that can be undone.
 pub fn change(make_change: pure fn(edit Saved)) {
-  @is_sliding = false
+  @last_step += 1
   before = copy @store.value
   @store.change(make_change)
   if @store.value != before { @earlier.record(before) }
 }
 
+// Makes a change as part of the last step.
+pub fn amend(make_change: pure fn(edit Saved)) { @store.change(make_change) }
+
 // Undo takes back what was entered. It starts or stops no clock, and takes back none of its
 // minutes.
 pub fn undo() {
-  @is_sliding = false
+  @last_step += 1
   latest = copy @store.value
   var saved = copy latest
   if not @earlier.undo(edit saved) { return }
@@ -109,20 +115,6 @@ pub fn answer(id: Int, topic: Topic, given: Answer) {
 }
 
 pub fn set_delay(delay: Delay) { change(it => it.sheet.delay = delay) }
-
-// Only the first move of a drag that changes the delay is a step, so that Undo takes back the whole
-// drag.
-pub fn slide_delay(delay: Delay) {
-  if delay == @store.value.sheet.delay { return }
-  if @is_sliding { @store.change(it => it.sheet.delay = delay) } else { set_delay(delay) }
-  @is_sliding = true
-}
-
-pub fn finish_sliding() { @is_sliding = false }
-
-pub fn cancel_sliding() {
-  if @is_sliding { undo() }
-}
 
 // A minute passing saves nothing, so it's no step for Undo, and no change to another tab. Timers
 // pause while a device sleeps, so this looks every second, and doesn't just wait out the minute.

@@ -4,6 +4,7 @@ import ../rules/clock { time_text }
 import ../rules/outlook { Period }
 import ../rules/sheet { Delay, Sheet, max_delay }
 import ./advice
+import ./drag { delay_drag }
 import ./field { Field }
 
 pub view DelaySlider() {
@@ -48,36 +49,8 @@ pub view DelaySlider() {
   </section>
 }
 
-// How many pixels a finger may wander and still be tapping.
-const tap_radius = 10.0
-
-// It isn't yet known what a finger that has only `landed` will do. Once the page scrolls, there are
-// no more pointer events, so only a touch event tells when it's lifted.
-type Finger = lifted | landed(x: F64, y: F64) | setting | scrolling
-
-// A browser moves a slider as soon as a finger lands on it. That delay is held back until the touch
-// turns out to be a tap or a sideways drag, and is never used if it scrolls the page.
 view Slider(delay: Int) {
-  var finger = Finger.lifted
-  var held: Delay? = none
-
-  fn slide(to: Delay) {
-    match @finger {
-      :lifted | :setting => desk.slide_delay(to)
-      :landed(_, _) => @held = to
-      :scrolling => {}
-    }
-  }
-
-  fn start_setting() {
-    @finger = :setting
-    if @held is some(to) { desk.slide_delay(to) }
-  }
-
-  fn lift() {
-    @finger = :lifted
-    desk.finish_sliding()
-  }
+  live drag = delay_drag()
 
   <input
     type="range"
@@ -86,28 +59,14 @@ view Slider(delay: Int) {
     min="0"
     max={max_delay}
     value={delay}
-    on.input={slide(value)}
-    on.change={desk.finish_sliding()}
-    on.pointerdown={
-      @held = none
-      if event.touch or event.pen { @finger = :landed(event.client_x, event.client_y) }
-    }
-    on.pointermove={
-      :landed(x, y) = @finger else return
-      (across, down) = ((event.client_x - x).abs(), (event.client_y - y).abs())
-      if max(across, down) < tap_radius { return }
-      if across > down { start_setting() } else { @finger = :scrolling }
-    }
-    on.pointerup={
-      if @finger is :landed(_, _) { start_setting() }
-      lift()
-    }
-    on.pointercancel={
-      if @finger == :setting { desk.cancel_sliding() }
-      @finger = :scrolling
-    }
-    on.touchend={lift()}
-    on.touchcancel={lift()}
+    on.input={@drag.slide(value)}
+    on.change={@drag.end_step()}
+    on.pointerdown={@drag.press(event.touch or event.pen, event.client_x, event.client_y)}
+    on.pointermove={@drag.move(event.client_x, event.client_y)}
+    on.pointerup={@drag.release()}
+    on.pointercancel={@drag.cancel()}
+    on.touchend={@drag.lift()}
+    on.touchcancel={@drag.lift()}
   />
 }
 
