@@ -11,7 +11,7 @@ import ./rules/interview
 import ./rules/rulebook { Rulebook }
 import ./rules/search
 import ./rules/sheet { Correction, Delay, Entry, Report, Sheet }
-import ./rules/shelf { put_aside, with_latest_clock }
+import ./rules/shelf { as_found_in, put_aside }
 import ./rules/timekeeping
 import ./rules/warnings
 
@@ -75,22 +75,27 @@ pub fn change(make_change: pure fn(edit Saved)) {
 // Makes a change as part of the last step.
 pub fn amend(make_change: pure fn(edit Saved)) { @store.change(make_change) }
 
-// Undo takes back what was entered. It starts or stops no clock, and takes back none of its
-// minutes.
 pub fn undo() {
   @last_step += 1
   latest = copy @store.value
-  var saved = copy latest
-  if not @earlier.undo(edit saved) { return }
-  saved.sheet = if saved.flights_begun == latest.flights_begun {
-    timekeeping.with_clock_of(saved.sheet, latest.sheet)
+  var restored = copy latest
+  if @earlier.undo(edit restored) { @store.set(with_latest_clocks(restored, latest)) }
+}
+
+// Undo takes back what was entered. It starts or stops no clock, and takes back none of its
+// minutes. So each flight that it restores gets the clock that the same flight has in `latest`.
+fn with_latest_clocks(restored: Saved, latest: Saved) -> Saved {
+  open = if restored.flights_begun == latest.flights_begun {
+    // An edit is being undone, so it's the flight that's open, though its entries differ.
+    timekeeping.with_clock_of(restored.sheet, latest.sheet)
   } else {
-    with_latest_clock(saved.sheet, latest.shelf)
+    // The opening of another flight is being undone, which put this one on the shelf.
+    as_found_in(restored.sheet, latest.shelf)
   }
 
+  // Each of these is still on the shelf, or is the open one, which was taken from there.
   flights = [latest.sheet] + latest.shelf
-  saved.shelf = saved.shelf.map(kept => with_latest_clock(kept, flights))
-  @store.set(saved)
+  Saved { ..restored, sheet: open, shelf: restored.shelf.map(kept => as_found_in(kept, flights)) }
 }
 
 // The rulebook is kept, and so is the flight that's replaced.

@@ -20,9 +20,9 @@ pub fn put_aside(shelf: [Sheet], replaced: Sheet, next: Sheet) -> List<Sheet> {
   flights
 }
 
-// A flight that Undo brings back, as it is among today's `flights`. Its clock may have been started
-// or stopped since, which Undo doesn't take back.
-pub fn with_latest_clock(kept: Sheet, flights: [Sheet]) -> Sheet {
+// The one of `flights` that differs from `kept` in its clock at most, or else `kept` itself. An
+// untouched flight is never shelved, so one that looks like it is another copy.
+pub fn as_found_in(kept: Sheet, flights: [Sheet]) -> Sheet {
   if is_untouched(kept) or flights.has(kept) { return kept }
   flights.first_where(flight => has_same_entries(kept, flight)) else kept
 }
