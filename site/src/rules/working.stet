@@ -10,13 +10,7 @@ pub data Working { stint: Stint, limit: Limit, is_called: Bool }
 pub fn for_person(day: Day, recommended: Plan?, id: Int) -> Working? {
   plan = recommended else Plan.as_rostered(day)
   called = as_called(day, plan, id)
-  stint = called
-    else if day.standbys.first_where(it => it.id == id) is some(standby) {
-      if_called(day, plan.departure, standby)
-    } else {
-      try Plan.as_rostered(day).rostered_stint(day, try day.crew.find_where(it => it.id == id))
-    }
-
+  stint = called else try to_the_last_leg(day, plan.departure, id)
   Working {
     stint,
     limit: stint.person.limit(day.rules, stint.legs()),
@@ -32,13 +26,14 @@ fn as_called(day: Day, plan: Plan, id: Int) -> Stint? {
   none
 }
 
-// They'd join where the route first leaves their airport, or at its start if it never does.
-fn if_called(day: Day, departure: Int, standby: Person) -> Stint {
-  from = day.first_leg_for(standby) else 0
-  Stint {
-    person: day.as_called(standby, day.takeoff(departure, from)),
-    from,
-    to: day.legs.size,
-    ends: departure + day.work(day.legs.size),
+// A standby would join where the route first leaves their airport, or at its start if it never
+// does.
+fn to_the_last_leg(day: Day, departure: Int, id: Int) -> Stint? {
+  (to, ends) = (day.legs.size, departure + day.work(day.legs.size))
+  if day.standbys.first_where(it => it.id == id) is some(standby) {
+    from = day.first_leg_for(standby) else 0
+    Stint { person: day.as_called(standby, day.takeoff(departure, from)), from, to, ends }
+  } else {
+    Stint { person: try day.crew.first_where(it => it.id == id), from: 0, to, ends }
   }
 }
