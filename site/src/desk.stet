@@ -51,11 +51,7 @@ pub live flights_begun = @store.value.flights_begun
 pub live day = @sheet.day(@rules)
 pub live recommended = if @day is some(today) { search.recommend(today) } else { none }
 
-pub live crew_warnings = if @day is some(today) {
-  warnings.warnings(today, @recommended)
-} else {
-  []
-}
+pub live warnings = if @day is some(today) { warnings.warnings(today, @recommended) } else { [] }
 
 pub live questions = if @day is some(today) { interview.questions(today) } else { [] }
 

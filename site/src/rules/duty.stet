@@ -52,9 +52,9 @@ pub fn Person.must_finish(self, rules: Rulebook, legs: Count) -> Int {
 }
 
 // Why someone's duty can't be extended, by however little.
-pub type Obstacle = allowance_used(Int) | short_rest | rest_unknown | allowance_unknown
+pub type ExtensionObstacle = allowance_used(Int) | short_rest | rest_unknown | allowance_unknown
 
-pub fn Person.obstacle_to_extension(self, rules: Rulebook) -> Obstacle? {
+pub fn Person.obstacle_to_extension(self, rules: Rulebook) -> ExtensionObstacle? {
   claim (result is none) == may_be_extended(@history, rules)
 
   if @history.extensions is :known(used) and used >= rules.allowance {

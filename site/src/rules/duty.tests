@@ -43,7 +43,7 @@ test "a heavy week costs a minute for a minute, up to an hour" {
     == [0, 1, 60, 60, 60]
 }
 
-fn obstacle(history: History) -> Obstacle? {
+fn obstacle(history: History) -> ExtensionObstacle? {
   person(1, history: history).obstacle_to_extension(Rulebook {})
 }
 

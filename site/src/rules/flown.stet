@@ -6,9 +6,9 @@ import ./sheet { Entry, Sheet, max_delay }
 import ./timekeeping { as_of, with_clock_of }
 
 // Why the first leg can't be marked. A count that's already `max_count` has no room for it.
-pub type Obstacle = last_leg | no_crew | not_reported | too_many_legs | too_late
+pub type MarkingObstacle = last_leg | no_crew | not_reported | too_many_legs | too_late
 
-pub fn obstacle(sheet: Sheet) -> Obstacle? {
+pub fn obstacle(sheet: Sheet) -> MarkingObstacle? {
   claim (result is none) == can_be_marked(sheet)
 
   if sheet.stops.size == 1 { return :last_leg }

@@ -55,7 +55,7 @@ test "only a standby with no place at all is given the airport that the leg left
 
 test "a leg that can't be marked is left as it is" {
   var sheet = porto
-  expected = each(Obstacle.all)
+  expected = each(MarkingObstacle.all)
   match expected {
     :last_leg => sheet.stops.truncate(1)
     :no_crew => sheet.people = porto.standbys()

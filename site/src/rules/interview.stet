@@ -116,8 +116,8 @@ pub fn to_confirm(day: Day, hoped: Plan) -> List<Question> {
   for seat, cover in hoped.covers {
     invariant every question in found { question.stake == :plan and is_open(question, day.rules) }
 
-    own = open_on_stint(day, hoped.rostered_stint(day, seat))
-    standbys = open_on_stint(day, hoped.standby_stint(day, seat))
+    for_rostered = open_on_stint(day, hoped.rostered_stint(day, seat))
+    for_standby = open_on_stint(day, hoped.standby_stint(day, seat))
     prove is_legal_cover(
       at_best(day),
       person_at_best(day.crew[seat]),
@@ -125,11 +125,11 @@ pub fn to_confirm(day: Day, hoped: Plan) -> List<Question> {
       hoped.departure,
       cover,
     )
-    prove if own.is_empty() and standbys.is_empty() {
+    prove if for_rostered.is_empty() and for_standby.is_empty() {
       is_permitted_cover(day, day.crew[seat], hoped.legs, hoped.departure, cover)
     }
 
-    found += own + standbys
+    found += for_rostered + for_standby
   }
 
   found

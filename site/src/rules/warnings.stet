@@ -37,14 +37,14 @@ pub fn warnings(day: Day, plan: Plan?) -> List<Warning> {
 
   var found = List<Warning>()
   if not day.crew.any(person => person.role == :captain) { found.push(:no_captain) }
-  flown = plan else return found
-  if flown.ends_away(day) {
-    found.push(:away_from_base(day.legs[flown.legs - 1].to.name, day.base.name))
+  chosen = plan else return found
+  if chosen.ends_away(day) {
+    found.push(:away_from_base(day.legs[chosen.legs - 1].to.name, day.base.name))
   }
 
-  for seat in 0..flown.covers.size {
-    if about_rest(day, flown.rostered_stint(day, seat)) is some(warning) { found.push(warning) }
-    if about_rest(day, flown.standby_stint(day, seat)) is some(warning) { found.push(warning) }
+  for seat in 0..chosen.covers.size {
+    if about_rest(day, chosen.rostered_stint(day, seat)) is some(warning) { found.push(warning) }
+    if about_rest(day, chosen.standby_stint(day, seat)) is some(warning) { found.push(warning) }
   }
 
   found

@@ -67,8 +67,8 @@ pub fn note(sheet: Sheet, day: Day, plan: Plan?) -> Text {
   latest = "{time_text(day.latest())}, set by {most_restricted(day)}."
   opening: List<Text> = [
     if waiting(sheet) is some(reason) { "{expected} {reason}" } else { expected },
-    if doubt(day) is some(warning) {
-      "Latest departure, so far: {latest} {warning}"
+    if doubt(day) is some(how_late) {
+      "Latest departure, so far: {latest} {how_late}"
     } else {
       "Latest departure: {latest}"
     },

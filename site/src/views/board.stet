@@ -3,11 +3,12 @@ import icons { Icon }
 import ../desk
 import ../rules/clock { length_text, time_text }
 import ../rules/day { Day }
-import ../rules/flown { Obstacle }
+import ../rules/flown { MarkingObstacle }
 import ../rules/plan { Kind }
 import ../rules/rulebook { max_count }
 import ../rules/sheet { Delay, max_delay }
 import ./advice
+import ./styles
 
 pub view Board() {
   <section class="board" aria-label="Departure board">
@@ -82,7 +83,7 @@ view MarkFlown() {
   </p>
 }
 
-fn why_not(obstacle: Obstacle) -> Text {
+fn why_not(obstacle: MarkingObstacle) -> Text {
   match obstacle {
     :last_leg => "The last leg can't be marked."
     :no_crew => "It can be marked once there's a crew."
@@ -122,7 +123,7 @@ view Flaps(digits: Str, note: Str?) {
 view Restriction(day: Day) {
   <p id="restriction">
     "Set by " <strong>{advice.most_restricted(day)}</strong> "."
-    if advice.doubt(day) is some(warning) { " {warning}" }
+    if advice.doubt(day) is some(doubt) { " {doubt}" }
   </p>
 }
 
@@ -139,20 +140,20 @@ view Verdict() {
     <h2>"Can they still fly?"</h2>
     if desk.day is some(day) and desk.is_settled {
       kind = desk.recommended?.kind(day)
-      <p class="answer" data-kind={kind?.name else "none"}>{verdict(kind)}</p>
+      <p class="answer" data-kind={styles.kind_name(kind)}>{verdict(kind)}</p>
       <p id="margin">{margin(day)}</p>
     } else {
       <p class="answer">"Too soon to say"</p>
       <p id="margin">"Answer the interview below to find out."</p>
     }
     if desk.day is some(day)
-        and desk.crew_warnings.first_where(it => it is :away_from_base(_, _)) is some(warning) {
+        and desk.warnings.first_where(it => it is :away_from_base(_, _)) is some(warning) {
       <p id="away">{advice.warning_text(day, warning)}</p>
     }
-    if not desk.crew_warnings.is_empty() {
+    if not desk.warnings.is_empty() {
       <p id="warned">
         <Icon name={icons.triangle_alert}/>
-        "{desk.crew_warnings.size.with_noun("warning", "warnings")}: see the recommendation"
+        "{desk.warnings.size.with_noun("warning", "warnings")}: see the recommendation"
       </p>
     }
   </div>

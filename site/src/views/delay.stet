@@ -6,6 +6,7 @@ import ../rules/sheet { Delay, Sheet, max_delay }
 import ./advice
 import ./drag { delay_drag }
 import ./field { Field }
+import ./styles
 
 pub view DelaySlider() {
   // The outlook doesn't depend on the delay, so it isn't worked out again as the slider moves.
@@ -29,7 +30,7 @@ pub view DelaySlider() {
       <div class="periods">
         for period in @periods {
           <span
-            data-kind={period.kind?.name else "none"}
+            data-kind={styles.kind_name(period.kind)}
             style.flex-grow="{period.to - period.from + 1}"
           ></span>
         }
@@ -39,7 +40,7 @@ pub view DelaySlider() {
     <ul class="outlook">
       for period in @periods {
         <li
-          data-kind={period.kind?.name else "none"}
+          data-kind={styles.kind_name(period.kind)}
           aria-current={period.from <= @delay <= period.to}
         >
           "{advice.title(period.kind)} " <small>{extent(period)}</small>

@@ -7,6 +7,7 @@ import ../rules/plan { Kind, Plan }
 import ../rules/search
 import ./advice
 import ./field
+import ./styles
 
 pub view Recommendation() {
   <section class="panel" aria-label="Recommendation">
@@ -20,7 +21,7 @@ pub view Recommendation() {
     </header>
     if desk.day is some(day) {
       <Chosen day={day} plan={desk.recommended}/>
-      if not desk.crew_warnings.is_empty() { <Warnings day={day}/> }
+      if not desk.warnings.is_empty() { <Warnings day={day}/> }
       <Others day={day} chosen={desk.recommended?.kind(day)}/>
     } else {
       <p class="muted">
@@ -61,7 +62,7 @@ action copy_note(day: Day) {
 view Chosen(day: Day, plan: Plan?) {
   kind = plan?.kind(day)
 
-  <div class="chosen" class.provisional={not desk.is_settled} data-kind={kind?.name else "none"}>
+  <div class="chosen" class.provisional={not desk.is_settled} data-kind={styles.kind_name(kind)}>
     <h3><KindIcon kind={kind}/>{advice.headline(day, plan)}</h3>
     <ul>
       for place, step in advice.steps(day, plan) key place { <li>{step}</li> }
@@ -71,7 +72,7 @@ view Chosen(day: Day, plan: Plan?) {
 
 view Warnings(day: Day) {
   <ul class="warnings" aria-label="Warnings">
-    for place, warning in desk.crew_warnings key place {
+    for place, warning in desk.warnings key place {
       <li class="alert warning">
         <Icon name={icons.triangle_alert}/>{advice.warning_text(day, warning)}
       </li>
@@ -83,7 +84,7 @@ view Others(day: Day, chosen: Kind?) {
   <dl class="others">
     for kind in Kind.all if kind != chosen {
       best = if chosen == :go_ahead { none } else { search.best_of_kind(day, kind) }
-      <div data-kind={kind.name} class.possible={best is not none}>
+      <div data-kind={styles.kind_name(kind)} class.possible={best is not none}>
         <dt><KindIcon kind={kind}/>{advice.title(kind)}</dt>
         <dd>
           if chosen == :go_ahead { "Not needed." } else { {advice.other_way(day, kind, best)} }
