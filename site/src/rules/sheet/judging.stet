@@ -55,14 +55,8 @@ pub fn Sheet.day(self, rules: Rulebook) -> Day? {
   claim (result is none)
     == (@crew().is_empty() or any entry in @people { entry.post == :on_duty(none) })
 
-  // Nobody on duty is left out, and the rules get their answers just as they were given.
-  claim if result is some(judged) {
-    every entry in @people {
-      entry.is_standby() or judged.crew.any(person => is_as_entered(person, entry, self))
-    }
-  }
-
-  // Nobody is added or moved either, so the crew and the standbys are just those that were listed.
+  // The crew and the standbys are just those that were listed, in order, and the rules get their
+  // answers just as they were given.
   claim if result is some(judged) {
     judged.crew.size == @crew().size
       and every seat, entry in @crew() { is_as_entered(judged.crew[seat], entry, self) }
