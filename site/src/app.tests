@@ -4,6 +4,32 @@ import ./views/pages { enter, latest, open_example, question, steps, verdict }
 
 with test_tabs
 
+test "the README's worked example runs just as it's shown" {
+  tab = open_tab("/")
+  expect (pages.times(tab), latest(tab)) == (["13:40", "14:10", "15:05"], "11:25")
+  for (asked, answer) in [
+    ("How long did Inês Carvalho rest", "12 h or more"),
+    ("How long was Inês Carvalho on duty", "45 h or less"),
+    ("How many extensions has Inês Carvalho had", "None"),
+    ("How long did Tomás Reyes rest", "12 h or more"),
+    ("How long was Tomás Reyes on duty", "45 h or less"),
+  ] {
+    expect question(tab).starts_with(asked)
+    tab.click(answer)
+  }
+
+  expect (question(tab), verdict(tab)) == ("Nothing more to ask", "Yes, with an extension")
+  expect pages.note(tab) == [
+    "Tern 412 is expected to leave OPO at 15:05.",
+    "Latest departure: 14:25, set by Inês Carvalho.",
+    "Recommended: Extend duty.",
+    "Extend Inês Carvalho by 40 min.",
+    "Depart at 15:05. Duty ends in OPO at 18:25.",
+  ]
+  expect pages.working(tab, "Inês Carvalho") == "05:45 | Allows 13 h | 2 | −1 h for 4 in all | 12 h"
+  expect tab.texts(css(".lane .last strong"))[..2] == ["14:25", "15:15"]
+}
+
 test "a new flight goes from an empty form to a recommendation" {
   tab = open_tab("/")
   tab.click("New flight")
